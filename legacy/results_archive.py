@@ -1,0 +1,123 @@
+"""Stores and reads the county board's archive of championship results.
+
+An archive is UTF-8 text, with one record on each line and bars between its fields:
+
+    SEASON | 1998 Senior Championship | 3 teams | knockout
+    BYE | Glenroe
+    Ballybeg | 1-12 | Kilmore | 0-15
+    Kilmore | 0-10 | Ballybeg | 2-08
+    Glenroe | w/o | Ballybeg | scr
+
+Matches are in the order that they were played, and nothing marks a round or a replay. A season
+with second chances says "back door N" in place of "knockout". Blank lines, and lines that begin
+with #, are skipped.
+"""
+
+import codecs
+import re
+from collections import namedtuple
+
+NUMBER = "([0-9]{1,4})"
+WALKOVER = "w/o"
+SCRATCHED = "scr"
+
+# back_door is the last round whose losers have a second chance, or 0 for a knockout.
+Season = namedtuple("Season", "title team_count back_door byes matches line", defaults=[None])
+
+
+class Score(namedtuple("Score", "goals points")):
+    def total(self):
+        return self.goals * 3 + self.points
+
+    def __str__(self):
+        return "%d-%02d" % self
+
+
+class Match(namedtuple("Match", "home home_score away away_score line", defaults=[None])):
+    """Either both scores are Scores, or one is WALKOVER and the other is SCRATCHED."""
+
+    def winner(self):
+        """Returns the winning team, or None for a draw."""
+        if self.home_score == WALKOVER:
+            return self.home
+        if self.away_score == WALKOVER:
+            return self.away
+        margin = self.home_score.total() - self.away_score.total()
+        if margin == 0:
+            return None
+        return self.home if margin > 0 else self.away
+
+
+class BadLine(Exception):
+    def __init__(self, line):
+        super().__init__("can't read line %d" % line)
+        self.line = line
+
+
+def read(data):
+    """Returns the Seasons in an archive's bytes, or raises BadLine for the first bad line."""
+    seasons = []
+    for line, raw in enumerate(data.removeprefix(codecs.BOM_UTF8).split(b"\n"), 1):
+        try:
+            fields = [field.strip(" \t\r") for field in raw.decode("utf-8").split("|")]
+            if fields != [""] and not fields[0].startswith("#"):
+                _read_record(seasons, fields, line)
+        except ValueError:
+            raise BadLine(line) from None
+    return seasons
+
+
+def _read_record(seasons, fields, line):
+    if "" in fields:
+        raise ValueError("empty field")
+    if fields[0] == "SEASON":
+        _, title, teams, structure = fields
+        (team_count,) = _numbers(NUMBER + " teams", teams)
+        (back_door,) = [0] if structure == "knockout" else _numbers("back door " + NUMBER, structure)
+        seasons.append(Season(title, team_count, back_door, [], [], line))
+    elif not seasons:
+        raise ValueError("no season")
+    elif fields[0] == "BYE":
+        _, team = fields
+        seasons[-1].byes.append(team)
+    else:
+        home, home_score, away, away_score = fields
+        if {home_score, away_score} != {WALKOVER, SCRATCHED}:
+            home_score, away_score = _score(home_score), _score(away_score)
+        seasons[-1].matches.append(Match(home, home_score, away, away_score, line))
+
+
+def _score(field):
+    return Score(*_numbers(NUMBER + "-" + NUMBER, field))
+
+
+def _numbers(pattern, field):
+    found = re.fullmatch(pattern, field)
+    if not found:
+        raise ValueError(field)
+    return [int(digits) for digits in found.groups()]
+
+
+def store(path, season):
+    """Adds a season to the end of an archive. Raises ValueError if it wouldn't read back."""
+    structure = "back door %d" % season.back_door if season.back_door else "knockout"
+    records = [("SEASON", season.title, "%d teams" % season.team_count, structure)]
+    records += [("BYE", team) for team in season.byes]
+    records += [match[:4] for match in season.matches]
+    data = "".join(" | ".join(map(str, record)) + "\n" for record in records).encode("utf-8")
+
+    try:
+        reads_back = [_without_lines(each) for each in read(data)] == [_without_lines(season)]
+    except BadLine:
+        reads_back = False
+    if not reads_back:
+        raise ValueError("%r has a name or a number that the archive can't hold" % season.title)
+
+    with open(path, "ab") as archive:
+        # The line break also ends a last line that someone typed without one.
+        archive.write(b"\n" + data if archive.tell() else data)
+
+
+def _without_lines(season):
+    matches = [match._replace(line=None) for match in season.matches]
+    return season._replace(line=None, byes=list(season.byes), matches=matches)

@@ -1,0 +1,46 @@
+#!/usr/bin/env python3
+"""Tests the old Python module by itself."""
+
+import pathlib
+import sys
+import tempfile
+import unittest
+
+sys.dont_write_bytecode = True
+sys.path.insert(0, str(pathlib.Path(__file__).resolve().parent.parent / "legacy"))
+from results_archive import SCRATCHED, WALKOVER, BadLine, Match, Score, Season, read, store
+
+
+class ArchiveTest(unittest.TestCase):
+    def setUp(self):
+        self.path = pathlib.Path(self.enterContext(tempfile.TemporaryDirectory())) / "archive"
+
+    def test_stored_seasons_read_back(self):
+        played = Match("Cill Mhór", Score(1, 2), "Ballybeg", Score(0, 15), 3)
+        walkover = Match("Glenroe", SCRATCHED, "Ballybeg", WALKOVER, 4)
+        seasons = [Season("1998", 3, 0, ["Glenroe"], [played, walkover], 1), Season("1999", 8, 2, [], [], 6)]
+        for season in seasons:
+            store(self.path, season)
+        self.assertEqual(read(self.path.read_bytes()), seasons)
+        self.assertIn("Cill Mhór | 1-02 | Ballybeg | 0-15\n", self.path.read_text("utf-8"))
+
+    def test_a_name_that_would_not_read_back_is_not_stored(self):
+        for name in ["", "A | B", "A\nB", "# A", " A", "BYE"]:
+            with self.assertRaises(ValueError):
+                store(self.path, Season("1998", 2, 0, [], [Match(name, WALKOVER, "C", SCRATCHED)]))
+        self.assertFalse(self.path.exists())
+
+    def test_winners(self):
+        for points, winner in [(2, "A"), (3, None), (4, "B")]:
+            self.assertEqual(Match("A", Score(1, 0), "B", Score(0, points)).winner(), winner)
+        self.assertEqual(Match("A", WALKOVER, "B", SCRATCHED).winner(), "A")
+        self.assertEqual(Match("A", SCRATCHED, "B", WALKOVER).winner(), "B")
+
+    def test_the_first_bad_line_is_named(self):
+        for record in [b"A | 1-2 | B", b"A | 12 | B | 0-1", b"A | w/o | B | w/o", b"BYE |", b"\xff"]:
+            with self.assertRaises(BadLine) as caught:
+                read(b"SEASON | 1998 | 2 teams | knockout\n# note\n" + record + b"\nbad too")
+            self.assertEqual(caught.exception.line, 3)
+
+
+unittest.main()
