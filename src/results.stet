@@ -1,0 +1,70 @@
+// What the archive records, and who won each match.
+
+// Every number in the archive has at most four digits.
+pub type Number = Int where 0 <= it <= 9999
+
+pub data Score { goals: Number, points: Number }
+
+pub type Side = home | away
+pub type Outcome = played(home: Score, away: Score) | walkover(winner: Side)
+
+// `line` is where the match is in the archive, counting from 1.
+pub data Match { line: Int, home: Text, away: Text, outcome: Outcome }
+
+pub data Season {
+  line: Int,
+  title: Text,
+  team_count: Number,
+  back_door: Number,      // The last round whose losers have a second chance, or 0 for a knockout.
+  byes: List<Text> = [],  // The teams that start in round 2.
+  matches: List<Match> = [],
+}
+
+fn Score.total(self) -> Int { @goals * 3 + @points }
+
+// Returns none for a draw.
+fn Outcome.winning_side(self) -> Side? {
+  match self {
+    :walkover(side) => side
+    :played(home, away) if home.total() > away.total() => :home
+    :played(home, away) if home.total() < away.total() => :away
+    :played(_, _) => none
+  }
+}
+
+pub fn Match.team(self, side: Side) -> Str {
+  if side is :home { @home } else { @away }
+}
+
+fn Match.opponent(self, side: Side) -> Str {
+  if side is :home { @away } else { @home }
+}
+
+pub fn Match.is_drawn(self) -> Bool { @outcome.winning_side() is none }
+
+pub fn Match.winner(self) -> Str? { @team(try @outcome.winning_side()) }
+
+pub fn Match.loser(self) -> Str? { @opponent(try @outcome.winning_side()) }
+
+pub proof fn a_goal_is_three_points(game: Match) {
+  claim if game.outcome is :played(home, away) {
+    margin = 3 * (home.goals - away.goals) + (home.points - away.points)
+    if margin > 0 {
+      game.winner() == game.home and game.loser() == game.away and not game.is_drawn()
+    } else if margin < 0 {
+      game.winner() == game.away and game.loser() == game.home and not game.is_drawn()
+    } else {
+      game.winner() is none and game.loser() is none and game.is_drawn()
+    }
+  }
+}
+
+pub proof fn a_walkover_is_a_win_and_a_defeat(game: Match) {
+  claim if game.outcome is :walkover(:home) {
+    game.winner() == game.home and game.loser() == game.away and not game.is_drawn()
+  }
+
+  claim if game.outcome is :walkover(:away) {
+    game.winner() == game.away and game.loser() == game.home and not game.is_drawn()
+  }
+}
