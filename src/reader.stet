@@ -1,0 +1,83 @@
+// Reads the archive's lines. This replaces `read` in legacy/results_archive.py.
+import ./results { Match, Number, Outcome, Score, Season }
+
+pub table Mistake | message: Str {
+  not_utf8        | "the line isn't UTF-8"
+  empty_field     | "a field is empty"
+  no_season       | "expected a SEASON line first"
+  bad_heading     | "expected SEASON | title | number of teams | structure"
+  bad_team_count  | "expected a number of teams, such as \"16 teams\""
+  bad_structure   | "expected \"knockout\", or a back door such as \"back door 1\""
+  bad_bye         | "expected BYE | team"
+  bad_match       | "expected team | score | team | score"
+  bad_score       | "expected two scores such as 1-08, or else w/o and scr"
+}
+
+pub data BadLine { line: Int, mistake: Mistake }
+
+const padding = ascii_set(" \t\r")
+const byte_order_mark = "\u{feff}"
+
+// Fails at the first line that it can't read.
+pub fn read_seasons(archive: [u8]) -> List<Season> {
+  var seasons = List<Season>(), line = 0
+  for bytes in (archive.strip_prefix(byte_order_mark) else archive).split('\n') {
+    line += 1
+    read_line(edit seasons, bytes, line) catch mistake { fail BadLine { line, mistake } }
+  }
+
+  seasons
+}
+
+fn read_line(edit seasons: List<Season>, bytes: [u8], line: Int) {
+  text = (bytes.utf8() else fail Mistake.not_utf8).trim_chars(padding)
+  if text.is_empty() or text.starts_with("#") { return }
+
+  fields = text.split('|').map(field => field.trim_chars(padding))
+  if fields.any(field => field.is_empty()) { fail Mistake.empty_field }
+  if fields[0] == "SEASON" {
+    seasons.push(read_heading(fields, line))
+    return
+  }
+
+  edit season = seasons.last() else fail Mistake.no_season
+  if fields[0] == "BYE" {
+    [_, team] = fields else fail Mistake.bad_bye
+    season.byes.push(team)
+  } else {
+    [home, home_score, away, away_score] = fields else fail Mistake.bad_match
+    outcome = read_outcome(home_score, away_score) else fail Mistake.bad_score
+    season.matches.push(Match { line, home, away, outcome })
+  }
+}
+
+fn read_heading(fields: [Str], line: Int) -> Season {
+  [_, title, teams, structure] = fields else fail Mistake.bad_heading
+  team_count = read_team_count(teams) else fail Mistake.bad_team_count
+  back_door = read_back_door(structure) else fail Mistake.bad_structure
+  Season { line, title, team_count, back_door }
+}
+
+fn read_team_count(field: Str) -> Number? { read_number(try field.strip_suffix(" teams")) }
+
+fn read_back_door(field: Str) -> Number? {
+  if field == "knockout" { 0 } else { read_number(try field.strip_prefix("back door ")) }
+}
+
+fn read_outcome(home: Str, away: Str) -> Outcome? {
+  match (home, away) {
+    ("w/o", "scr") => :walkover(:home)
+    ("scr", "w/o") => :walkover(:away)
+    else => :played(try read_score(home), try read_score(away))
+  }
+}
+
+fn read_score(field: Str) -> Score? {
+  (goals, points) = field.cut('-')
+  Score { goals: try read_number(goals), points: try read_number(try points) }
+}
+
+fn read_number(digits: Str) -> Number? {
+  if digits.size > 4 { return none }
+  Number.of(try digits.parse_digits(10))
+}

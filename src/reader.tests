@@ -1,0 +1,54 @@
+const heading = "SEASON | 1998 | 4 teams | knockout\n"
+
+test "each kind of line is read" {
+  archive = """
+    \u{feff}# From the minute book
+    SEASON | 1998 Senior | 3 teams | back door 1\r
+
+    BYE | Glenroe
+      Cill Mhór|1-02 |\tBallybeg | 0-15
+    Glenroe | scr | Ballybeg | w/o
+    SEASON | 1999 Senior | 16 teams | knockout
+    """
+
+  score = Outcome.played(Score { goals: 1, points: 2 }, Score { goals: 0, points: 15 })
+  matches: List<Match> = [
+    Match { line: 5, home: "Cill Mhór", away: "Ballybeg", outcome: score },
+    Match { line: 6, home: "Glenroe", away: "Ballybeg", outcome: :walkover(:away) },
+  ]
+
+  expect read_seasons(archive) == [
+    Season {
+      line: 2,
+      title: "1998 Senior",
+      team_count: 3,
+      back_door: 1,
+      byes: ["Glenroe"],
+      matches,
+    },
+    Season { line: 7, title: "1999 Senior", team_count: 16, back_door: 0 },
+  ]
+}
+
+expect read_seasons("").is_empty()
+expect read_seasons("A | 0-1 | B | 0-2") fails BadLine { line: 1, mistake: :no_season }
+expect read_seasons(concat([heading, [0xff]])) fails BadLine { line: 2, mistake: :not_utf8 }
+
+fn mistake_in(line: Str) -> Mistake? {
+  _ = read_seasons("{heading}{line}") catch e { return e.mistake }
+  none
+}
+
+expect mistake_in(" | 0-1 | B | 0-2") == :empty_field
+expect mistake_in("SEASON | 1999 | 4 teams") == :bad_heading
+expect mistake_in("SEASON | 1999 | four teams | knockout") == :bad_team_count
+expect mistake_in("SEASON | 1999 | 4 teams | league") == :bad_structure
+expect mistake_in("BYE | A | B") == :bad_bye
+expect mistake_in("A 0-1 B 0-2") == :bad_match
+expect mistake_in("A | w/o | B | w/o") == :bad_score
+expect mistake_in("A | 9999-9999 | B | 0-0") is none
+
+test "a score is goals and points, in plain digits" {
+  score = each("12", "1-", "-1", "1--2", "+1-2", "1 - 2", "1-00002", "1-٣", "w/o", "scr")
+  expect mistake_in("A | {score} | B | 0-1") == :bad_score
+}
