@@ -1,7 +1,9 @@
 // rebuild-draw ARCHIVE
 import cli
+import glue
 import io
 import system
+import ./cross_check
 import ./reader
 import ./results { Season }
 
@@ -11,6 +13,7 @@ data Options { archive: cli.File }
 Options is cli.Cli { archive as "ARCHIVE" }
 
 const exit_unreadable: u8 = 2
+const exit_unconfirmed: u8 = 3
 
 type Failure { exit_code: u8, message: Text }
 
@@ -19,8 +22,21 @@ fn load_seasons(file: cli.File) -> List<Season> {
     fail Failure { exit_code: exit_unreadable, message: "{e}" }
   }
 
-  reader.read_seasons(archive) catch e {
-    fail Failure { exit_code: exit_unreadable, message: "line {e.line}: {e.mistake.message}" }
+  cross_check.read_confirmed(archive) catch e {
+    fail match e {
+      reader.BadLine { line, mistake } => Failure {
+        exit_code: exit_unreadable,
+        message: "line {line}: {mistake.message}",
+      }
+      cross_check.Unconfirmed { reason } => Failure {
+        exit_code: exit_unconfirmed,
+        message: "the readers disagree: {reason}",
+      }
+      glue.LibraryError(error) => Failure {
+        exit_code: exit_unconfirmed,
+        message: "the old reader failed: {error.message}",
+      }
+    }
   }
 }
 

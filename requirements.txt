@@ -1,0 +1,1 @@
+# files: legacy/results_archive.py

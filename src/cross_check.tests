@@ -1,0 +1,91 @@
+const final = "SEASON | 1998 | 2 teams | knockout\nBallybeg | 2-00 | Kilmore | 0-05\n"
+
+// These tests call the real Python, and fail with Unconfirmed if the two readers disagree.
+fn expect_agreement(archive: [u8]) {
+  _ = read_confirmed(archive) catch BadLine { .. } {}
+}
+
+expect read_confirmed(final)[0].matches[0].winner() == "Ballybeg"
+expect read_confirmed("{final}nonsense") fails BadLine { line: 3, .. }
+
+const sample = """
+  \u{feff}# note
+  SEASON | 98 | 3 teams | back door 1\r
+  BYE | C
+
+  Á | 1-02 | B | 0-5
+  B | scr | Á | w/o
+  SEASON|99|0002 teams|knockout
+  """
+
+test "the readers agree whichever byte is changed, added or left out" {
+  for at in 0..sample.size {
+    (before, rest) = (sample.bytes[..at], sample.bytes[at..])
+    expect_agreement(concat([before, rest[1..]]))
+    for piece in [
+      "|",
+      "#",
+      " ",
+      "\t",
+      "\r",
+      "\n",
+      "\x0b",
+      "\x0c",
+      "\0",
+      "0",
+      "9",
+      "-",
+      "+",
+      "_",
+      "٣",
+      "\u{a0}",
+      "\u{2028}",
+      "\u{feff}",
+    ] {
+      expect_agreement(concat([before, piece, rest]))
+      expect_agreement(concat([before, piece, rest[1..]]))
+    }
+  }
+}
+
+test "the readers agree on any name" (name: List<u8>) {
+  expect_agreement(concat([final, name, "| 0-1 | B | 0-2"]))
+}
+
+test "the readers agree on any score" (numbers: [results.Number; 4]) {
+  archive = "{final}A | {numbers[0]}-{numbers[1]} | B | {numbers[2]}-{numbers[3]}"
+  expect read_confirmed(archive)[0].matches.size == 2
+}
+
+// The rest set the old reader's answer, to see each kind of disagreement reported.
+fn disagreement(archive: Str, take old_reading: Reading) -> Text? {
+  OldReader.read_archive.answer_next(old_reading)
+  _ = read_confirmed(archive) catch Unconfirmed { reason } { return reason }
+  none
+}
+
+fn reading_of(archive: Str) -> Reading { OldReader.read_archive(archive) }
+
+test "a different score is reported" {
+  expect disagreement(final, reading_of(final.replace("0-05", "0-04")))
+    == "they differ on the match at line 2"
+}
+
+test "a different winner is reported" {
+  expect disagreement(final, Reading { ..reading_of(final), winners: ["Kilmore"] })
+    == "they differ on who won at line 2"
+}
+
+test "a different, missing or extra season is reported" {
+  expect disagreement(final, reading_of(final.replace("knockout", "back door 1")))
+    == "they differ on the season at line 1"
+  expect disagreement(final, reading_of("")) == "the old reader misses the season at line 1"
+  expect disagreement("", reading_of(final)) == "the old reader finds more at the end"
+}
+
+test "a line that only one reader refuses is reported" {
+  expect disagreement("BYE | A", reading_of(""))
+    == "only the new reader refuses line 1: expected a SEASON line first"
+  OldReader.read_archive.answer_next(Refused { line: 2 })
+  expect read_confirmed(final) fails Unconfirmed { reason: "only the old reader refuses line 2" }
+}

@@ -1,0 +1,26 @@
+"""The Python side of old_reader.stet. It only converts the old module's records into Stet's."""
+
+import results_archive
+from stet import Match, Outcome, Reading, Refused, Score, Season, Side
+
+
+def read_archive(archive):
+    try:
+        seasons = results_archive.read(archive)
+    except results_archive.BadLine as error:
+        raise Refused(error.line) from None
+    winners = [match.winner() for season in seasons for match in season.matches]
+    return Reading([convert_season(season) for season in seasons], winners)
+
+
+def convert_season(season):
+    matches = [Match(match.line, match.home, match.away, outcome_of(match)) for match in season.matches]
+    return Season(season.line, season.title, season.team_count, season.back_door, season.byes, matches)
+
+
+def outcome_of(match):
+    if match.home_score == results_archive.WALKOVER:
+        return Outcome.walkover(Side.home)
+    if match.away_score == results_archive.WALKOVER:
+        return Outcome.walkover(Side.away)
+    return Outcome.played(Score(*match.home_score), Score(*match.away_score))
