@@ -1,8 +1,9 @@
 const final = "SEASON | 1998 | 2 teams | knockout\nBallybeg | 2-00 | Kilmore | 0-05\n"
 
-// These tests call the real Python, and fail with Unconfirmed if the two readers disagree.
-fn expect_agreement(archive: [u8]) {
-  _ = read_confirmed(archive) catch BadLine { .. } {}
+// These tests call the real Python.
+fn readers_agree(archive: [u8]) -> Bool {
+  _ = read_confirmed(archive) catch e { return e is BadLine(_) }
+  true
 }
 
 expect read_confirmed(final)[0].matches[0].winner() == "Ballybeg"
@@ -21,7 +22,7 @@ const sample = """
 test "the readers agree whichever byte is changed, added or left out" {
   for at in 0..sample.size {
     (before, rest) = (sample.bytes[..at], sample.bytes[at..])
-    expect_agreement(concat([before, rest[1..]]))
+    expect readers_agree(concat([before, rest[1..]]))
     for piece in [
       "|",
       "#",
@@ -42,14 +43,14 @@ test "the readers agree whichever byte is changed, added or left out" {
       "\u{2028}",
       "\u{feff}",
     ] {
-      expect_agreement(concat([before, piece, rest]))
-      expect_agreement(concat([before, piece, rest[1..]]))
+      expect readers_agree(concat([before, piece, rest]))
+      expect readers_agree(concat([before, piece, rest[1..]]))
     }
   }
 }
 
 test "the readers agree on any name" (name: List<u8>) {
-  expect_agreement(concat([final, name, "| 0-1 | B | 0-2"]))
+  expect readers_agree(concat([final, name, "| 0-1 | B | 0-2"]))
 }
 
 test "the readers agree on any score" (numbers: [results.Number; 4]) {
