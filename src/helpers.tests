@@ -1,0 +1,21 @@
+import ./results { Match, Outcome, Score }
+
+// Makes matches from words such as "A>B" for a home win, "A<B" for an away win, "A=B" for a draw
+// and "A/B" for a walkover to A. The first is on line 1.
+pub fn matches_of(words: Str) -> List<Match> {
+  var matches = List<Match>()
+  one_goal = Score { goals: 1, points: 0 }
+  for word in words.words() {
+    outcome: Outcome = match word[1] {
+      '>' => :played(one_goal, Score { goals: 0, points: 2 })
+      '=' => :played(one_goal, Score { goals: 0, points: 3 })
+      '<' => :played(one_goal, Score { goals: 0, points: 4 })
+      '/' => :walkover(:home)
+      else => panic("not a result")
+    }
+
+    matches.push(Match { line: matches.size + 1, home: word[..1], away: word[2..], outcome })
+  }
+
+  matches
+}
