@@ -1,4 +1,4 @@
-import ./results { Match, Outcome, Score }
+import ./results { Match, Number, Outcome, Score, Season }
 
 // Makes matches from words such as "A>B" for a home win, "A<B" for an away win, "A=B" for a draw
 // and "A/B" for a walkover to A. The first is on line 1.
@@ -18,4 +18,11 @@ pub fn matches_of(words: Str) -> List<Match> {
   }
 
   matches
+}
+
+// The season states as many teams as its matches name.
+pub fn season_of(words: Str, back_door: Number = 0) -> Season {
+  matches = matches_of(words)
+  teams = Set.of(matches.map(game => game.home) + matches.map(game => game.away))
+  Season { line: 0, title: "Senior", team_count: teams.size, back_door, matches }
 }

@@ -5,6 +5,7 @@ import io
 import system
 import ./cross_check
 import ./reader
+import ./report { season_report }
 import ./results { Season }
 
 // Rebuilds each championship's bracket from its results, and flags those that don't fit.
@@ -12,20 +13,18 @@ data Options { archive: cli.File }
 
 Options is cli.Cli { archive as "ARCHIVE" }
 
-const exit_unreadable: u8 = 2
+const exit_failed: u8 = 2
 const exit_unconfirmed: u8 = 3
 
 type Failure { exit_code: u8, message: Text }
 
 fn load_seasons(file: cli.File) -> List<Season> {
-  archive = io.read(file.path()) catch e {
-    fail Failure { exit_code: exit_unreadable, message: "{e}" }
-  }
+  archive = io.read(file.path()) catch e { fail Failure { exit_code: exit_failed, message: "{e}" } }
 
   cross_check.read_confirmed(archive) catch e {
     fail match e {
       reader.BadLine { line, mistake } => Failure {
-        exit_code: exit_unreadable,
+        exit_code: exit_failed,
         message: "line {line}: {mistake.message}",
       }
       cross_check.Unconfirmed { reason } => Failure {
@@ -46,6 +45,9 @@ fn main() -> u8 {
     return io.report(failure.exit_code, "rebuild-draw: {system.unquoted_line(failure.message)}")
   }
 
-  for season in seasons { Console.print(season.title) }
+  io.write_stdout(seasons.map(season_report).join("\n")) catch e {
+    return io.report(exit_failed, "rebuild-draw: the output is incomplete: {e}")
+  }
+
   0
 }

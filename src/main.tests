@@ -18,3 +18,27 @@ test "a missing archive is reported" with scenarios {
     expect run_command("other") == CommandResult { exit_code: 2, stderr }
   })
 }
+
+const knockout = """
+  SEASON | 1998 Senior | 4 teams | knockout
+  Ballybeg | 1-12 | Kilmore | 0-15
+  Glenroe | scr | Ardmore | w/o
+  Kilmore | 0-10 | Ballybeg | 2-08
+  Ardmore | 3-01 | Ballybeg | 0-09
+  """
+
+test "a knockout is listed round by round" with scenarios {
+  stdout = """
+    1998 Senior
+
+    Round 1
+      [1] Ballybeg 1-12 drew with Kilmore 0-15
+          Replay: Ballybeg 2-08 beat Kilmore 0-10
+      [2] Ardmore had a walkover from Glenroe
+    Round 2
+      [3] Ardmore 3-01 beat Ballybeg 0-09
+
+    """
+
+  with_archive(knockout, () => { expect run_command("archive") == CommandResult { stdout } })
+}

@@ -20,10 +20,14 @@ pub data Season {
   matches: List<Match> = [],
 }
 
+pub Score is Shown {
+  fn text(self) -> Text { "{@goals}-{@points.zero_pad(2)}" }
+}
+
 fn Score.total(self) -> Int { @goals * 3 + @points }
 
 // Returns none for a draw.
-fn Outcome.winning_side(self) -> Side? {
+pub fn Outcome.winning_side(self) -> Side? {
   match self {
     :walkover(side) => side
     :played(home, away) if home.total() > away.total() => :home
@@ -36,7 +40,7 @@ pub fn Match.team(self, side: Side) -> Str {
   if side is :home { @home } else { @away }
 }
 
-fn Match.opponent(self, side: Side) -> Str {
+pub fn Match.opponent(self, side: Side) -> Str {
   if side is :home { @away } else { @home }
 }
 
