@@ -1,7 +1,10 @@
 import ./helpers { season_of }
 
+// A second-chance round has an "s" before its number.
 fn rounds_of(season: Season) -> Text {
-  Draw.rebuild(season).places.map(place => "{place.round}").join(" ")
+  Draw.rebuild(season).places
+    .map(place => if place.section == :main { "{place.round}" } else { "s{place.round}" })
+    .join(" ")
 }
 
 expect rounds_of(season_of("")) == ""
@@ -16,4 +19,17 @@ test "a replay isn't another round" {
 
 test "two teams with byes meet in round 2" {
   expect rounds_of(Season { ..season_of("A>B C>D A>E A>C"), byes: ["C", "D", "E"] }) == "1 2 2 3"
+}
+
+test "losers are followed through the back door, and rejoin the main draw" {
+  season = season_of("A>B C>D E>F G>H B>D F>H B>C F>E B>A F>G B>F", back_door: 1)
+  expect rounds_of(season) == "1 1 1 1 s1 s1 2 2 3 3 4"
+}
+
+test "a later round's loser joins the second-chance rounds" {
+  expect rounds_of(season_of("A>B C>D A>C B>D C>B C>A", back_door: 2)) == "1 1 2 s1 s2 3"
+}
+
+test "a knockout has no second-chance rounds, even if its losers meet" {
+  expect rounds_of(season_of("A>B C>D B>D")) == "1 1 2"
 }
