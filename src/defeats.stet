@@ -1,0 +1,85 @@
+// Follows each team's defeats, to find who's out and who plays on regardless.
+import ./draw { Draw }
+import ./results { Side }
+
+// Each line is that of the defeat which left the team in this state.
+pub type Standing = unbeaten | on_second_chance(line: Int) | out(line: Int)
+
+// `team` plays the match at `line`, though it went out at `out_line`.
+pub data PlayedOn { line: Int, team: Text, out_line: Int }
+
+pub type Defeats { standings: Map<Text, Standing>, pub readonly played_on: List<PlayedOn> }
+
+pub fn Defeats.standing(self, team: Str) -> Standing { @standings.get(team) else :unbeaten }
+
+fn Standing.after_defeat(self, line: Int, gives_second_chance: Bool) -> Standing {
+  match self {
+    :unbeaten if gives_second_chance => :on_second_chance(line)
+    :unbeaten | :on_second_chance(_) => :out(line)
+    :out(_) => self
+  }
+}
+
+pub spec fn lost(draw: Draw, team: Str, at: Int) -> Bool { draw.season.matches[at].loser() == team }
+
+// The team lost the match at `at`, either past the back door or for the second time.
+spec fn is_final_defeat(draw: Draw, team: Str, at: Int) -> Bool {
+  place = draw.places[draw.place_of[at]]
+  is_past_back_door = place.section == :second_chance or place.round > draw.season.back_door
+  lost(draw, team, at) and (is_past_back_door or any earlier in 0..at { lost(draw, team, earlier) })
+}
+
+// The team had its last permitted defeat before the match at `end`.
+pub spec fn is_out(draw: Draw, team: Str, end: Int) -> Bool {
+  any at in 0..end { is_final_defeat(draw, team, at) }
+}
+
+// The team is in the match at `at`, though it's out.
+pub spec fn plays_on(draw: Draw, team: Str, at: Int) -> Bool {
+  game = draw.season.matches[at]
+  (game.home == team or game.away == team) and is_out(draw, team, at)
+}
+
+pub fn Defeats.follow(draw: Draw) -> Defeats {
+  claim every at, game in draw.season.matches {
+    every team: Text {
+      if plays_on(draw, team, at) {
+        result.played_on.any(found => found.line == game.line and found.team == team)
+      }
+    }
+  }
+
+  claim every found in result.played_on {
+    any at, game in draw.season.matches {
+      game.line == found.line and plays_on(draw, found.team, at)
+    }
+  }
+
+  claim every team: Text {
+    (result.standing(team) is :out(_)) == is_out(draw, team, draw.season.matches.size)
+  }
+
+  var defeats = Defeats { standings: Map(), played_on: [] }
+  for at, game in draw.season.matches {
+    invariant every team: Text {
+      (defeats.standing(team) is :out(_)) == is_out(draw, team, at)
+    }
+
+    invariant every team: Text {
+      (defeats.standing(team) is :unbeaten)
+        == not any earlier in 0..at { lost(draw, team, earlier) }
+    }
+
+    for side in Side.all {
+      if defeats.standing(game.team(side)) is :out(out_line) {
+        defeats.played_on.push(PlayedOn { line: game.line, team: game.team(side), out_line })
+      }
+    }
+
+    loser = game.loser() else continue
+    gives_second_chance = draw.places[draw.place_of[at]].gives_second_chance(draw.season)
+    defeats.standings[loser] = defeats.standing(loser).after_defeat(game.line, gives_second_chance)
+  }
+
+  defeats
+}

@@ -1,0 +1,36 @@
+import ./helpers { season_of }
+
+// "B3/1" means that B plays at line 3 after going out at line 1.
+fn who_plays_on(words: Str, back_door: results.Number = 0) -> Text {
+  defeats = Defeats.follow(Draw.rebuild(season_of(words, back_door)))
+  defeats.played_on.map(found => "{found.team}{found.line}/{found.out_line}").join(" ")
+}
+
+test "one defeat ends a knockout, and winning again doesn't undo it" {
+  expect who_plays_on("A>B C>D A>C") == ""
+  expect who_plays_on("A>B B>C B<A B>D") == "B2/1 B3/1 B4/1"
+  expect who_plays_on("A>B C>D B>D") == "B3/1 D3/2"
+}
+
+test "giving a walkover is a defeat, and getting one is playing on" {
+  expect who_plays_on("A/B B/C") == "B2/1"
+}
+
+test "a draw isn't a defeat, but losing its replay is" {
+  expect who_plays_on("A=B A=B A>B B=C C>B") == "B4/3 B5/3"
+}
+
+test "the back door forgives only a first defeat" {
+  expect who_plays_on("A>B C>D B>D A>B", back_door: 5) == ""
+  expect who_plays_on("A>B C>D B>D A>B B>D", back_door: 5) == "B5/4 D5/3"
+}
+
+test "the back door closes after its last round" {
+  expect who_plays_on("A>B C>D A>C C>B", back_door: 1) == "C4/3"
+  expect who_plays_on("A>B C>D A>C C>B", back_door: 2) == ""
+}
+
+test "a bye can carry a team past the back door" {
+  season = results.Season { ..season_of("A>B", back_door: 1), byes: ["A", "B"] }
+  expect Defeats.follow(Draw.rebuild(season)).standing("B") == :out(1)
+}
