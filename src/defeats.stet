@@ -20,7 +20,7 @@ fn Standing.after_defeat(self, line: Int, gives_second_chance: Bool) -> Standing
   }
 }
 
-pub spec fn lost(draw: Draw, team: Str, at: Int) -> Bool { draw.season.matches[at].loser() == team }
+spec fn lost(draw: Draw, team: Str, at: Int) -> Bool { draw.season.matches[at].loser() == team }
 
 // The team lost the match at `at`, either past the back door or for the second time.
 spec fn is_final_defeat(draw: Draw, team: Str, at: Int) -> Bool {
@@ -30,7 +30,7 @@ spec fn is_final_defeat(draw: Draw, team: Str, at: Int) -> Bool {
 }
 
 // The team had its last permitted defeat before the match at `end`.
-pub spec fn is_out(draw: Draw, team: Str, end: Int) -> Bool {
+spec fn is_out(draw: Draw, team: Str, end: Int) -> Bool {
   any at in 0..end { is_final_defeat(draw, team, at) }
 }
 
@@ -82,4 +82,27 @@ pub fn Defeats.follow(draw: Draw) -> Defeats {
   }
 
   defeats
+}
+
+// These hold however the rounds were worked out.
+pub proof fn defeats_alone_can_decide(draw: Draw, team: Text, at: Size) {
+  require at < draw.season.matches.size
+  require draw.season.matches[at].home == team or draw.season.matches[at].away == team
+
+  // Nobody gets a third chance.
+  claim every second in 0..at {
+    every first in 0..second {
+      if lost(draw, team, first) and lost(draw, team, second) { plays_on(draw, team, at) }
+    }
+  }
+
+  // Nobody gets a second chance in a knockout.
+  claim every first in 0..at {
+    if draw.season.back_door == 0 and lost(draw, team, first) { plays_on(draw, team, at) }
+  }
+
+  // An unbeaten team is never accused.
+  claim if plays_on(draw, team, at) {
+    any first in 0..at { lost(draw, team, first) }
+  }
 }

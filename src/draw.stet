@@ -5,7 +5,7 @@ import ./ties { Tie, group_replays }
 pub type Section = main | second_chance
 
 // `round` is the earliest of its section that the tie can have been played in, counting from 1.
-pub data Place { tie: Tie, section: Section, round: Int }
+pub data Place { tie: Tie, section: Section, round: Int } where round >= 1
 
 // Whether a team that was unbeaten can lose here and stay in.
 pub fn Place.gives_second_chance(self, season: Season) -> Bool {

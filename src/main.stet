@@ -13,6 +13,7 @@ data Options { archive: cli.File }
 
 Options is cli.Cli { archive as "ARCHIVE" }
 
+const exit_flagged: u8 = 1
 const exit_failed: u8 = 2
 const exit_unconfirmed: u8 = 3
 
@@ -45,9 +46,10 @@ fn main() -> u8 {
     return io.report(failure.exit_code, "rebuild-draw: {system.unquoted_line(failure.message)}")
   }
 
-  io.write_stdout(seasons.map(season_report).join("\n")) catch e {
+  reports = seasons.map(season_report)
+  io.write_stdout(reports.map(each => each.text).join("\n")) catch e {
     return io.report(exit_failed, "rebuild-draw: the output is incomplete: {e}")
   }
 
-  0
+  if reports.any(each => each.has_flags) { exit_flagged } else { 0 }
 }

@@ -42,3 +42,13 @@ test "a knockout is listed round by round" with scenarios {
 
   with_archive(knockout, () => { expect run_command("archive") == CommandResult { stdout } })
 }
+
+test "a team that plays on is flagged, even if a later season is sound" with scenarios {
+  with_archive("{knockout}\nKilmore | 0-01 | Ardmore | 0-02\n{knockout}", () => {
+    run = run_command("archive")
+    expect run.exit_code == 1
+    expect run.stdout.contains(
+      "FLAG line 6: Kilmore plays on after its last permitted defeat, at line 4\n"
+    )
+  })
+}

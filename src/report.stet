@@ -1,11 +1,14 @@
 // All that's printed for one season.
 import printf
 import ./draw { Draw, Section }
+import ./flags { Flag, find_flags }
 import ./listing { list_rounds }
 import ./results { Season }
 import ./rounds
 
-pub fn season_report(season: Season) -> Text {
+pub data Report { text: Text, has_flags: Bool }
+
+pub fn season_report(season: Season) -> Report {
   draw = Draw.rebuild(season)
   var lines: List<Text> = [season.title]
   for section in Section.all {
@@ -15,6 +18,14 @@ pub fn season_report(season: Season) -> Text {
     lines += list_rounds(draw, section_rounds)
   }
 
+  found = find_flags(draw)
+  lines += flag_lines(found)
+
   // Names come from the archive, so they mustn't be able to control the terminal.
-  lines.map(line => "{printf.replace_control_chars(line)}\n").join("")
+  text = lines.map(line => "{printf.replace_control_chars(line)}\n").join("")
+  Report { text, has_flags: not found.is_empty() }
+}
+
+fn flag_lines(found: [Flag]) -> List<Text> {
+  found.map(flag => "FLAG line {flag.line}: {flag.misfit.message()}")
 }
