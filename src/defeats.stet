@@ -1,6 +1,6 @@
 // Follows each team's defeats, to find who's out and who plays on regardless.
 import ./draw { Draw }
-import ./results { Side }
+import ./results { Season, Side }
 
 // Each line is that of the defeat which left the team in this state.
 pub type Standing = unbeaten | on_second_chance(line: Int) | out(line: Int)
@@ -11,6 +11,15 @@ pub data PlayedOn { line: Int, team: Text, out_line: Int }
 pub type Defeats { standings: Map<Text, Standing>, pub readonly played_on: List<PlayedOn> }
 
 pub fn Defeats.standing(self, team: Str) -> Standing { @standings.get(team) else :unbeaten }
+
+pub fn Defeats.still_in(self, season: Season) -> List<Text> {
+  season.teams().filter(team => @standing(team) is not :out(_))
+}
+
+pub fn Defeats.champion(self, season: Season) -> Text? {
+  [team] = @still_in(season) else return none
+  team
+}
 
 fn Standing.after_defeat(self, line: Int, gives_second_chance: Bool) -> Standing {
   match self {

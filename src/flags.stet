@@ -1,8 +1,16 @@
 // Finds the results that don't fit a season's stated structure.
 import ./defeats { Defeats, plays_on }
 import ./draw { Draw }
+import ./results { Season, Side }
 
-pub type Misfit = | played_on(team: Text, out_line: Int)
+pub type Misfit =
+  | played_on(team: Text, out_line: Int)
+  | never_replayed(home: Text, away: Text)
+  | played_before_replay(team: Text, draw_line: Int)
+  | unused_second_chance(team: Text)
+  | extra_round(round: Int, most: Int)
+  | wrong_team_count(stated: Int, found: Int)
+  | no_champion(still_in: List<Text>)
 
 pub data Flag { line: Int, misfit: Misfit }
 
@@ -10,6 +18,14 @@ pub fn Misfit.message(self) -> Text {
   match self {
     :played_on(team, out_line) =>
       "{team} plays on after its last permitted defeat, at line {out_line}"
+    :never_replayed(home, away) => "the draw between {home} and {away} is never replayed"
+    :played_before_replay(team, draw_line) =>
+      "{team} plays another team before replaying its draw at line {draw_line}"
+    :unused_second_chance(team) => "{team} has a second chance, but never plays again"
+    :extra_round(round, most) => "this would be round {round}, but the structure allows only {most}"
+    :wrong_team_count(stated, found) => "the season states {stated} teams, but names {found}"
+    :no_champion([]) => "there's no champion, since no team is left in"
+    :no_champion(still_in) => "there's no champion, since these are still in: {still_in.join(", ")}"
   }
 }
 
@@ -36,8 +52,102 @@ pub fn find_flags(draw: Draw) -> List<Flag> {
   }
 
   followed = Defeats.follow(draw)
-  followed.played_on.map(found => Flag {
+  played_on = followed.played_on.map(found => Flag {
     line: found.line,
     misfit: :played_on(found.team, found.out_line),
   })
+
+  (played_on + other_flags(draw, followed)).sorted_by(flag => flag.line)
+}
+
+fn other_flags(draw: Draw, followed: Defeats) -> List<Flag> {
+  claim every flag in result { flag.misfit is not :played_on(_, _) }
+
+  season_flags(draw.season, followed)
+    + skipped_replays(draw)
+    + missing_replays(draw)
+    + unused_second_chances(draw.season, followed)
+    + extra_rounds(draw)
+}
+
+fn season_flags(season: Season, followed: Defeats) -> List<Flag> {
+  var flags = List<Flag>()
+  found = season.teams().size
+  if found != season.team_count {
+    flags.push(Flag { line: season.line, misfit: :wrong_team_count(season.team_count, found) })
+  }
+
+  if followed.champion(season) is none {
+    flags.push(Flag { line: season.line, misfit: :no_champion(followed.still_in(season)) })
+  }
+
+  flags
+}
+
+// After a draw, each team's next match should be the replay.
+fn skipped_replays(draw: Draw) -> List<Flag> {
+  var flags = List<Flag>(), just_drew = Map<Text, Size>()
+  for at, game in draw.season.matches {
+    for side in Side.all {
+      team = game.team(side)
+      if just_drew.swap_remove(team) is some(drawn) and draw.place_of[drawn] != draw.place_of[at] {
+        draw_line = draw.season.matches[drawn].line
+        flags.push(Flag { line: game.line, misfit: :played_before_replay(team, draw_line) })
+      }
+
+      if game.is_drawn() { just_drew[team] = at }
+    }
+  }
+
+  flags
+}
+
+fn missing_replays(draw: Draw) -> List<Flag> {
+  var flags = List<Flag>()
+  for place in draw.places {
+    game = place.tie.last_match()
+    if game.is_drawn() {
+      flags.push(Flag { line: game.line, misfit: :never_replayed(game.home, game.away) })
+    }
+  }
+
+  flags
+}
+
+fn unused_second_chances(season: Season, followed: Defeats) -> List<Flag> {
+  var flags = List<Flag>(), last_lines = Map<Text, Int>()
+  for game in season.matches {
+    for side in Side.all { last_lines[game.team(side)] = game.line }
+  }
+
+  for team, line in last_lines {
+    if followed.standing(team) == :on_second_chance(line) {
+      flags.push(Flag { line, misfit: :unused_second_chance(team) })
+    }
+  }
+
+  flags
+}
+
+fn extra_rounds(draw: Draw) -> List<Flag> {
+  var flags = List<Flag>()
+  most = most_rounds(draw.season)
+  for place in draw.places {
+    if place.section == :main and place.round > most {
+      flags.push(Flag { line: place.tie.matches[0].line, misfit: :extra_round(place.round, most) })
+    }
+  }
+
+  flags
+}
+
+// Every team may still be in when the back door closes, and each later round halves them.
+fn most_rounds(season: Season) -> Int {
+  var rounds: Int = season.back_door, teams: Int = season.team_count
+  while teams > 1 {
+    teams = teams.ceil_div(2)
+    rounds += 1
+  }
+
+  rounds
 }

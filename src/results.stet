@@ -20,6 +20,17 @@ pub data Season {
   matches: List<Match> = [],
 }
 
+// Every team that the season names, once each.
+pub fn Season.teams(self) -> List<Text> {
+  var teams = Set.of(@byes)
+  for game in @matches {
+    teams.add(game.home)
+    teams.add(game.away)
+  }
+
+  teams.keys()
+}
+
 pub Score is Shown {
   fn text(self) -> Text { "{@goals}-{@points.zero_pad(2)}" }
 }

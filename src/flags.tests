@@ -1,0 +1,63 @@
+import ./helpers { season_of }
+
+fn flags_of(season: Season) -> List<Text> {
+  find_flags(Draw.rebuild(season)).map(flag => "{flag.line}: {flag.misfit.message()}")
+}
+
+test "a season that fits has no flags" {
+  expect flags_of(season_of("A=B C/D B=A A>B C>E A<C")).is_empty()
+  expect flags_of(season_of("A>B C>D B>D B>C B>A", back_door: 1)).is_empty()
+}
+
+test "an unbeaten finalist has a second chance if the back door is still open" {
+  expect flags_of(season_of("A>B C>D A>C B>D C>B C>A A>C", back_door: 3)).is_empty()
+  expect flags_of(season_of("A>B C>D A>C B>D C>B C>A A<C", back_door: 2))
+    == ["7: A plays on after its last permitted defeat, at line 6"]
+}
+
+test "a team that's out can't be champion" {
+  expect flags_of(season_of("A>B A>C B>A", back_door: 0)) == [
+    "0: there's no champion, since no team is left in",
+    "3: B plays on after its last permitted defeat, at line 1",
+    "3: this would be round 3, but the structure allows only 2",
+  ]
+}
+
+test "a missing replay" {
+  expect flags_of(season_of("A=B C>D A>C")) == [
+    "0: there's no champion, since these are still in: A, B",
+    "1: the draw between A and B is never replayed",
+    "3: A plays another team before replaying its draw at line 1",
+  ]
+}
+
+test "a replay that comes too late" {
+  expect flags_of(season_of("A=B C>D A<C A>B")) == [
+    "3: A plays another team before replaying its draw at line 1",
+    "4: A plays on after its last permitted defeat, at line 3",
+  ]
+}
+
+test "a knockout that's stated to have a back door" {
+  expect flags_of(season_of("A>B C>D A>C", back_door: 1)) == [
+    "0: there's no champion, since these are still in: A, B, D",
+    "1: B has a second chance, but never plays again",
+    "2: D has a second chance, but never plays again",
+  ]
+}
+
+test "one team that takes on each of the others in turn" {
+  expect flags_of(season_of("A>B A>C A>D"))
+    == ["3: this would be round 3, but the structure allows only 2"]
+}
+
+test "too few or too many teams" {
+  stated = each(3, 5)
+  expect flags_of(Season { ..season_of("A>B C>D A>C"), team_count: stated })
+    == ["0: the season states {stated} teams, but names 4"]
+}
+
+test "a team with a bye that never plays" {
+  expect flags_of(Season { ..season_of("A>B"), team_count: 3, byes: ["C"] })
+    == ["0: there's no champion, since these are still in: C, A"]
+}
