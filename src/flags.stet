@@ -1,10 +1,11 @@
 // Finds the results that don't fit a season's stated structure.
 import ./defeats { Defeats, plays_on }
 import ./draw { Draw }
-import ./results { Season, Side }
+import ./results { Match, Season, Side }
 
 pub type Misfit =
   | played_on(team: Text, out_line: Int)
+  | played_itself(team: Text)
   | never_replayed(home: Text, away: Text)
   | played_before_replay(team: Text, draw_line: Int)
   | unused_second_chance(team: Text)
@@ -18,6 +19,7 @@ pub fn Misfit.message(self) -> Text {
   match self {
     :played_on(team, out_line) =>
       "{team} plays on after its last permitted defeat, at line {out_line}"
+    :played_itself(team) => "{team} is listed against itself, so the match is left out"
     :never_replayed(home, away) => "the draw between {home} and {away} is never replayed"
     :played_before_replay(team, draw_line) =>
       "{team} plays another team before replaying its draw at line {draw_line}"
@@ -36,7 +38,7 @@ spec fn is_flagged(flags: [Flag], team: Str, line: Int) -> Bool {
 }
 
 // The flags are in order of their lines.
-pub fn find_flags(draw: Draw) -> List<Flag> {
+pub fn find_flags(draw: Draw, self_matches: [Match]) -> List<Flag> {
   // A team is flagged at every match that it plays after its last permitted defeat, and at no
   // other.
   claim every at, game in draw.season.matches {
@@ -57,10 +59,10 @@ pub fn find_flags(draw: Draw) -> List<Flag> {
     misfit: :played_on(found.team, found.out_line),
   })
 
-  (played_on + other_flags(draw, followed)).sorted_by(flag => flag.line)
+  (played_on + other_flags(draw, followed, self_matches)).sorted_by(flag => flag.line)
 }
 
-fn other_flags(draw: Draw, followed: Defeats) -> List<Flag> {
+fn other_flags(draw: Draw, followed: Defeats, self_matches: [Match]) -> List<Flag> {
   claim every flag in result { flag.misfit is not :played_on(_, _) }
 
   season_flags(draw.season, followed)
@@ -68,6 +70,7 @@ fn other_flags(draw: Draw, followed: Defeats) -> List<Flag> {
     + missing_replays(draw)
     + unused_second_chances(draw.season, followed)
     + extra_rounds(draw)
+    + self_matches.map(game => Flag { line: game.line, misfit: :played_itself(game.home) })
 }
 
 fn season_flags(season: Season, followed: Defeats) -> List<Flag> {

@@ -52,3 +52,13 @@ test "a team that plays on is flagged, even if a later season is sound" with sce
     )
   })
 }
+
+test "a team can't play on under another spelling, or against itself" with scenarios {
+  with_archive("{knockout}\nKILMORE | 0-01 | Ardmore | 0-02\nGlenroe | w/o | glenroe | scr", () => {
+    stdout = run_command("archive").stdout
+    expect stdout.contains("FLAG line 6: Kilmore plays on")
+    expect stdout.contains(
+      "FLAG line 7: Glenroe is listed against itself, so the match is left out\n"
+    )
+  })
+}

@@ -3,13 +3,15 @@ import printf
 import ./draw { Draw, Section }
 import ./flags { Flag, find_flags }
 import ./listing { list_rounds }
+import ./names
 import ./results { Season }
 import ./rounds
 
 pub data Report { text: Text, has_flags: Bool }
 
 pub fn season_report(season: Season) -> Report {
-  draw = Draw.rebuild(season)
+  tidied = names.tidy(season)
+  draw = Draw.rebuild(tidied.season)
   var lines: List<Text> = [season.title]
   for section in Section.all {
     section_rounds = rounds.arrange(draw, section)
@@ -18,7 +20,7 @@ pub fn season_report(season: Season) -> Report {
     lines += list_rounds(draw, section_rounds)
   }
 
-  found = find_flags(draw)
+  found = find_flags(draw, tidied.self_matches)
   lines += flag_lines(found)
 
   // Names come from the archive, so they mustn't be able to control the terminal.
