@@ -1,11 +1,22 @@
 // Rebuilds a season's draw, by following each team from one tie to its next.
-import ./results { Season }
+import ./results { Season, Side }
 import ./ties { Tie, group_replays }
 
 pub type Section = main | second_chance
 
 // `round` is the earliest of its section that the tie can have been played in, counting from 1.
-pub data Place { tie: Tie, section: Section, round: Int } where round >= 1
+pub data Place {
+  tie: Tie,
+  section: Section,
+  round: Int,
+  home_previous: Size?,
+  away_previous: Size?,
+} where round >= 1
+
+// The index of the place where this side's team last played, if it has played.
+pub fn Place.previous(self, side: Side) -> Size? {
+  if side is :home { @home_previous } else { @away_previous }
+}
 
 // Whether a team that was unbeaten can lose here and stay in.
 pub fn Place.gives_second_chance(self, season: Season) -> Bool {
@@ -26,6 +37,18 @@ pub fn Draw.rebuild(season: Season) -> Draw {
   Draw { season, places: place_ties(season, grouping.ties), place_of: grouping.tie_of }
 }
 
+// The place that leads to this side in a bracket, which is one that its team won in the same
+// section.
+pub fn Draw.feeder(self, place: Place, side: Side) -> Size? {
+  index = try place.previous(side)
+  previous = @places[index]
+  if previous.section == place.section and previous.tie.winner() == place.tie.team(side) {
+    index
+  } else {
+    none
+  }
+}
+
 fn place_ties(season: Season, all_ties: [Tie]) -> List<Place> {
   claim result.map(place => place.tie) == all_ties
 
@@ -35,37 +58,49 @@ fn place_ties(season: Season, all_ties: [Tie]) -> List<Place> {
     home = progress.get(tie.team(:home)) else Progress {}
     away = progress.get(tie.team(:away)) else Progress {}
     place = place_between(tie, home, away)
-    progress[tie.team(:home)] = home.after(place, tie.team(:home), season)
-    progress[tie.team(:away)] = away.after(place, tie.team(:away), season)
+    for side in Side.all {
+      team = tie.team(side)
+      drops = tie.loser() == team and place.gives_second_chance(season)
+      progress.get_or_insert(team, Progress {}).pass_through(place, places.size, drops)
+    }
+
     places.push(place)
   }
 
   places
 }
 
-// The section that a team is in, and the last round that it reached in each.
-type Progress { section: Section = :main, main_round: Int = 0, second_chance_round: Int = 0 }
+// A team's latest place, the section that it's in now, and the last round that it reached in each.
+type Progress {
+  place: Size? = none,
+  section: Section = :main,
+  main_round: Int = 0,
+  second_chance_round: Int = 0,
+}
 
 // A beaten team comes back into the main draw when it meets a team that's still there.
 fn place_between(tie: Tie, home: Progress, away: Progress) -> Place {
-  if home.section == :second_chance and away.section == :second_chance {
-    round = max(home.second_chance_round, away.second_chance_round) + 1
-    Place { tie, section: :second_chance, round }
+  (section, last_round) = if home.section == :second_chance and away.section == :second_chance {
+    (Section.second_chance, max(home.second_chance_round, away.second_chance_round))
   } else {
-    Place { tie, section: :main, round: max(home.main_round, away.main_round) + 1 }
+    (Section.main, max(home.main_round, away.main_round))
+  }
+
+  Place {
+    tie,
+    section,
+    round: last_round + 1,
+    home_previous: home.place,
+    away_previous: away.place,
   }
 }
 
-fn Progress.after(self, place: Place, team: Str, season: Season) -> Progress {
+// `drops` says that the team lost there with a second chance.
+fn Progress.pass_through(edit self, place: Place, index: Size, drops: Bool) {
+  @place = index
+  @section = if drops { :second_chance } else { place.section }
   match place.section {
-    :second_chance => Progress { ..self, second_chance_round: place.round }
-    :main => {
-      drops = place.tie.loser() == team and place.gives_second_chance(season)
-      Progress {
-        ..self,
-        section: if drops { :second_chance } else { :main },
-        main_round: place.round,
-      }
-    }
+    :main => @main_round = place.round
+    :second_chance => @second_chance_round = place.round
   }
 }

@@ -30,13 +30,16 @@ const knockout = """
 test "a knockout is listed round by round" with scenarios {
   stdout = """
     1998 Senior
+    4 teams, knockout
 
-    Round 1
+    Semi-finals
       [1] Ballybeg 1-12 drew with Kilmore 0-15
           Replay: Ballybeg 2-08 beat Kilmore 0-10
       [2] Ardmore had a walkover from Glenroe
-    Round 2
+    Final
       [3] Ardmore 3-01 beat Ballybeg 0-09
+
+    Champions: Ardmore
 
     """
 
