@@ -1,4 +1,4 @@
-// rebuild-draw ARCHIVE
+// rebuild-draw [--list] ARCHIVE
 import cli
 import glue
 import io
@@ -9,7 +9,10 @@ import ./report { season_report }
 import ./results { Season }
 
 // Rebuilds each championship's bracket from its results, and flags those that don't fit.
-data Options { archive: cli.File }
+data Options {
+  archive: cli.File,
+  list: Bool,  // list the rounds one below another, which suits a narrow screen
+}
 
 Options is cli.Cli { archive as "ARCHIVE" }
 
@@ -46,7 +49,7 @@ fn main() -> u8 {
     return io.report(failure.exit_code, "rebuild-draw: {system.unquoted_line(failure.message)}")
   }
 
-  reports = seasons.map(season_report)
+  reports = seasons.map(season => season_report(season, as_list: options.list))
   io.write_stdout(reports.map(each => each.text).join("\n")) catch e {
     return io.report(exit_failed, "rebuild-draw: the output is incomplete: {e}")
   }

@@ -43,7 +43,9 @@ test "a knockout is listed round by round" with scenarios {
 
     """
 
-  with_archive(knockout, () => { expect run_command("archive") == CommandResult { stdout } })
+  with_archive(knockout, () => {
+    expect run_command("--list archive") == CommandResult { stdout }
+  })
 }
 
 test "a team that plays on is flagged, even if a later season is sound" with scenarios {

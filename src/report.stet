@@ -1,5 +1,6 @@
 // All that's printed for one season.
 import printf
+import ./bracket { draw_bracket }
 import ./defeats { Defeats }
 import ./draw { Draw, Section }
 import ./flags { Flag, find_flags }
@@ -8,9 +9,13 @@ import ./names
 import ./results { Season }
 import ./rounds
 
+// Results that aren't really a championship, such as a league's, can chain into hundreds of rounds.
+// A bracket of those would be too wide to read, so they're listed instead.
+const max_bracket_rounds = 12
+
 pub data Report { text: Text, has_flags: Bool }
 
-pub fn season_report(season: Season) -> Report {
+pub fn season_report(season: Season, as_list: Bool) -> Report {
   tidied = names.tidy(season)
   draw = Draw.rebuild(tidied.season)
   champion = Defeats.follow(draw).champion(draw.season)
@@ -19,7 +24,11 @@ pub fn season_report(season: Season) -> Report {
     section_rounds = rounds.arrange(draw, section, has_champion: champion is not none)
     if section_rounds.is_empty() { continue }
     lines.push("")
-    lines += list_rounds(draw, section_rounds)
+    lines += if as_list or section_rounds.size > max_bracket_rounds {
+      list_rounds(draw, section_rounds)
+    } else {
+      draw_bracket(draw, section_rounds)
+    }
   }
 
   lines.push("")

@@ -1,0 +1,11 @@
+import ./helpers { season_of }
+
+test "too many rounds for a bracket are listed" {
+  expect season_report(season_of("A>B ".repeat(12)), as_list: false).text.contains("[12] ├─ A")
+  expect season_report(season_of("A>B ".repeat(13)), as_list: false).text
+    .contains("[13] A 1-00 beat B 0-02")
+}
+
+test "a name can't send an escape to the terminal" {
+  expect not season_report(season_of("\x1b>B"), as_list: each(false, true)).text.contains("\x1b")
+}
