@@ -57,7 +57,7 @@ fn place_ties(season: Season, all_ties: [Tie]) -> List<Place> {
   for tie in all_ties {
     home = progress.get(tie.team(:home)) else Progress {}
     away = progress.get(tie.team(:away)) else Progress {}
-    place = place_between(tie, home, away)
+    place = place_between(tie, home, away, season)
     for side in Side.all {
       team = tie.team(side)
       drops = tie.loser() == team and place.gives_second_chance(season)
@@ -78,12 +78,15 @@ type Progress {
   second_chance_round: Int = 0,
 }
 
-// A beaten team comes back into the main draw when it meets a team that's still there.
-fn place_between(tie: Tie, home: Progress, away: Progress) -> Place {
-  (section, last_round) = if home.section == :second_chance and away.section == :second_chance {
-    (Section.second_chance, max(home.second_chance_round, away.second_chance_round))
-  } else {
-    (Section.main, max(home.main_round, away.main_round))
+// A beaten team comes back into the main draw when it meets a team that's still there. That's after
+// the rounds that feed the back door, even if its opponent had a bye in the last of them.
+fn place_between(tie: Tie, home: Progress, away: Progress, season: Season) -> Place {
+  main_round = max(home.main_round, away.main_round)
+  (section, last_round) = match (home.section, away.section) {
+    (:main, :main) => (Section.main, main_round)
+    (:second_chance, :second_chance) =>
+      (Section.second_chance, max(home.second_chance_round, away.second_chance_round))
+    else => (Section.main, max(main_round, min(season.back_door, season.knockout_rounds())))
   }
 
   Place {

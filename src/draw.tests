@@ -33,3 +33,8 @@ test "a later round's loser joins the second-chance rounds" {
 test "a knockout has no second-chance rounds, even if its losers meet" {
   expect rounds_of(season_of("A>B C>D B>D")) == "1 1 2"
 }
+
+test "a returning team meets one that had a bye in round 2 in round 3" {
+  season = season_of("A>B C>D E>F A>C B>D C>F B>E", back_door: 2)
+  expect rounds_of(season) == "1 1 1 2 s1 s1 3"
+}

@@ -134,7 +134,9 @@ fn unused_second_chances(season: Season, followed: Defeats) -> List<Flag> {
 
 fn extra_rounds(draw: Draw) -> List<Flag> {
   var flags = List<Flag>()
-  most = most_rounds(draw.season)
+
+  // Every team may still be in when the back door closes.
+  most = draw.season.back_door + draw.season.knockout_rounds()
   for place in draw.places {
     if place.section == :main and place.round > most {
       flags.push(Flag { line: place.tie.matches[0].line, misfit: :extra_round(place.round, most) })
@@ -142,15 +144,4 @@ fn extra_rounds(draw: Draw) -> List<Flag> {
   }
 
   flags
-}
-
-// Every team may still be in when the back door closes, and each later round halves them.
-fn most_rounds(season: Season) -> Int {
-  var rounds: Int = season.back_door, teams: Int = season.team_count
-  while teams > 1 {
-    teams = teams.ceil_div(2)
-    rounds += 1
-  }
-
-  rounds
 }

@@ -31,6 +31,17 @@ pub fn Season.teams(self) -> List<Text> {
   teams.keys()
 }
 
+// How many rounds a straight knockout of the stated teams takes.
+pub fn Season.knockout_rounds(self) -> Int {
+  var rounds = 0, teams: Int = @team_count
+  while teams > 1 {
+    teams = teams.ceil_div(2)
+    rounds += 1
+  }
+
+  rounds
+}
+
 pub Score is Shown {
   fn text(self) -> Text { "{@goals}-{@points.zero_pad(2)}" }
 }

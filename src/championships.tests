@@ -1,0 +1,161 @@
+// Runs whole championships as a county board would, forgets their rounds, and rebuilds them.
+import random
+import ./defeats { Defeats }
+import ./draw { Draw }
+import ./flags { find_flags }
+import ./report { season_report }
+import ./results { Match, Outcome, Score, Season, Side }
+
+type TeamCount = Int where 2 <= it <= 33
+type BackDoor = Int where 0 <= it <= 7
+
+// What the board knows about a tie. `main_round` is none in the second-chance rounds.
+type Fixture { main_round: Int?, winner: Text, lines: List<Int> }
+
+type Board {
+  rng: random.Rng,
+  season: Season,
+  fixtures: List<Fixture> = [],
+  beaten: Set<Text> = Set(),
+  main: List<Text>,
+  second_chance: List<Text> = [],
+}
+
+fn hold_championship(team_count: TeamCount, back_door: BackDoor, seed: u32) -> Board {
+  season = Season { line: 0, title: "Senior", team_count, back_door }
+  var board = Board { rng: random.new(seed), season, main: List.filled_by(team_count, n => "T{n}") }
+  var round = 0
+  while board.main.size + board.second_chance.size > 1 {
+    round += 1
+    board.play_main_round(round)
+    board.play_second_chance_round()
+  }
+
+  board
+}
+
+fn Board.play_main_round(edit self, round: Int) {
+  @rng.shuffle(edit @main)
+  var pairs = List<(Text, Text)>()
+  if round > @season.back_door or @main.size == 1 {
+    while @second_chance.size > @main.size { @play_second_chance_round() }
+    while @second_chance.pop() is some(returning) { pairs.push((returning, @main.remove(0))) }
+  }
+
+  pairs += pair_off(edit @main)
+  if round == 1 { @season.byes = @main }
+  for (a, b) in pairs {
+    (winner, loser) = if @rng.below(2) == 0 { (a, b) } else { (b, a) }
+    @play_tie(winner, loser, round)
+    @main.push(winner)
+    if @beaten.add(loser) and round <= @season.back_door { @second_chance.push(loser) }
+  }
+}
+
+fn Board.play_second_chance_round(edit self) {
+  @rng.shuffle(edit @second_chance)
+  for (winner, loser) in pair_off(edit @second_chance) {
+    @play_tie(winner, loser, none)
+    @second_chance.push(winner)
+  }
+}
+
+// Leaves an odd team in the list.
+fn pair_off(edit teams: List<Text>) -> List<(Text, Text)> {
+  var pairs = List<(Text, Text)>()
+  while teams.size >= 2 { pairs.push((teams.remove(0), teams.remove(0))) }
+  pairs
+}
+
+fn Board.play_tie(edit self, winner: Str, loser: Str, main_round: Int?) {
+  var lines = List<Int>()
+  draws = @rng.below(3)
+  for played in 0..=draws {
+    side: Side = if @rng.below(2) == 0 { :home } else { :away }
+    (home, away) = if side is :home { (winner, loser) } else { (loser, winner) }
+    outcome = if played < draws {
+      score_for(none)
+    } else if @rng.below(5) == 0 {
+      :walkover(side)
+    } else {
+      score_for(side)
+    }
+
+    line = @season.matches.size + 1
+    @season.matches.push(Match { line, home, away, outcome })
+    lines.push(line)
+  }
+
+  @fixtures.push(Fixture { main_round, winner, lines })
+}
+
+fn score_for(winner: Side?) -> Outcome {
+  points = match winner {
+    some(:home) => 8
+    none => 9
+    some(:away) => 10
+  }
+
+  :played(Score { goals: 2, points: 3 }, Score { goals: 0, points })
+}
+
+test "a sound championship is rebuilt as it was held, with no flags" (
+  team_count: TeamCount,
+  back_door: BackDoor,
+  seed: u32,
+) {
+  board = hold_championship(team_count, back_door, seed)
+  rebuilt = Draw.rebuild(board.season)
+  expect rebuilt.places.size == board.fixtures.size
+  for index, place in rebuilt.places {
+    fixture = board.fixtures[index]
+    expect place.tie.matches.map(game => game.line) == fixture.lines
+    expect place.tie.winner() == fixture.winner
+    expect fixture.main_round == if place.section == :main { some(place.round) } else { none }
+  }
+
+  expect find_flags(rebuilt, []).is_empty()
+  expect Defeats.follow(rebuilt).champion(board.season) == board.main[0]
+}
+
+test "any beaten team that challenges the champions is flagged" (
+  team_count: TeamCount,
+  back_door: BackDoor,
+  seed: u32,
+) {
+  board = hold_championship(team_count, back_door, seed)
+  line = board.season.matches.size + 1
+  for team in board.beaten {
+    if team == board.main[0] { continue }
+    challenge = Match { line, home: team, away: board.main[0], outcome: score_for(:home) }
+    found = find_flags(
+      Draw.rebuild(Season { ..board.season, matches: board.season.matches + [challenge] }),
+      [],
+    )
+    expect found.any(
+      flag => flag.line == line and flag.misfit is :played_on(named, _) and named == team
+    )
+  }
+}
+
+type Club = ardmore | ballybeg | glenroe | kilmore | rathduff
+
+test "however jumbled the results, each score is printed once" (
+  games: List<(Club, Club, Side?)>,
+  back_door: BackDoor,
+  as_list: Bool,
+) {
+  var season = Season { line: 0, title: "Senior", team_count: 5, back_door }
+  for index, (home, away, winner) in games {
+    season.matches.push(Match {
+      line: index + 1,
+      home: home.name,
+      away: away.name,
+      outcome: score_for(winner),
+    })
+  }
+
+  text = season_report(season, as_list).text
+  expect text.count("2-03") == games.count(game => game.0 != game.1)
+  expect text.count("against itself") == games.count(game => game.0 == game.1)
+}
