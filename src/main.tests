@@ -1,5 +1,6 @@
 // These tests run the whole command on a simulated machine.
 import server/scenarios { CommandResult, run_command }
+import ./old_reader { OldReader, Refused }
 
 fn with_archive(archive: Str, scene: fn()) {
   scenarios.run(main, autostart: false, files: [("archive", archive)], scene)
@@ -65,5 +66,21 @@ test "a team can't play on under another spelling, or against itself" with scena
     expect stdout.contains(
       "FLAG line 7: Glenroe is listed against itself, so the match is left out\n"
     )
+  })
+}
+
+test "no bracket is printed if the old reader disagrees" with scenarios {
+  OldReader.read_archive.answer_next(Refused { line: 2 })
+  with_archive(knockout, () => {
+    stderr = "rebuild-draw: the readers disagree: only the old reader refuses line 2\n"
+    expect run_command("archive") == CommandResult { exit_code: 3, stderr }
+  })
+}
+
+test "no bracket is printed if the old reader breaks" with scenarios {
+  OldReader.read_archive.answer_next(glue.LibraryError { message: "MemoryError" })
+  with_archive(knockout, () => {
+    stderr = "rebuild-draw: the old reader failed: MemoryError\n"
+    expect run_command("archive") == CommandResult { exit_code: 3, stderr }
   })
 }

@@ -1,0 +1,62 @@
+#!/usr/bin/env python3
+"""Runs the built program, $PROGRAM, on the sample and on archives that the old module stores."""
+
+import os
+import pathlib
+import subprocess
+import sys
+import tempfile
+import unittest
+
+PROJECT = pathlib.Path(__file__).resolve().parent.parent
+sys.dont_write_bytecode = True
+sys.path.insert(0, str(PROJECT / "legacy"))
+from results_archive import Match, Score, Season, store
+
+
+def run(path):
+    return subprocess.run([os.environ["PROGRAM"], path], capture_output=True, encoding="utf-8")
+
+
+def knockout(team_count):
+    """Makes a season in which every tie goes to a replay."""
+    teams = ["Club %d" % number for number in range(team_count)]
+    matches = []
+    while len(teams) > 1:
+        winner, loser = teams.pop(0), teams.pop(0)
+        matches.append(Match(winner, Score(1, 7), loser, Score(0, 10)))
+        matches.append(Match(loser, Score(0, 11), winner, Score(4, 0)))
+        teams.append(winner)
+    return Season("Senior", team_count, 0, [], matches)
+
+
+class CommandTest(unittest.TestCase):
+    def run_on(self, seasons):
+        path = pathlib.Path(self.enterContext(tempfile.TemporaryDirectory(dir="."))) / "archive"
+        for season in seasons:
+            store(path, season)
+        return run(path)
+
+    def test_the_sample(self):
+        result = run(PROJECT / "samples" / "county.txt")
+        self.assertEqual(result.stdout, (PROJECT / "samples" / "county.expected").read_text("utf-8"))
+        self.assertEqual((result.returncode, result.stderr), (1, ""))
+
+    def test_ten_grades_for_150_years(self):
+        result = self.run_on([knockout(32)] * 1500)
+        self.assertEqual((result.returncode, result.stdout.count("Champions: ")), (0, 1500))
+
+    def test_the_most_teams_that_a_season_can_state(self):
+        result = self.run_on([knockout(9999)])
+        self.assertEqual((result.returncode, result.stdout.count("Replay: ")), (0, 9998))
+
+    def test_the_largest_bracket_that_is_drawn(self):
+        result = self.run_on([knockout(4096)])
+        self.assertEqual((result.returncode, result.stdout.count("├")), (0, 4095))
+
+    def test_a_team_that_never_stops_playing_on(self):
+        result = self.run_on([Season("Senior", 2, 0, [], [Match("A", Score(1, 0), "B", Score(0, 2))] * 50000)])
+        self.assertEqual((result.returncode, result.stdout.count("B plays on")), (1, 49999))
+
+
+unittest.main()
