@@ -84,3 +84,225 @@ test "no bracket is printed if the old reader breaks" with scenarios {
     expect run_command("archive") == CommandResult { exit_code: 3, stderr }
   })
 }
+
+test "the only team left in isn't champion if it never played in the last round" with scenarios {
+  archive = """
+    SEASON | 1956 Senior | 4 teams | knockout
+    Ballybeg | 1-08 | Kilmore | 0-09
+    Glenroe | 2-06 | Ardmore | 0-07
+    Kilmore | 1-10 | Glenroe | 0-08
+    """
+
+  stdout = """
+    1956 Senior
+    4 teams, knockout
+
+    Round 1           Round 2
+    Ballybeg 1-08 ─┐
+               [1] ├─ Ballybeg
+    Kilmore  0-09 ─┘
+
+                      Kilmore (lost 1) 1-10 ─┐
+                                         [3] ├─ Kilmore
+    Glenroe  2-06 ─┐                         │
+               [2] ├─ Glenroe          0-08 ─┘
+    Ardmore  0-07 ─┘
+
+    FLAG line 1: there's no champion, since Ballybeg is the only team left in but didn't win in the last round
+    FLAG line 4: Kilmore plays on after its last permitted defeat, at line 2
+
+    """
+
+  with_archive(archive, () => {
+    expect run_command("archive") == CommandResult { exit_code: 1, stdout }
+  })
+}
+
+test "a win in the last second-chance round doesn't make a champion" with scenarios {
+  archive = """
+    SEASON | 2005 Senior | 4 teams | back door 1
+    Ballybeg | 1-08 | Kilmore | 0-09
+    Glenroe | 2-06 | Ardmore | 0-07
+    Kilmore | 0-12 | Ardmore | 1-08
+    Ardmore | 2-09 | Ballybeg | 0-11
+    Glenroe | 0-10 | Ardmore | 1-09
+    """
+
+  stdout = """
+    2005 Senior
+    4 teams, with a second chance for those beaten in round 1
+
+    Round 1
+      [1] Ballybeg 1-08 beat Kilmore 0-09
+      [2] Glenroe 2-06 beat Ardmore 0-07
+    Round 2
+      [4] Ardmore 2-09 beat Ballybeg 0-11
+    Round 3
+      [5] Ardmore 1-09 beat Glenroe 0-10
+
+    Second-chance round 1
+      [3] Kilmore 0-12 beat Ardmore 1-08
+
+    FLAG line 1: there's no champion, since Kilmore is the only team left in but didn't win in the last round
+    FLAG line 5: Ardmore plays on after its last permitted defeat, at line 4
+    FLAG line 6: Ardmore plays on after its last permitted defeat, at line 4
+
+    """
+
+  with_archive(archive, () => {
+    expect run_command("--list archive") == CommandResult { exit_code: 1, stdout }
+  })
+}
+
+test "a drawn last round makes no champion, which is flagged after the team count" with scenarios {
+  archive = """
+    SEASON | 1957 Senior | 5 teams | knockout
+    Ballybeg | 1-08 | Kilmore | 0-09
+    Glenroe | 2-06 | Ardmore | 0-07
+    Kilmore | 1-10 | Glenroe | 0-08
+    Ballybeg | 1-07 | Kilmore | 0-10
+    """
+
+  stdout = """
+    1957 Senior
+    5 teams, knockout
+
+    Round 1
+      [2] Glenroe 2-06 beat Ardmore 0-07
+    Round 2
+      [1] Ballybeg 1-08 beat Kilmore 0-09
+      [3] Kilmore 1-10 beat Glenroe 0-08
+    Round 3
+      [4] Ballybeg 1-07 drew with Kilmore 0-10
+
+    FLAG line 1: the season states 5 teams, but names 4
+    FLAG line 1: there's no champion, since Ballybeg is the only team left in but didn't win in the last round
+    FLAG line 4: Kilmore plays on after its last permitted defeat, at line 2
+    FLAG line 5: Kilmore plays on after its last permitted defeat, at line 2
+    FLAG line 5: the draw between Ballybeg and Kilmore is never replayed
+
+    """
+
+  with_archive(archive, () => {
+    expect run_command("--list archive") == CommandResult { exit_code: 1, stdout }
+  })
+}
+
+test "a walkover in the final's replay makes a champion" with scenarios {
+  archive = """
+    SEASON | 1958 Senior | 4 teams | knockout
+    Ballybeg | 1-08 | Kilmore | 0-09
+    Glenroe | 2-06 | Ardmore | 0-07
+    Kilmore | 1-10 | Glenroe | 0-08
+    Ballybeg | 1-07 | Kilmore | 0-10
+    Kilmore | scr | Ballybeg | w/o
+    """
+
+  stdout = """
+    1958 Senior
+    4 teams, knockout
+
+    Quarter-final
+      [2] Glenroe 2-06 beat Ardmore 0-07
+    Semi-finals
+      [1] Ballybeg 1-08 beat Kilmore 0-09
+      [3] Kilmore 1-10 beat Glenroe 0-08
+    Final
+      [4] Ballybeg 1-07 drew with Kilmore 0-10
+          Replay: Ballybeg had a walkover from Kilmore
+
+    Champions: Ballybeg
+    FLAG line 4: Kilmore plays on after its last permitted defeat, at line 2
+    FLAG line 5: Kilmore plays on after its last permitted defeat, at line 2
+    FLAG line 5: this would be round 3, but the structure allows only 2
+    FLAG line 6: Kilmore plays on after its last permitted defeat, at line 2
+
+    """
+
+  with_archive(archive, () => {
+    expect run_command("--list archive") == CommandResult { exit_code: 1, stdout }
+  })
+}
+
+test "a stray match beside the final takes away its name, but not the title" with scenarios {
+  archive = """
+    SEASON | 1959 Senior | 4 teams | knockout
+    Ballybeg | 1-08 | Kilmore | 0-09
+    Glenroe | 2-06 | Ardmore | 0-07
+    Ballybeg | 2-05 | Glenroe | 0-10
+    Kilmore | 0-06 | Ardmore | 0-04
+    """
+
+  stdout = """
+    1959 Senior
+    4 teams, knockout
+
+    Semi-finals
+      [1] Ballybeg 1-08 beat Kilmore 0-09
+      [2] Glenroe 2-06 beat Ardmore 0-07
+    Round 2
+      [3] Ballybeg 2-05 beat Glenroe 0-10
+      [4] Kilmore 0-06 beat Ardmore 0-04
+
+    Champions: Ballybeg
+    FLAG line 5: Kilmore plays on after its last permitted defeat, at line 2
+    FLAG line 5: Ardmore plays on after its last permitted defeat, at line 3
+
+    """
+
+  with_archive(archive, () => {
+    expect run_command("--list archive") == CommandResult { exit_code: 1, stdout }
+  })
+}
+
+test "a stray match that makes a round after the final withholds the title" with scenarios {
+  archive = """
+    SEASON | 1960 Senior | 4 teams | knockout
+    Ballybeg | 1-08 | Kilmore | 0-09
+    Glenroe | 2-06 | Ardmore | 0-07
+    Ballybeg | 2-05 | Glenroe | 0-10
+    Glenroe | 0-06 | Kilmore | 0-04
+    """
+
+  stdout = """
+    1960 Senior
+    4 teams, knockout
+
+    Round 1
+      [1] Ballybeg 1-08 beat Kilmore 0-09
+      [2] Glenroe 2-06 beat Ardmore 0-07
+    Round 2
+      [3] Ballybeg 2-05 beat Glenroe 0-10
+    Round 3
+      [4] Glenroe 0-06 beat Kilmore 0-04
+
+    FLAG line 1: there's no champion, since Ballybeg is the only team left in but didn't win in the last round
+    FLAG line 5: Glenroe plays on after its last permitted defeat, at line 4
+    FLAG line 5: Kilmore plays on after its last permitted defeat, at line 2
+    FLAG line 5: this would be round 3, but the structure allows only 2
+
+    """
+
+  with_archive(archive, () => {
+    expect run_command("--list archive") == CommandResult { exit_code: 1, stdout }
+  })
+}
+
+test "the only team in a season with no ties is champion" with scenarios {
+  archive = """
+    SEASON | 1921 Senior | 1 teams | knockout
+    BYE | Ballybeg
+    """
+
+  stdout = """
+    1921 Senior
+    1 team, knockout
+
+    Champions: Ballybeg
+
+    """
+
+  with_archive(archive, () => {
+    expect run_command("--list archive") == CommandResult { stdout }
+  })
+}
