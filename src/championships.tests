@@ -3,6 +3,7 @@ import random
 import ./defeats { Defeats }
 import ./draw { Draw }
 import ./flags { find_flags }
+import ./names
 import ./report { season_report }
 import ./results { Match, Outcome, Score, Season, Side }
 
@@ -140,11 +141,7 @@ test "any beaten team that challenges the champions is flagged" (
 
 type Club = ardmore | ballybeg | glenroe | kilmore | rathduff
 
-test "however jumbled the results, each score is printed once" (
-  games: List<(Club, Club, Side?)>,
-  back_door: BackDoor,
-  as_list: Bool,
-) {
+fn jumbled_season(games: [(Club, Club, Side?)], back_door: BackDoor) -> Season {
   var season = Season { line: 0, title: "Senior", team_count: 5, back_door }
   for index, (home, away, winner) in games {
     season.matches.push(Match {
@@ -155,7 +152,72 @@ test "however jumbled the results, each score is printed once" (
     })
   }
 
-  text = season_report(season, as_list).text
+  season
+}
+
+test "however jumbled the results, each score is printed once" (
+  games: List<(Club, Club, Side?)>,
+  back_door: BackDoor,
+  as_list: Bool,
+) {
+  text = season_report(jumbled_season(games, back_door), as_list).text
   expect text.count("2-03") == games.count(game => game.0 != game.1)
   expect text.count("against itself") == games.count(game => game.0 == game.1)
+}
+
+type ListedRound { name: Text, winners: List<Text> = [] }
+
+// Reads the main draw back from a season's listing. Each team's name has to be one word.
+fn listed_main_rounds(listing: Str) -> List<ListedRound> {
+  var listed = List<ListedRound>()
+  [_, main_draw, _, ..] = listing.split_text("\n\n").list() else return []
+  for line in main_draw.lines() {
+    if not line.starts_with(" ") {
+      listed.push(ListedRound { name: line })
+    } else if not line.contains(" drew with ") {
+      listed[listed.size - 1].winners.push(line.words().list()[1])
+    }
+  }
+
+  listed
+}
+
+// Judges the title by the rounds that are printed, as a reader of the report would.
+fn expect_rightful_champions(season: Season) {
+  text = season_report(season, as_list: true).text
+  listed = listed_main_rounds(text)
+  named = text.lines().filter_map(line => line.strip_prefix("Champions: "))
+  tidied = names.tidy(season).season
+  still_in = Defeats.follow(Draw.rebuild(tidied)).still_in(tidied)
+  is_withheld = still_in is [team] and listed.last() is some(last) and not last.winners.has(team)
+  if still_in is [team] and not is_withheld {
+    expect named == [team] and not text.contains("there's no champion")
+    expect listed.all(round => round.name != "Final" or round.winners == [team])
+  } else {
+    expect named.is_empty() and text.count("there's no champion") == 1
+    expect listed.all(round => round.name.starts_with("Round "))
+  }
+
+  expect text.contains("didn't win in the last round") == is_withheld
+}
+
+test "with any one result reversed, the champions agree with the printed draw" (
+  team_count: TeamCount,
+  back_door: BackDoor,
+  seed: u32,
+) {
+  var board = hold_championship(team_count, back_door, seed)
+  fixture = board.fixtures[board.rng.below(board.fixtures.size)]
+  edit decider = board.season.matches[fixture.lines[fixture.lines.size - 1] - 1]
+  swap(edit decider.home, edit decider.away)
+  expect_rightful_champions(board.season)
+}
+
+test "however jumbled the results, the champions agree with the printed draw" (
+  games: List<(Club, Club, Side?)>,
+  byes: List<Club>,
+  back_door: BackDoor,
+) {
+  season = Season { ..jumbled_season(games, back_door), byes: byes.map(club => copy club.name) }
+  expect_rightful_champions(season)
 }

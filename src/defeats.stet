@@ -1,6 +1,6 @@
 // Follows each team's defeats, to find who's out and who plays on regardless.
-import ./draw { Draw }
-import ./results { Season, Side }
+import ./draw { Draw, is_in_last_round }
+import ./results { Season, Side, is_named }
 
 // Each line is that of the defeat which left the team in this state.
 pub type Standing = unbeaten | on_second_chance(line: Int) | out(line: Int)
@@ -13,6 +13,14 @@ pub type Defeats { standings: Map<Text, Standing>, pub readonly played_on: List<
 pub fn Defeats.standing(self, team: Str) -> Standing { @standings.get(team) else :unbeaten }
 
 pub fn Defeats.still_in(self, season: Season) -> List<Text> {
+  claim every team: Text {
+    result.has(team) == (is_named(season, team) and @standing(team) is not :out(_))
+  }
+
+  claim every later in 0..result.size {
+    every earlier in 0..later { result[earlier] != result[later] }
+  }
+
   season.teams().filter(team => @standing(team) is not :out(_))
 }
 
@@ -114,4 +122,30 @@ pub proof fn defeats_alone_can_decide(draw: Draw, team: Text, at: Size) {
   claim if plays_on(draw, team, at) {
     any first in 0..at { lost(draw, team, first) }
   }
+}
+
+// The season names the team, and it never had its last permitted defeat.
+spec fn is_left_in(draw: Draw, team: Str) -> Bool {
+  is_named(draw.season, team) and not is_out(draw, team, draw.season.matches.size)
+}
+
+pub proof fn champions_are_left_in_alone_and_won_in_the_last_round(draw: Draw, team: Text) {
+  spec is_alone = is_left_in(draw, team) and every other: Text {
+    if other != team { not is_left_in(draw, other) }
+  }
+
+  spec won = any index, place in draw.places {
+    is_in_last_round(draw, index) and place.tie.winner() == team
+  }
+
+  claim (Defeats.follow(draw).champion(draw.season) == team)
+    == (is_alone and (won or draw.places.is_empty()))
+
+  left = Defeats.follow(draw).still_in(draw.season)
+  prove every other: Text { left.has(other) == is_left_in(draw, other) }
+  prove if left.size >= 2 {
+    left.has(left[0]) and left.has(left[1]) and left[0] != left[1]
+  }
+
+  prove is_alone == (left.size == 1 and left[0] == team)
 }

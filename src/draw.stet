@@ -24,8 +24,22 @@ pub fn Place.gives_second_chance(self, season: Season) -> Bool {
 }
 
 // The places are in order of their first matches. `place_of` gives each match's index among them.
-pub data Draw { season: Season, places: List<Place>, place_of: List<Size> }
-  where place_of.size == season.matches.size and place_of.all(index => index < places.size)
+pub type Draw {
+  pub readonly season: Season,
+  pub readonly places: List<Place>,
+  pub readonly place_of: List<Size>,
+} where place_of.size == season.matches.size and place_of.all(index => index < places.size)
+  claim every place in @places { comes_after_previous(@places, place) }
+
+// A place in the main draw is in a later round than any there that its teams have just come from.
+spec fn comes_after_previous(places: [Place], place: Place) -> Bool {
+  every side: Side {
+    if place.previous(side) is some(index) {
+      places.get(index) is some(previous)
+        and (place.section != :main or previous.section != :main or previous.round < place.round)
+    }
+  }
+}
 
 pub fn Draw.rebuild(season: Season) -> Draw {
   // Each tie has one place, and each match is at its tie's.
@@ -35,6 +49,14 @@ pub fn Draw.rebuild(season: Season) -> Draw {
 
   grouping = group_replays(season.matches)
   Draw { season, places: place_ties(season, grouping.ties), place_of: grouping.tie_of }
+}
+
+// The place at `index` is in the main draw, which has no later round.
+pub spec fn is_in_last_round(draw: Draw, index: Int) -> Bool {
+  place = draw.places[index]
+  place.section == :main and every other in draw.places {
+    if other.section == :main { other.round <= place.round }
+  }
 }
 
 // The place that leads to this side in a bracket, which is one that its team won in the same
@@ -51,10 +73,19 @@ pub fn Draw.feeder(self, place: Place, side: Side) -> Size? {
 
 fn place_ties(season: Season, all_ties: [Tie]) -> List<Place> {
   claim result.map(place => place.tie) == all_ties
+  claim every place in result { comes_after_previous(result, place) }
 
   var places = List<Place>(), progress = Map<Text, Progress>()
   for team in season.byes { progress[team] = Progress { main_round: 1 } }
   for tie in all_ties {
+    invariant every placed in places { comes_after_previous(places, placed) }
+    invariant every _, reached in progress {
+      if reached.place is some(index) {
+        index < places.size
+          and (places[index].section != :main or places[index].round == reached.main_round)
+      }
+    }
+
     home = progress.get(tie.team(:home)) else Progress {}
     away = progress.get(tie.team(:away)) else Progress {}
     place = place_between(tie, home, away, season)

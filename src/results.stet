@@ -20,10 +20,27 @@ pub data Season {
   matches: List<Match> = [],
 }
 
+pub spec fn is_named(season: Season, team: Str) -> Bool {
+  (any bye in season.byes { bye == team })
+    or any game in season.matches { game.home == team or game.away == team }
+}
+
 // Every team that the season names, once each.
 pub fn Season.teams(self) -> List<Text> {
+  claim every team: Text { result.has(team) == is_named(self, team) }
+  claim every later in 0..result.size {
+    every earlier in 0..later { result[earlier] != result[later] }
+  }
+
   var teams = Set.of(@byes)
-  for game in @matches {
+  for at, game in @matches {
+    invariant every team: Text {
+      teams.has(team)
+        == (@byes.has(team) or any earlier in 0..at {
+          @matches[earlier].home == team or @matches[earlier].away == team
+        })
+    }
+
     teams.add(game.home)
     teams.add(game.away)
   }

@@ -1,5 +1,6 @@
 // Arranges a draw's places into named rounds, for printing.
-import ./draw { Draw, Section }
+import ./defeats { Defeats }
+import ./draw { Draw, Section, is_in_last_round }
 import ./results { Side }
 
 // `places` holds indexes into the draw's places.
@@ -8,8 +9,28 @@ pub data Round { name: Text, places: List<Size> }
 // Without a champion, the last round that was played may not be the final, so rounds are only
 // numbered.
 pub fn arrange(draw: Draw, section: Section, has_champion: Bool) -> List<Round> {
+  // Only a season with champions has a final, and it's the whole of the main draw's last round.
+  claim every round in result {
+    if round.name == "Final" {
+      has_champion and not draw.places.is_empty() and every index in 0..draw.places.size {
+        if is_in_last_round(draw, index) { round.places == [index] }
+      }
+    }
+  }
+
   var by_number = Map<Int, List<Size>>()
-  for index, number in round_numbers(draw) {
+  numbers = round_numbers(draw)
+  for index, number in numbers {
+    invariant every at in 0..index {
+      if draw.places[at].section == section {
+        by_number.get(numbers[at]) is some(found) and found.has(at)
+      }
+    }
+
+    invariant every key, _ in by_number {
+      any at in 0..index { draw.places[at].section == section and numbers[at] == key }
+    }
+
     if draw.places[index].section == section { by_number.get_or_insert(number, []).push(index) }
   }
 
@@ -31,6 +52,18 @@ pub fn arrange(draw: Draw, section: Section, has_champion: Bool) -> List<Round> 
 // A knockout tie goes in the round just before its winner's next, which finds the byes that the
 // archive doesn't list. One that gives a second chance stays in the round that gave it.
 fn round_numbers(draw: Draw) -> List<Int> {
+  claim result.size == draw.places.size
+
+  // No tie moves into the last round, or out of it.
+  claim every last, final in draw.places {
+    every index, place in draw.places {
+      if is_in_last_round(draw, last) and place.section == :main {
+        result[index] <= final.round
+          and (result[index] == final.round) == (place.round == final.round)
+      }
+    }
+  }
+
   var numbers = draw.places.map(place => place.round)
   for index, place in reverse draw.places {
     for side in Side.all {
@@ -53,5 +86,15 @@ fn closing_name(draw: Draw, places: [Size], rounds_left: Int) -> Str? {
     (2, 1) if is_knockout => "Quarter-final"
     (2, 2..=4) if is_knockout => "Quarter-finals"
     else => none
+  }
+}
+
+pub proof fn the_champions_won_the_final(draw: Draw, section: Section) {
+  spec champion = Defeats.follow(draw).champion(draw.season)
+  claim every round in arrange(draw, section, has_champion: champion is not none) {
+    if round.name == "Final" {
+      champion is some(team)
+        and every index in round.places { draw.places[index].tie.winner() == team }
+    }
   }
 }
