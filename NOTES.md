@@ -1,16 +1,13 @@
 # Notes
 
-## Open questions
-- SPEC.md doesn't say how a season states its structure. Here its heading gives the number of teams, and either `knockout` or `back door N`, where a team that's first beaten in rounds 1 to N has a second chance. Does the county have seasons with groups or a third chance? They would be flagged throughout.
-- When a team plays on after it's out, should the result count? Here it's flagged and still counts, because the archive can't say whether an objection was upheld. So a team that it beats is beaten.
-- Can two teams that came through the back door be drawn against each other as they rejoin? The results look just like another second-chance round, so it's shown as one. Who is out doesn't change.
-
 ## Rules that must always hold
 1. A goal counts as three points, and the higher total wins.
 2. A drawn match and its replays fill one place in the bracket, and no other matches share a place.
 3. A team that plays on after its last permitted defeat is always flagged, and a team that's still in never is.
 4. No match between two teams goes missing from the draw, or is in it twice.
 5. No bracket is printed unless the old reader finds the same matches and the same winners.
+6. Champions are always the only team left in and, if any tie was played, won in the main draw's last round. Such a team is always named.
+7. A tie that's called the Final was won by the champions.
 
 ## Other rules
 - The next meeting of two teams that drew is their replay, however late it comes. It may be drawn too, or be a walkover.
@@ -18,7 +15,7 @@
 - A beaten team rejoins the main draw when it meets a team that's still there. That tie comes after round N of `back door N`, or after as many rounds as a knockout would take, if that's fewer. So an N above that number gives an unbeaten finalist a second chance too.
 - A beaten team may rejoin without playing a second-chance round, since it may have had a bye there.
 - A season may have as many main rounds as a knockout of its stated teams, and N more with `back door N`.
-- The champions are the only team left in. Without champions, rounds are numbered, and none is called the final.
+- A last round of more than one tie is numbered, even in a season with champions.
 - Names that differ only in case, spacing or how an accent or an apostrophe is typed are one team, printed as it's first spelled, with byes counted first.
 - A team's match against itself is left out of the draw.
 - A bracket of more than 12 rounds is printed as a list.

@@ -116,7 +116,7 @@ test "a sound championship is rebuilt as it was held, with no flags" (
   }
 
   expect find_flags(rebuilt, []).is_empty()
-  expect Defeats.follow(rebuilt).champion(board.season) == board.main[0]
+  expect Defeats.follow(rebuilt).champion(rebuilt) == board.main[0]
 }
 
 test "any beaten team that challenges the champions is flagged" (

@@ -24,9 +24,10 @@ pub fn Defeats.still_in(self, season: Season) -> List<Text> {
   season.teams().filter(team => @standing(team) is not :out(_))
 }
 
-pub fn Defeats.champion(self, season: Season) -> Text? {
-  [team] = @still_in(season) else return none
-  team
+// Being left in isn't enough, since a team that's out may have played on and beaten the rest.
+pub fn Defeats.champion(self, draw: Draw) -> Text? {
+  [team] = @still_in(draw.season) else return none
+  if draw.places.is_empty() or draw.won_in_last_round(team) { team } else { none }
 }
 
 fn Standing.after_defeat(self, line: Int, gives_second_chance: Bool) -> Standing {
@@ -138,7 +139,7 @@ pub proof fn champions_are_left_in_alone_and_won_in_the_last_round(draw: Draw, t
     is_in_last_round(draw, index) and place.tie.winner() == team
   }
 
-  claim (Defeats.follow(draw).champion(draw.season) == team)
+  claim (Defeats.follow(draw).champion(draw) == team)
     == (is_alone and (won or draw.places.is_empty()))
 
   left = Defeats.follow(draw).still_in(draw.season)

@@ -18,6 +18,10 @@ pub fn Place.previous(self, side: Side) -> Size? {
   if side is :home { @home_previous } else { @away_previous }
 }
 
+fn Place.main_round(self) -> Int? {
+  if @section == :main { @round } else { none }
+}
+
 // Whether a team that was unbeaten can lose here and stay in.
 pub fn Place.gives_second_chance(self, season: Season) -> Bool {
   @section == :main and @round <= season.back_door
@@ -57,6 +61,15 @@ pub spec fn is_in_last_round(draw: Draw, index: Int) -> Bool {
   place.section == :main and every other in draw.places {
     if other.section == :main { other.round <= place.round }
   }
+}
+
+// Whether the team won a tie in the last round of the main draw.
+pub fn Draw.won_in_last_round(self, team: Str) -> Bool {
+  claim result
+    == any index, place in @places { is_in_last_round(self, index) and place.tie.winner() == team }
+
+  last = @places.filter_map(place => place.main_round()).max() else return false
+  @places.any(place => place.main_round() == last and place.tie.winner() == team)
 }
 
 // The place that leads to this side in a bracket, which is one that its team won in the same

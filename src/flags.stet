@@ -12,6 +12,7 @@ pub type Misfit =
   | extra_round(round: Int, most: Int)
   | wrong_team_count(stated: Int, found: Int)
   | no_champion(still_in: List<Text>)
+  | title_withheld(team: Text)
 
 pub data Flag { line: Int, misfit: Misfit }
 
@@ -28,6 +29,8 @@ pub fn Misfit.message(self) -> Text {
     :wrong_team_count(stated, found) => "the season states {stated} teams, but names {found}"
     :no_champion([]) => "there's no champion, since no team is left in"
     :no_champion(still_in) => "there's no champion, since these are still in: {still_in.join(", ")}"
+    :title_withheld(team) =>
+      "there's no champion, since {team} is the only team left in but didn't win in the last round"
   }
 }
 
@@ -65,7 +68,7 @@ pub fn find_flags(draw: Draw, self_matches: [Match]) -> List<Flag> {
 fn other_flags(draw: Draw, followed: Defeats, self_matches: [Match]) -> List<Flag> {
   claim every flag in result { flag.misfit is not :played_on(_, _) }
 
-  season_flags(draw.season, followed)
+  season_flags(draw, followed)
     + skipped_replays(draw)
     + missing_replays(draw)
     + unused_second_chances(draw.season, followed)
@@ -73,15 +76,18 @@ fn other_flags(draw: Draw, followed: Defeats, self_matches: [Match]) -> List<Fla
     + self_matches.map(game => Flag { line: game.line, misfit: :played_itself(game.home) })
 }
 
-fn season_flags(season: Season, followed: Defeats) -> List<Flag> {
+fn season_flags(draw: Draw, followed: Defeats) -> List<Flag> {
   var flags = List<Flag>()
+  season = draw.season
   found = season.teams().size
   if found != season.team_count {
     flags.push(Flag { line: season.line, misfit: :wrong_team_count(season.team_count, found) })
   }
 
-  if followed.champion(season) is none {
-    flags.push(Flag { line: season.line, misfit: :no_champion(followed.still_in(season)) })
+  if followed.champion(draw) is none {
+    still_in = followed.still_in(season)
+    misfit: Misfit = if still_in is [team] { :title_withheld(team) } else { :no_champion(still_in) }
+    flags.push(Flag { line: season.line, misfit })
   }
 
   flags

@@ -18,7 +18,7 @@ pub data Report { text: Text, has_flags: Bool }
 pub fn season_report(season: Season, as_list: Bool) -> Report {
   tidied = names.tidy(season)
   draw = Draw.rebuild(tidied.season)
-  champion = Defeats.follow(draw).champion(draw.season)
+  champion = Defeats.follow(draw).champion(draw)
   var lines: List<Text> = [season.title, structure(season)]
   for section in Section.all {
     section_rounds = rounds.arrange(draw, section, has_champion: champion is not none)

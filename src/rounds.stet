@@ -90,7 +90,7 @@ fn closing_name(draw: Draw, places: [Size], rounds_left: Int) -> Str? {
 }
 
 pub proof fn the_champions_won_the_final(draw: Draw, section: Section) {
-  spec champion = Defeats.follow(draw).champion(draw.season)
+  spec champion = Defeats.follow(draw).champion(draw)
   claim every round in arrange(draw, section, has_champion: champion is not none) {
     if round.name == "Final" {
       champion is some(team)
