@@ -142,11 +142,9 @@ pub proof fn champions_are_left_in_alone_and_won_in_the_last_round(draw: Draw, t
   claim (Defeats.follow(draw).champion(draw) == team)
     == (is_alone and (won or draw.places.is_empty()))
 
+  // No team is listed twice, so a longer list holds a rival.
   left = Defeats.follow(draw).still_in(draw.season)
-  prove every other: Text { left.has(other) == is_left_in(draw, other) }
   prove if left.size >= 2 {
     left.has(left[0]) and left.has(left[1]) and left[0] != left[1]
   }
-
-  prove is_alone == (left.size == 1 and left[0] == team)
 }

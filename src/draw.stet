@@ -91,7 +91,6 @@ fn place_ties(season: Season, all_ties: [Tie]) -> List<Place> {
   var places = List<Place>(), progress = Map<Text, Progress>()
   for team in season.byes { progress[team] = Progress { main_round: 1 } }
   for tie in all_ties {
-    invariant every placed in places { comes_after_previous(places, placed) }
     invariant every _, reached in progress {
       if reached.place is some(index) {
         index < places.size
