@@ -70,7 +70,7 @@ Proved, for every season:
 - A goal counts as three points, the higher total wins, and equal totals are a draw. A walkover is a win and a defeat.
 - Two matches share a place in the draw exactly when the same teams meet again with nothing settled between them. Each match is at its place, and the places hold no more matches than were played.
 - A team is flagged for playing on at every match after its second defeat, or after a defeat outside the back door's rounds, and at no other. So nobody gets a third chance, or a second in a knockout, and an unbeaten team is never flagged for it. Working out which round a defeat was in is only tested.
-- A team is champion exactly when it's the only one left in and, if any tie was played, it won in the last round of the main draw. A tie that's called the Final was won by the champions. Working out which round a tie was in, and printing the title or its flag, are only tested.
+- A team is champion exactly when it's the only one left in and, if any tie was played, it won in the last round of the main draw. A tie that's called the Final was won by the champions. Working out which round a tie was in, taking its winner from its last match, and printing the title or its flag are only tested.
 
 Checked on every run: the old reader finds the same seasons, matches and winners, or no bracket is printed.
 
