@@ -2,29 +2,45 @@
 import random
 import ./defeats { Defeats }
 import ./draw { Draw }
-import ./flags { find_flags }
+import ./flags { Flag, find_flags }
 import ./names
 import ./report { season_report }
 import ./results { Match, Outcome, Score, Season, Side }
+import ./rounds
 
 type TeamCount = Int where 2 <= it <= 33
 type BackDoor = Int where 0 <= it <= 7
 
+// Who sits out round 1. With `fill_bracket`, round 2 has a power of two of teams.
+type Byes = odd_team | fill_bracket | any_number
+
+// In an open draw, the back door's survivors go into one hat with the rest, and may meet each
+// other. Otherwise each of them is drawn against a team that's still in the main draw.
+type Format { team_count: TeamCount, back_door: BackDoor, byes: Byes, is_open_draw: Bool = false }
+
 // What the board knows about a tie. `main_round` is none in the second-chance rounds.
-type Fixture { main_round: Int?, winner: Text, lines: List<Int> }
+type Fixture { main_round: Int?, winner: Text, lines: List<Int>, is_between_survivors: Bool }
 
 type Board {
   rng: random.Rng,
+  format: Format,
   season: Season,
   fixtures: List<Fixture> = [],
   beaten: Set<Text> = Set(),
+  survivors: Set<Text> = Set(),  // Beaten once, and yet to meet a team from the main draw.
   main: List<Text>,
   second_chance: List<Text> = [],
 }
 
-fn hold_championship(team_count: TeamCount, back_door: BackDoor, seed: u32) -> Board {
-  season = Season { line: 0, title: "Senior", team_count, back_door }
-  var board = Board { rng: random.new(seed), season, main: List.filled_by(team_count, n => "T{n}") }
+fn hold_championship(format: Format, seed: u32) -> Board {
+  Format { team_count, back_door, .. } = format
+  var board = Board {
+    rng: random.new(seed),
+    format,
+    season: Season { line: 0, title: "Senior", team_count, back_door },
+    main: List.filled_by(team_count, n => "T{n}"),
+  }
+
   var round = 0
   while board.main.size + board.second_chance.size > 1 {
     round += 1
@@ -35,7 +51,13 @@ fn hold_championship(team_count: TeamCount, back_door: BackDoor, seed: u32) -> B
   board
 }
 
+fn Format.knockout_rounds(self) -> Int { [1, 2, 4, 8, 16, 32].count(size => size < @team_count) }
+
 fn Board.play_main_round(edit self, round: Int) {
+  if @format.is_open_draw and round > @season.back_door {
+    @main += replace(edit @second_chance, [])
+  }
+
   @rng.shuffle(edit @main)
   var pairs = List<(Text, Text)>()
   if round > @season.back_door or @main.size == 1 {
@@ -43,13 +65,29 @@ fn Board.play_main_round(edit self, round: Int) {
     while @second_chance.pop() is some(returning) { pairs.push((returning, @main.remove(0))) }
   }
 
-  pairs += pair_off(edit @main)
+  byes = if round == 1 { @choose_bye_count() } else { 0 }
+  pairs += pair_off(edit @main, leaving: byes)
   if round == 1 { @season.byes = @main }
   for (a, b) in pairs {
     (winner, loser) = if @rng.below(2) == 0 { (a, b) } else { (b, a) }
+    if not (@survivors.has(a) and @survivors.has(b)) {
+      @survivors.retain(team => team != a and team != b)
+    }
+
     @play_tie(winner, loser, round)
     @main.push(winner)
-    if @beaten.add(loser) and round <= @season.back_door { @second_chance.push(loser) }
+    if @beaten.add(loser) and round <= @season.back_door {
+      @second_chance.push(loser)
+      @survivors.add(loser)
+    }
+  }
+}
+
+fn Board.choose_bye_count(edit self) -> Int {
+  match @format.byes {
+    :odd_team => @main.size % 2
+    :fill_bracket => (1 << @format.knockout_rounds()) - @main.size
+    :any_number => @rng.below(@main.size - 1)
   }
 }
 
@@ -61,10 +99,10 @@ fn Board.play_second_chance_round(edit self) {
   }
 }
 
-// Leaves an odd team in the list.
-fn pair_off(edit teams: List<Text>) -> List<(Text, Text)> {
+// Leaves `leaving` teams in the list, and one more if the rest are odd.
+fn pair_off(edit teams: List<Text>, leaving: Int = 0) -> List<(Text, Text)> {
   var pairs = List<(Text, Text)>()
-  while teams.size >= 2 { pairs.push((teams.remove(0), teams.remove(0))) }
+  while teams.size >= leaving + 2 { pairs.push((teams.remove(0), teams.remove(0))) }
   pairs
 }
 
@@ -87,7 +125,8 @@ fn Board.play_tie(edit self, winner: Str, loser: Str, main_round: Int?) {
     lines.push(line)
   }
 
-  @fixtures.push(Fixture { main_round, winner, lines })
+  is_between_survivors = @survivors.has(winner) and @survivors.has(loser)
+  @fixtures.push(Fixture { main_round, winner, lines, is_between_survivors })
 }
 
 fn score_for(winner: Side?) -> Outcome {
@@ -100,31 +139,88 @@ fn score_for(winner: Side?) -> Outcome {
   :played(Score { goals: 2, points: 3 }, Score { goals: 0, points })
 }
 
-test "a sound championship is rebuilt as it was held, with no flags" (
-  team_count: TeamCount,
-  back_door: BackDoor,
-  seed: u32,
-) {
-  board = hold_championship(team_count, back_door, seed)
-  rebuilt = Draw.rebuild(board.season)
+fn expect_same_ties_and_champions(board: Board, rebuilt: Draw) {
   expect rebuilt.places.size == board.fixtures.size
   for index, place in rebuilt.places {
-    fixture = board.fixtures[index]
-    expect place.tie.matches.map(game => game.line) == fixture.lines
-    expect place.tie.winner() == fixture.winner
-    expect fixture.main_round == if place.section == :main { some(place.round) } else { none }
+    expect place.tie.matches.map(game => game.line) == board.fixtures[index].lines
+    expect place.tie.winner() == board.fixtures[index].winner
   }
 
-  expect find_flags(rebuilt, []).is_empty()
   expect Defeats.follow(rebuilt).champion(rebuilt) == board.main[0]
 }
 
-test "any beaten team that challenges the champions is flagged" (
+// More byes than fill the bracket can take a round too many. Nothing else is ever flagged.
+fn expect_only_extra_rounds_flagged(board: Board, rebuilt: Draw) {
+  most = board.format.back_door + board.format.knockout_rounds()
+  extra = rebuilt.places.filter(place => place.section == :main and place.round > most)
+  expect board.format.byes == :any_number or extra.is_empty()
+  expect find_flags(rebuilt, []) == extra.map(place => Flag {
+    line: place.tie.matches[0].line,
+    misfit: :extra_round(most + 1, most),
+  })
+}
+
+test "a sound championship is rebuilt as it was held, whoever had byes" (
   team_count: TeamCount,
   back_door: BackDoor,
   seed: u32,
 ) {
-  board = hold_championship(team_count, back_door, seed)
+  for byes in Byes.all {
+    board = hold_championship(Format { team_count, back_door, byes }, seed)
+    rebuilt = Draw.rebuild(board.season)
+    expect_same_ties_and_champions(board, rebuilt)
+    expect_only_extra_rounds_flagged(board, rebuilt)
+    for index, place in rebuilt.places {
+      expect board.fixtures[index].main_round
+        == if place.section == :main { some(place.round) } else { none }
+    }
+  }
+}
+
+// Two survivors who meet are shown in a second-chance round, so a tie that follows theirs may be
+// shown in too early a round. That mustn't change who has a second chance.
+test "an open draw gives the same second chances and champions as were held" (
+  team_count: TeamCount,
+  back_door: BackDoor,
+  seed: u32,
+) {
+  for byes in Byes.all {
+    board = hold_championship(Format { team_count, back_door, byes, is_open_draw: true }, seed)
+    rebuilt = Draw.rebuild(board.season)
+    expect_same_ties_and_champions(board, rebuilt)
+    expect_only_extra_rounds_flagged(board, rebuilt)
+    var hidden_rounds = Set<Int>()
+    for index, place in rebuilt.places {
+      fixture = board.fixtures[index]
+      expect (place.section == :second_chance) == fixture.is_between_survivors
+      held = fixture.main_round else continue
+      expect place.gives_second_chance(board.season) == (held <= back_door)
+      if fixture.is_between_survivors {
+        hidden_rounds.add(held)
+      } else {
+        expect held - hidden_rounds.count(round => round < held) <= place.round <= held
+      }
+    }
+  }
+}
+
+test "a full knockout bracket is printed in the rounds that were held, with or without its byes" (
+  team_count: TeamCount,
+  seed: u32,
+) {
+  board = hold_championship(Format { team_count, back_door: 0, byes: :fill_bracket }, seed)
+  unlisted = Season { ..board.season, byes: [] }
+  arranged = rounds.arrange(Draw.rebuild(unlisted), :main, has_champion: true)
+  expect arranged.sum(round => round.places.size) == board.fixtures.size
+  for at, round in arranged {
+    expect round.places.all(index => board.fixtures[index].main_round == at + 1)
+  }
+
+  expect season_report(unlisted, as_list: false) == season_report(board.season, as_list: false)
+}
+
+test "any beaten team that challenges the champions is flagged" (format: Format, seed: u32) {
+  board = hold_championship(format, seed)
   line = board.season.matches.size + 1
   for team in board.beaten {
     if team == board.main[0] { continue }
@@ -202,11 +298,10 @@ fn expect_rightful_champions(season: Season) {
 }
 
 test "with any one result reversed, the champions agree with the printed draw" (
-  team_count: TeamCount,
-  back_door: BackDoor,
+  format: Format,
   seed: u32,
 ) {
-  var board = hold_championship(team_count, back_door, seed)
+  var board = hold_championship(format, seed)
   fixture = board.fixtures[board.rng.below(board.fixtures.size)]
   edit decider = board.season.matches[fixture.lines[fixture.lines.size - 1] - 1]
   swap(edit decider.home, edit decider.away)
