@@ -1,5 +1,5 @@
 // Follows each team's defeats, to find who's out and who plays on regardless.
-import ./draw { Draw, is_in_last_round }
+import ./draw { Draw, a_place_is_won_by_the_winner_of_its_last_match, is_in_last_round, won_at }
 import ./results { Season, Side, is_named }
 
 // Each line is that of the defeat which left the team in this state.
@@ -135,12 +135,18 @@ pub proof fn champions_are_left_in_alone_and_won_in_the_last_round(draw: Draw, t
     if other != team { not is_left_in(draw, other) }
   }
 
-  spec won = any index, place in draw.places {
-    is_in_last_round(draw, index) and place.tie.winner() == team
+  spec won = any index in 0..draw.places.size {
+    is_in_last_round(draw, index) and won_at(draw, team, index)
   }
 
   claim (Defeats.follow(draw).champion(draw) == team)
     == (is_alone and (won or draw.places.is_empty()))
+
+  prove every index, place in draw.places {
+    (place.tie.winner() == team) == won_at(draw, team, index)
+  } by {
+    a_place_is_won_by_the_winner_of_its_last_match(draw, index)
+  }
 
   // No team is listed twice, so a longer list holds a rival.
   left = Defeats.follow(draw).still_in(draw.season)

@@ -1,6 +1,6 @@
 // Rebuilds a season's draw, by following each team from one tie to its next.
 import ./results { Season, Side }
-import ./ties { Tie, group_replays }
+import ./ties { Tie, group_replays, is_last_in, matches_in }
 
 pub type Section = main | second_chance
 
@@ -34,6 +34,9 @@ pub type Draw {
   pub readonly place_of: List<Size>,
 } where place_of.size == season.matches.size and place_of.all(index => index < places.size)
   claim every place in @places { comes_after_previous(@places, place) }
+  claim every index, place in @places {
+    place.tie.matches == matches_in(@season.matches, @place_of, index)
+  }
 
 // A place in the main draw is in a later round than any there that its teams have just come from.
 spec fn comes_after_previous(places: [Place], place: Place) -> Bool {
@@ -53,6 +56,24 @@ pub fn Draw.rebuild(season: Season) -> Draw {
 
   grouping = group_replays(season.matches)
   Draw { season, places: place_ties(season, grouping.ties), place_of: grouping.tie_of }
+}
+
+// The team won one of the season's matches at this place.
+pub spec fn won_at(draw: Draw, team: Str, index: Int) -> Bool {
+  any at, game in draw.season.matches { draw.place_of[at] == index and game.winner() == team }
+}
+
+pub proof fn a_place_is_won_by_the_winner_of_its_last_match(draw: Draw, index: Size) {
+  require index < draw.places.size
+
+  spec tie = draw.places[index].tie
+  claim every at, game in draw.season.matches {
+    if is_last_in(draw.place_of, index, at) {
+      tie.winner() == game.winner() and tie.loser() == game.loser()
+    }
+  }
+
+  claim every team: Text { (tie.winner() == team) == won_at(draw, team, index) }
 }
 
 // The place at `index` is in the main draw, which has no later round.

@@ -1,6 +1,6 @@
 // Arranges a draw's places into named rounds, for printing.
 import ./defeats { Defeats }
-import ./draw { Draw, Section, is_in_last_round }
+import ./draw { Draw, Section, is_in_last_round, won_at }
 import ./results { Side }
 
 // `places` holds indexes into the draw's places.
@@ -93,8 +93,7 @@ pub proof fn the_champions_won_the_final(draw: Draw, section: Section) {
   spec champion = Defeats.follow(draw).champion(draw)
   claim every round in arrange(draw, section, has_champion: champion is not none) {
     if round.name == "Final" {
-      champion is some(team)
-        and every index in round.places { draw.places[index].tie.winner() == team }
+      champion is some(team) and every index in round.places { won_at(draw, team, index) }
     }
   }
 }

@@ -2,7 +2,11 @@
 // bracket.
 import ./results { Match, Side }
 
-pub data Tie { matches: List<Match> } where matches.size > 0
+pub type Tie { pub readonly matches: List<Match> } where matches.size > 0
+  // The same two teams play each match, and all but the last are drawn.
+  claim every at, game in @matches {
+    pairing(game) == pairing(@matches[0]) and (game.is_drawn() or at == @matches.size - 1)
+  }
 
 pub fn Tie.last_match(self) -> read Match { @matches[@matches.size - 1] }
 
@@ -12,6 +16,17 @@ pub fn Tie.team(self, side: Side) -> Str { @matches[0].team(side) }
 pub fn Tie.winner(self) -> Str? { @last_match().winner() }
 
 pub fn Tie.loser(self) -> Str? { @last_match().loser() }
+
+pub proof fn a_tie_is_settled_by_its_last_match(tie: Tie) {
+  spec last = tie.matches[tie.matches.size - 1]
+  claim tie.winner() == last.winner() and tie.loser() == last.loser()
+  claim tie.team(:home) == tie.matches[0].home and tie.team(:away) == tie.matches[0].away
+
+  // No result is overlooked.
+  claim every game in tie.matches {
+    game.is_drawn() or (tie.winner() == game.winner() and tie.loser() == game.loser())
+  }
+}
 
 // The ties are in order of their first matches. `tie_of` gives each match's index among them.
 pub data Grouping { ties: List<Tie>, tie_of: List<Size> }
@@ -33,6 +48,33 @@ spec fn is_still_level(matches: [Match], first: Int, end: Int) -> Bool {
   }
 }
 
+// The match at `at` is in this tie, and no later one is.
+pub spec fn is_last_in(tie_of: [Size], tie: Int, at: Int) -> Bool {
+  tie_of[at] == tie and every later in at + 1..tie_of.size { tie_of[later] != tie }
+}
+
+// The matches that `tie_of` gives to this tie, in the order that they were played.
+pub spec fn matches_in(matches: [Match], tie_of: [Size], tie: Int) -> [Match] {
+  claim if tie_of.size <= matches.size {
+    every at, each in tie_of { each != tie or result.has(matches[at]) }
+  }
+
+  claim every game in result {
+    any at, each in tie_of { each == tie and matches.get(at) == game }
+  }
+
+  claim if tie_of.size <= matches.size {
+    every at in 0..tie_of.size {
+      if is_last_in(tie_of, tie, at) { result.last() == matches[at] }
+    }
+  }
+
+  at = tie_of.size - 1
+  if not 0 <= at < matches.size { return [] }
+  earlier = matches_in(matches, tie_of[..at], tie)
+  if tie_of[at] == tie { earlier + [matches[at]] } else { earlier }
+}
+
 pub fn group_replays(matches: [Match]) -> Grouping {
   claim result.tie_of.size == matches.size
 
@@ -51,6 +93,7 @@ pub fn group_replays(matches: [Match]) -> Grouping {
   }
 
   claim result.ties.sum(tie => tie.matches.size) == matches.size
+  claim every index, tie in result.ties { tie.matches == matches_in(matches, result.tie_of, index) }
 
   var ties = List<Tie>(), tie_of = List<Size>(), awaiting_replay = Map<(Text, Text), Size>()
   for at, game in matches {
@@ -61,6 +104,11 @@ pub fn group_replays(matches: [Match]) -> Grouping {
 
     invariant every earlier, tie in tie_of {
       pairing(ties[tie].matches[0]) == pairing(matches[earlier])
+    }
+
+    invariant every index, tie in ties { tie.matches == matches_in(matches, tie_of, index) }
+    invariant every _, tie in awaiting_replay {
+      tie < ties.size and ties[tie].last_match().is_drawn()
     }
 
     invariant every teams, tie in awaiting_replay {
