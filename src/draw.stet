@@ -1,6 +1,7 @@
 // Rebuilds a season's draw, by following each team from one tie to its next.
+import ./placing { is_in_back_door, is_rightly_placed, latest_place, plays_at, round_reached }
 import ./results { Season, Side }
-import ./ties { Tie, group_replays, is_last_in, matches_in }
+import ./ties { Tie, group_replays, is_in_order_of_play, is_last_in, matches_in }
 
 pub type Section = main | second_chance
 
@@ -37,6 +38,9 @@ pub type Draw {
   claim every index, place in @places {
     place.tie.matches == matches_in(@season.matches, @place_of, index)
   }
+
+  claim is_in_order_of_play(@place_of)
+  claim every index, place in @places { is_rightly_placed(@season, @places[..index], place) }
 
 // A place in the main draw is in a later round than any there that its teams have just come from.
 spec fn comes_after_previous(places: [Place], place: Place) -> Bool {
@@ -108,10 +112,22 @@ pub fn Draw.feeder(self, place: Place, side: Side) -> Size? {
 fn place_ties(season: Season, all_ties: [Tie]) -> List<Place> {
   claim result.map(place => place.tie) == all_ties
   claim every place in result { comes_after_previous(result, place) }
+  claim every index, place in result { is_rightly_placed(season, result[..index], place) }
 
   var places = List<Place>(), progress = Map<Text, Progress>()
-  for team in season.byes { progress[team] = Progress { main_round: 1 } }
+  for at, team in season.byes {
+    invariant every other: Text { progress.has(other) == season.byes[..at].has(other) }
+    invariant every _, reached in progress { reached == Progress { main_round: 1 } }
+
+    progress[team] = Progress { main_round: 1 }
+  }
+
   for tie in all_ties {
+    invariant every index, place in places { is_rightly_placed(season, places[..index], place) }
+    invariant every team: Text {
+      sums_up(progress.get(team) else Progress {}, season, places, team)
+    }
+
     invariant every _, reached in progress {
       if reached.place is some(index) {
         index < places.size
@@ -122,10 +138,36 @@ fn place_ties(season: Season, all_ties: [Tie]) -> List<Place> {
     home = progress.get(tie.team(:home)) else Progress {}
     away = progress.get(tie.team(:away)) else Progress {}
     place = place_between(tie, home, away, season)
+    prove sums_up(home, season, places, tie.team(:home))
+    prove sums_up(away, season, places, tie.team(:away))
+    prove is_rightly_placed(season, places, place)
+    spec before = progress
     for side in Side.all {
       team = tie.team(side)
       drops = tie.loser() == team and place.gives_second_chance(season)
       progress.get_or_insert(team, Progress {}).pass_through(place, places.size, drops)
+    }
+
+    prove sums_up(
+      progress.get(tie.team(:home)) else Progress {},
+      season,
+      places + [place],
+      tie.team(:home),
+    )
+    prove sums_up(
+      progress.get(tie.team(:away)) else Progress {},
+      season,
+      places + [place],
+      tie.team(:away),
+    )
+    prove every team: Text {
+      if not plays_at(place, team) { progress.get(team) == before.get(team) }
+    }
+
+    prove every team: Text {
+      if not plays_at(place, team) {
+        sums_up(before.get(team) else Progress {}, season, places + [place], team)
+      }
     }
 
     places.push(place)
@@ -140,6 +182,13 @@ type Progress {
   section: Section = :main,
   main_round: Int = 0,
   second_chance_round: Int = 0,
+}
+
+spec fn sums_up(progress: Progress, season: Season, places: [Place], team: Str) -> Bool {
+  progress.place == latest_place(places, team)
+    and (progress.section == :second_chance) == is_in_back_door(season, places, team)
+    and progress.main_round == round_reached(season, places, team, :main)
+    and progress.second_chance_round == round_reached(season, places, team, :second_chance)
 }
 
 // A beaten team comes back into the main draw when it meets a team that's still there. That's after

@@ -75,8 +75,18 @@ pub spec fn matches_in(matches: [Match], tie_of: [Size], tie: Int) -> [Match] {
   if tie_of[at] == tie { earlier + [matches[at]] } else { earlier }
 }
 
+// Each tie begins after all those with a lower index have begun.
+pub spec fn is_in_order_of_play(tie_of: [Size]) -> Bool {
+  every at, tie in tie_of {
+    every lower in 0..tie {
+      any earlier in 0..at { tie_of[earlier] == lower }
+    }
+  }
+}
+
 pub fn group_replays(matches: [Match]) -> Grouping {
   claim result.tie_of.size == matches.size
+  claim is_in_order_of_play(result.tie_of)
 
   // Two matches share a tie exactly when the same teams meet again with nothing settled.
   claim every later in 0..matches.size {
@@ -107,6 +117,11 @@ pub fn group_replays(matches: [Match]) -> Grouping {
     }
 
     invariant every index, tie in ties { tie.matches == matches_in(matches, tie_of, index) }
+    invariant every index in 0..ties.size {
+      any earlier in 0..at { tie_of[earlier] == index }
+    }
+
+    invariant is_in_order_of_play(tie_of)
     invariant every _, tie in awaiting_replay {
       tie < ties.size and ties[tie].last_match().is_drawn()
     }
