@@ -1,4 +1,6 @@
 // Follows each team's defeats, to find who's out and who plays on regardless.
+part second_chances
+
 import ./draw { Draw, a_place_is_won_by_the_winner_of_its_last_match, is_in_last_round, won_at }
 import ./results { Season, Side, is_named }
 

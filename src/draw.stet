@@ -39,6 +39,12 @@ pub type Draw {
     place.tie.matches == matches_in(@season.matches, @place_of, index)
   }
 
+  claim every later in 0..@place_of.size {
+    every earlier in 0..later {
+      if @place_of[earlier] == @place_of[later] { @season.matches[earlier].is_drawn() }
+    }
+  }
+
   claim is_in_order_of_play(@place_of)
   claim every index, place in @places { is_rightly_placed(@season, @places[..index], place) }
 

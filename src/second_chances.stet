@@ -1,0 +1,97 @@
+// What must never happen to a team, whatever the rules in placing.stet say. None of this is run.
+part of defeats
+
+import ./placing { is_in_back_door, plays_at, round_reached }
+
+// The rounds of the main draw that the team has been through before the place at `end`.
+spec fn rounds_used(draw: Draw, team: Str, end: Int) -> Int {
+  played = draw.places[..end].count(place => place.section == :main and plays_at(place, team))
+  if draw.season.byes.has(team) { played + 1 } else { played }
+}
+
+// With `back door N`, a team that has already been through N main rounds is out if it loses.
+pub proof fn the_back_door_never_stays_open_too_long(draw: Draw, team: Text, at: Size) {
+  require at < draw.season.matches.size and draw.season.matches[at].loser() == team
+  require rounds_used(draw, team, draw.place_of[at]) >= draw.season.back_door
+  claim is_out(draw, team, at + 1)
+
+  each_tie_uses_a_round(draw, team, draw.place_of[at])
+}
+
+proof fn each_tie_uses_a_round(draw: Draw, team: Text, end: Size) {
+  require end <= draw.places.size
+  claim rounds_used(draw, team, end) <= round_reached(draw.season, draw.places[..end], team, :main)
+
+  if end > 0 { each_tie_uses_a_round(draw, team, end - 1) }
+}
+
+// The team had no bye, and any match that it played before the one at `at` is in the same tie.
+spec fn is_starting(draw: Draw, team: Str, at: Int) -> Bool {
+  not draw.season.byes.has(team) and every earlier in 0..at {
+    game = draw.season.matches[earlier]
+    if game.home == team or game.away == team { draw.place_of[earlier] == draw.place_of[at] }
+  }
+}
+
+// With any back door, a tie between two teams that are just starting puts neither of them out.
+pub proof fn an_opening_defeat_is_always_forgiven(draw: Draw, team: Text, at: Size) {
+  require at < draw.season.matches.size and draw.season.back_door >= 1
+
+  spec game = draw.season.matches[at]
+
+  require is_starting(draw, game.home, at) and is_starting(draw, game.away, at)
+  require game.loser() == team
+
+  claim not is_out(draw, team, at + 1)
+
+  index = draw.place_of[at]
+  is_at_no_earlier_place(draw, game.home, at)
+  is_at_no_earlier_place(draw, game.away, at)
+  starts_afresh(draw, game.home, index)
+  starts_afresh(draw, game.away, index)
+  prove draw.places[index].tie.matches.has(game)
+  prove draw.places[index].section == :main and draw.places[index].round == 1
+  prove every earlier in 0..at { draw.season.matches[earlier].loser() != team }
+}
+
+proof fn is_at_no_earlier_place(draw: Draw, team: Text, at: Size) {
+  require at < draw.season.matches.size and is_starting(draw, team, at)
+  claim every index in 0..draw.place_of[at] { not plays_at(draw.places[index], team) }
+
+  prove every earlier in 0..at {
+    draw.places[draw.place_of[earlier]].tie.matches.has(draw.season.matches[earlier])
+  }
+}
+
+proof fn starts_afresh(draw: Draw, team: Text, end: Size) {
+  require end <= draw.places.size and not draw.season.byes.has(team)
+  require every index in 0..end { not plays_at(draw.places[index], team) }
+  claim round_reached(draw.season, draw.places[..end], team, :main) == 0
+  claim not is_in_back_door(draw.season, draw.places[..end], team)
+
+  if end > 0 { starts_afresh(draw, team, end - 1) }
+}
+
+// The team lost a tie in the back door's rounds, before the place at `end`.
+spec fn lost_early(draw: Draw, team: Str, end: Int) -> Bool {
+  any index in 0..end {
+    place = draw.places[index]
+    place.section == :main and place.round <= draw.season.back_door and place.tie.loser() == team
+  }
+}
+
+pub proof fn only_early_losers_play_in_second_chance_rounds(draw: Draw, team: Text, index: Size) {
+  require index < draw.places.size and plays_at(draw.places[index], team)
+  claim if draw.places[index].section == :second_chance {
+    draw.season.back_door >= 1 and lost_early(draw, team, index)
+  }
+
+  the_back_door_is_entered_by_losing(draw, team, index)
+}
+
+proof fn the_back_door_is_entered_by_losing(draw: Draw, team: Text, end: Size) {
+  require end <= draw.places.size
+  claim if is_in_back_door(draw.season, draw.places[..end], team) { lost_early(draw, team, end) }
+
+  if end > 0 { the_back_door_is_entered_by_losing(draw, team, end - 1) }
+}
