@@ -21,6 +21,17 @@ pub fn tidy(take season: Season) -> Tidied {
 
 // The first spelling that's seen is the one that's kept.
 fn respell(edit team: Text, edit spellings: Map<Text, Text>) {
-  key = unicode.name_key(unicode.words(team).join(" ").replace("’", "'"))
-  team = spellings.get_or_insert(key, team)
+  team = spellings.get_or_insert(team_key(team), team)
+}
+
+const other_apostrophes: List<Text> = ["’", "‘", "ʼ", "´", "`"]
+
+// Two names are spellings of one team if they have the same key.
+fn team_key(name: Str) -> Text {
+  var plain = unicode.words(name).join(" ")
+  for mark in other_apostrophes {
+    if plain.contains(mark) { plain = plain.replace(mark, "'") }
+  }
+
+  unicode.name_key(plain)
 }

@@ -9,6 +9,11 @@ test "case, spacing and the way that an accent or an apostrophe is typed make no
   expect teams_among(["St Mary's", "St Mary’s"]) == ["St Mary's"]
 }
 
+test "any mark that's typed for an apostrophe is one" {
+  mark = each("’", "‘", "ʼ", "´", "`")
+  expect teams_among(["O'Loughlin's", "O{mark}Loughlin{mark}s"]) == ["O'Loughlin's"]
+}
+
 test "a club's second team is another team" {
   expect teams_among(["Kilmore", "Kilmore B"]).size == 2
 }
