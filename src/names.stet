@@ -1,27 +1,76 @@
 // Gives each team one spelling, so that a slip in typing can't bring a beaten team back as a new
 // one.
 import unicode
-import ./results { Match, Season }
+import ./results { Match, Season, is_named }
 
 // A match of a team against itself has no place in a draw, so it's kept out of `season`.
 pub data Tidied { season: Season, self_matches: List<Match> }
 
-pub fn tidy(take season: Season) -> Tidied {
-  var spellings = Map<Text, Text>()
-  for edit team in season.byes { respell(edit team, edit spellings) }
-  for edit game in season.matches {
-    respell(edit game.home, edit spellings)
-    respell(edit game.away, edit spellings)
-  }
+pub fn tidy(take typed: Season) -> Tidied {
+  // Nothing but a team's match against itself is set aside, and the rest stay in order.
+  spec whole = respelled(old typed)
+  claim result.self_matches == whole.matches.filter(game => game.home == game.away)
+  claim result.season
+    == Season { ..whole, matches: whole.matches.filter(game => game.home != game.away) }
 
+  var season = respelled(typed)
   self_matches = season.matches.filter(game => game.home == game.away)
   season.matches.retain(game => game.home != game.away)
   Tidied { season, self_matches }
 }
 
+fn respelled(take season: Season) -> Season {
+  // Only names change, each to a spelling of the same team.
+  spec typed = old season
+  claim result == Season { ..typed, byes: result.byes, matches: result.matches }
+  claim result.byes.size == typed.byes.size
+    and every at, team in result.byes { team_key(team) == team_key(typed.byes[at]) }
+
+  claim result.matches.size == typed.matches.size and every at, game in result.matches {
+    game == Match { ..typed.matches[at], home: game.home, away: game.away }
+      and team_key(game.home) == team_key(typed.matches[at].home)
+      and team_key(game.away) == team_key(typed.matches[at].away)
+  }
+
+  // No team is left with two spellings.
+  claim every a: Text {
+    every b: Text {
+      if is_named(result, a) and is_named(result, b) and team_key(a) == team_key(b) { a == b }
+    }
+  }
+
+  var spellings = Spellings { by_key: Map() }
+  for at, edit team in season.byes {
+    invariant every done in 0..at {
+      spellings.by_key.get(team_key(typed.byes[done])) == season.byes[done]
+    }
+
+    spellings.respell(edit team)
+  }
+
+  for at, edit game in season.matches {
+    invariant every done, team in season.byes {
+      spellings.by_key.get(team_key(typed.byes[done])) == team
+    }
+
+    invariant every done in 0..at {
+      spellings.by_key.get(team_key(typed.matches[done].home)) == season.matches[done].home
+        and spellings.by_key.get(team_key(typed.matches[done].away)) == season.matches[done].away
+    }
+
+    spellings.respell(edit game.home)
+    spellings.respell(edit game.away)
+  }
+
+  season
+}
+
+type Spellings { by_key: Map<Text, Text> }
+  claim every key, spelling in @by_key { team_key(spelling) == key }
+
 // The first spelling that's seen is the one that's kept.
-fn respell(edit team: Text, edit spellings: Map<Text, Text>) {
-  team = spellings.get_or_insert(team_key(team), team)
+fn Spellings.respell(edit self, edit team: Text) {
+  team = @by_key.get_or_insert(team_key(team), team)
 }
 
 const other_apostrophes: List<Text> = ["’", "‘", "ʼ", "´", "`"]
