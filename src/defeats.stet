@@ -54,6 +54,13 @@ spec fn is_out(draw: Draw, team: Str, end: Int) -> Bool {
   any at in 0..end { is_final_defeat(draw, team, at) }
 }
 
+// The match at `line` is the one that put the team out.
+pub spec fn went_out_at(draw: Draw, team: Str, line: Int) -> Bool {
+  any at, game in draw.season.matches {
+    game.line == line and is_final_defeat(draw, team, at) and not is_out(draw, team, at)
+  }
+}
+
 // The team is in the match at `at`, though it's out.
 pub spec fn plays_on(draw: Draw, team: Str, at: Int) -> Bool {
   game = draw.season.matches[at]
@@ -75,6 +82,7 @@ pub fn Defeats.follow(draw: Draw) -> Defeats {
     }
   }
 
+  claim every found in result.played_on { went_out_at(draw, found.team, found.out_line) }
   claim every team: Text {
     (result.standing(team) is :out(_)) == is_out(draw, team, draw.season.matches.size)
   }
@@ -89,6 +97,12 @@ pub fn Defeats.follow(draw: Draw) -> Defeats {
       (defeats.standing(team) is :unbeaten)
         == not any earlier in 0..at { lost(draw, team, earlier) }
     }
+
+    invariant every team: Text {
+      if defeats.standing(team) is :out(line) { went_out_at(draw, team, line) }
+    }
+
+    invariant every found in defeats.played_on { went_out_at(draw, found.team, found.out_line) }
 
     for side in Side.all {
       if defeats.standing(game.team(side)) is :out(out_line) {

@@ -1,5 +1,5 @@
 // Finds the results that don't fit a season's stated structure.
-import ./defeats { Defeats, plays_on }
+import ./defeats { Defeats, plays_on, went_out_at }
 import ./draw { Draw }
 import ./results { Match, Season, Side }
 
@@ -40,6 +40,13 @@ spec fn is_flagged(flags: [Flag], team: Str, line: Int) -> Bool {
   }
 }
 
+spec fn denies_title(flag: Flag) -> Bool { flag.misfit is :no_champion(_) | :title_withheld(_) }
+
+// The flag is about neither playing on nor the title.
+spec fn is_minor(flag: Flag) -> Bool {
+  flag.misfit is not :played_on(_, _) and not denies_title(flag)
+}
+
 // The flags are in order of their lines.
 pub fn find_flags(draw: Draw, self_matches: [Match]) -> List<Flag> {
   // A team is flagged at every match that it plays after its last permitted defeat, and at no
@@ -56,6 +63,13 @@ pub fn find_flags(draw: Draw, self_matches: [Match]) -> List<Flag> {
     }
   }
 
+  claim every flag in result {
+    if flag.misfit is :played_on(team, out_line) { went_out_at(draw, team, out_line) }
+  }
+
+  // A season has champions, or a flag to say that it has none, and never both.
+  claim (Defeats.follow(draw).champion(draw) is none) == any flag in result { denies_title(flag) }
+
   followed = Defeats.follow(draw)
   played_on = followed.played_on.map(found => Flag {
     line: found.line,
@@ -67,6 +81,7 @@ pub fn find_flags(draw: Draw, self_matches: [Match]) -> List<Flag> {
 
 fn other_flags(draw: Draw, followed: Defeats, self_matches: [Match]) -> List<Flag> {
   claim every flag in result { flag.misfit is not :played_on(_, _) }
+  claim (followed.champion(draw) is none) == any flag in result { denies_title(flag) }
 
   season_flags(draw, followed)
     + skipped_replays(draw)
@@ -77,6 +92,9 @@ fn other_flags(draw: Draw, followed: Defeats, self_matches: [Match]) -> List<Fla
 }
 
 fn season_flags(draw: Draw, followed: Defeats) -> List<Flag> {
+  claim every flag in result { flag.misfit is not :played_on(_, _) }
+  claim (followed.champion(draw) is none) == any flag in result { denies_title(flag) }
+
   var flags = List<Flag>()
   season = draw.season
   found = season.teams().size
@@ -95,6 +113,8 @@ fn season_flags(draw: Draw, followed: Defeats) -> List<Flag> {
 
 // After a draw, each team's next match should be the replay.
 fn skipped_replays(draw: Draw) -> List<Flag> {
+  claim every flag in result { is_minor(flag) }
+
   var flags = List<Flag>(), just_drew = Map<Text, Size>()
   for at, game in draw.season.matches {
     for side in Side.all {
@@ -112,6 +132,8 @@ fn skipped_replays(draw: Draw) -> List<Flag> {
 }
 
 fn missing_replays(draw: Draw) -> List<Flag> {
+  claim every flag in result { is_minor(flag) }
+
   var flags = List<Flag>()
   for place in draw.places {
     game = place.tie.last_match()
@@ -124,6 +146,8 @@ fn missing_replays(draw: Draw) -> List<Flag> {
 }
 
 fn unused_second_chances(season: Season, followed: Defeats) -> List<Flag> {
+  claim every flag in result { is_minor(flag) }
+
   var flags = List<Flag>(), last_lines = Map<Text, Int>()
   for game in season.matches {
     for side in Side.all { last_lines[game.team(side)] = game.line }
@@ -139,6 +163,8 @@ fn unused_second_chances(season: Season, followed: Defeats) -> List<Flag> {
 }
 
 fn extra_rounds(draw: Draw) -> List<Flag> {
+  claim every flag in result { is_minor(flag) }
+
   var flags = List<Flag>()
 
   // Every team may still be in when the back door closes.
