@@ -17,6 +17,10 @@ pub type Misfit =
 pub data Flag { line: Int, misfit: Misfit }
 
 pub fn Misfit.message(self) -> Text {
+  claim if self is :played_on(team, out_line) {
+    result == "{team} plays on after its last permitted defeat, at line {out_line}"
+  }
+
   match self {
     :played_on(team, out_line) =>
       "{team} plays on after its last permitted defeat, at line {out_line}"

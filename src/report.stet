@@ -1,7 +1,7 @@
 // All that's printed for one season.
 import printf
 import ./bracket { draw_bracket }
-import ./defeats { Defeats }
+import ./defeats { Defeats, plays_on }
 import ./draw { Draw, Section }
 import ./flags { Flag, find_flags }
 import ./listing { list_rounds }
@@ -16,29 +16,81 @@ const max_bracket_rounds = 12
 pub data Report { text: Text, has_flags: Bool }
 
 pub fn season_report(season: Season, as_list: Bool) -> Report {
+  spec rebuilt = Draw.rebuild(names.tidy(season).season)
+  spec winners = Defeats.follow(rebuilt).champion(rebuilt)
+  spec misfits = find_flags(rebuilt, names.tidy(season).self_matches)
+  claim result.text
+    == draw_text(rebuilt, winners is not none, as_list) + verdict_text(winners, misfits)
+  claim result.has_flags == (misfits.size > 0)
+
+  // A season never passes as sound without champions, or with a team that plays on.
+  claim result.has_flags or winners is not none
+  claim every at in 0..rebuilt.season.matches.size {
+    every team: Text {
+      if plays_on(rebuilt, team, at) { result.has_flags }
+    }
+  }
+
   tidied = names.tidy(season)
   draw = Draw.rebuild(tidied.season)
   champion = Defeats.follow(draw).champion(draw)
-  var lines: List<Text> = [season.title, structure(season)]
+  found = find_flags(draw, tidied.self_matches)
+  text =
+    draw_text(draw, has_champion: champion is not none, as_list) + verdict_text(champion, found)
+  Report { text, has_flags: not found.is_empty() }
+}
+
+// The season's heading and each section of its draw, with a blank line after each.
+fn draw_text(draw: Draw, has_champion: Bool, as_list: Bool) -> Text {
+  var lines: List<Text> = [draw.season.title, structure(draw.season), ""]
   for section in Section.all {
-    section_rounds = rounds.arrange(draw, section, has_champion: champion is not none)
+    section_rounds = rounds.arrange(draw, section, has_champion)
     if section_rounds.is_empty() { continue }
-    lines.push("")
     lines += if as_list or section_rounds.size > max_bracket_rounds {
       list_rounds(draw, section_rounds)
     } else {
       draw_bracket(draw, section_rounds)
     }
+
+    lines.push("")
   }
 
-  lines.push("")
-  if champion is some(team) { lines.push("Champions: {team}") }
-  found = find_flags(draw, tidied.self_matches)
-  lines += flag_lines(found)
+  lines.map(line => printed(line)).join("")
+}
 
-  // Names come from the archive, so they mustn't be able to control the terminal.
-  text = lines.map(line => "{printf.replace_control_chars(line)}\n").join("")
-  Report { text, has_flags: not found.is_empty() }
+// A line for the champions if there are any, and then one for each flag.
+fn verdict_text(champion: Text?, found: [Flag]) -> Text {
+  spec flag_lines = found.flat_map(flag => flag_line(flag).bytes)
+  claim if champion is some(team) {
+    result.bytes == title_line(team).bytes + flag_lines
+  } else {
+    result.bytes == flag_lines
+  }
+
+  var text: Text = if champion is some(team) { title_line(team) } else { "" }
+  for flag in found { text.add(flag_line(flag)) }
+  text
+}
+
+fn title_line(team: Str) -> Text {
+  claim result == printed("Champions: {team}")
+
+  printed("Champions: {team}")
+}
+
+fn flag_line(flag: Flag) -> Text {
+  claim result == printed("FLAG line {flag.line}: {flag.misfit.message()}")
+
+  printed("FLAG line {flag.line}: {flag.misfit.message()}")
+}
+
+// Names come from the archive, so they mustn't be able to control the terminal.
+fn printed(line: Str) -> Text {
+  claim result.ends_with("\n")
+    and every byte in result.bytes[..result.size - 1] { byte >= ' ' and byte != 127 }
+  claim result == "{line}\n" or any c in line.chars { c.is_unsafe_to_print() }
+
+  "{printf.replace_control_chars(line)}\n"
 }
 
 fn structure(season: Season) -> Text {
@@ -48,8 +100,4 @@ fn structure(season: Season) -> Text {
     1 => "{teams}, with a second chance for those beaten in round 1"
     else => "{teams}, with a second chance for those beaten in rounds 1 to {season.back_door}"
   }
-}
-
-fn flag_lines(found: [Flag]) -> List<Text> {
-  found.map(flag => "FLAG line {flag.line}: {flag.misfit.message()}")
 }
