@@ -5,7 +5,7 @@ import io
 import system
 import ./cross_check
 import ./reader
-import ./report { season_report }
+import ./report { archive_report }
 import ./results { Season }
 
 // Rebuilds each championship's bracket from its results, and flags those that don't fit.
@@ -44,15 +44,44 @@ fn load_seasons(file: cli.File) -> List<Season> {
 }
 
 fn main() -> u8 {
+  // Apart from --help, all that's printed is the report on what both readers found in the archive.
+  claim never uses Stdout except [io.write_stdout, cli.read, cli.report]
+  claim io.write_stdout.calls.size <= 1
+  claim before cross_check.read_confirmed(archive) {
+    last io.read returned contents and contents == archive
+  }
+
+  claim before archive_report(reported, _) {
+    last cross_check.read_confirmed returned confirmed and confirmed == reported
+  }
+
+  claim before io.write_stdout(bytes) {
+    last archive_report returned made and bytes == made.text.bytes
+  }
+
+  claim after cross_check.read_confirmed(_) returned _ { io.write_stdout called }
+
+  // These are the exit codes that README.md gives.
+  claim io.write_stdout failed _ or every archive_report(_, _) returned made {
+    result == if made.has_flags { 1 } else { 0 }
+  }
+
+  claim if io.read failed _ or io.write_stdout failed _ { result == 2 }
+  claim if cross_check.read_confirmed failed _ {
+    result == if cross_check.read_confirmed failed reader.BadLine { 2 } else { 3 }
+  }
+
+  claim result >= 2 or io.write_stdout returned _ or cli.report called
+
   options = cli.read<Options>("rebuild-draw") catch e { return cli.report(e) }
   seasons = load_seasons(options.archive) catch failure {
     return io.report(failure.exit_code, "rebuild-draw: {system.unquoted_line(failure.message)}")
   }
 
-  reports = seasons.map(season => season_report(season, as_list: options.list))
-  io.write_stdout(reports.map(each => each.text).join("\n")) catch e {
+  output = archive_report(seasons, as_list: options.list)
+  io.write_stdout(output.text) catch e {
     return io.report(exit_failed, "rebuild-draw: the output is incomplete: {e}")
   }
 
-  if reports.any(each => each.has_flags) { exit_flagged } else { 0 }
+  if output.has_flags { exit_flagged } else { 0 }
 }

@@ -1,4 +1,4 @@
-// All that's printed for one season.
+// All that's printed for an archive, and for each of its seasons.
 import printf
 import ./bracket { draw_bracket }
 import ./defeats { Defeats, plays_on }
@@ -14,6 +14,17 @@ import ./rounds
 const max_bracket_rounds = 12
 
 pub data Report { text: Text, has_flags: Bool }
+
+pub fn archive_report(seasons: [Season], as_list: Bool) -> Report {
+  claim result.text == seasons.map(season => season_report(season, as_list).text).join("\n")
+  claim result.has_flags == any season in seasons { season_report(season, as_list).has_flags }
+
+  reports = seasons.map(season => season_report(season, as_list))
+  Report {
+    text: reports.map(each => each.text).join("\n"),
+    has_flags: reports.any(each => each.has_flags),
+  }
+}
 
 pub fn season_report(season: Season, as_list: Bool) -> Report {
   spec rebuilt = Draw.rebuild(names.tidy(season).season)
