@@ -1,6 +1,6 @@
 // Arranges a draw's places into named rounds, for printing.
 import ./defeats { Defeats }
-import ./draw { Draw, Section, is_in_last_round, won_at }
+import ./draw { Draw, Place, Section, is_in_last_round, won_at }
 import ./results { Side }
 
 // `places` holds indexes into the draw's places.
@@ -9,6 +9,14 @@ pub data Round { name: Text, places: List<Size> }
 // Without a champion, the last round that was played may not be the final, so rounds are only
 // numbered.
 pub fn arrange(draw: Draw, section: Section, has_champion: Bool) -> List<Round> {
+  // Each of the section's places is in a round, and no other place is.
+  claim every index, place in draw.places {
+    (place.section == section) == any round in result { round.places.has(index) }
+  }
+
+  claim result.sum(round => round.places.size)
+    == draw.places.count(place => place.section == section)
+
   // Only a season with champions has a final, and it's the whole of the main draw's last round.
   claim every round in result {
     if round.name == "Final" {
@@ -18,24 +26,22 @@ pub fn arrange(draw: Draw, section: Section, has_champion: Bool) -> List<Round> 
     }
   }
 
-  var by_number = Map<Int, List<Size>>()
-  numbers = round_numbers(draw)
-  for index, number in numbers {
-    invariant every at in 0..index {
-      if draw.places[at].section == section {
-        by_number.get(numbers[at]) is some(found) and found.has(at)
-      }
+  by_number = group_by_number(draw, section, round_numbers(draw))
+  last = by_number.keys().max() else return []
+  prove draw.places[by_number[last][0]].section == section
+    and round_numbers(draw)[by_number[last][0]] == last
+  prove every index in 0..draw.places.size {
+    if section == :main and is_in_last_round(draw, index) {
+      round_numbers(draw)[index] == last and by_number[last].has(index)
     }
-
-    invariant every key, _ in by_number {
-      any at in 0..index { draw.places[at].section == section and numbers[at] == key }
-    }
-
-    if draw.places[index].section == section { by_number.get_or_insert(number, []).push(index) }
   }
 
-  last = by_number.keys().max() else return []
-  by_number.entry_list().sorted_by(entry => entry.key).map(entry => {
+  in_order = by_number.entry_list().sorted_by(entry => entry.key)
+  prove by_number.entry_list().sum(entry => entry.value.size)
+    == by_number.values().sum(group => group.size)
+  prove in_order.sum(entry => entry.value.size)
+    == draw.places.count(place => place.section == section)
+  in_order.map(entry => {
     (number, places) = (entry.key, entry.value)
     name = if section == :second_chance {
       "Second-chance round {number}"
@@ -47,6 +53,42 @@ pub fn arrange(draw: Draw, section: Section, has_champion: Bool) -> List<Round> 
 
     Round { name, places }
   })
+}
+
+// `numbers` has each place's round. The result has the indexes of the section's places in each.
+fn group_by_number(draw: Draw, section: Section, numbers: [Int]) -> Map<Int, List<Size>> {
+  require numbers.size == draw.places.size
+  claim is_grouped(result, draw.places, section, numbers)
+
+  var by_number = Map<Int, List<Size>>()
+  for index, number in numbers {
+    invariant is_grouped(by_number, draw.places[..index], section, numbers)
+
+    if draw.places[index].section == section { by_number.get_or_insert(number, []).push(index) }
+  }
+
+  by_number
+}
+
+spec fn is_grouped(
+  groups: Map<Int, List<Size>>,
+  places: [Place],
+  section: Section,
+  numbers: [Int],
+) -> Bool {
+  has_every_place = every at, place in places {
+    if place.section == section { groups.get(numbers[at]) is some(group) and group.has(at) }
+  }
+
+  has_no_other = every number, group in groups {
+    group.size > 0 and every at in group {
+      at < places.size and places[at].section == section and numbers[at] == number
+    }
+  }
+
+  has_every_place
+    and has_no_other
+    and groups.values().sum(group => group.size) == places.count(place => place.section == section)
 }
 
 // A knockout tie goes in the round just before its winner's next, which finds the byes that the
