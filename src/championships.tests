@@ -3,6 +3,7 @@ import random
 import ./defeats { Defeats }
 import ./draw { Draw }
 import ./flags { Flag, find_flags }
+import ./model { expected_verdict, verdict_in }
 import ./names
 import ./report { season_report }
 import ./results { Match, Outcome, Score, Season, Side }
@@ -315,4 +316,36 @@ test "however jumbled the results, the champions agree with the printed draw" (
 ) {
   season = Season { ..jumbled_season(games, back_door), byes: byes.map(club => copy club.name) }
   expect_rightful_champions(season)
+}
+
+type Slip = reversed | left_out | repeated | moved | drawn | wrong_team | respelled | unlisted_byes
+
+fn Board.miscopied(edit self, slip: Slip) -> Season {
+  var season = copy @season
+  (at, other) = (@rng.below(season.matches.size), @rng.below(season.matches.size))
+  game = @season.matches[at]
+  match slip {
+    :reversed => season.matches[at] = Match { ..game, home: game.away, away: game.home }
+    :left_out => season.matches.remove(at)
+    :repeated => season.matches.insert(other, game)
+    :moved => season.matches.swap(at, other)
+    :drawn => season.matches[at].outcome = score_for(none)
+    :wrong_team => season.matches[at].home = @season.matches[other].away.lower_ascii()
+    :respelled => season.matches[at].away = game.away.lower_ascii()
+    :unlisted_byes => season.byes.clear()
+  }
+
+  for index, edit each in season.matches { each.line = index + 1 }
+  season
+}
+
+test "with any one slip in copying, the title and the flags are the model's" (
+  format: Format,
+  seed: u32,
+) {
+  var board = hold_championship(format, seed)
+  for slip in Slip.all {
+    season = board.miscopied(slip)
+    expect verdict_in(season_report(season, as_list: false).text) == expected_verdict(season)
+  }
 }

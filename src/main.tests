@@ -1,6 +1,8 @@
 // These tests run the whole command on a simulated machine.
 import server/scenarios { CommandResult, run_command }
+import ./model { expected_verdict, verdict_in }
 import ./old_reader { OldReader, Refused }
+import ./results { Match, Outcome, Score, Side }
 
 fn with_archive(archive: Str, scene: fn()) {
   scenarios.run(main, autostart: false, files: [("archive", archive)], scene)
@@ -304,5 +306,65 @@ test "the only team in a season with no ties is champion" with scenarios {
 
   with_archive(archive, () => {
     expect run_command("--list archive") == CommandResult { stdout }
+  })
+}
+
+table Name         | typed: Str {
+  ardmore          | "Ardmore"
+  ardmore_capitals | "ARDMORE"
+  glenroe          | "Glenroe"
+  kilmore          | "Kilmore"
+  kilmore_b        | "Kilmore B"
+  kilmore_b_spaced | "kilmore  b"
+}
+
+type Few = Int where 0 <= it <= 4
+type Entry { home: Name, away: Name, scores: [Few; 4], walkover: Side? }
+type Entries = List<Entry> where it.size <= 12
+type Year { team_count: Few, back_door: Few, byes: List<Name>, entries: Entries }
+type Years = List<Year> where it.size <= 3
+
+// Adds a season's lines to an archive's, and returns what they say.
+fn write_season(year: Year, edit lines: List<Text>) -> Season {
+  Year { team_count, back_door, .. } = year
+  structure: Text = if back_door == 0 { "knockout" } else { "back door {back_door}" }
+  lines.push("SEASON | Senior | {team_count} teams | {structure}")
+  var season = Season { line: lines.size, title: "Senior", team_count, back_door }
+  for name in year.byes {
+    lines.push("BYE | {name.typed}")
+    season.byes.push(name.typed)
+  }
+
+  for Entry { home, away, scores, walkover } in year.entries {
+    home_score = Score { goals: scores[0], points: scores[1] }
+    away_score = Score { goals: scores[2], points: scores[3] }
+    lines.push(match walkover {
+      none => "{home.typed} | {home_score} | {away.typed} | {away_score}"
+      some(:home) => "{home.typed} | w/o | {away.typed} | scr"
+      some(:away) => "{home.typed} | scr | {away.typed} | w/o"
+    })
+
+    outcome: Outcome = if walkover is some(side) {
+      :walkover(side)
+    } else {
+      :played(home_score, away_score)
+    }
+
+    season.matches.push(Match { line: lines.size, home: home.typed, away: away.typed, outcome })
+  }
+
+  season
+}
+
+test "on any archive, the titles, the flags and the exit code are the model's" (years: Years)
+    with scenarios {
+  var lines = List<Text>(), expected = List<Text>()
+  for year in years { expected += expected_verdict(write_season(year, edit lines)) }
+  with_archive(lines.join("\n"), () => {
+    for command in ["archive", "--list archive"] {
+      run = run_command(command)
+      expect verdict_in(run.stdout) == expected and run.stderr == ""
+      expect run.exit_code == if expected.any(line => line.starts_with("FLAG")) { 1 } else { 0 }
+    }
   })
 }

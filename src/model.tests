@@ -1,0 +1,163 @@
+// A slow, plain judge of a season, from the rules in README.md and NOTES.md. It calls none of the
+// program's functions, so that a slip in one of them can't change it too.
+import ./results { Match, Season }
+
+type Game { line: Int, teams: List<Text>, loser: Text? }
+type Tie { games: List<Game>, is_main: Bool = true, round: Int = 0 }
+type Model { season: Season, byes: List<Text>, games: List<Game> = [], ties: List<Tie> = [] }
+
+// The lines that give a report's champions and flags.
+pub fn verdict_in(report: Str) -> List<Text> {
+  report.lines()
+    .filter(line => line.starts_with("Champions") or line.starts_with("FLAG"))
+    .map(line => copy line)
+}
+
+// What those lines should be. The season's names have to be ASCII.
+pub fn expected_verdict(season: Season) -> List<Text> {
+  listed = season.matches.map(game => game_of(season, game))
+  var model = Model { season, byes: season.byes.map(team => first_spelling(season, team)) }
+  model.games = listed.filter(game => game.teams[0] != game.teams[1])
+  model.join_replays()
+  for index in 0..model.ties.size { model.place(index) }
+
+  var lines = model.heading_verdict()
+  for game in listed {
+    for message in model.flags_at(game) { lines.push("FLAG line {game.line}: {message}") }
+  }
+
+  lines
+}
+
+fn first_spelling(season: Season, name: Str) -> Text {
+  for other in season.byes + season.matches.flat_map(game => [game.home, game.away]) {
+    if other.lower_ascii().words().list() == name.lower_ascii().words().list() { return other }
+  }
+
+  panic("the season doesn't name this team")
+}
+
+fn game_of(season: Season, game: Match) -> Game {
+  teams = [game.home, game.away].map(name => first_spelling(season, name))
+  margin = match game.outcome {
+    :played(home, away) => 3 * (home.goals - away.goals) + home.points - away.points
+    :walkover(:home) => 1
+    :walkover(:away) => -1
+  }
+
+  loser: Text? = if margin > 0 { teams[1] } else if margin < 0 { teams[0] } else { none }
+  Game { line: game.line, teams, loser }
+}
+
+fn Tie.last(self) -> Game { @games[@games.size - 1] }
+
+fn Tie.has(self, team: Str) -> Bool { @games[0].teams.has(team) }
+
+fn Model.join_replays(edit self) {
+  for game in @games {
+    if @ties.find_where(tie => tie.last().loser is none and game.teams.all(team => tie.has(team)))
+        is some(index) {
+      @ties[index].games.push(game)
+    } else {
+      @ties.push(Tie { games: [game] })
+    }
+  }
+}
+
+fn Model.knockout_rounds(self) -> Int {
+  var rounds = 0
+  while 2.pow(rounds) < @season.team_count { rounds += 1 }
+  rounds
+}
+
+fn Model.is_forgiving(self, tie: Tie) -> Bool { tie.is_main and tie.round <= @season.back_door }
+
+fn Model.place(edit self, index: Size) {
+  teams = @ties[index].games[0].teams
+  in_back_door = teams.count(team => {
+    @ties[..index].last_where(tie => tie.has(team)) is some(last)
+      and (not last.is_main or (@is_forgiving(last) and last.last().loser == team))
+  })
+
+  is_main = in_back_door < 2
+  var gone = if in_back_door == 1 { min(@season.back_door, @knockout_rounds()) } else { 0 }
+  if is_main and teams.any(team => @byes.has(team)) { gone = max(gone, 1) }
+  for tie in @ties[..index] {
+    if tie.is_main == is_main and teams.any(team => tie.has(team)) { gone = max(gone, tie.round) }
+  }
+
+  @ties[index].is_main = is_main
+  @ties[index].round = gone + 1
+}
+
+// The line of the team's last permitted defeat.
+fn Model.out_line(self, team: Str) -> Int? {
+  defeats = @games.filter(game => game.loser == team)
+  first = try defeats.first()
+  is_forgiven = @ties.any(tie => tie.games.has(first) and @is_forgiving(tie))
+  if is_forgiven { defeats.get(1)?.line } else { first.line }
+}
+
+fn Model.heading_verdict(self) -> List<Text> {
+  var teams = List<Text>(), lines = List<Text>()
+  for team in @byes + @games.flat_map(game => game.teams) { teams.push_unique(team) }
+  flag = "FLAG line {@season.line}:"
+  if teams.size != @season.team_count {
+    lines.push("{flag} the season states {@season.team_count} teams, but names {teams.size}")
+  }
+
+  no_champion = "{flag} there's no champion, since"
+  left = teams.filter(team => @out_line(team) is none)
+  match left {
+    [] => lines.push("{no_champion} no team is left in")
+    [team] if @ties.is_empty() or @won_in_last_round(team) => lines.insert(0, "Champions: {team}")
+    [team] =>
+      lines.push("{no_champion} {team} is the only team left in but didn't win in the last round")
+    else => lines.push("{no_champion} these are still in: {left.join(", ")}")
+  }
+
+  lines
+}
+
+fn Model.won_in_last_round(self, team: Str) -> Bool {
+  main = @ties.filter(tie => tie.is_main)
+  won = main.filter(tie => tie.has(team) and tie.last().loser is some(loser) and loser != team)
+  won.any(tie => main.all(other => other.round <= tie.round))
+}
+
+fn Model.flags_at(self, game: Game) -> List<Text> {
+  (home, away) = (game.teams[0], game.teams[1])
+  tie = @ties.first_where(each => each.games.has(game))
+    else return ["{home} is listed against itself, so the match is left out"]
+
+  var messages = List<Text>()
+  for team in game.teams {
+    if @out_line(team) is some(line) and line < game.line {
+      messages.push("{team} plays on after its last permitted defeat, at line {line}")
+    }
+  }
+
+  for team in game.teams {
+    last = @games.last_where(each => each.line < game.line and each.teams.has(team)) else continue
+    if last.loser is none and not tie.games.has(last) {
+      messages.push("{team} plays another team before replaying its draw at line {last.line}")
+    }
+  }
+
+  if game.loser is none and game == tie.last() {
+    messages.push("the draw between {home} and {away} is never replayed")
+  }
+
+  if game.loser is some(team) and @out_line(team) is none {
+    if not @games.any(each => each.line > game.line and each.teams.has(team)) {
+      messages.push("{team} has a second chance, but never plays again")
+    }
+  }
+
+  most = @knockout_rounds() + @season.back_door
+  if game == tie.games[0] and tie.is_main and tie.round > most {
+    messages.push("this would be round {tie.round}, but the structure allows only {most}")
+  }
+
+  messages
+}
