@@ -57,3 +57,72 @@ test "ties that don't join up are drawn apart" {
                C          0-02 ─┘
     """
 }
+
+table Team | letter: Str {
+  a        | "A"
+  b        | "B"
+  c        | "C"
+  d        | "D"
+  e        | "E"
+  f        | "F"
+}
+
+// The scores that season_of gives for each sign.
+table Ending | sign: Str | home: Str | away: Str {
+  home_win   | ">"       | "1-00"    | "0-02"
+  away_win   | "<"       | "1-00"    | "0-04"
+  drawn      | "="       | "1-00"    | "0-03"
+  walkover   | "/"       | "w/o"     | "scr"
+}
+
+// A row's text in some columns, without the lines that are drawn there.
+fn words_in(row: [Char]) -> Text {
+  text = row.map(each => "{each}").join("")
+  text.replace("─", " ").words().list().join(" ")
+}
+
+// Follows a tie's upright line up or down, to the row of its corner.
+fn corner_row(grid: [List<Char>], start: Int, column: Int, step: Int) -> Int {
+  var row = start + step
+  while grid[row][column] == '│' { row += step }
+  expect grid[row][column] == if step < 0 { '┐' } else { '┘' }
+  row
+}
+
+test "each tie's lines join its teams and their scores to its winner, below its round's name" (
+  games: List<(Team, Ending, Team)>,
+  has_back_door: Bool,
+) {
+  played = games.filter(game => game.0 != game.2)
+  words = played.map(((home, ending, away)) => "{home.letter}{ending.sign}{away.letter}").join(" ")
+  rebuilt = Draw.rebuild(season_of(words, back_door: if has_back_door { 2 } else { 0 }))
+  for section in Section.all {
+    arranged = rounds.arrange(rebuilt, section, has_champion: false)
+    lines = draw_bracket(rebuilt, arranged)
+    grid = lines.map(line => line.char_list())
+    expect lines.sum(line => line.count("├"))
+      == rebuilt.places.count(place => place.section == section)
+    for round in arranged {
+      left = "{lines[0]} ".find_bytes("{round.name} ") else panic("a round has no heading")
+      for index in round.places {
+        tie = rebuilt.places[index].tie
+        middle =
+          lines.find_where(line => line.contains("[{index + 1}] ├")) else panic("a tie is missing")
+        column = grid[middle].find('├') else panic("a tie has no line")
+        expect words_in(grid[middle][column + 1..]).starts_with(tie.winner() else "(not settled)")
+
+        labels =
+          [-1, 1].map(step => words_in(grid[corner_row(grid, middle, column, step)][left..column]))
+        for team in [tie.matches[0].home, tie.matches[0].away] {
+          label = labels.first_where(each => each.starts_with(team)) else panic("a team is missing")
+          own_scores = tie.matches.map(game => {
+            ending = played[game.line - 1].1
+            if game.home == team { ending.home } else { ending.away }
+          })
+
+          expect (label.cut(')').1 else label[1..]) == " {own_scores.join(", ")}"
+        }
+      }
+    }
+  }
+}
