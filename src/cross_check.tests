@@ -90,3 +90,15 @@ test "a line that only one reader refuses is reported" {
   OldReader.read_archive.answer_next(Refused { line: 2 })
   expect read_confirmed(final) fails Unconfirmed { reason: "only the old reader refuses line 2" }
 }
+
+test "readers that refuse different lines disagree about the earlier one" {
+  OldReader.read_archive.answer_next(Refused { line: 2 })
+  expect read_confirmed("{final}BYE\n") fails Unconfirmed {
+    reason: "only the old reader refuses line 2",
+  }
+
+  OldReader.read_archive.answer_next(Refused { line: 4 })
+  expect read_confirmed("{final}BYE\n") fails Unconfirmed {
+    reason: "only the new reader refuses line 3: expected BYE | team",
+  }
+}

@@ -22,6 +22,13 @@ test "a missing archive is reported" with scenarios {
   })
 }
 
+test "a command with no archive fails, and nothing is printed" with scenarios {
+  with_archive("", () => {
+    run = run_command("--list")
+    expect run.exit_code == 2 and run.stdout == "" and run.stderr.contains("ARCHIVE")
+  })
+}
+
 const knockout = """
   SEASON | 1998 Senior | 4 teams | knockout
   Ballybeg | 1-12 | Kilmore | 0-15

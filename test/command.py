@@ -42,6 +42,15 @@ class CommandTest(unittest.TestCase):
         self.assertEqual(result.stdout, (PROJECT / "samples" / "county.expected").read_text("utf-8"))
         self.assertEqual((result.returncode, result.stderr), (1, ""))
 
+    def test_output_that_cannot_be_written(self):
+        reader, writer = os.pipe()
+        os.close(reader)
+        self.addCleanup(os.close, writer)
+        command = [os.environ["PROGRAM"], PROJECT / "samples" / "county.txt"]
+        result = subprocess.run(command, stdout=writer, stderr=subprocess.PIPE, encoding="utf-8")
+        self.assertEqual(result.returncode, 2)
+        self.assertIn("the output is incomplete", result.stderr)
+
     def test_ten_grades_for_150_years(self):
         result = self.run_on([knockout(32)] * 1500)
         self.assertEqual((result.returncode, result.stdout.count("Champions: ")), (0, 1500))
