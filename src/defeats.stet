@@ -1,7 +1,7 @@
 // Follows each team's defeats, to find who's out and who plays on regardless.
 part second_chances
 
-import ./draw { Draw, a_place_is_won_by_the_winner_of_its_last_match, is_in_last_round, won_at }
+import ./draw { Draw, is_in_last_round, won_at }
 import ./results { Season, Side, is_named }
 
 // Each line is that of the defeat which left the team in this state.
@@ -102,8 +102,6 @@ pub fn Defeats.follow(draw: Draw) -> Defeats {
       if defeats.standing(team) is :out(line) { went_out_at(draw, team, line) }
     }
 
-    invariant every found in defeats.played_on { went_out_at(draw, found.team, found.out_line) }
-
     for side in Side.all {
       if defeats.standing(game.team(side)) is :out(out_line) {
         defeats.played_on.push(PlayedOn { line: game.line, team: game.team(side), out_line })
@@ -160,8 +158,6 @@ pub proof fn champions_are_left_in_alone_and_won_in_the_last_round(draw: Draw, t
 
   prove every index, place in draw.places {
     (place.tie.winner() == team) == won_at(draw, team, index)
-  } by {
-    a_place_is_won_by_the_winner_of_its_last_match(draw, index)
   }
 
   // No team is listed twice, so a longer list holds a rival.

@@ -39,6 +39,7 @@ pub type Draw {
     place.tie.matches == matches_in(@season.matches, @place_of, index)
   }
 
+  // Only a drawn match is followed by another at its place.
   claim every later in 0..@place_of.size {
     every earlier in 0..later {
       if @place_of[earlier] == @place_of[later] { @season.matches[earlier].is_drawn() }
@@ -123,17 +124,12 @@ fn place_ties(season: Season, all_ties: [Tie]) -> List<Place> {
   var places = List<Place>(), progress = Map<Text, Progress>()
   for at, team in season.byes {
     invariant every other: Text { progress.has(other) == season.byes[..at].has(other) }
-    invariant every _, reached in progress { reached == Progress { main_round: 1 } }
 
     progress[team] = Progress { main_round: 1 }
   }
 
   for tie in all_ties {
-    invariant every index, place in places { is_rightly_placed(season, places[..index], place) }
-    invariant every team: Text {
-      sums_up(progress.get(team) else Progress {}, season, places, team)
-    }
-
+    invariant every team: Text { sums_up(progress, season, places, team) }
     invariant every _, reached in progress {
       if reached.place is some(index) {
         index < places.size
@@ -144,8 +140,8 @@ fn place_ties(season: Season, all_ties: [Tie]) -> List<Place> {
     home = progress.get(tie.team(:home)) else Progress {}
     away = progress.get(tie.team(:away)) else Progress {}
     place = place_between(tie, home, away, season)
-    prove sums_up(home, season, places, tie.team(:home))
-    prove sums_up(away, season, places, tie.team(:away))
+    prove sums_up(progress, season, places, tie.team(:home))
+    prove sums_up(progress, season, places, tie.team(:away))
     prove is_rightly_placed(season, places, place)
     spec before = progress
     for side in Side.all {
@@ -154,25 +150,13 @@ fn place_ties(season: Season, all_ties: [Tie]) -> List<Place> {
       progress.get_or_insert(team, Progress {}).pass_through(place, places.size, drops)
     }
 
-    prove sums_up(
-      progress.get(tie.team(:home)) else Progress {},
-      season,
-      places + [place],
-      tie.team(:home),
-    )
-    prove sums_up(
-      progress.get(tie.team(:away)) else Progress {},
-      season,
-      places + [place],
-      tie.team(:away),
-    )
-    prove every team: Text {
-      if not plays_at(place, team) { progress.get(team) == before.get(team) }
-    }
+    prove sums_up(progress, season, places + [place], tie.team(:home))
+    prove sums_up(progress, season, places + [place], tie.team(:away))
 
+    // Nothing changes for the teams that aren't in this tie.
     prove every team: Text {
       if not plays_at(place, team) {
-        sums_up(before.get(team) else Progress {}, season, places + [place], team)
+        progress.get(team) == before.get(team) and sums_up(before, season, places + [place], team)
       }
     }
 
@@ -190,11 +174,13 @@ type Progress {
   second_chance_round: Int = 0,
 }
 
-spec fn sums_up(progress: Progress, season: Season, places: [Place], team: Str) -> Bool {
-  progress.place == latest_place(places, team)
-    and (progress.section == :second_chance) == is_in_back_door(season, places, team)
-    and progress.main_round == round_reached(season, places, team, :main)
-    and progress.second_chance_round == round_reached(season, places, team, :second_chance)
+// The team's entry says just what looking back over `places` would find.
+spec fn sums_up(progress: Map<Text, Progress>, season: Season, places: [Place], team: Str) -> Bool {
+  entry = progress.get(team) else Progress {}
+  entry.place == latest_place(places, team)
+    and (entry.section == :second_chance) == is_in_back_door(season, places, team)
+    and entry.main_round == round_reached(season, places, team, :main)
+    and entry.second_chance_round == round_reached(season, places, team, :second_chance)
 }
 
 // A beaten team comes back into the main draw when it meets a team that's still there. That's after

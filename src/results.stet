@@ -57,9 +57,7 @@ pub fn Season.knockout_rounds(self) -> Int {
 
   var rounds = 0, teams: Int = @team_count
   while teams > 1 {
-    invariant 0 <= rounds <= 14 and 0 <= teams <= 9999
     invariant (teams - 1) * (1 << rounds) < @team_count <= teams * (1 << rounds)
-    invariant rounds == 0 or 1 << (rounds - 1) < @team_count
 
     teams = teams.ceil_div(2)
     rounds += 1

@@ -49,9 +49,6 @@ pub proof fn an_opening_defeat_is_always_forgiven(draw: Draw, team: Text, at: Si
   is_at_no_earlier_place(draw, game.away, at)
   starts_afresh(draw, game.home, index)
   starts_afresh(draw, game.away, index)
-  prove draw.places[index].tie.matches.has(game)
-  prove draw.places[index].section == :main and draw.places[index].round == 1
-  prove every earlier in 0..at { draw.season.matches[earlier].loser() != team }
 }
 
 proof fn is_at_no_earlier_place(draw: Draw, team: Text, at: Size) {

@@ -143,6 +143,8 @@ pub fn group_replays(matches: [Match]) -> Grouping {
       }
     }
 
+    // A new tie starts with none of the earlier matches.
+    prove matches_in(matches, tie_of, ties.size).first() is none
     teams = pairing(game)
     if awaiting_replay.swap_remove(teams) is some(tie) {
       ties[tie].matches.push(game)
