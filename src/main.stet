@@ -59,6 +59,8 @@ fn main() -> u8 {
     last archive_report returned made and bytes == made.text.bytes
   }
 
+  // It never gives up on an archive that can be read and confirmed.
+  claim cli.read<Options> failed _ or io.read failed _ or cross_check.read_confirmed called
   claim after cross_check.read_confirmed(_) returned _ { io.write_stdout called }
 
   // These are the exit codes that README.md gives.
@@ -71,7 +73,7 @@ fn main() -> u8 {
     result == if cross_check.read_confirmed failed reader.BadLine { 2 } else { 3 }
   }
 
-  claim result >= 2 or io.write_stdout returned _ or cli.report called
+  claim result >= 2 or io.write_stdout returned _ or cli.read<Options> failed _
 
   options = cli.read<Options>("rebuild-draw") catch e { return cli.report(e) }
   seasons = load_seasons(options.archive) catch failure {
