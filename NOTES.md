@@ -1,5 +1,9 @@
 # Notes
 
+## Open questions
+- Is a name with a space left out the same team, as in `Cill Mhór` and `CillMhór`? Today it's another team. Only the number and kind of spaces between words are ignored.
+- If a team plays someone else before a replay that it then loses, was it already beaten? Today that match is placed as if it was, but defeats are counted in the order of their lines. So in a back-door season, losing that match can put the team out, and it's then flagged for playing on in the replay. It's flagged for not replaying first either way.
+
 ## Rules that must always hold
 1. A goal counts as three points, and the higher total wins.
 2. A drawn match and its replays fill one place in the bracket, and no other matches share a place.

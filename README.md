@@ -55,7 +55,7 @@ Otherwise the archive can't settle who won. There's no `Champions:` line, the ro
 
 ## Limits
 - A stray match that makes a round after the real final withholds the title too.
-- Two back-door survivors who meet are shown in a second-chance round, even if they met on rejoining the main draw, since the results look the same.
+- Two back-door survivors who meet are shown in a second-chance round, even if they met on rejoining the main draw, since the results look the same. A tie that follows theirs may then be shown in too early a round.
 
 ## What's flagged
 - A team that plays on after its last permitted defeat, at each match that it plays. Its results still count, so a team that it beats is beaten.
@@ -66,12 +66,35 @@ Otherwise the archive can't settle who won. There's no `Champions:` line, the ro
 - A team that's listed against itself.
 
 ## What's proved, and what's tested
-Proved, for every season:
+The proofs cover every archive, in any run that finishes.
+
+**Matches and places**
 - A goal counts as three points, the higher total wins, and equal totals are a draw. A walkover is a win and a defeat.
-- Two matches share a place in the draw exactly when the same teams meet again with nothing settled between them. Each match is at its place, and the places hold no more matches than were played.
-- A team is flagged for playing on at every match after its second defeat, or after a defeat outside the back door's rounds, and at no other. So nobody gets a third chance, or a second in a knockout, and an unbeaten team is never flagged for it. Working out which round a defeat was in is only tested.
-- A team is champion exactly when it's the only one left in and, if any tie was played, it won in the last round of the main draw. A tie that's called the Final was won by the champions. Working out which round a tie was in, taking its winner from its last match, and printing the title or its flag are only tested.
+- Each team ends up with one spelling, no name becomes another team's, and only a team's match against itself is set aside. Which differences in typing count as the same name, and that the first spelling is the one kept, are only tested.
+- Two matches share a place in the draw exactly when the same teams meet again with nothing settled between them. A place holds just its own matches, in order. All but the last are drawn, and the last gives the tie's winner and loser.
+- Each place is in just one of the rounds that are passed on to be printed.
+
+**Rounds and second chances**
+- Each tie's section and round follow from the listed byes and its teams' earlier ties, by the rules in NOTES.md, which src/placing.stet states exactly. That these rules recover the draw that was really held is only tested.
+- With a back door, a tie that's the first for both teams puts neither out, unless one had a bye. With `back door N`, a team that has been through N main rounds is out if it loses.
+- Only a team that lost an earlier tie in the back door's rounds is placed in a second-chance round, so a knockout has none.
+
+**Playing on, and the champions**
+- A team is flagged for playing on at every match after its second defeat, or after a defeat outside the back door's rounds, and at no other. So nobody gets a third chance, or a second in a knockout, and an unbeaten team is never flagged for it. The flag cites the defeat that put the team out.
+- A team is champion exactly when it's the only one left in and, if any tie was played, it won a match in the last round of the main draw. A season is flagged as having no champion exactly when there's none.
+- A tie that's called the Final was won by the champions. Printing that name above the tie is only tested.
+
+**The output**
+- Below its draw, each season's report has a `Champions:` line if it has champions, then a line for each flag, and nothing else. No name can split one of those lines.
+- Apart from `--help`, the command prints only the reports on the seasons that both readers found, and it always tries to print them all.
+- Once they're printed, the exit code is 1 if any season has a flag, and otherwise 0. So 0 means that every season has champions and nobody played on. It's 2 if the archive can't be read or the output can't be written, and 3 if the old reader disagrees or fails.
 
 Checked on every run: the old reader finds the same seasons, matches and winners, or no bracket is printed.
 
-Only tested: both readers, matching the spellings of a name, setting aside a team's match against itself, finding the rounds and the rest of their naming, the other flags, and all printing. The tests hold generated championships of 2 to 33 teams and expect the same draw back. They check the printed champions against the printed rounds when a result is reversed or all are jumbled, and run the built program on 1,500 seasons and on one season of 9,999 teams.
+Only tested:
+- Both readers, and which of 2 and 3 is the exit code when a reader refuses a line.
+- The other flags, and the wording of all but the one for playing on.
+- Moving a knockout tie to the round just before its winner's next, and the rest of the rounds' names.
+- Drawing the brackets and the listing.
+
+The tests hold generated championships of 2 to 33 teams, with open draws and any number of byes, and expect the same draw back, within the limits above. A plain model in src/model.tests gives the title and every flag for championships with a slip in copying, and the exit code too for jumbled archives. Other tests read the printed brackets and listings back, and run the built program on 1,500 seasons and on one season of 9,999 teams.
