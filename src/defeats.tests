@@ -34,3 +34,8 @@ test "a bye can carry a team past the back door" {
   season = results.Season { ..season_of("A>B", back_door: 1), byes: ["A", "B"] }
   expect Defeats.follow(Draw.rebuild(season)).standing("B") == :out(1)
 }
+
+test "losing a late replay doesn't take a second chance from a match that came before it" {
+  expect who_plays_on("A=B C>D A<C A<B", back_door: 2) == ""
+  expect who_plays_on("A=B C>D A>C A<B C>D", back_door: 2) == ""
+}

@@ -38,3 +38,7 @@ test "a returning team meets one that had a bye in round 2 in round 3" {
   season = season_of("A>B C>D E>F A>C B>D C>F B>E", back_door: 2)
   expect rounds_of(season) == "1 1 1 2 s1 s1 3"
 }
+
+test "a team that loses a late replay goes through the back door then, and not before" {
+  expect rounds_of(season_of("A=B C>D A>C A<B A>D", back_door: 2)) == "1 1 2 s1"
+}
