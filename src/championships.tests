@@ -349,3 +349,21 @@ test "with any one slip in copying, the title and the flags are the model's" (
     expect verdict_in(season_report(season, as_list: false).text) == expected_verdict(season)
   }
 }
+
+test "no result changes the round of an earlier tie, or who had played on before it" (
+  games: List<(Club, Club, Side?)>,
+  back_door: BackDoor,
+) {
+  season = names.tidy(jumbled_season(games, back_door)).season
+  whole = Draw.rebuild(season)
+  played_on = Defeats.follow(whole).played_on
+  for at, game in season.matches {
+    so_far = Draw.rebuild(Season { ..season, matches: season.matches[..at + 1] })
+    for index, place in so_far.places {
+      expect (place.section, place.round)
+        == (whole.places[index].section, whole.places[index].round)
+    }
+
+    expect Defeats.follow(so_far).played_on == played_on.filter(found => found.line <= game.line)
+  }
+}

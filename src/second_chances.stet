@@ -69,26 +69,18 @@ proof fn starts_afresh(draw: Draw, team: Text, end: Size) {
   if end > 0 { starts_afresh(draw, team, end - 1) }
 }
 
-// The team lost a tie in the back door's rounds, before the place at `end`.
+// The team lost a match in the back door's rounds, before the match at `end`.
 spec fn lost_early(draw: Draw, team: Str, end: Int) -> Bool {
-  any index in 0..end {
-    place = draw.places[index]
-    place.section == :main and place.round <= draw.season.back_door and place.tie.loser() == team
+  any at in 0..end {
+    place = draw.places[draw.place_of[at]]
+    place.section == :main and place.round <= draw.season.back_door and lost(draw, team, at)
   }
 }
 
-pub proof fn only_early_losers_play_in_second_chance_rounds(draw: Draw, team: Text, index: Size) {
-  require index < draw.places.size and plays_at(draw.places[index], team)
-  claim if draw.places[index].section == :second_chance {
-    draw.season.back_door >= 1 and lost_early(draw, team, index)
+pub proof fn only_early_losers_play_in_second_chance_rounds(draw: Draw, team: Text, at: Size) {
+  require at < draw.season.matches.size
+  require draw.season.matches[at].home == team or draw.season.matches[at].away == team
+  claim if draw.places[draw.place_of[at]].section == :second_chance {
+    draw.season.back_door >= 1 and lost_early(draw, team, at)
   }
-
-  the_back_door_is_entered_by_losing(draw, team, index)
-}
-
-proof fn the_back_door_is_entered_by_losing(draw: Draw, team: Text, end: Size) {
-  require end <= draw.places.size
-  claim if is_in_back_door(draw.season, draw.places[..end], team) { lost_early(draw, team, end) }
-
-  if end > 0 { the_back_door_is_entered_by_losing(draw, team, end - 1) }
 }
