@@ -2,7 +2,6 @@
 
 ## Open questions
 - Is a name with a space left out the same team, as in `Cill Mhór` and `CillMhór`? Today it's another team. Only the number and kind of spaces between words are ignored.
-- If a team plays someone else before a replay that it then loses, was it already beaten? Today that match is placed as if it was, but defeats are counted in the order of their lines. So in a back-door season, losing that match can put the team out, and it's then flagged for playing on in the replay. It's flagged for not replaying first either way.
 
 ## Rules that must always hold
 1. A goal counts as three points, and the higher total wins.
@@ -15,6 +14,7 @@
 
 ## Other rules
 - The next meeting of two teams that drew is their replay, however late it comes. It may be drawn too, or be a walkover.
+- A tie is placed by the results before its first match. So a team that plays someone else before a replay isn't beaten until it loses that replay.
 - A tie is in the round after the later of its teams' last rounds. One that gives no second chance is shown in the round just before its winner's next.
 - A beaten team rejoins the main draw when it meets a team that's still there. That tie comes after round N of `back door N`, or after as many rounds as a knockout would take, if that's fewer. So an N above that number gives an unbeaten finalist a second chance too.
 - A beaten team may rejoin without playing a second-chance round, since it may have had a bye there.

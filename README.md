@@ -75,9 +75,9 @@ The proofs cover every archive, in any run that finishes.
 - Each place is in just one of the rounds that are passed on to be printed.
 
 **Rounds and second chances**
-- Each tie's section and round follow from the listed byes and its teams' earlier ties, by the rules in NOTES.md, which src/placing.stet states exactly. That these rules recover the draw that was really held is only tested.
+- Each tie's section and round follow from the listed byes and the matches before its first, by the rules in NOTES.md, which src/placing.stet states exactly. That these rules recover the draw that was really held is only tested.
 - With a back door, a tie that's the first for both teams puts neither out, unless one had a bye. With `back door N`, a team that has been through N main rounds is out if it loses.
-- Only a team that lost an earlier tie in the back door's rounds is placed in a second-chance round, so a knockout has none.
+- Only a team that lost an earlier match in the back door's rounds is placed in a second-chance round, so a knockout has none.
 
 **Playing on, and the champions**
 - A team is flagged for playing on at every match after its second defeat, or after a defeat outside the back door's rounds, and at no other. So nobody gets a third chance, or a second in a knockout, and an unbeaten team is never flagged for it. The flag cites the defeat that put the team out.
@@ -97,4 +97,4 @@ Only tested:
 - Moving a knockout tie to the round just before its winner's next, and the rest of the rounds' names.
 - Drawing the brackets and the listing.
 
-The tests hold generated championships of 2 to 33 teams, with open draws and any number of byes, and expect the same draw back, within the limits above. A plain model in src/model.tests gives the title and every flag for championships with a slip in copying, and the exit code too for jumbled archives. Other tests read the printed brackets and listings back, and run the built program on 1,500 seasons and on one season of 9,999 teams.
+The tests hold generated championships of 2 to 33 teams, with open draws and any number of byes, and expect the same draw back, within the limits above. A plain model in src/model.tests gives the title and every flag for championships with a slip in copying, and the exit code too for jumbled archives. Other tests cut a season short to see that no result changes what came before it, read the printed brackets and listings back, and run the built program on 1,500 seasons and on one season of 9,999 teams.

@@ -1,7 +1,7 @@
 // Rebuilds a season's draw, by following each team from one tie to its next.
 import ./placing { is_in_back_door, is_rightly_placed, latest_place, plays_at, round_reached }
 import ./results { Season, Side }
-import ./ties { Tie, group_replays, is_in_order_of_play, is_last_in, matches_in }
+import ./ties { Tie, group_replays, has_begun, is_in_order_of_play, is_last_in, matches_in }
 
 pub type Section = main | second_chance
 
@@ -47,7 +47,14 @@ pub type Draw {
   }
 
   claim is_in_order_of_play(@place_of)
-  claim every index, place in @places { is_rightly_placed(@season, @places[..index], place) }
+  claim are_rightly_placed(@season, @places, @place_of)
+
+spec fn are_rightly_placed(season: Season, places: [Place], place_of: [Size]) -> Bool {
+  every index, place in places {
+    place_of.find(index) is some(start)
+      and is_rightly_placed(season, places[..index], place_of[..start], place)
+  }
+}
 
 // A place in the main draw is in a later round than any there that its teams have just come from.
 spec fn comes_after_previous(places: [Place], place: Place) -> Bool {
@@ -66,7 +73,11 @@ pub fn Draw.rebuild(season: Season) -> Draw {
   claim result.place_of == group_replays(season.matches).tie_of
 
   grouping = group_replays(season.matches)
-  Draw { season, places: place_ties(season, grouping.ties), place_of: grouping.tie_of }
+  Draw {
+    season,
+    places: place_ties(season, grouping.ties, grouping.tie_of),
+    place_of: grouping.tie_of,
+  }
 }
 
 // The team won one of the season's matches at this place.
@@ -116,10 +127,14 @@ pub fn Draw.feeder(self, place: Place, side: Side) -> Size? {
   }
 }
 
-fn place_ties(season: Season, all_ties: [Tie]) -> List<Place> {
+// Goes through the matches in order, so that a tie is placed by the results before it, and never by
+// a replay that comes later.
+fn place_ties(season: Season, all_ties: [Tie], tie_of: [Size]) -> List<Place> {
+  proved require tie_of.size == season.matches.size
+  proved require is_in_order_of_play(tie_of) and has_begun(tie_of, all_ties.size)
   claim result.map(place => place.tie) == all_ties
   claim every place in result { comes_after_previous(result, place) }
-  claim every index, place in result { is_rightly_placed(season, result[..index], place) }
+  claim are_rightly_placed(season, result, tie_of)
 
   var places = List<Place>(), progress = Map<Text, Progress>()
   for at, team in season.byes {
@@ -128,42 +143,73 @@ fn place_ties(season: Season, all_ties: [Tie]) -> List<Place> {
     progress[team] = Progress { main_round: 1 }
   }
 
-  for tie in all_ties {
+  for at, index in tie_of {
+    invariant places.size <= all_ties.size and has_begun(tie_of[..at], places.size)
+    invariant every done, place in places { place.tie == all_ties[done] }
+    invariant every place in places { comes_after_previous(places, place) }
+    invariant are_rightly_placed(season, places, tie_of)
     invariant every team: Text { sums_up(progress, season, places, team) }
-    invariant every _, reached in progress {
-      if reached.place is some(index) {
-        index < places.size
-          and (places[index].section != :main or places[index].round == reached.main_round)
-      }
+    invariant leads_to_main_rounds(progress, places)
+    invariant every team: Text {
+      is_behind(progress, team) == is_in_back_door(season, places, tie_of[..at], team)
     }
 
-    home = progress.get(tie.team(:home)) else Progress {}
-    away = progress.get(tie.team(:away)) else Progress {}
-    place = place_between(tie, home, away, season)
-    prove sums_up(progress, season, places, tie.team(:home))
-    prove sums_up(progress, season, places, tie.team(:away))
-    prove is_rightly_placed(season, places, place)
-    spec before = progress
-    for side in Side.all {
-      team = tie.team(side)
-      drops = tie.loser() == team and place.gives_second_chance(season)
-      progress.get_or_insert(team, Progress {}).pass_through(place, places.size, drops)
+    if index == places.size {
+      tie = all_ties[index]
+      home = progress.get(tie.team(:home)) else Progress {}
+      away = progress.get(tie.team(:away)) else Progress {}
+      place = place_between(tie, home, away, season)
+      prove tie_of.find(index) == at
+      prove sums_up(progress, season, places, tie.team(:home))
+      prove sums_up(progress, season, places, tie.team(:away))
+      prove is_rightly_placed(season, places, tie_of[..at], place)
+      add_place(season, place, edit places, edit progress)
     }
 
-    prove sums_up(progress, season, places + [place], tie.team(:home))
-    prove sums_up(progress, season, places + [place], tie.team(:away))
-
-    // Nothing changes for the teams that aren't in this tie.
-    prove every team: Text {
-      if not plays_at(place, team) {
-        progress.get(team) == before.get(team) and sums_up(before, season, places + [place], team)
-      }
+    if season.matches[at].loser() is some(team) and places[index].gives_second_chance(season) {
+      progress[team].section = :second_chance
     }
-
-    places.push(place)
   }
 
   places
+}
+
+fn add_place(
+  season: Season,
+  take place: Place,
+  edit places: List<Place>,
+  edit progress: Map<Text, Progress>,
+) {
+  proved require every team: Text { sums_up(progress, season, places, team) }
+  proved require leads_to_main_rounds(progress, places)
+  claim places == old places + [old place]
+  claim every team: Text { sums_up(progress, season, places, team) }
+  claim leads_to_main_rounds(progress, places)
+  claim every team: Text {
+    is_behind(progress, team)
+      == if plays_at(old place, team) {
+        old place.section == :second_chance
+      } else {
+        is_behind(old progress, team)
+      }
+  }
+
+  spec before = progress
+  for side in Side.all {
+    progress.get_or_insert(place.tie.team(side), Progress {}).pass_through(place, places.size)
+  }
+
+  prove sums_up(progress, season, places + [place], place.tie.team(:home))
+  prove sums_up(progress, season, places + [place], place.tie.team(:away))
+
+  // Nothing changes for the teams that aren't in this tie.
+  prove every team: Text {
+    if not plays_at(place, team) {
+      progress.get(team) == before.get(team) and sums_up(before, season, places + [place], team)
+    }
+  }
+
+  places.push(place)
 }
 
 // A team's latest place, the section that it's in now, and the last round that it reached in each.
@@ -178,9 +224,22 @@ type Progress {
 spec fn sums_up(progress: Map<Text, Progress>, season: Season, places: [Place], team: Str) -> Bool {
   entry = progress.get(team) else Progress {}
   entry.place == latest_place(places, team)
-    and (entry.section == :second_chance) == is_in_back_door(season, places, team)
     and entry.main_round == round_reached(season, places, team, :main)
     and entry.second_chance_round == round_reached(season, places, team, :second_chance)
+}
+
+spec fn is_behind(progress: Map<Text, Progress>, team: Str) -> Bool {
+  progress.get(team) is some(entry) and entry.section == :second_chance
+}
+
+// A team that last played in the main draw has reached the round of that place.
+spec fn leads_to_main_rounds(progress: Map<Text, Progress>, places: [Place]) -> Bool {
+  every _, reached in progress {
+    if reached.place is some(index) {
+      index < places.size
+        and (places[index].section != :main or places[index].round == reached.main_round)
+    }
+  }
 }
 
 // A beaten team comes back into the main draw when it meets a team that's still there. That's after
@@ -203,10 +262,9 @@ fn place_between(tie: Tie, home: Progress, away: Progress, season: Season) -> Pl
   }
 }
 
-// `drops` says that the team lost there with a second chance.
-fn Progress.pass_through(edit self, place: Place, index: Size, drops: Bool) {
+fn Progress.pass_through(edit self, place: Place, index: Size) {
   @place = index
-  @section = if drops { :second_chance } else { place.section }
+  @section = place.section
   match place.section {
     :main => @main_round = place.round
     :second_chance => @second_chance_round = place.round

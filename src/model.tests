@@ -73,10 +73,11 @@ fn Model.knockout_rounds(self) -> Int {
 fn Model.is_forgiving(self, tie: Tie) -> Bool { tie.is_main and tie.round <= @season.back_door }
 
 fn Model.place(edit self, index: Size) {
-  teams = @ties[index].games[0].teams
+  Game { line, teams, .. } = @ties[index].games[0]
   in_back_door = teams.count(team => {
-    @ties[..index].last_where(tie => tie.has(team)) is some(last)
-      and (not last.is_main or (@is_forgiving(last) and last.last().loser == team))
+    latest = @ties[..index].last_where(tie => tie.has(team)) else return false
+    forgiven = @ties[..index].filter(tie => @is_forgiving(tie) and tie.last().loser == team)
+    not latest.is_main or forgiven.any(tie => latest.games[0].line <= tie.last().line < line)
   })
 
   is_main = in_back_door < 2

@@ -1,12 +1,19 @@
-// Says which section and round a tie belongs in, by looking back over the places before it. This is
-// what Draw.rebuild is proved against, so it mustn't share that code's helpers. None of it is run.
+// Says which section and round a tie belongs in, by looking back over what was played before it.
+// This is what Draw.rebuild is proved against, so it mustn't share that code's helpers. None of it
+// is run.
 import ./draw { Place, Section }
-import ./results { Season }
+import ./results { Match, Season }
 
-pub spec fn is_rightly_placed(season: Season, earlier: [Place], place: Place) -> Bool {
+// `played` has an item for each match before the tie's first, which is its index in `earlier`.
+pub spec fn is_rightly_placed(
+  season: Season,
+  earlier: [Place],
+  played: [Size],
+  place: Place,
+) -> Bool {
   (home, away) = (place.tie.matches[0].home, place.tie.matches[0].away)
-  is_home_behind = is_in_back_door(season, earlier, home)
-  is_away_behind = is_in_back_door(season, earlier, away)
+  is_home_behind = is_in_back_door(season, earlier, played, home)
+  is_away_behind = is_in_back_door(season, earlier, played, away)
   reached = max(
     round_reached(season, earlier, home, place.section),
     round_reached(season, earlier, away, place.section),
@@ -43,16 +50,21 @@ pub spec fn round_reached(season: Season, places: [Place], team: Str, section: S
   round_reached(season, places[..places.size - 1], team, section)
 }
 
-spec fn loses_early(season: Season, place: Place, team: Str) -> Bool {
-  place.section == :main and place.round <= season.back_door and place.tie.loser() == team
+spec fn loses_early(season: Season, place: Place, game: Match, team: Str) -> Bool {
+  place.section == :main and place.round <= season.back_door and game.loser() == team
 }
 
-// The team's latest tie was a defeat in the back door's rounds, or was in a second-chance round.
-pub spec fn is_in_back_door(season: Season, places: [Place], team: Str) -> Bool {
-  last = places.last() else return false
-  if not plays_at(last, team) {
-    return is_in_back_door(season, places[..places.size - 1], team)
-  }
+// The team's latest tie was in a second-chance round, or since that tie began, it has lost a match
+// in the back door's rounds. A replay that's still to come doesn't count.
+pub spec fn is_in_back_door(season: Season, places: [Place], played: [Size], team: Str) -> Bool {
+  index = played.last() else return false
+  place = places.get(index) else return false
+  game = season.matches.get(played.size - 1) else return false
+  if loses_early(season, place, game, team) { return true }
 
-  last.section == :second_chance or loses_early(season, last, team)
+  before = played[..played.size - 1]
+  is_replay = before.has(index)
+  if is_replay { return is_in_back_door(season, places, before, team) }
+  if plays_at(place, team) { return place.section == :second_chance }
+  is_in_back_door(season, places[..index], before, team)
 }

@@ -2,6 +2,7 @@
 part of defeats
 
 import ./placing { is_in_back_door, plays_at, round_reached }
+import ./ties { has_begun }
 
 // The rounds of the main draw that the team has been through before the place at `end`.
 spec fn rounds_used(draw: Draw, team: Str, end: Int) -> Int {
@@ -49,6 +50,9 @@ pub proof fn an_opening_defeat_is_always_forgiven(draw: Draw, team: Text, at: Si
   is_at_no_earlier_place(draw, game.away, at)
   starts_afresh(draw, game.home, index)
   starts_afresh(draw, game.away, index)
+  start = draw.place_of.find(index) else at
+  the_back_door_is_entered_by_losing(draw, game.home, start, index)
+  the_back_door_is_entered_by_losing(draw, game.away, start, index)
 }
 
 proof fn is_at_no_earlier_place(draw: Draw, team: Text, at: Size) {
@@ -64,7 +68,6 @@ proof fn starts_afresh(draw: Draw, team: Text, end: Size) {
   require end <= draw.places.size and not draw.season.byes.has(team)
   require every index in 0..end { not plays_at(draw.places[index], team) }
   claim round_reached(draw.season, draw.places[..end], team, :main) == 0
-  claim not is_in_back_door(draw.season, draw.places[..end], team)
 
   if end > 0 { starts_afresh(draw, team, end - 1) }
 }
@@ -82,5 +85,25 @@ pub proof fn only_early_losers_play_in_second_chance_rounds(draw: Draw, team: Te
   require draw.season.matches[at].home == team or draw.season.matches[at].away == team
   claim if draw.places[draw.place_of[at]].section == :second_chance {
     draw.season.back_door >= 1 and lost_early(draw, team, at)
+  }
+
+  index = draw.place_of[at]
+  prove draw.places[index].tie.matches.has(draw.season.matches[at])
+  prove plays_at(draw.places[index], team)
+  the_back_door_is_entered_by_losing(draw, team, draw.place_of.find(index) else at, index)
+}
+
+// `count` ties began before the match at `end`.
+proof fn the_back_door_is_entered_by_losing(draw: Draw, team: Text, end: Size, count: Size) {
+  require end <= draw.place_of.size and count <= draw.places.size
+  require has_begun(draw.place_of[..end], count)
+  claim if is_in_back_door(draw.season, draw.places[..count], draw.place_of[..end], team) {
+    lost_early(draw, team, end)
+  }
+
+  if end > 0 {
+    index = draw.place_of[end - 1]
+    is_replay = draw.place_of[..end - 1].has(index)
+    the_back_door_is_entered_by_losing(draw, team, end - 1, if is_replay { count } else { index })
   }
 }

@@ -84,9 +84,17 @@ pub spec fn is_in_order_of_play(tie_of: [Size]) -> Bool {
   }
 }
 
+// The ties that have begun are just the first `count`.
+pub spec fn has_begun(tie_of: [Size], count: Int) -> Bool {
+  (every tie in tie_of { tie < count }) and every tie in 0..count {
+    any each in tie_of { each == tie }
+  }
+}
+
 pub fn group_replays(matches: [Match]) -> Grouping {
   claim result.tie_of.size == matches.size
   claim is_in_order_of_play(result.tie_of)
+  claim has_begun(result.tie_of, result.ties.size)
 
   // Two matches share a tie exactly when the same teams meet again with nothing settled.
   claim every later in 0..matches.size {
