@@ -61,3 +61,13 @@ test "a team with a bye that never plays" {
   expect flags_of(Season { ..season_of("A>B"), team_count: 3, byes: ["C"] })
     == ["0: there's no champion, since these are still in: C, A"]
 }
+
+test "a back door that's stated to stay open longer than it did" {
+  expect flags_of(season_of("A>B C>D B>D B>C B>A", back_door: 2))
+    == ["0: the season gives a second chance in round 2, but the draw skips that round"]
+}
+
+test "byes that leave no tie in round 1" {
+  expect flags_of(Season { ..season_of("A>B C>D A>C", back_door: 1), byes: ["A", "C"] })
+    == ["0: the season gives a second chance in round 1, but the draw skips that round"]
+}
