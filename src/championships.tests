@@ -20,7 +20,13 @@ type Byes = odd_team | fill_bracket | any_number
 type Format { team_count: TeamCount, back_door: BackDoor, byes: Byes, is_open_draw: Bool = false }
 
 // What the board knows about a tie. `main_round` is none in the second-chance rounds.
-type Fixture { main_round: Int?, winner: Text, lines: List<Int>, is_between_survivors: Bool }
+type Fixture {
+  main_round: Int?,
+  winner: Text,
+  loser: Text,
+  lines: List<Int>,
+  is_between_survivors: Bool,
+}
 
 type Board {
   rng: random.Rng,
@@ -127,7 +133,7 @@ fn Board.play_tie(edit self, winner: Str, loser: Str, main_round: Int?) {
   }
 
   is_between_survivors = @survivors.has(winner) and @survivors.has(loser)
-  @fixtures.push(Fixture { main_round, winner, lines, is_between_survivors })
+  @fixtures.push(Fixture { main_round, winner, loser, lines, is_between_survivors })
 }
 
 fn score_for(winner: Side?) -> Outcome {
@@ -365,5 +371,23 @@ test "no result changes the round of an earlier tie, or who had played on before
     }
 
     expect Defeats.follow(so_far).played_on == played_on.filter(found => found.line <= game.line)
+  }
+}
+
+test "a championship passes only under a back door that gives the second chances that were held" (
+  format: Format,
+  seed: u32,
+) {
+  board = hold_championship(format, seed)
+  var first_defeats = Map<Text, Int>()
+  for fixture in board.fixtures {
+    round = fixture.main_round else continue
+    _ = first_defeats.get_or_insert(fixture.loser, round)
+  }
+
+  for stated in 0..=7 {
+    is_misstated = first_defeats.any((_, round) => (round <= stated) != (round <= format.back_door))
+    rebuilt = Draw.rebuild(Season { ..board.season, back_door: stated })
+    if is_misstated { expect not find_flags(rebuilt, []).is_empty() }
   }
 }

@@ -106,6 +106,12 @@ pub spec fn is_in_last_round(draw: Draw, index: Int) -> Bool {
   }
 }
 
+// The main draw has a tie in a later round, but none in this one.
+pub spec fn skips_round(draw: Draw, round: Int) -> Bool {
+  (any place in draw.places { place.section == :main and place.round > round })
+    and not any place in draw.places { place.section == :main and place.round == round }
+}
+
 // Whether the team won a tie in the last round of the main draw.
 pub fn Draw.won_in_last_round(self, team: Str) -> Bool {
   claim result

@@ -2,7 +2,7 @@
 import printf
 import ./bracket { draw_bracket }
 import ./defeats { Defeats, plays_on }
-import ./draw { Draw, Section }
+import ./draw { Draw, Section, skips_round }
 import ./flags { Flag, find_flags }
 import ./listing { list_rounds }
 import ./names
@@ -40,6 +40,11 @@ pub fn season_report(season: Season, as_list: Bool) -> Report {
     every team: Text {
       if plays_on(rebuilt, team, at) { result.has_flags }
     }
+  }
+
+  // Nor does it if a round that gives a second chance was left out.
+  claim every round in 1..=season.back_door {
+    if skips_round(rebuilt, round) { result.has_flags }
   }
 
   tidied = names.tidy(season)
