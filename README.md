@@ -61,6 +61,7 @@ Otherwise the archive can't settle who won. There's no `Champions:` line, the ro
 - A team that plays on after its last permitted defeat, at each match that it plays. Its results still count, so a team that it beats is beaten.
 - A draw that's never replayed, and a team that plays someone else before its replay.
 - A second chance that's never used.
+- A round that gives a second chance, if it has no tie though a later round does.
 - More rounds than the structure allows, or a different number of teams than it states.
 - A season that doesn't end with just one team left in, or whose only team left in didn't win in the last round.
 - A team that's listed against itself.
@@ -78,6 +79,7 @@ The proofs cover every archive, in any run that finishes.
 - Each tie's section and round follow from the listed byes and the matches before its first, by the rules in NOTES.md, which src/placing.stet states exactly. That these rules recover the draw that was really held is only tested.
 - With a back door, a tie that's the first for both teams puts neither out, unless one had a bye. With `back door N`, a team that has been through N main rounds is out if it loses.
 - Only a team that lost an earlier match in the back door's rounds is placed in a second-chance round, so a knockout has none.
+- A season is flagged if its main draw skips one of the back door's rounds.
 
 **Playing on, and the champions**
 - A team is flagged for playing on at every match after its second defeat, or after a defeat outside the back door's rounds, and at no other. So nobody gets a third chance, or a second in a knockout, and an unbeaten team is never flagged for it. The flag cites the defeat that put the team out.
@@ -97,4 +99,4 @@ Only tested:
 - Moving a knockout tie to the round just before its winner's next, and the rest of the rounds' names.
 - Drawing the brackets and the listing.
 
-The tests hold generated championships of 2 to 33 teams, with open draws and any number of byes, and expect the same draw back, within the limits above. A plain model in src/model.tests gives the title and every flag for championships with a slip in copying, and the exit code too for jumbled archives. Other tests cut a season short to see that no result changes what came before it, read the printed brackets and listings back, and run the built program on 1,500 seasons and on one season of 9,999 teams.
+The tests hold generated championships of 2 to 33 teams, with open draws and any number of byes, and expect the same draw back, within the limits above, or a flag if the heading misstates who had a second chance. A plain model in src/model.tests gives the title and every flag for championships with a slip in copying, and the exit code too for jumbled archives. Other tests cut a season short to see that no result changes what came before it, read the printed brackets and listings back, and run the built program on 1,500 seasons and on one season of 9,999 teams.

@@ -19,7 +19,7 @@ pub fn Place.previous(self, side: Side) -> Size? {
   if side is :home { @home_previous } else { @away_previous }
 }
 
-fn Place.main_round(self) -> Int? {
+pub fn Place.main_round(self) -> Int? {
   if @section == :main { @round } else { none }
 }
 

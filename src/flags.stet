@@ -1,6 +1,6 @@
 // Finds the results that don't fit a season's stated structure.
 import ./defeats { Defeats, plays_on, went_out_at }
-import ./draw { Draw }
+import ./draw { Draw, skips_round }
 import ./results { Match, Season, Side }
 
 pub type Misfit =
@@ -10,6 +10,7 @@ pub type Misfit =
   | played_before_replay(team: Text, draw_line: Int)
   | unused_second_chance(team: Text)
   | extra_round(round: Int, most: Int)
+  | skipped_round(round: Int)
   | wrong_team_count(stated: Int, found: Int)
   | no_champion(still_in: List<Text>)
   | title_withheld(team: Text)
@@ -30,6 +31,8 @@ pub fn Misfit.message(self) -> Text {
       "{team} plays another team before replaying its draw at line {draw_line}"
     :unused_second_chance(team) => "{team} has a second chance, but never plays again"
     :extra_round(round, most) => "this would be round {round}, but the structure allows only {most}"
+    :skipped_round(round) =>
+      "the season gives a second chance in round {round}, but the draw skips that round"
     :wrong_team_count(stated, found) => "the season states {stated} teams, but names {found}"
     :no_champion([]) => "there's no champion, since no team is left in"
     :no_champion(still_in) => "there's no champion, since these are still in: {still_in.join(", ")}"
@@ -41,6 +44,14 @@ pub fn Misfit.message(self) -> Text {
 spec fn is_flagged(flags: [Flag], team: Str, line: Int) -> Bool {
   any flag in flags {
     flag.line == line and flag.misfit is :played_on(named, _) and named == team
+  }
+}
+
+spec fn flags_skipped_rounds(flags: [Flag], draw: Draw) -> Bool {
+  every round in 1..=draw.season.back_door {
+    if skips_round(draw, round) {
+      any flag in flags { flag.misfit is :skipped_round(named) and named == round }
+    }
   }
 }
 
@@ -74,6 +85,8 @@ pub fn find_flags(draw: Draw, self_matches: [Match]) -> List<Flag> {
   // A season has champions, or a flag to say that it has none, and never both.
   claim (Defeats.follow(draw).champion(draw) is none) == any flag in result { denies_title(flag) }
 
+  claim flags_skipped_rounds(result, draw)
+
   followed = Defeats.follow(draw)
   played_on = followed.played_on.map(found => Flag {
     line: found.line,
@@ -86,8 +99,10 @@ pub fn find_flags(draw: Draw, self_matches: [Match]) -> List<Flag> {
 fn other_flags(draw: Draw, followed: Defeats, self_matches: [Match]) -> List<Flag> {
   claim every flag in result { flag.misfit is not :played_on(_, _) }
   claim (followed.champion(draw) is none) == any flag in result { denies_title(flag) }
+  claim flags_skipped_rounds(result, draw)
 
   season_flags(draw, followed)
+    + skipped_rounds(draw)
     + skipped_replays(draw)
     + missing_replays(draw)
     + unused_second_chances(draw.season, followed)
@@ -160,6 +175,28 @@ fn unused_second_chances(season: Season, followed: Defeats) -> List<Flag> {
   for team, line in last_lines {
     if followed.standing(team) == :on_second_chance(line) {
       flags.push(Flag { line, misfit: :unused_second_chance(team) })
+    }
+  }
+
+  flags
+}
+
+// A tie with a returning team is placed after the back door's rounds, and one with a team that had
+// a bye is placed after round 1, whether or not those rounds were played.
+fn skipped_rounds(draw: Draw) -> List<Flag> {
+  claim every flag in result {
+    flag.misfit is :skipped_round(round) and skips_round(draw, round)
+  }
+
+  claim flags_skipped_rounds(result, draw)
+
+  var flags = List<Flag>()
+  rounds = draw.places.filter_map(place => place.main_round())
+  last = rounds.max() else return []
+  played = Set.of(rounds)
+  for round in 1..min(last, draw.season.back_door + 1) {
+    if not played.has(round) {
+      flags.push(Flag { line: draw.season.line, misfit: :skipped_round(round) })
     }
   }
 

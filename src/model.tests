@@ -117,6 +117,15 @@ fn Model.heading_verdict(self) -> List<Text> {
     else => lines.push("{no_champion} these are still in: {left.join(", ")}")
   }
 
+  main = @ties.filter(tie => tie.is_main)
+  for round in 1..=@season.back_door {
+    if main.any(tie => tie.round > round) and main.all(tie => tie.round != round) {
+      lines.push(
+        "{flag} the season gives a second chance in round {round}, but the draw skips that round"
+      )
+    }
+  }
+
   lines
 }
 
