@@ -10,7 +10,7 @@ test "case, spacing and the way that an accent or an apostrophe is typed make no
 }
 
 test "any mark that's typed for an apostrophe is one" {
-  mark = each("’", "‘", "ʼ", "´", "`")
+  mark = each("’", "‘", "ʼ", "´", "`", "‛", "′", "\u{2035}", "ʹ", "ʻ", "ʽ", "ꞌ", "＇")
   expect teams_among(["O'Loughlin's", "O{mark}Loughlin{mark}s"]) == ["O'Loughlin's"]
 }
 
@@ -22,4 +22,9 @@ test "only a team's match against itself is set aside" {
   tidied = tidy(season_of("A>B a=A c<a"))
   expect tidied.season.matches.map(game => "{game.line}{game.home}{game.away}") == ["1AB", "3cA"]
   expect tidied.self_matches.map(game => game.line) == [2]
+}
+
+test "a character that can't be seen doesn't make another team" {
+  pasted = each("Kil\u{ad}more", "Kilmore\u{200b}", "\u{feff}Kilmore", "Kilmore \u{200e}")
+  expect teams_among(["Kilmore", pasted]) == ["Kilmore"]
 }
