@@ -28,3 +28,43 @@ test "a character that can't be seen doesn't make another team" {
   pasted = each("Kil\u{ad}more", "Kilmore\u{200b}", "\u{feff}Kilmore", "Kilmore \u{200e}")
   expect teams_among(["Kilmore", pasted]) == ["Kilmore"]
 }
+
+test "no invisible character changes a team, and every letter or digit does" {
+  for code in 0..=0x10ffff {
+    added = Char.of(u32(code)) else continue
+    is_hidden = unicode.is_default_ignorable(added) or unicode.category(added) is :control
+    if added.is_space() {
+      expect team_key("{added}Cill{added}Mhór{added}") == team_key("Cill Mhór")
+    } else if is_hidden {
+      expect team_key("{added} Cill {added} Mho{added}\u{301}r{added}") == team_key("Cill Mhór")
+    } else if unicode.is_letter(added) or unicode.is_digit(added) {
+      expect team_key("A{added}") != team_key("A")
+    }
+  }
+}
+
+// A part of a name, and some of the ways to type it.
+table Piece   | ways: Str {
+  plain_o     | "o|O"
+  long_o      | "ó|Ó|o\u{301}|O\u{301}"
+  double_f    | "ff|FF|ﬀ"
+  apostrophe  | "'|’|´|′"
+  second_team | " B|  b|\tB|\u{a0}B"
+}
+
+type Typing { way: u8, is_pasted: Bool }
+
+fn Typing.spell(self, piece: Piece) -> Text {
+  ways = piece.ways.split('|').list()
+  "{ways[@way % ways.size]}{if @is_pasted { "\u{200b}" } else { "" }}"
+}
+
+test "a name is one team however its parts are typed, and another if a part differs" (
+  parts: List<(Piece, Typing, Typing)>,
+  endings: (Piece, Piece, Typing),
+) {
+  first = parts.map(part => part.1.spell(part.0)).join("") + endings.2.spell(endings.0)
+  second = parts.map(part => part.2.spell(part.0)).join("") + endings.2.spell(endings.1)
+  expect teams_among([first, second])
+    == if endings.0 == endings.1 { [first] } else { [first, second] }
+}
