@@ -20,7 +20,7 @@
 - A beaten team may rejoin without playing a second-chance round, since it may have had a bye there.
 - A season may have as many main rounds as a knockout of its stated teams, and N more with `back door N`.
 - A last round of more than one tie is numbered, even in a season with champions.
-- Names that differ only in case, spacing or how an accent or an apostrophe is typed are one team, printed as it's first spelled, with byes counted first.
+- Names that differ only in case, invisible characters, the number and kind of spaces between words, or how an accent or an apostrophe is typed are one team, printed as it's first spelled, with byes counted first.
 - A team's match against itself is left out of the draw.
 - A bracket of more than 12 rounds is printed as a list.
 - Reading stops at the first bad line, and then no season is printed.

@@ -73,14 +73,21 @@ fn Spellings.respell(edit self, edit team: Text) {
   team = @by_key.get_or_insert(team_key(team), team)
 }
 
-const other_apostrophes: List<Text> = ["’", "‘", "ʼ", "´", "`"]
+const apostrophes: List<Char> = "’‘ʼ´`‛′\u{2035}ʹʻʽꞌ＇".char_list()
 
 // Two names are spellings of one team if they have the same key.
 fn team_key(name: Str) -> Text {
-  var plain = unicode.words(name).join(" ")
-  for mark in other_apostrophes {
-    if plain.contains(mark) { plain = plain.replace(mark, "'") }
+  var plain = ""
+  for typed in name.chars {
+    if not is_invisible(typed) {
+      plain.push_char(if apostrophes.has(typed) { '\'' } else { typed })
+    }
   }
 
-  unicode.name_key(plain)
+  unicode.name_key(unicode.words(plain).join(" "))
+}
+
+// Text that's pasted from a web page or a word processor often has these.
+fn is_invisible(typed: Char) -> Bool {
+  unicode.is_default_ignorable(typed) or (typed.is_unsafe_to_print() and not typed.is_space())
 }
