@@ -9,3 +9,8 @@ test "too many rounds for a bracket are listed" {
 test "a name can't send an escape to the terminal" {
   expect not season_report(season_of("\x1b>B"), as_list: each(false, true)).text.contains("\x1b")
 }
+
+test "a bracket stays in line when a name's control character is replaced" {
+  shown = season_report(season_of("A>B C>D A>C"), as_list: false).text.replace("A", "\u{fffd}")
+  expect season_report(season_of("\x1b>B C>D \x1b>C"), as_list: false).text == shown
+}
