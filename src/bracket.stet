@@ -1,4 +1,5 @@
 // Draws rounds side by side, with a line from each tie to its winner's next.
+import printf
 import unicode { display_width, pad_end, pad_start }
 import ./draw { Draw, Place }
 import ./results { Match, Side }
@@ -111,15 +112,16 @@ fn draw_round(
 // A team's name, and where it came from if no line shows that.
 fn entrant(draw: Draw, place: Place, side: Side) -> Text {
   team = place.tie.team(side)
-  previous = place.previous(side) else return team
-  if draw.feeder(place, side) is not none { return team }
+  name = printf.replace_control_chars(team)  // It has to be measured as it will be printed.
+  previous = place.previous(side) else return name
+  if draw.feeder(place, side) is not none { return name }
 
   verb = match draw.places[previous].tie.winner() {
     none => "drew"
     some(winner) => if winner == team { "won" } else { "lost" }
   }
 
-  "{team} ({verb} {previous + 1})"
+  "{name} ({verb} {previous + 1})"
 }
 
 // One team's score in each of a tie's matches.
