@@ -1,4 +1,5 @@
 import ./helpers { season_of }
+import ./model { verdict_in }
 
 test "too many rounds for a bracket are listed" {
   expect season_report(season_of("A>B ".repeat(12)), as_list: false).text.contains("[12] ├─ A")
@@ -13,4 +14,11 @@ test "a name can't send an escape to the terminal" {
 test "a bracket stays in line when a name's control character is replaced" {
   shown = season_report(season_of("A>B C>D A>C"), as_list: false).text.replace("A", "\u{fffd}")
   expect season_report(season_of("\x1b>B C>D \x1b>C"), as_list: false).text == shown
+}
+
+test "a team that's only listed against itself is still one of the season's teams" {
+  expect verdict_in(season_report(season_of("A>B C>C"), as_list: false).text) == [
+    "FLAG line 0: there's no champion, since these are still in: A, C",
+    "FLAG line 2: C is listed against itself, so the match is left out",
+  ]
 }
