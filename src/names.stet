@@ -13,6 +13,9 @@ pub fn tidy(take typed: Season) -> Tidied {
   claim result.season
     == Season { ..whole, matches: whole.matches.filter(game => game.home != game.away) }
 
+  // No team is lost with a match that's set aside.
+  claim every team: Text { is_named(result.season, team) == is_named(whole, team) }
+
   var season = respelled(typed)
   self_matches = season.matches.filter(game => game.home == game.away)
   season.matches.retain(game => game.home != game.away)
