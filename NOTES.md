@@ -21,6 +21,6 @@
 - A season may have as many main rounds as a knockout of its stated teams, and N more with `back door N`.
 - A last round of more than one tie is numbered, even in a season with champions.
 - Names that differ only in case, invisible characters, the number and kind of spaces between words, or how an accent or an apostrophe is typed are one team, printed as it's first spelled, with byes counted first.
-- A team's match against itself is left out of the draw.
+- A team's match against itself is left out of the draw, and is neither a defeat nor playing on. The team still counts as one of the season's, so if that's its only match, it's still in.
 - A bracket of more than 12 rounds is printed as a list.
 - Reading stops at the first bad line, and then no season is printed.

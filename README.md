@@ -71,7 +71,7 @@ The proofs cover every archive, in any run that finishes.
 
 **Matches and places**
 - A goal counts as three points, the higher total wins, and equal totals are a draw. A walkover is a win and a defeat.
-- Each team ends up with one spelling, no name becomes another team's, and only a team's match against itself is set aside. Which differences in typing count as the same name, and that the first spelling is the one kept, are only tested.
+- Each team ends up with one spelling, no name becomes another team's, and only a team's match against itself is set aside. That team still counts as one of the season's. Which differences in typing count as the same name, and that the first spelling is the one kept, are only tested.
 - Two matches share a place in the draw exactly when the same teams meet again with nothing settled between them. A place holds just its own matches, in order. All but the last are drawn, and the last gives the tie's winner and loser.
 - Each place is in just one of the rounds that are passed on to be printed.
 

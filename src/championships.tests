@@ -161,7 +161,7 @@ fn expect_only_extra_rounds_flagged(board: Board, rebuilt: Draw) {
   most = board.format.back_door + board.format.knockout_rounds()
   extra = rebuilt.places.filter(place => place.section == :main and place.round > most)
   expect board.format.byes == :any_number or extra.is_empty()
-  expect find_flags(rebuilt, []) == extra.map(place => Flag {
+  expect find_flags(rebuilt) == extra.map(place => Flag {
     line: place.tie.matches[0].line,
     misfit: :extra_round(most + 1, most),
   })
@@ -232,10 +232,11 @@ test "any beaten team that challenges the champions is flagged" (format: Format,
   for team in board.beaten {
     if team == board.main[0] { continue }
     challenge = Match { line, home: team, away: board.main[0], outcome: score_for(:home) }
-    found = find_flags(
-      Draw.rebuild(Season { ..board.season, matches: board.season.matches + [challenge] }),
-      [],
-    )
+    found = find_flags(Draw.rebuild(Season {
+      ..board.season,
+      matches: board.season.matches + [challenge],
+    }))
+
     expect found.any(
       flag => flag.line == line and flag.misfit is :played_on(named, _) and named == team
     )
@@ -290,7 +291,7 @@ fn expect_rightful_champions(season: Season) {
   text = season_report(season, as_list: true).text
   listed = listed_main_rounds(text)
   named = text.lines().filter_map(line => line.strip_prefix("Champions: "))
-  tidied = names.tidy(season).season
+  tidied = names.tidy(season)
   still_in = Defeats.follow(Draw.rebuild(tidied)).still_in(tidied)
   is_withheld = still_in is [team] and listed.last() is some(last) and not last.winners.has(team)
   if still_in is [team] and not is_withheld {
@@ -360,7 +361,7 @@ test "no result changes the round of an earlier tie, or who had played on before
   games: List<(Club, Club, Side?)>,
   back_door: BackDoor,
 ) {
-  season = names.tidy(jumbled_season(games, back_door)).season
+  season = names.tidy(jumbled_season(games, back_door))
   whole = Draw.rebuild(season)
   played_on = Defeats.follow(whole).played_on
   for at, game in season.matches {
@@ -388,6 +389,6 @@ test "a championship passes only under a back door that gives the second chances
   for stated in 0..=7 {
     is_misstated = first_defeats.any((_, round) => (round <= stated) != (round <= format.back_door))
     rebuilt = Draw.rebuild(Season { ..board.season, back_door: stated })
-    if is_misstated { expect not find_flags(rebuilt, []).is_empty() }
+    if is_misstated { expect not find_flags(rebuilt).is_empty() }
   }
 }

@@ -1,7 +1,7 @@
 // Finds the results that don't fit a season's stated structure.
 import ./defeats { Defeats, plays_on, went_out_at }
 import ./draw { Draw, skips_round }
-import ./results { Match, Season, Side }
+import ./results { Season, Side }
 
 pub type Misfit =
   | played_on(team: Text, out_line: Int)
@@ -63,7 +63,7 @@ spec fn is_minor(flag: Flag) -> Bool {
 }
 
 // The flags are in order of their lines.
-pub fn find_flags(draw: Draw, self_matches: [Match]) -> List<Flag> {
+pub fn find_flags(draw: Draw) -> List<Flag> {
   // A team is flagged at every match that it plays after its last permitted defeat, and at no
   // other.
   claim every at, game in draw.season.matches {
@@ -93,10 +93,10 @@ pub fn find_flags(draw: Draw, self_matches: [Match]) -> List<Flag> {
     misfit: :played_on(found.team, found.out_line),
   })
 
-  (played_on + other_flags(draw, followed, self_matches)).sorted_by(flag => flag.line)
+  (played_on + other_flags(draw, followed)).sorted_by(flag => flag.line)
 }
 
-fn other_flags(draw: Draw, followed: Defeats, self_matches: [Match]) -> List<Flag> {
+fn other_flags(draw: Draw, followed: Defeats) -> List<Flag> {
   claim every flag in result { flag.misfit is not :played_on(_, _) }
   claim (followed.champion(draw) is none) == any flag in result { denies_title(flag) }
   claim flags_skipped_rounds(result, draw)
@@ -107,7 +107,10 @@ fn other_flags(draw: Draw, followed: Defeats, self_matches: [Match]) -> List<Fla
     + missing_replays(draw)
     + unused_second_chances(draw.season, followed)
     + extra_rounds(draw)
-    + self_matches.map(game => Flag { line: game.line, misfit: :played_itself(game.home) })
+    + draw.season.self_matches.map(game => Flag {
+      line: game.line,
+      misfit: :played_itself(game.home),
+    })
 }
 
 fn season_flags(draw: Draw, followed: Defeats) -> List<Flag> {

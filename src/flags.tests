@@ -1,7 +1,7 @@
 import ./helpers { season_of }
 
 fn flags_of(season: Season) -> List<Text> {
-  find_flags(Draw.rebuild(season), []).map(flag => "{flag.line}: {flag.misfit.message()}")
+  find_flags(Draw.rebuild(season)).map(flag => "{flag.line}: {flag.misfit.message()}")
 }
 
 test "a season that fits has no flags" {

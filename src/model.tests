@@ -21,7 +21,7 @@ pub fn expected_verdict(season: Season) -> List<Text> {
   model.join_replays()
   for index in 0..model.ties.size { model.place(index) }
 
-  var lines = model.heading_verdict()
+  var lines = model.heading_verdict(listed)
   for game in listed {
     for message in model.flags_at(game) { lines.push("FLAG line {game.line}: {message}") }
   }
@@ -99,9 +99,9 @@ fn Model.out_line(self, team: Str) -> Int? {
   if is_forgiven { defeats.get(1)?.line } else { first.line }
 }
 
-fn Model.heading_verdict(self) -> List<Text> {
+fn Model.heading_verdict(self, listed: [Game]) -> List<Text> {
   var teams = List<Text>(), lines = List<Text>()
-  for team in @byes + @games.flat_map(game => game.teams) { teams.push_unique(team) }
+  for team in @byes + (@games + listed).flat_map(game => game.teams) { teams.push_unique(team) }
   flag = "FLAG line {@season.line}:"
   if teams.size != @season.team_count {
     lines.push("{flag} the season states {@season.team_count} teams, but names {teams.size}")

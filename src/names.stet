@@ -1,25 +1,25 @@
 // Gives each team one spelling, so that a slip in typing can't bring a beaten team back as a new
 // one.
 import unicode
-import ./results { Match, Season, is_named }
+import ./results { Match, Season, has_bye_or_match, is_named }
 
-// A match of a team against itself has no place in a draw, so it's kept out of `season`.
-pub data Tidied { season: Season, self_matches: List<Match> }
-
-pub fn tidy(take typed: Season) -> Tidied {
+// A match of a team against itself has no place in a draw, so it's moved to `self_matches`.
+pub fn tidy(take typed: Season) -> Season {
   // Nothing but a team's match against itself is set aside, and the rest stay in order.
   spec whole = respelled(old typed)
-  claim result.self_matches == whole.matches.filter(game => game.home == game.away)
-  claim result.season
-    == Season { ..whole, matches: whole.matches.filter(game => game.home != game.away) }
+  claim result == Season {
+    ..whole,
+    matches: whole.matches.filter(game => game.home != game.away),
+    self_matches: whole.matches.filter(game => game.home == game.away),
+  }
 
   // No team is lost with a match that's set aside.
-  claim every team: Text { is_named(result.season, team) == is_named(whole, team) }
+  claim every team: Text { is_named(result, team) == has_bye_or_match(whole, team) }
 
   var season = respelled(typed)
-  self_matches = season.matches.filter(game => game.home == game.away)
+  season.self_matches = season.matches.filter(game => game.home == game.away)
   season.matches.retain(game => game.home != game.away)
-  Tidied { season, self_matches }
+  season
 }
 
 fn respelled(take season: Season) -> Season {
@@ -38,7 +38,11 @@ fn respelled(take season: Season) -> Season {
   // No team is left with two spellings.
   claim every a: Text {
     every b: Text {
-      if is_named(result, a) and is_named(result, b) and team_key(a) == team_key(b) { a == b }
+      if has_bye_or_match(result, a)
+          and has_bye_or_match(result, b)
+          and team_key(a) == team_key(b) {
+        a == b
+      }
     }
   }
 

@@ -1,7 +1,7 @@
 import ./helpers { season_of }
 
 fn teams_among(take names: List<Text>) -> List<Text> {
-  tidy(Season { ..season_of(""), byes: names }).season.teams()
+  tidy(Season { ..season_of(""), byes: names }).teams()
 }
 
 test "case, spacing and the way that an accent or an apostrophe is typed make no difference" {
@@ -20,7 +20,7 @@ test "a club's second team is another team" {
 
 test "only a team's match against itself is set aside" {
   tidied = tidy(season_of("A>B a=A c<a"))
-  expect tidied.season.matches.map(game => "{game.line}{game.home}{game.away}") == ["1AB", "3cA"]
+  expect tidied.matches.map(game => "{game.line}{game.home}{game.away}") == ["1AB", "3cA"]
   expect tidied.self_matches.map(game => game.line) == [2]
 }
 

@@ -27,9 +27,9 @@ pub fn archive_report(seasons: [Season], as_list: Bool) -> Report {
 }
 
 pub fn season_report(season: Season, as_list: Bool) -> Report {
-  spec rebuilt = Draw.rebuild(names.tidy(season).season)
+  spec rebuilt = Draw.rebuild(names.tidy(season))
   spec winners = Defeats.follow(rebuilt).champion(rebuilt)
-  spec misfits = find_flags(rebuilt, names.tidy(season).self_matches)
+  spec misfits = find_flags(rebuilt)
   claim result.text
     == draw_text(rebuilt, winners is not none, as_list) + verdict_text(winners, misfits)
   claim result.has_flags == (misfits.size > 0)
@@ -47,10 +47,9 @@ pub fn season_report(season: Season, as_list: Bool) -> Report {
     if skips_round(rebuilt, round) { result.has_flags }
   }
 
-  tidied = names.tidy(season)
-  draw = Draw.rebuild(tidied.season)
+  draw = Draw.rebuild(names.tidy(season))
   champion = Defeats.follow(draw).champion(draw)
-  found = find_flags(draw, tidied.self_matches)
+  found = find_flags(draw)
   text =
     draw_text(draw, has_champion: champion is not none, as_list) + verdict_text(champion, found)
   Report { text, has_flags: not found.is_empty() }

@@ -18,11 +18,18 @@ pub data Season {
   back_door: Number,      // The last round whose losers have a second chance, or 0 for a knockout.
   byes: List<Text> = [],  // The teams that start in round 2.
   matches: List<Match> = [],
+
+  // The matches of a team against itself. They're in `matches` until names.tidy moves them here.
+  self_matches: List<Match> = [],
+}
+
+pub spec fn has_bye_or_match(season: Season, team: Str) -> Bool {
+  (any bye in season.byes { bye == team })
+    or any game in season.matches { game.home == team or game.away == team }
 }
 
 pub spec fn is_named(season: Season, team: Str) -> Bool {
-  (any bye in season.byes { bye == team })
-    or any game in season.matches { game.home == team or game.away == team }
+  has_bye_or_match(season, team) or any game in season.self_matches { game.home == team }
 }
 
 // Every team that the season names, once each.
@@ -45,6 +52,7 @@ pub fn Season.teams(self) -> List<Text> {
     teams.add(game.away)
   }
 
+  teams.extend(@self_matches.map(game => game.home))
   teams.keys()
 }
 
