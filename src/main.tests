@@ -1,7 +1,8 @@
 // These tests run the whole command on a simulated machine.
+import sim
 import server/scenarios { CommandResult, run_command }
 import ./model { expected_verdict, verdict_in }
-import ./old_reader { OldReader, Refused }
+import ./old_reader { OldReader, Reading, Refused }
 import ./results { Match, Outcome, Score, Side }
 
 fn with_archive(archive: Str, scene: fn()) {
@@ -91,6 +92,25 @@ test "no bracket is printed if the old reader breaks" with scenarios {
   with_archive(knockout, () => {
     stderr = "rebuild-draw: the old reader failed: MemoryError\n"
     expect run_command("archive") == CommandResult { exit_code: 3, stderr }
+  })
+}
+
+// A call of Python panics if its process dies.
+type DeadReader {}
+
+DeadReader is OldReader {
+  fn read_archive(self, _archive: [u8]) -> Reading { panic("the library's process ended") }
+}
+
+test "no bracket is printed if the old reader's process dies"
+    with OldReader = DeadReader {}, scenarios {
+  sim.allow_panics(1)
+  with_archive(knockout, () => {
+    run = run_command("archive")
+    expect run.exit_code == 3 and run.stdout == ""
+    expect run.stderr.ends_with(
+      "rebuild-draw: the old reader failed: it stopped without answering\n"
+    )
   })
 }
 
