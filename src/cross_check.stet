@@ -1,4 +1,6 @@
 // Reads an archive with the new reader, and checks what it finds against the old one.
+import glue
+import tasks
 import ./old_reader { OldReader, Reading, Refused }
 import ./reader { BadLine }
 import ./results { Season }
@@ -18,7 +20,7 @@ pub fn read_confirmed(archive: [u8]) -> List<Season> {
     fail bad_line
   }
 
-  reading = OldReader.read_archive(archive) catch Refused { line } {
+  reading = ask_old_reader(archive) catch Refused { line } {
     fail Unconfirmed { reason: "only the old reader refuses line {line}" }
   }
 
@@ -29,12 +31,19 @@ pub fn read_confirmed(archive: [u8]) -> List<Season> {
   seasons
 }
 
+// The call panics if Python's process dies, and that's reported like any other failure of Python's.
+fn ask_old_reader(archive: [u8]) -> Reading {
+  tasks.isolated(() => OldReader.read_archive(archive)) catch tasks.StopReport(_) {
+    fail glue.LibraryError { message: "it stopped without answering" }
+  }
+}
+
 fn winners(seasons: [Season]) -> List<Text?> {
   seasons.flat_map(season => season.matches.map(game => game.winner().map(team => copy team)))
 }
 
 fn confirm_refusal(archive: [u8], bad_line: BadLine) {
-  _ = OldReader.read_archive(archive) catch Refused { line } {
+  _ = ask_old_reader(archive) catch Refused { line } {
     if line == bad_line.line { return }
     if line < bad_line.line {
       fail Unconfirmed { reason: "only the old reader refuses line {line}" }
