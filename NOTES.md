@@ -1,7 +1,11 @@
 # Notes
 
 ## Open questions
-- Is a name with a space left out the same team, as in `Cill Mhór` and `CillMhór`? Today it's another team. Only the number and kind of spaces between words are ignored.
+- Is a name with a space, an accent or a full stop left out the same team, as with `Cill Mhór`, `CillMhór` and `Cill Mhor`? Today it's another team. So a beaten team can play on under it, and even be named champions, though the number of teams is flagged. Joining such names could instead join two real clubs.
+- Should an archive with no season be refused? Today nothing is printed, and the exit code is 0. That includes a file that begins with a `#` line and ends its lines with CR alone, which both readers take as one comment.
+- Should a `BYE` line be flagged if its team has already played? Today it's a bye in round 1 wherever it's listed. If a later round was meant, the team's first tie moves to round 2, and that tie's loser can be flagged for taking its second chance.
+- Can a beaten team rejoin the main draw before round N of `back door N` is over? Today that tie is placed after round N, so an unbeaten team that loses it is out.
+- Is there a limit on second-chance rounds? Today only main rounds are counted, so one team may play all the other losers in turn.
 
 ## Rules that must always hold
 1. A goal counts as three points, and the higher total wins.

@@ -35,7 +35,7 @@ prints:
 
 Second-chance rounds get a bracket of their own. A note such as `(lost 1)` or `(won 5)` gives the tie that a team came from.
 
-The exit code is 0 if everything fits, 1 if anything is flagged, 2 if the archive can't be read or the output can't be written, and 3 if the old reader disagrees or fails.
+The exit code is 0 if everything fits, 1 if anything is flagged, 2 if the archive can't be read or the output can't be written, and 3 if the old reader disagrees or fails. It's also 2 if the command line is wrong or main.foreign is missing.
 
 ## The archive
 It's UTF-8 text, with each season's matches in order below its heading. Blank lines and lines that begin with `#` are skipped, and a number has at most four digits.
@@ -67,7 +67,7 @@ Otherwise the archive can't settle who won. There's no `Champions:` line, the ro
 - A team that's listed against itself.
 
 ## What's proved, and what's tested
-The proofs cover every archive, in any run that finishes.
+The proofs cover every archive, in any run that finishes without a panic.
 
 **Matches and places**
 - A goal counts as three points, the higher total wins, and equal totals are a draw. A walkover is a win and a defeat.
@@ -82,7 +82,7 @@ The proofs cover every archive, in any run that finishes.
 - A season is flagged if its main draw skips one of the back door's rounds.
 
 **Playing on, and the champions**
-- A team is flagged for playing on at every match after its second defeat, or after a defeat outside the back door's rounds, and at no other. So nobody gets a third chance, or a second in a knockout, and an unbeaten team is never flagged for it. The flag cites the defeat that put the team out.
+- A team is flagged for playing on at every match with another team after its second defeat, or after a defeat outside the back door's rounds, and at no other. So nobody gets a third chance, or a second in a knockout, and an unbeaten team is never flagged for it. The flag cites the defeat that put the team out.
 - A team is champion exactly when it's the only one left in and, if any tie was played, it won a match in the last round of the main draw. A season is flagged as having no champion exactly when there's none.
 - A tie that's called the Final was won by the champions. Printing that name above the tie is only tested.
 
@@ -94,7 +94,7 @@ The proofs cover every archive, in any run that finishes.
 Checked on every run: the old reader finds the same seasons, matches and winners, or no bracket is printed.
 
 Only tested:
-- Both readers, and which of 2 and 3 is the exit code when a reader refuses a line.
+- Both readers, and which of 2 and 3 is the exit code when a reader refuses a line or Python's process dies.
 - The other flags, and the wording of all but the one for playing on.
 - Moving a knockout tie to the round just before its winner's next, and the rest of the rounds' names.
 - Drawing the brackets and the listing.
