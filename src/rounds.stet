@@ -41,6 +41,18 @@ pub fn arrange(draw: Draw, section: Section, has_champion: Bool) -> List<Round> 
     == by_number.values().sum(group => group.size)
   prove in_order.sum(entry => entry.value.size)
     == draw.places.count(place => place.section == section)
+
+  // Without these two steps, the search for the first claim's proof only sometimes succeeds.
+  prove every number, group in by_number {
+    any entry in in_order { entry.key == number and entry.value == group }
+  }
+
+  prove every index, place in draw.places {
+    if place.section == section {
+      any entry in in_order { entry.value.has(index) }
+    }
+  }
+
   in_order.map(entry => {
     (number, places) = (entry.key, entry.value)
     name = if section == :second_chance {
