@@ -89,7 +89,6 @@ pub proof fn only_early_losers_play_in_second_chance_rounds(draw: Draw, team: Te
 
   index = draw.place_of[at]
   prove draw.places[index].tie.matches.has(draw.season.matches[at])
-  prove plays_at(draw.places[index], team)
   the_back_door_is_entered_by_losing(draw, team, draw.place_of.find(index) else at, index)
 }
 
