@@ -336,6 +336,70 @@ test "the only team in a season with no ties is champion" with scenarios {
   })
 }
 
+test "a beaten team can't play on by dropping an accent" with scenarios {
+  archive = """
+    SEASON | 1961 Senior | 5 teams | knockout
+    Ballybeg | 1-08 | Cill Mhór | 0-09
+    Glenroe | 2-06 | Ardmore | 0-07
+    Ballybeg | 2-05 | Glenroe | 0-10
+    Cill Mhor | 1-10 | Ballybeg | 0-08
+    """
+
+  stdout = """
+    1961 Senior
+    5 teams, knockout
+
+    Round 1
+      [1] Ballybeg 1-08 beat Cill Mhór 0-09
+      [2] Glenroe 2-06 beat Ardmore 0-07
+    Round 2
+      [3] Ballybeg 2-05 beat Glenroe 0-10
+    Round 3
+      [4] Cill Mhór 1-10 beat Ballybeg 0-08
+
+    FLAG line 1: the season states 5 teams, but names 4
+    FLAG line 1: there's no champion, since no team is left in
+    FLAG line 5: Cill Mhór plays on after its last permitted defeat, at line 2
+
+    """
+
+  with_archive(archive, () => {
+    expect run_command("--list archive") == CommandResult { exit_code: 1, stdout }
+  })
+}
+
+test "a team is followed however its name is spaced or punctuated" with scenarios {
+  archive = """
+    SEASON | 1962 Junior | 5 teams | knockout
+    St. Mary's | 1-07 | Glenroe-Ardmore | 0-10
+    Glenroe Ardmore | 0-08 | St Marys | 2-04
+    Kilmore | 1-09 | Kilmore B | 0-05
+    Áth Buí | 0-11 | ST.MARY’S | 1-06
+    Kilmore | 0-12 | AthBui | 3-04
+    """
+
+  stdout = """
+    1962 Junior
+    5 teams, knockout
+
+    Quarter-final
+      [1] St. Mary's 1-07 drew with Glenroe-Ardmore 0-10
+          Replay: St. Mary's 2-04 beat Glenroe-Ardmore 0-08
+    Semi-finals
+      [2] Kilmore 1-09 beat Kilmore B 0-05
+      [3] Áth Buí 0-11 beat St. Mary's 1-06
+    Final
+      [4] Áth Buí 3-04 beat Kilmore 0-12
+
+    Champions: Áth Buí
+
+    """
+
+  with_archive(archive, () => {
+    expect run_command("--list archive") == CommandResult { stdout }
+  })
+}
+
 table Name         | typed: Str {
   ardmore          | "Ardmore"
   ardmore_capitals | "ARDMORE"
