@@ -357,6 +357,37 @@ test "with any one slip in copying, the title and the flags are the model's" (
   }
 }
 
+const gaps: List<Text> = ["", "", " ", "\t", "\u{a0}", ".", "-", "'", "’", "´", "\u{200b}", ". "]
+
+// Types a name with its case, accents, spaces and punctuation chosen at random.
+fn mistyped(name: Str, edit rng: random.Rng) -> Text {
+  var typed = ""
+  for letter in name.chars {
+    ways: List<Text> = match letter {
+      'T' => ["T", "t", "Ṫ", "ť", "t\u{301}", "T\u{323}\u{302}"]
+      else => ["{letter}"]
+    }
+
+    typed.add(ways[rng.below(ways.size)])
+    typed.add(gaps[rng.below(gaps.size)])
+  }
+
+  typed
+}
+
+test "once a team is named, no slip in typing it changes the report" (format: Format, seed: u32) {
+  var board = hold_championship(format, seed)
+  for season in [copy board.season, board.miscopied(:reversed)] {
+    var retyped = copy season, named = Set.of(season.byes)
+    for edit game in retyped.matches {
+      if not named.add(game.home) { game.home = mistyped(game.home, edit board.rng) }
+      if not named.add(game.away) { game.away = mistyped(game.away, edit board.rng) }
+    }
+
+    expect season_report(retyped, as_list: true) == season_report(season, as_list: true)
+  }
+}
+
 test "no result changes the round of an earlier tie, or who had played on before it" (
   games: List<(Club, Club, Side?)>,
   back_door: BackDoor,
