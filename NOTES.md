@@ -1,7 +1,6 @@
 # Notes
 
 ## Open questions
-- Is a name with a space, an accent or a full stop left out the same team, as with `Cill Mhór`, `CillMhór` and `Cill Mhor`? Today it's another team. So a beaten team can play on under it, and even be named champions, though the number of teams is flagged. Joining such names could instead join two real clubs.
 - Should an archive with no season be refused? Today nothing is printed, and the exit code is 0. That includes a file that begins with a `#` line and ends its lines with CR alone, which both readers take as one comment.
 - Should a `BYE` line be flagged if its team has already played? Today it's a bye in round 1 wherever it's listed. If a later round was meant, the team's first tie moves to round 2, and that tie's loser can be flagged for taking its second chance.
 - Can a beaten team rejoin the main draw before round N of `back door N` is over? Today that tie is placed after round N, so an unbeaten team that loses it is out.
@@ -10,7 +9,7 @@
 ## Rules that must always hold
 1. A goal counts as three points, and the higher total wins.
 2. A drawn match and its replays fill one place in the bracket, and no other matches share a place.
-3. A team that plays on after its last permitted defeat is always flagged, and a team that's still in never is.
+3. A team that plays on after its last permitted defeat is always flagged, whichever spelling of its name it plays under, and a team that's still in never is.
 4. No match between two teams goes missing from the draw, or is in it twice.
 5. No bracket is printed unless the old reader finds the same matches and the same winners.
 6. Champions are always the only team left in and, if any tie was played, won in the main draw's last round. Such a team is always named.
@@ -24,7 +23,7 @@
 - A beaten team may rejoin without playing a second-chance round, since it may have had a bye there.
 - A season may have as many main rounds as a knockout of its stated teams, and N more with `back door N`.
 - A last round of more than one tie is numbered, even in a season with champions.
-- Names that differ only in case, invisible characters, the number and kind of spaces between words, or how an accent or an apostrophe is typed are one team, printed as it's first spelled, with byes counted first.
+- An accent is a mark that Unicode can part from its letter, and that belongs to no one script. So `ø` and `ł` are letters of their own. A dash other than `-` counts as part of a name.
 - A team's match against itself is left out of the draw, and is neither a defeat nor playing on. The team still counts as one of the season's, so if that's its only match, it's still in.
 - A bracket of more than 12 rounds is printed as a list.
 - Reading stops at the first bad line, and then no season is printed.

@@ -407,6 +407,7 @@ table Name         | typed: Str {
   kilmore          | "Kilmore"
   kilmore_b        | "Kilmore B"
   kilmore_b_spaced | "kilmore  b"
+  kilmore_b_dotted | "Kilmore-'B'."
 }
 
 type Few = Int where 0 <= it <= 4

@@ -29,9 +29,15 @@ pub fn expected_verdict(season: Season) -> List<Text> {
   lines
 }
 
+fn letters_of(name: Str) -> List<u8> {
+  name.lower_ascii().bytes.filter(byte => not " .-'".bytes.has(byte))
+}
+
+fn is_same_team(a: Str, b: Str) -> Bool { letters_of(a) == letters_of(b) }
+
 fn first_spelling(season: Season, name: Str) -> Text {
   for other in season.byes + season.matches.flat_map(game => [game.home, game.away]) {
-    if other.lower_ascii().words().list() == name.lower_ascii().words().list() { return other }
+    if is_same_team(other, name) { return other }
   }
 
   panic("the season doesn't name this team")

@@ -80,18 +80,30 @@ fn Spellings.respell(edit self, edit team: Text) {
   team = @by_key.get_or_insert(team_key(team), team)
 }
 
-const apostrophes: List<Char> = "’‘ʼ´`‛′\u{2035}ʹʻʽꞌ＇".char_list()
+const apostrophes: List<Char> = "'’‘ʼ´`‛′\u{2035}ʹʻʽꞌ＇".char_list()
 
 // Two names are spellings of one team if they have the same key.
 fn team_key(name: Str) -> Text {
-  var plain = ""
+  folded = unicode.name_key(without(name, is_invisible))
+  without(unicode.nfd(folded), is_often_dropped)
+}
+
+fn without(name: Str, is_left_out: fn(Char) -> Bool) -> Text {
+  var kept = ""
   for typed in name.chars {
-    if not is_invisible(typed) {
-      plain.push_char(if apostrophes.has(typed) { '\'' } else { typed })
-    }
+    if not is_left_out(typed) { kept.push_char(typed) }
   }
 
-  unicode.name_key(unicode.words(plain).join(" "))
+  kept
+}
+
+fn is_often_dropped(typed: Char) -> Bool {
+  typed.is_space() or typed is '.' | '-' or apostrophes.has(typed) or is_accent(typed)
+}
+
+// A mark that has a script of its own, such as a Hindi vowel, is as good as a letter.
+fn is_accent(typed: Char) -> Bool {
+  unicode.category(typed) is :nonspacing_mark and unicode.script(typed) is :inherited
 }
 
 // Text that's pasted from a web page or a word processor often has these.

@@ -18,6 +18,12 @@ test "a club's second team is another team" {
   expect teams_among(["Kilmore", "Kilmore B"]).size == 2
 }
 
+test "a word that's shortened makes another team" {
+  expect teams_among(["St Marys", "Saint Marys"]).size == 2
+}
+
+test "so does a vowel that's written as a mark" { expect teams_among(["कल", "कुल"]).size == 2 }
+
 test "only a team's match against itself is set aside" {
   tidied = tidy(season_of("A>B a=A c<a"))
   expect tidied.matches.map(game => "{game.line}{game.home}{game.away}") == ["1AB", "3cA"]
@@ -37,19 +43,32 @@ test "no invisible character changes a team, and every letter or digit does" {
       expect team_key("{added}Cill{added}Mhór{added}") == team_key("Cill Mhór")
     } else if is_hidden {
       expect team_key("{added} Cill {added} Mho{added}\u{301}r{added}") == team_key("Cill Mhór")
+    } else if "ʼʹʻʽꞌꞋ\u{374}".char_list().has(added) {
+      // Unicode counts these apostrophes as letters.
+      expect team_key("A{added}") == team_key("A")
     } else if unicode.is_letter(added) or unicode.is_digit(added) {
       expect team_key("A{added}") != team_key("A")
     }
   }
 }
 
+test "any accent on a Latin letter can be left out, however it's typed" {
+  for code in 0..=0x2fff {
+    accented = Char.of(u32(code)) else continue
+    parts = unicode.nfd("{accented}")
+    if parts[0].is_letter() {
+      expect teams_among([parts[..1], "{accented}", parts]) == [parts[..1]]
+    }
+  }
+}
+
 // A part of a name, and some of the ways to type it.
 table Piece   | ways: Str {
-  plain_o     | "o|O"
-  long_o      | "ó|Ó|o\u{301}|O\u{301}"
+  letter_o    | "o|O|ó|Ó|o\u{301}|O\u{301}"
+  letter_u    | "u|U|ú|Ú|u\u{301}|U\u{301}"
   double_f    | "ff|FF|ﬀ"
-  apostrophe  | "'|’|´|′"
-  second_team | " B|  b|\tB|\u{a0}B"
+  punctuation | "'|’|´|′|.|-| |"
+  second_team | " B|  b|\tB|\u{a0}B|B|-b"
 }
 
 type Typing { way: u8, is_pasted: Bool }
