@@ -400,6 +400,95 @@ test "a team is followed however its name is spaced or punctuated" with scenario
   })
 }
 
+test "a bye in a later round doesn't cost another team its second chance" with scenarios {
+  archive = """
+    SEASON | 2006 Senior | 6 teams | back door 1
+    Ballybeg | 1-08 | Kilmore | 0-09
+    Glenroe | 2-06 | Ardmore | 0-07
+    Rathduff | 0-14 | Clonbeg | 1-10
+    BYE | Ballybeg
+    Glenroe | 1-11 | Rathduff | 0-12
+    Kilmore | 0-13 | Ardmore | 1-07
+    Kilmore | 2-09 | Clonbeg | 0-10
+    Ballybeg | 0-15 | Kilmore | 1-11
+    Ballybeg | 1-12 | Glenroe | 2-08
+    """
+
+  stdout = """
+    2006 Senior
+    6 teams, with a second chance for those beaten in round 1
+
+    Round 1
+      [1] Ballybeg 1-08 beat Kilmore 0-09
+      [2] Glenroe 2-06 beat Ardmore 0-07
+      [3] Rathduff 0-14 beat Clonbeg 1-10
+    Semi-finals
+      [4] Glenroe 1-11 beat Rathduff 0-12
+      [7] Ballybeg 0-15 beat Kilmore 1-11
+    Final
+      [8] Ballybeg 1-12 beat Glenroe 2-08
+
+    Second-chance round 1
+      [5] Kilmore 0-13 beat Ardmore 1-07
+    Second-chance round 2
+      [6] Kilmore 2-09 beat Clonbeg 0-10
+
+    Champions: Ballybeg
+    FLAG line 5: Ballybeg has already played, at line 2, so its bye is left out
+
+    """
+
+  with_archive(archive, () => {
+    expect run_command("--list archive") == CommandResult { exit_code: 1, stdout }
+  })
+}
+
+test "a bye is late only below a match of its own team, in its own season" with scenarios {
+  archive = """
+    SEASON | 1963 Senior | 3 teams | knockout
+    Ballybeg | 1-07 | Cill Mhór | 0-10
+    Cill Mhór | 0-06 | Ballybeg | 1-08
+    BYE | Glenroe
+    BYE | CILL MHOR
+    Glenroe | 2-06 | Ballybeg | 0-07
+    BYE | Glenroe
+    SEASON | 1964 Senior | 3 teams | knockout
+    BYE | Cill Mhor
+    Ballybeg | w/o | Glenroe | scr
+    Cill Mhór | 1-09 | Ballybeg | 0-11
+    """
+
+  stdout = """
+    1963 Senior
+    3 teams, knockout
+
+    Semi-final
+      [1] Ballybeg 1-07 drew with Cill Mhór 0-10
+          Replay: Ballybeg 1-08 beat Cill Mhór 0-06
+    Final
+      [2] Glenroe 2-06 beat Ballybeg 0-07
+
+    Champions: Glenroe
+    FLAG line 5: Cill Mhór has already played, at line 2, so its bye is left out
+    FLAG line 7: Glenroe has already played, at line 6, so its bye is left out
+
+    1964 Senior
+    3 teams, knockout
+
+    Semi-final
+      [1] Ballybeg had a walkover from Glenroe
+    Final
+      [2] Cill Mhor 1-09 beat Ballybeg 0-11
+
+    Champions: Cill Mhor
+
+    """
+
+  with_archive(archive, () => {
+    expect run_command("--list archive") == CommandResult { exit_code: 1, stdout }
+  })
+}
+
 table Name         | typed: Str {
   ardmore          | "Ardmore"
   ardmore_capitals | "ARDMORE"
