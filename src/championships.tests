@@ -3,6 +3,7 @@ import random
 import ./defeats { Defeats }
 import ./draw { Draw }
 import ./flags { Flag, find_flags }
+import ./helpers { byes_for }
 import ./model { expected_verdict, verdict_in }
 import ./names
 import ./report { season_report }
@@ -74,7 +75,7 @@ fn Board.play_main_round(edit self, round: Int) {
 
   byes = if round == 1 { @choose_bye_count() } else { 0 }
   pairs += pair_off(edit @main, leaving: byes)
-  if round == 1 { @season.byes = @main }
+  if round == 1 { @season.byes = byes_for(@main) }
   for (a, b) in pairs {
     (winner, loser) = if @rng.below(2) == 0 { (a, b) } else { (b, a) }
     if not (@survivors.has(a) and @survivors.has(b)) {
@@ -321,7 +322,11 @@ test "however jumbled the results, the champions agree with the printed draw" (
   byes: List<Club>,
   back_door: BackDoor,
 ) {
-  season = Season { ..jumbled_season(games, back_door), byes: byes.map(club => copy club.name) }
+  season = Season {
+    ..jumbled_season(games, back_door),
+    byes: byes_for(byes.map(club => copy club.name)),
+  }
+
   expect_rightful_champions(season)
 }
 
@@ -378,7 +383,7 @@ fn mistyped(name: Str, edit rng: random.Rng) -> Text {
 test "once a team is named, no slip in typing it changes the report" (format: Format, seed: u32) {
   var board = hold_championship(format, seed)
   for season in [copy board.season, board.miscopied(:reversed)] {
-    var retyped = copy season, named = Set.of(season.byes)
+    var retyped = copy season, named = Set.of(season.byes.map(bye => bye.team))
     for edit game in retyped.matches {
       if not named.add(game.home) { game.home = mistyped(game.home, edit board.rng) }
       if not named.add(game.away) { game.away = mistyped(game.away, edit board.rng) }

@@ -1,7 +1,7 @@
 // Reads an archive with the new reader, and checks what it finds against the old one.
 import glue
 import tasks
-import ./old_reader { OldReader, Reading, Refused }
+import ./old_reader { OldReader, OldSeason, Reading, Refused }
 import ./reader { BadLine }
 import ./results { Season }
 
@@ -11,7 +11,9 @@ pub fn read_confirmed(archive: [u8]) -> List<Season> {
   // Seasons are returned only if the old reader found the same ones, with the same winners.
   claim if succeeds {
     any OldReader.read_archive(given) returned reading {
-      given == archive and reading.seasons == result and reading.winners == winners(result)
+      given == archive
+        and reading.seasons == result.map(as_old_season)
+        and reading.winners == winners(result)
     }
   }
 
@@ -24,7 +26,7 @@ pub fn read_confirmed(archive: [u8]) -> List<Season> {
     fail Unconfirmed { reason: "only the old reader refuses line {line}" }
   }
 
-  if reading.seasons != seasons or reading.winners != winners(seasons) {
+  if reading.seasons != seasons.map(as_old_season) or reading.winners != winners(seasons) {
     fail Unconfirmed { reason: first_difference(seasons, reading) }
   }
 
@@ -36,6 +38,11 @@ fn ask_old_reader(archive: [u8]) -> Reading {
   tasks.isolated(() => OldReader.read_archive(archive)) catch tasks.StopReport(_) {
     fail glue.LibraryError { message: "it stopped without answering" }
   }
+}
+
+fn as_old_season(season: Season) -> OldSeason {
+  Season { line, title, team_count, back_door, byes, matches, .. } = season
+  OldSeason { line, title, team_count, back_door, byes: byes.map(bye => bye.team), matches }
 }
 
 fn winners(seasons: [Season]) -> List<Text?> {
@@ -71,7 +78,7 @@ fn first_difference(seasons: [Season], reading: Reading) -> Text {
       matches_seen += 1
     }
 
-    if other != season { return "they differ on the season at line {season.line}" }
+    if other != as_old_season(season) { return "they differ on the season at line {season.line}" }
   }
 
   "the old reader finds more at the end"

@@ -77,6 +77,11 @@ test "a different winner is reported" {
     == "they differ on who won at line 2"
 }
 
+test "a different bye is reported" {
+  expect disagreement("{final}BYE | Glenroe", reading_of("{final}BYE | Ardmore"))
+    == "they differ on the season at line 1"
+}
+
 test "a different, missing or extra season is reported" {
   expect disagreement(final, reading_of(final.replace("knockout", "back door 1")))
     == "they differ on the season at line 1"

@@ -2,7 +2,7 @@
 part second_chances
 
 import ./draw { Draw, is_in_last_round, won_at }
-import ./results { Season, Side, is_named }
+import ./results { Season, Side, has_bye, is_named }
 
 // Each line is that of the defeat which left the team in this state.
 pub type Standing = unbeaten | on_second_chance(line: Int) | out(line: Int)

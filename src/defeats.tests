@@ -1,4 +1,4 @@
-import ./helpers { season_of }
+import ./helpers { byes_for, season_of }
 
 // "B3/1" means that B plays at line 3 after going out at line 1.
 fn who_plays_on(words: Str, back_door: results.Number = 0) -> Text {
@@ -31,7 +31,7 @@ test "the back door closes after its last round" {
 }
 
 test "a bye can carry a team past the back door" {
-  season = results.Season { ..season_of("A>B", back_door: 1), byes: ["A", "B"] }
+  season = results.Season { ..season_of("A>B", back_door: 1), byes: byes_for(["A", "B"]) }
   expect Defeats.follow(Draw.rebuild(season)).standing("B") == :out(1)
 }
 

@@ -143,10 +143,12 @@ fn place_ties(season: Season, all_ties: [Tie], tie_of: [Size]) -> List<Place> {
   claim are_rightly_placed(season, result, tie_of)
 
   var places = List<Place>(), progress = Map<Text, Progress>()
-  for at, team in season.byes {
-    invariant every other: Text { progress.has(other) == season.byes[..at].has(other) }
+  for at, bye in season.byes {
+    invariant every team: Text {
+      progress.has(team) == any done in 0..at { season.byes[done].team == team }
+    }
 
-    progress[team] = Progress { main_round: 1 }
+    progress[bye.team] = Progress { main_round: 1 }
   }
 
   for at, index in tie_of {

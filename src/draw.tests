@@ -1,4 +1,4 @@
-import ./helpers { season_of }
+import ./helpers { byes_for, season_of }
 
 // A second-chance round has an "s" before its number.
 fn rounds_of(season: Season) -> Text {
@@ -18,7 +18,8 @@ test "a replay isn't another round" {
 }
 
 test "two teams with byes meet in round 2" {
-  expect rounds_of(Season { ..season_of("A>B C>D A>E A>C"), byes: ["C", "D", "E"] }) == "1 2 2 3"
+  expect rounds_of(Season { ..season_of("A>B C>D A>E A>C"), byes: byes_for(["C", "D", "E"]) })
+    == "1 2 2 3"
 }
 
 test "losers are followed through the back door, and rejoin the main draw" {

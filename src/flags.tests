@@ -1,4 +1,4 @@
-import ./helpers { season_of }
+import ./helpers { byes_for, season_of }
 
 fn flags_of(season: Season) -> List<Text> {
   find_flags(Draw.rebuild(season)).map(flag => "{flag.line}: {flag.misfit.message()}")
@@ -58,7 +58,7 @@ test "too few or too many teams" {
 }
 
 test "a team with a bye that never plays" {
-  expect flags_of(Season { ..season_of("A>B"), team_count: 3, byes: ["C"] })
+  expect flags_of(Season { ..season_of("A>B"), team_count: 3, byes: byes_for(["C"]) })
     == ["0: there's no champion, since these are still in: C, A"]
 }
 
@@ -68,6 +68,6 @@ test "a back door that's stated to stay open longer than it did" {
 }
 
 test "byes that leave no tie in round 1" {
-  expect flags_of(Season { ..season_of("A>B C>D A>C", back_door: 1), byes: ["A", "C"] })
+  expect flags_of(Season { ..season_of("A>B C>D A>C", back_door: 1), byes: byes_for(["A", "C"]) })
     == ["0: the season gives a second chance in round 1, but the draw skips that round"]
 }

@@ -1,4 +1,4 @@
-import ./results { Match, Number, Outcome, Score, Season }
+import ./results { Bye, Match, Number, Outcome, Score, Season }
 
 // Makes matches from words such as "A>B" for a home win, "A<B" for an away win, "A=B" for a draw
 // and "A/B" for a walkover to A. The first is on line 1.
@@ -26,3 +26,6 @@ pub fn season_of(words: Str, back_door: Number = 0) -> Season {
   teams = Set.of(matches.map(game => game.home) + matches.map(game => game.away))
   Season { line: 0, title: "Senior", team_count: teams.size, back_door, matches }
 }
+
+// The byes are listed above every match.
+pub fn byes_for(teams: List<Text>) -> List<Bye> { teams.map(team => Bye { line: 0, team }) }

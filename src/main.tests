@@ -3,7 +3,7 @@ import sim
 import server/scenarios { CommandResult, run_command }
 import ./model { expected_verdict, verdict_in }
 import ./old_reader { OldReader, Reading, Refused }
-import ./results { Match, Outcome, Score, Side }
+import ./results { Bye, Match, Outcome, Score, Side }
 
 fn with_archive(archive: Str, scene: fn()) {
   scenarios.run(main, autostart: false, files: [("archive", archive)], scene)
@@ -513,7 +513,7 @@ fn write_season(year: Year, edit lines: List<Text>) -> Season {
   var season = Season { line: lines.size, title: "Senior", team_count, back_door }
   for name in year.byes {
     lines.push("BYE | {name.typed}")
-    season.byes.push(name.typed)
+    season.byes.push(Bye { line: lines.size, team: name.typed })
   }
 
   for Entry { home, away, scores, walkover } in year.entries {

@@ -16,7 +16,7 @@ pub fn verdict_in(report: Str) -> List<Text> {
 // What those lines should be. The season's names have to be ASCII.
 pub fn expected_verdict(season: Season) -> List<Text> {
   listed = season.matches.map(game => game_of(season, game))
-  var model = Model { season, byes: season.byes.map(team => first_spelling(season, team)) }
+  var model = Model { season, byes: season.byes.map(bye => first_spelling(season, bye.team)) }
   model.games = listed.filter(game => game.teams[0] != game.teams[1])
   model.join_replays()
   for index in 0..model.ties.size { model.place(index) }
@@ -36,7 +36,8 @@ fn letters_of(name: Str) -> List<u8> {
 fn is_same_team(a: Str, b: Str) -> Bool { letters_of(a) == letters_of(b) }
 
 fn first_spelling(season: Season, name: Str) -> Text {
-  for other in season.byes + season.matches.flat_map(game => [game.home, game.away]) {
+  byes = season.byes.map(bye => bye.team)
+  for other in byes + season.matches.flat_map(game => [game.home, game.away]) {
     if is_same_team(other, name) { return other }
   }
 

@@ -26,8 +26,9 @@ fn respelled(take season: Season) -> Season {
   // Only names change, each to a spelling of the same team.
   spec typed = old season
   claim result == Season { ..typed, byes: result.byes, matches: result.matches }
-  claim result.byes.size == typed.byes.size
-    and every at, team in result.byes { team_key(team) == team_key(typed.byes[at]) }
+  claim result.byes.size == typed.byes.size and every at, bye in result.byes {
+    bye.line == typed.byes[at].line and team_key(bye.team) == team_key(typed.byes[at].team)
+  }
 
   claim result.matches.size == typed.matches.size and every at, game in result.matches {
     game == Match { ..typed.matches[at], home: game.home, away: game.away }
@@ -47,17 +48,17 @@ fn respelled(take season: Season) -> Season {
   }
 
   var spellings = Spellings { by_key: Map() }
-  for at, edit team in season.byes {
+  for at, edit bye in season.byes {
     invariant every done in 0..at {
-      spellings.by_key.get(team_key(typed.byes[done])) == season.byes[done]
+      spellings.by_key.get(team_key(typed.byes[done].team)) == season.byes[done].team
     }
 
-    spellings.respell(edit team)
+    spellings.respell(edit bye.team)
   }
 
   for at, edit game in season.matches {
-    invariant every done, team in season.byes {
-      spellings.by_key.get(team_key(typed.byes[done])) == team
+    invariant every done, bye in season.byes {
+      spellings.by_key.get(team_key(typed.byes[done].team)) == bye.team
     }
 
     invariant every done in 0..at {

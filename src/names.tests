@@ -1,7 +1,7 @@
-import ./helpers { season_of }
+import ./helpers { byes_for, season_of }
 
-fn teams_among(take names: List<Text>) -> List<Text> {
-  tidy(Season { ..season_of(""), byes: names }).teams()
+fn teams_among(names: List<Text>) -> List<Text> {
+  tidy(Season { ..season_of(""), byes: byes_for(names) }).teams()
 }
 
 test "case, spacing and the way that an accent or an apostrophe is typed make no difference" {

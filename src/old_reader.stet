@@ -1,9 +1,19 @@
 // The old Python reader, in legacy/results_archive.py. old_reader.py answers the port.
 import glue
-import ./results { Season }
+import ./results { Match, Number }
+
+// A season as the old reader gives it, without the lines that its byes are on.
+pub data OldSeason {
+  line: Int,
+  title: Text,
+  team_count: Number,
+  back_door: Number,
+  byes: List<Text>,
+  matches: List<Match>,
+}
 
 // `winners` has an item for each match in the archive, in order, which is none for a draw.
-pub data Reading { seasons: List<Season>, winners: List<Text?> }
+pub data Reading { seasons: List<OldSeason>, winners: List<Text?> }
 
 pub data Refused { line: Int }
 

@@ -2,7 +2,7 @@
 // This is what Draw.rebuild is proved against, so it mustn't share that code's helpers. None of it
 // is run.
 import ./draw { Place, Section }
-import ./results { Match, Season }
+import ./results { Match, Season, has_bye }
 
 // `played` has an item for each match before the tie's first, which is its index in `earlier`.
 pub spec fn is_rightly_placed(
@@ -45,7 +45,7 @@ pub spec fn latest_place(places: [Place], team: Str) -> Int? {
 pub spec fn round_reached(season: Season, places: [Place], team: Str, section: Section) -> Int {
   claim result >= 0
 
-  last = places.last() else return if section == :main and season.byes.has(team) { 1 } else { 0 }
+  last = places.last() else return if section == :main and has_bye(season, team) { 1 } else { 0 }
   if plays_at(last, team) and last.section == section { return last.round }
   round_reached(season, places[..places.size - 1], team, section)
 }

@@ -1,5 +1,5 @@
 // Reads the archive's lines. This replaces `read` in legacy/results_archive.py.
-import ./results { Match, Number, Outcome, Score, Season }
+import ./results { Bye, Match, Number, Outcome, Score, Season }
 
 pub table Mistake | message: Str {
   not_utf8        | "the line isn't UTF-8"
@@ -43,7 +43,7 @@ fn read_line(edit seasons: List<Season>, bytes: [u8], line: Int) {
   edit season = seasons.last() else fail Mistake.no_season
   if fields[0] == "BYE" {
     [_, team] = fields else fail Mistake.bad_bye
-    season.byes.push(team)
+    season.byes.push(Bye { line, team })
   } else {
     [home, home_score, away, away_score] = fields else fail Mistake.bad_match
     outcome = read_outcome(home_score, away_score) else fail Mistake.bad_score

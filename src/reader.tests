@@ -23,7 +23,7 @@ test "each kind of line is read" {
       title: "1998 Senior",
       team_count: 3,
       back_door: 1,
-      byes: ["Glenroe"],
+      byes: [Bye { line: 4, team: "Glenroe" }],
       matches,
     },
     Season { line: 7, title: "1999 Senior", team_count: 16, back_door: 0 },

@@ -11,21 +11,27 @@ pub type Outcome = played(home: Score, away: Score) | walkover(winner: Side)
 // `line` is where the match is in the archive, counting from 1.
 pub data Match { line: Int, home: Text, away: Text, outcome: Outcome }
 
+// The team starts in round 2.
+pub data Bye { line: Int, team: Text }
+
 pub data Season {
   line: Int,
   title: Text,
   team_count: Number,
-  back_door: Number,      // The last round whose losers have a second chance, or 0 for a knockout.
-  byes: List<Text> = [],  // The teams that start in round 2.
+  back_door: Number,  // The last round whose losers have a second chance, or 0 for a knockout.
+  byes: List<Bye> = [],
   matches: List<Match> = [],
 
   // The matches of a team against itself. They're in `matches` until names.tidy moves them here.
   self_matches: List<Match> = [],
 }
 
+pub spec fn has_bye(season: Season, team: Str) -> Bool {
+  any bye in season.byes { bye.team == team }
+}
+
 pub spec fn has_bye_or_match(season: Season, team: Str) -> Bool {
-  (any bye in season.byes { bye == team })
-    or any game in season.matches { game.home == team or game.away == team }
+  has_bye(season, team) or any game in season.matches { game.home == team or game.away == team }
 }
 
 pub spec fn is_named(season: Season, team: Str) -> Bool {
@@ -39,11 +45,11 @@ pub fn Season.teams(self) -> List<Text> {
     every earlier in 0..later { result[earlier] != result[later] }
   }
 
-  var teams = Set.of(@byes)
+  var teams = Set.of(@byes.map(bye => bye.team))
   for at, game in @matches {
     invariant every team: Text {
       teams.has(team)
-        == (@byes.has(team) or any earlier in 0..at {
+        == (has_bye(self, team) or any earlier in 0..at {
           @matches[earlier].home == team or @matches[earlier].away == team
         })
     }

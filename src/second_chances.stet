@@ -7,7 +7,7 @@ import ./ties { has_begun }
 // The rounds of the main draw that the team has been through before the place at `end`.
 spec fn rounds_used(draw: Draw, team: Str, end: Int) -> Int {
   played = draw.places[..end].count(place => place.section == :main and plays_at(place, team))
-  if draw.season.byes.has(team) { played + 1 } else { played }
+  if has_bye(draw.season, team) { played + 1 } else { played }
 }
 
 // With `back door N`, a team that has already been through N main rounds is out if it loses.
@@ -28,7 +28,7 @@ proof fn each_tie_uses_a_round(draw: Draw, team: Text, end: Size) {
 
 // The team had no bye, and any match that it played before the one at `at` is in the same tie.
 spec fn is_starting(draw: Draw, team: Str, at: Int) -> Bool {
-  not draw.season.byes.has(team) and every earlier in 0..at {
+  not has_bye(draw.season, team) and every earlier in 0..at {
     game = draw.season.matches[earlier]
     if game.home == team or game.away == team { draw.place_of[earlier] == draw.place_of[at] }
   }
@@ -65,7 +65,7 @@ proof fn is_at_no_earlier_place(draw: Draw, team: Text, at: Size) {
 }
 
 proof fn starts_afresh(draw: Draw, team: Text, end: Size) {
-  require end <= draw.places.size and not draw.season.byes.has(team)
+  require end <= draw.places.size and not has_bye(draw.season, team)
   require every index in 0..end { not plays_at(draw.places[index], team) }
   claim round_reached(draw.season, draw.places[..end], team, :main) == 0
 
