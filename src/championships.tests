@@ -7,7 +7,7 @@ import ./helpers { byes_for }
 import ./model { expected_verdict, verdict_in }
 import ./names
 import ./report { season_report }
-import ./results { Match, Outcome, Score, Season, Side }
+import ./results { Bye, Match, Outcome, Score, Season, Side }
 import ./rounds
 
 type TeamCount = Int where 2 <= it <= 33
@@ -391,6 +391,35 @@ test "once a team is named, no slip in typing it changes the report" (format: Fo
 
     expect season_report(retyped, as_list: true) == season_report(season, as_list: true)
   }
+}
+
+test "a late bye adds its own flag, and changes nothing else in the report" (
+  format: Format,
+  slip: Slip?,
+  seed: u32,
+  as_list: Bool,
+) {
+  var board = hold_championship(format, seed)
+  var season = if slip is some(made) { board.miscopied(made) } else { copy board.season }
+  for edit game in season.matches { game.line *= 2 }  // This leaves a free line below each match.
+  before = season_report(season, as_list)
+
+  at = board.rng.below(season.matches.size)
+  played = season.matches[board.rng.below(at + 1)]
+  team = played.team(Side.all[board.rng.below(2)]).upper_ascii()
+  line = season.matches[at].line + 1
+  first = season.matches.first_where(
+    game => Side.all.any(side => game.team(side).upper_ascii() == team)
+  ) else panic("the team has played")
+
+  spelling = names.tidy(season).teams().filter(name => name.upper_ascii() == team)[0]
+  flag = "FLAG line {line}: {spelling} has already played, at line {first.line}, "
+    + "so its bye is left out\n"
+
+  season.byes.push(Bye { line, team: mistyped(team, edit board.rng) })
+  after = season_report(season, as_list)
+  expect after.has_flags and after.text.count(flag) == 1
+  expect after.text.replace(flag, "") == before.text
 }
 
 test "no result changes the round of an earlier tie, or who had played on before it" (

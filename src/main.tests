@@ -500,10 +500,15 @@ table Name         | typed: Str {
 }
 
 type Few = Int where 0 <= it <= 4
-type Entry { home: Name, away: Name, scores: [Few; 4], walkover: Side? }
+type Entry { home: Name, away: Name, scores: [Few; 4], walkover: Side?, bye_below: Name? }
 type Entries = List<Entry> where it.size <= 12
 type Year { team_count: Few, back_door: Few, byes: List<Name>, entries: Entries }
 type Years = List<Year> where it.size <= 3
+
+fn write_bye(name: Name, edit lines: List<Text>) -> Bye {
+  lines.push("BYE | {name.typed}")
+  Bye { line: lines.size, team: name.typed }
+}
 
 // Adds a season's lines to an archive's, and returns what they say.
 fn write_season(year: Year, edit lines: List<Text>) -> Season {
@@ -511,12 +516,9 @@ fn write_season(year: Year, edit lines: List<Text>) -> Season {
   structure: Text = if back_door == 0 { "knockout" } else { "back door {back_door}" }
   lines.push("SEASON | Senior | {team_count} teams | {structure}")
   var season = Season { line: lines.size, title: "Senior", team_count, back_door }
-  for name in year.byes {
-    lines.push("BYE | {name.typed}")
-    season.byes.push(Bye { line: lines.size, team: name.typed })
-  }
+  for name in year.byes { season.byes.push(write_bye(name, edit lines)) }
 
-  for Entry { home, away, scores, walkover } in year.entries {
+  for Entry { home, away, scores, walkover, bye_below } in year.entries {
     home_score = Score { goals: scores[0], points: scores[1] }
     away_score = Score { goals: scores[2], points: scores[3] }
     lines.push(match walkover {
@@ -532,6 +534,7 @@ fn write_season(year: Year, edit lines: List<Text>) -> Season {
     }
 
     season.matches.push(Match { line: lines.size, home: home.typed, away: away.typed, outcome })
+    if bye_below is some(name) { season.byes.push(write_bye(name, edit lines)) }
   }
 
   season

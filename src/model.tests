@@ -1,6 +1,6 @@
 // A slow, plain judge of a season, from the rules in README.md and NOTES.md. It calls none of the
 // program's functions, so that a slip in one of them can't change it too.
-import ./results { Match, Season }
+import ./results { Bye, Match, Season }
 
 type Game { line: Int, teams: List<Text>, loser: Text? }
 type Tie { games: List<Game>, is_main: Bool = true, round: Int = 0 }
@@ -16,17 +16,35 @@ pub fn verdict_in(report: Str) -> List<Text> {
 // What those lines should be. The season's names have to be ASCII.
 pub fn expected_verdict(season: Season) -> List<Text> {
   listed = season.matches.map(game => game_of(season, game))
-  var model = Model { season, byes: season.byes.map(bye => first_spelling(season, bye.team)) }
+  var model = Model { season, byes: timely_byes(season).map(team => first_spelling(season, team)) }
   model.games = listed.filter(game => game.teams[0] != game.teams[1])
   model.join_replays()
   for index in 0..model.ties.size { model.place(index) }
 
-  var lines = model.heading_verdict(listed)
+  var flags = List<(Int, Text)>()
   for game in listed {
-    for message in model.flags_at(game) { lines.push("FLAG line {game.line}: {message}") }
+    for message in model.flags_at(game) { flags.push((game.line, message)) }
   }
 
-  lines
+  for bye in season.byes {
+    line = lines_played_above(season, bye).min() else continue
+    team = first_spelling(season, bye.team)
+    flags.push((bye.line, "{team} has already played, at line {line}, so its bye is left out"))
+  }
+
+  model.heading_verdict(listed)
+    + flags.sorted_by(flag => flag.0).map(((line, message)) => "FLAG line {line}: {message}")
+}
+
+fn lines_played_above(season: Season, bye: Bye) -> List<Int> {
+  season.matches
+    .filter(game => is_same_team(game.home, bye.team) or is_same_team(game.away, bye.team))
+    .map(game => game.line)
+    .filter(line => line < bye.line)
+}
+
+fn timely_byes(season: Season) -> List<Text> {
+  season.byes.filter(bye => lines_played_above(season, bye).is_empty()).map(bye => bye.team)
 }
 
 fn letters_of(name: Str) -> List<u8> {
@@ -36,8 +54,7 @@ fn letters_of(name: Str) -> List<u8> {
 fn is_same_team(a: Str, b: Str) -> Bool { letters_of(a) == letters_of(b) }
 
 fn first_spelling(season: Season, name: Str) -> Text {
-  byes = season.byes.map(bye => bye.team)
-  for other in byes + season.matches.flat_map(game => [game.home, game.away]) {
+  for other in timely_byes(season) + season.matches.flat_map(game => [game.home, game.away]) {
     if is_same_team(other, name) { return other }
   }
 

@@ -1,7 +1,7 @@
 // Gives each team one spelling, so that a slip in typing can't bring a beaten team back as a new
 // one.
 import unicode
-import ./results { Match, Season, has_bye_or_match, is_named }
+import ./results { Bye, Match, Season, has_bye_or_match, is_named }
 
 // A match of a team against itself has no place in a draw, so it's moved to `self_matches`.
 pub fn tidy(take typed: Season) -> Season {
@@ -16,10 +16,26 @@ pub fn tidy(take typed: Season) -> Season {
   // No team is lost with a match that's set aside.
   claim every team: Text { is_named(result, team) == has_bye_or_match(whole, team) }
 
+  // No bye that's listed below its team's first match gets into the draw.
+  claim every bye in result.byes { not is_late(old typed.matches, bye) }
+
   var season = respelled(typed)
   season.self_matches = season.matches.filter(game => game.home == game.away)
   season.matches.retain(game => game.home != game.away)
   season
+}
+
+spec fn names_team(game: Match, key: Str) -> Bool {
+  team_key(game.home) == key or team_key(game.away) == key
+}
+
+// The line of the first match that names the team, in any spelling.
+spec fn first_line(matches: [Match], team: Str) -> Int? {
+  matches[try matches.find_where(game => names_team(game, team_key(team)))].line
+}
+
+spec fn is_late(matches: [Match], bye: Bye) -> Bool {
+  first_line(matches, bye.team) is some(line) and line < bye.line
 }
 
 fn respelled(take season: Season) -> Season {
