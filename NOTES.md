@@ -2,7 +2,6 @@
 
 ## Open questions
 - Should an archive with no season be refused? Today nothing is printed, and the exit code is 0. That includes a file that begins with a `#` line and ends its lines with CR alone, which both readers take as one comment.
-- Should a `BYE` line be flagged if its team has already played? Today it's a bye in round 1 wherever it's listed. If a later round was meant, the team's first tie moves to round 2, and that tie's loser can be flagged for taking its second chance.
 - Can a beaten team rejoin the main draw before round N of `back door N` is over? Today that tie is placed after round N, so an unbeaten team that loses it is out.
 - Is there a limit on second-chance rounds? Today only main rounds are counted, so one team may play all the other losers in turn.
 
@@ -14,6 +13,7 @@
 5. No bracket is printed unless the old reader finds the same matches and the same winners.
 6. Champions are always the only team left in and, if any tie was played, won in the main draw's last round. Such a team is always named.
 7. A tie that's called the Final was won by the champions.
+8. A late `BYE` line adds its own flag, and changes nothing else in its season's report.
 
 ## Other rules
 - The next meeting of two teams that drew is their replay, however late it comes. It may be drawn too, or be a walkover.

@@ -46,7 +46,7 @@ It's UTF-8 text, with each season's matches in order below its heading. Blank li
     team | 1-12 | team | 0-15                 Goals and points.
     team | w/o | team | scr                   A walkover to the team marked w/o.
 
-A season is a knockout or has a back door. List the byes of a back-door season, or else two teams that both had one will seem to meet in round 1. A knockout doesn't need them.
+A season is a knockout or has a back door. List the byes of a back-door season, or else two teams that both had one will seem to meet in round 1. A knockout doesn't need them. A bye goes anywhere above its team's first match, and one in a later round isn't listed.
 
 Within a season, names are one team if they're the same apart from case, accents, spaces, full stops, hyphens (`-`), apostrophes and invisible characters, as with `Cill Mhór` and `CillMhor`, or `St. Mary's` and `St Marys`. A team is printed as it's first spelled.
 
@@ -68,6 +68,7 @@ Otherwise the archive can't settle who won. There's no `Champions:` line, the ro
 - More rounds than the structure allows, or a different number of teams than it states.
 - A season that doesn't end with just one team left in, or whose only team left in didn't win in the last round.
 - A team that's listed against itself.
+- A late bye, which is a `BYE` line below any match of that season that names its team. It's left out of the draw.
 
 ## What's proved, and what's tested
 The proofs cover every archive, in any run that finishes without a panic.

@@ -6,6 +6,7 @@ import ./results { Season, Side }
 pub type Misfit =
   | played_on(team: Text, out_line: Int)
   | played_itself(team: Text)
+  | late_bye(team: Text, played_line: Int)
   | never_replayed(home: Text, away: Text)
   | played_before_replay(team: Text, draw_line: Int)
   | unused_second_chance(team: Text)
@@ -26,6 +27,8 @@ pub fn Misfit.message(self) -> Text {
     :played_on(team, out_line) =>
       "{team} plays on after its last permitted defeat, at line {out_line}"
     :played_itself(team) => "{team} is listed against itself, so the match is left out"
+    :late_bye(team, played_line) =>
+      "{team} has already played, at line {played_line}, so its bye is left out"
     :never_replayed(home, away) => "the draw between {home} and {away} is never replayed"
     :played_before_replay(team, draw_line) =>
       "{team} plays another team before replaying its draw at line {draw_line}"
@@ -52,6 +55,12 @@ spec fn flags_skipped_rounds(flags: [Flag], draw: Draw) -> Bool {
     if skips_round(draw, round) {
       any flag in flags { flag.misfit is :skipped_round(named) and named == round }
     }
+  }
+}
+
+spec fn flags_late_byes(flags: [Flag], season: Season) -> Bool {
+  every bye in season.late_byes {
+    flags.has(Flag { line: bye.line, misfit: :late_bye(bye.team, bye.played_line) })
   }
 }
 
@@ -86,6 +95,7 @@ pub fn find_flags(draw: Draw) -> List<Flag> {
   claim (Defeats.follow(draw).champion(draw) is none) == any flag in result { denies_title(flag) }
 
   claim flags_skipped_rounds(result, draw)
+  claim flags_late_byes(result, draw.season)
 
   followed = Defeats.follow(draw)
   played_on = followed.played_on.map(found => Flag {
@@ -100,6 +110,7 @@ fn other_flags(draw: Draw, followed: Defeats) -> List<Flag> {
   claim every flag in result { flag.misfit is not :played_on(_, _) }
   claim (followed.champion(draw) is none) == any flag in result { denies_title(flag) }
   claim flags_skipped_rounds(result, draw)
+  claim flags_late_byes(result, draw.season)
 
   season_flags(draw, followed)
     + skipped_rounds(draw)
@@ -107,6 +118,10 @@ fn other_flags(draw: Draw, followed: Defeats) -> List<Flag> {
     + missing_replays(draw)
     + unused_second_chances(draw.season, followed)
     + extra_rounds(draw)
+    + draw.season.late_byes.map(bye => Flag {
+      line: bye.line,
+      misfit: :late_bye(bye.team, bye.played_line),
+    })
     + draw.season.self_matches.map(game => Flag {
       line: game.line,
       misfit: :played_itself(game.home),

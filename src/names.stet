@@ -1,25 +1,45 @@
 // Gives each team one spelling, so that a slip in typing can't bring a beaten team back as a new
 // one.
 import unicode
-import ./results { Bye, Match, Season, has_bye_or_match, is_named }
+import ./results { Bye, LateBye, Match, Season, Side, has_bye_or_match, is_named }
 
-// A match of a team against itself has no place in a draw, so it's moved to `self_matches`.
+// A match of a team against itself has no place in a draw, so it's moved to `self_matches`. Nor has
+// a bye for a team that has already played, so that's moved to `late_byes`.
 pub fn tidy(take typed: Season) -> Season {
-  // Nothing but a team's match against itself is set aside, and the rest stay in order.
-  spec whole = respelled(old typed)
+  // Nothing else is set aside, and the rest stay in order. A late bye leaves no other trace.
+  spec listed = old typed
+  spec timely = listed.byes.filter(bye => not is_late(listed.matches, bye))
+  spec whole = respelled(Season { ..listed, byes: timely })
   claim result == Season {
     ..whole,
     matches: whole.matches.filter(game => game.home != game.away),
     self_matches: whole.matches.filter(game => game.home == game.away),
+    late_byes: result.late_byes,
   }
 
   // No team is lost with a match that's set aside.
   claim every team: Text { is_named(result, team) == has_bye_or_match(whole, team) }
 
   // No bye that's listed below its team's first match gets into the draw.
-  claim every bye in result.byes { not is_late(old typed.matches, bye) }
+  claim every bye in result.byes { not is_late(listed.matches, bye) }
 
+  // Each such bye is recorded once, with that match's line.
+  spec late = listed.byes.filter(bye => is_late(listed.matches, bye))
+  claim result.late_byes.size == late.size and every at, bye in result.late_byes {
+    bye.line == late[at].line
+      and team_key(bye.team) == team_key(late[at].team)
+      and first_line(listed.matches, bye.team) == bye.played_line
+  }
+
+  left_out = take_late_byes(edit typed.byes, typed.matches)
   var season = respelled(typed)
+  prove season == whole
+  season.late_byes = left_out.map(((bye, debut)) => LateBye {
+    line: bye.line,
+    team: season.matches[debut.at].team(debut.side),
+    played_line: debut.line,
+  })
+
   season.self_matches = season.matches.filter(game => game.home == game.away)
   season.matches.retain(game => game.home != game.away)
   season
@@ -36,6 +56,62 @@ spec fn first_line(matches: [Match], team: Str) -> Int? {
 
 spec fn is_late(matches: [Match], bye: Bye) -> Bool {
   first_line(matches, bye.team) is some(line) and line < bye.line
+}
+
+// A team's first match: its line, its index among the season's, and the team's side in it.
+type Debut { line: Int, at: Size, side: Side }
+
+spec fn points_to(debut: Debut, matches: [Match], key: Str) -> Bool {
+  matches.get(debut.at) is some(game)
+    and game.line == debut.line
+    and team_key(game.team(debut.side)) == key
+}
+
+// Gives each team's debut under its `team_key`.
+fn find_debuts(matches: [Match]) -> Map<Text, Debut> {
+  claim every key: Text {
+    result.get(key)?.at == matches.find_where(game => names_team(game, key))
+  }
+
+  claim every key, debut in result { points_to(debut, matches, key) }
+
+  var debuts = Map<Text, Debut>()
+  for at, game in matches {
+    invariant every key: Text {
+      debuts.get(key)?.at == matches[..at].find_where(earlier => names_team(earlier, key))
+    }
+
+    for side in Side.all {
+      _ = debuts.get_or_insert(team_key(game.team(side)), Debut { line: game.line, at, side })
+    }
+  }
+
+  debuts
+}
+
+// Returns each bye that it removes, with its team's debut.
+fn take_late_byes(edit byes: List<Bye>, matches: [Match]) -> List<(Bye, Debut)> {
+  claim byes == (old byes).filter(bye => not is_late(matches, bye))
+  claim result.map(found => found.0) == (old byes).filter(bye => is_late(matches, bye))
+  claim every (bye, debut) in result {
+    first_line(matches, bye.team) == debut.line and points_to(debut, matches, team_key(bye.team))
+  }
+
+  debuts = find_debuts(matches)
+  listed = replace(edit byes, [])
+  var late = List<(Bye, Debut)>()
+  for at, bye in listed {
+    invariant byes == listed[..at].filter(done => not is_late(matches, done))
+    invariant late.map(found => found.0) == listed[..at].filter(done => is_late(matches, done))
+
+    if debuts.get(team_key(bye.team)) is some(debut) and debut.line < bye.line {
+      late.push((bye, debut))
+    } else {
+      byes.push(bye)
+    }
+  }
+
+  late
 }
 
 fn respelled(take season: Season) -> Season {

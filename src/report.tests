@@ -1,5 +1,6 @@
 import ./helpers { season_of }
 import ./model { verdict_in }
+import ./results { Bye }
 
 test "too many rounds for a bracket are listed" {
   expect season_report(season_of("A>B ".repeat(12)), as_list: false).text.contains("[12] ├─ A")
@@ -20,5 +21,15 @@ test "a team that's only listed against itself is still one of the season's team
   expect verdict_in(season_report(season_of("A>B C>C"), as_list: false).text) == [
     "FLAG line 0: there's no champion, since these are still in: A, C",
     "FLAG line 2: C is listed against itself, so the match is left out",
+  ]
+}
+
+test "a bye is late below a match against itself, and is flagged as its team was first spelled" {
+  byes: List<Bye> = [Bye { line: 0, team: "c" }, Bye { line: 4, team: "Ç" }]
+  season = Season { ..season_of("C>C A>B C>A"), byes }
+  expect verdict_in(season_report(season, as_list: false).text) == [
+    "Champions: c",
+    "FLAG line 1: c is listed against itself, so the match is left out",
+    "FLAG line 4: c has already played, at line 1, so its bye is left out",
   ]
 }

@@ -14,6 +14,9 @@ pub data Match { line: Int, home: Text, away: Text, outcome: Outcome }
 // The team starts in round 2.
 pub data Bye { line: Int, team: Text }
 
+// A bye that's listed below its team's first match, which is at `played_line`.
+pub data LateBye { line: Int, team: Text, played_line: Int }
+
 pub data Season {
   line: Int,
   title: Text,
@@ -24,6 +27,9 @@ pub data Season {
 
   // The matches of a team against itself. They're in `matches` until names.tidy moves them here.
   self_matches: List<Match> = [],
+
+  // Likewise, these are in `byes` until names.tidy moves them here.
+  late_byes: List<LateBye> = [],
 }
 
 pub spec fn has_bye(season: Season, team: Str) -> Bool {
