@@ -16,6 +16,19 @@ test "a line that can't be read is named, and nothing is printed" with scenarios
   })
 }
 
+test "an archive with no season is refused" with scenarios {
+  archive = each(
+    "",
+    "\u{feff} \r\n\n# Nothing yet\n",
+    "# County results\rSEASON | 1965 Senior | 2 teams | knockout\rBallybeg | 1-08 | Kilmore | 0-09\r",
+  )
+
+  with_archive(archive, () => {
+    stderr = "rebuild-draw: the archive has no season\n"
+    expect run_command("archive") == CommandResult { exit_code: 2, stderr }
+  })
+}
+
 test "a missing archive is reported" with scenarios {
   with_archive("", () => {
     stderr = "rebuild-draw: \"other\": no such file or folder\n"
