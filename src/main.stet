@@ -75,6 +75,11 @@ fn main() -> u8 {
 
   claim result >= 2 or io.write_stdout returned _ or cli.read<Options> failed _
 
+  // An archive never passes unless some season in it was checked.
+  claim result != 0
+    or cli.read<Options> failed _
+    or any archive_report(checked, _) returned made { checked.size > 0 and not made.has_flags }
+
   options = cli.read<Options>("rebuild-draw") catch e { return cli.report(e) }
   seasons = load_seasons(options.archive) catch failure {
     return io.report(failure.exit_code, "rebuild-draw: {system.unquoted_line(failure.message)}")
