@@ -1,7 +1,6 @@
 # Notes
 
 ## Open questions
-- Should an archive with no season be refused? Today nothing is printed, and the exit code is 0. That includes a file that begins with a `#` line and ends its lines with CR alone, which both readers take as one comment.
 - Can a beaten team rejoin the main draw before round N of `back door N` is over? Today that tie is placed after round N, so an unbeaten team that loses it is out.
 - Is there a limit on second-chance rounds? Today only main rounds are counted, so one team may play all the other losers in turn.
 
@@ -14,6 +13,7 @@
 6. Champions are always the only team left in and, if any tie was played, won in the main draw's last round. Such a team is always named.
 7. A tie that's called the Final was won by the champions.
 8. A late `BYE` line adds its own flag, and changes nothing else in its season's report.
+9. Apart from `--help`, exit code 0 means that at least one season was checked, and that nothing was flagged.
 
 ## Other rules
 - The next meeting of two teams that drew is their replay, however late it comes. It may be drawn too, or be a walkover.
@@ -26,4 +26,5 @@
 - An accent is a mark that Unicode can part from its letter, and that belongs to no one script. So `ø` and `ł` are letters of their own. A dash other than `-` counts as part of a name.
 - A team's match against itself is left out of the draw, and is neither a defeat nor playing on. The team still counts as one of the season's, so if that's its only match, it's still in.
 - A bracket of more than 12 rounds is printed as a list.
-- Reading stops at the first bad line, and then no season is printed.
+- Reading stops at the first bad line, and then no season is printed. That line is reported even if the archive has no season.
+- Only LF ends a line, with or without a CR before it.

@@ -59,9 +59,11 @@ fn main() -> u8 {
     last archive_report returned made and bytes == made.text.bytes
   }
 
-  // It never gives up on an archive that can be read and confirmed.
+  // It never gives up on an archive that can be read and confirmed, unless it has no season.
   claim cli.read<Options> failed _ or io.read failed _ or cross_check.read_confirmed called
-  claim after cross_check.read_confirmed(_) returned _ { io.write_stdout called }
+  claim after cross_check.read_confirmed(_) returned confirmed {
+    confirmed.is_empty() or io.write_stdout called
+  }
 
   // These are the exit codes that README.md gives.
   claim io.write_stdout failed _ or every archive_report(_, _) returned made {
@@ -71,6 +73,10 @@ fn main() -> u8 {
   claim if io.read failed _ or io.write_stdout failed _ { result == 2 }
   claim if cross_check.read_confirmed failed _ {
     result == if cross_check.read_confirmed failed reader.BadLine { 2 } else { 3 }
+  }
+
+  claim every cross_check.read_confirmed(_) returned confirmed {
+    if confirmed.is_empty() { result == 2 and io.write_stdout never called }
   }
 
   claim result >= 2 or io.write_stdout returned _ or cli.read<Options> failed _
@@ -83,6 +89,10 @@ fn main() -> u8 {
   options = cli.read<Options>("rebuild-draw") catch e { return cli.report(e) }
   seasons = load_seasons(options.archive) catch failure {
     return io.report(failure.exit_code, "rebuild-draw: {system.unquoted_line(failure.message)}")
+  }
+
+  if seasons.is_empty() {
+    return io.report(exit_failed, "rebuild-draw: the archive has no season")
   }
 
   output = archive_report(seasons, as_list: options.list)

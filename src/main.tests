@@ -560,6 +560,12 @@ test "on any archive, the titles, the flags and the exit code are the model's" (
   with_archive(lines.join("\n"), () => {
     for command in ["archive", "--list archive"] {
       run = run_command(command)
+      if years.is_empty() {
+        stderr = "rebuild-draw: the archive has no season\n"
+        expect run == CommandResult { exit_code: 2, stderr }
+        continue
+      }
+
       expect verdict_in(run.stdout) == expected and run.stderr == ""
       expect run.exit_code == if expected.any(line => line.starts_with("FLAG")) { 1 } else { 0 }
     }
