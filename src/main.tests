@@ -29,6 +29,27 @@ test "an archive with no season is refused" with scenarios {
   })
 }
 
+test "a blank team in a match is refused" with scenarios {
+  archive = "SEASON | 1966 Senior | 2 teams | knockout\n\u{a0} | 1-08 | Kilmore | 0-09\n"
+  with_archive(archive, () => {
+    stderr = "rebuild-draw: line 2: a team has no name\n"
+    expect run_command("archive") == CommandResult { exit_code: 2, stderr }
+  })
+}
+
+test "a bye for nothing but punctuation is refused" with scenarios {
+  archive = """
+    SEASON | 1967 Senior | 3 teams | knockout
+    Ballybeg | 1-08 | Kilmore | 0-09
+    BYE | -\u{200b}.
+    """
+
+  with_archive(archive, () => {
+    stderr = "rebuild-draw: line 3: a team has no name\n"
+    expect run_command("archive") == CommandResult { exit_code: 2, stderr }
+  })
+}
+
 test "a missing archive is reported" with scenarios {
   with_archive("", () => {
     stderr = "rebuild-draw: \"other\": no such file or folder\n"
