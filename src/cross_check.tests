@@ -53,6 +53,29 @@ test "the readers agree on any name" (name: List<u8>) {
   expect readers_agree(concat([final, name, "| 0-1 | B | 0-2"]))
 }
 
+fn refusal_of(archive: Str) -> Text? {
+  _ = read_confirmed(archive) catch BadLine { line, mistake } { return "{line}: {mistake.message}" }
+  none
+}
+
+const blanks: List<Char> =
+  "\u{a0}\u{3000}\u{b}\u{200b}\u{ad}\u{3164}\u{1b}\u{301}.-'’´ʼ".char_list()
+
+test "a team is refused, wherever it's named, exactly when its name is all blanks" (
+  first: u8,
+  rest: List<u8>,
+) {
+  blank = ([first] + rest).map(pick => "{blanks[pick % blanks.size]}").join(" ")
+  for record in ["BYE | ?", "? | 0-1 | B | 0-2", "B | w/o | ? | scr", "? | 0-1 | ? | 0-1"] {
+    archive = "{final}{record}\n"
+    expect refusal_of(archive.replace("?", blank)) == "3: a team has no name"
+    expect refusal_of(archive.replace("?", blank) + "nonsense") == "3: a team has no name"
+    for name in ["{blank}á", "7{blank}", "{blank}&{blank}"] {
+      expect refusal_of(archive.replace("?", name)) is none
+    }
+  }
+}
+
 test "the readers agree on any score" (numbers: [results.Number; 4]) {
   archive = "{final}A | {numbers[0]}-{numbers[1]} | B | {numbers[2]}-{numbers[3]}"
   expect read_confirmed(archive)[0].matches.size == 2
