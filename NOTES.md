@@ -27,4 +27,5 @@
 - A team's match against itself is left out of the draw, and is neither a defeat nor playing on. The team still counts as one of the season's, so if that's its only match, it's still in.
 - A bracket of more than 12 rounds is printed as a list.
 - Reading stops at the first bad line, and then no season is printed. That line is reported even if the archive has no season.
+- A line with both a blank name and another mistake is refused for the other mistake.
 - Only LF ends a line, with or without a CR before it.

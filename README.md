@@ -48,7 +48,7 @@ It's UTF-8 text, with each season's matches in order below its heading. Blank li
 
 A season is a knockout or has a back door. List the byes of a back-door season, or else two teams that both had one will seem to meet in round 1. A knockout doesn't need them. A bye goes anywhere above its team's first match, and one in a later round isn't listed.
 
-Within a season, names are one team if they're the same apart from case, accents, spaces, full stops, hyphens (`-`), apostrophes and invisible characters, as with `Cill Mhór` and `CillMhor`, or `St. Mary's` and `St Marys`. A team is printed as it's first spelled.
+Within a season, names are one team if they're the same apart from case, accents, spaces, full stops, hyphens (`-`), apostrophes and invisible characters, as with `Cill Mhór` and `CillMhor`, or `St. Mary's` and `St Marys`. A team is printed as it's first spelled. A name that has nothing else in it is refused.
 
 ## The champions
 The champions are the only team left in, provided that it won a tie in the last round of the main draw. A replay or a walkover will do, and in a season with no ties, being the only team is enough.

@@ -57,6 +57,9 @@ fn confirm_refusal(archive: [u8], bad_line: BadLine) {
     }
   }
 
+  // The old reader takes any field for a name, so it only has to have read this far.
+  if bad_line.mistake is :no_name { return }
+
   fail Unconfirmed {
     reason: "only the new reader refuses line {bad_line.line}: {bad_line.mistake.message}",
   }

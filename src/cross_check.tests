@@ -130,3 +130,10 @@ test "readers that refuse different lines disagree about the earlier one" {
     reason: "only the new reader refuses line 3: expected BYE | team",
   }
 }
+
+test "a blank name doesn't hide an earlier line that only the old reader refuses" {
+  OldReader.read_archive.answer_next(Refused { line: 2 })
+  expect read_confirmed("{final}BYE | .") fails Unconfirmed {
+    reason: "only the old reader refuses line 2",
+  }
+}

@@ -181,6 +181,8 @@ fn team_key(name: Str) -> Text {
   without(unicode.nfd(folded), is_often_dropped)
 }
 
+pub fn is_blank(name: Str) -> Bool { team_key(name).is_empty() }
+
 fn without(name: Str, is_left_out: fn(Char) -> Bool) -> Text {
   var kept = ""
   for typed in name.chars {

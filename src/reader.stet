@@ -1,4 +1,5 @@
 // Reads the archive's lines. This replaces `read` in legacy/results_archive.py.
+import ./names
 import ./results { Bye, Match, Number, Outcome, Score, Season }
 
 pub table Mistake | message: Str {
@@ -11,6 +12,7 @@ pub table Mistake | message: Str {
   bad_bye         | "expected BYE | team"
   bad_match       | "expected team | score | team | score"
   bad_score       | "expected two scores such as 1-08, or else w/o and scr"
+  no_name         | "a team has no name"
 }
 
 pub data BadLine { line: Int, mistake: Mistake }
@@ -43,12 +45,17 @@ fn read_line(edit seasons: List<Season>, bytes: [u8], line: Int) {
   edit season = seasons.last() else fail Mistake.no_season
   if fields[0] == "BYE" {
     [_, team] = fields else fail Mistake.bad_bye
-    season.byes.push(Bye { line, team })
+    season.byes.push(Bye { line, team: read_team(team) })
   } else {
     [home, home_score, away, away_score] = fields else fail Mistake.bad_match
     outcome = read_outcome(home_score, away_score) else fail Mistake.bad_score
-    season.matches.push(Match { line, home, away, outcome })
+    season.matches.push(Match { line, home: read_team(home), away: read_team(away), outcome })
   }
+}
+
+fn read_team(field: Str) -> Str {
+  if names.is_blank(field) { fail Mistake.no_name }
+  field
 }
 
 fn read_heading(fields: [Str], line: Int) -> Season {

@@ -46,6 +46,10 @@ expect mistake_in("SEASON | 1999 | 4 teams | league") == :bad_structure
 expect mistake_in("BYE | A | B") == :bad_bye
 expect mistake_in("A 0-1 B 0-2") == :bad_match
 expect mistake_in("A | w/o | B | w/o") == :bad_score
+expect mistake_in("BYE | .") == :no_name
+expect mistake_in(". | 0-1 |  | 0-2") == :empty_field
+expect mistake_in(". | 12 | B | 0-2") == :bad_score
+expect mistake_in("SEASON | - | 4 teams | knockout") is none
 expect mistake_in("A | 9999-9999 | B | 0-0") is none
 
 test "a score is goals and points, in plain digits" {
