@@ -51,6 +51,11 @@ class CommandTest(unittest.TestCase):
         self.assertEqual(result.returncode, 2)
         self.assertIn("the output is incomplete", result.stderr)
 
+    def test_help_to_a_full_disk(self):
+        with open("/dev/full", "w") as full:
+            result = subprocess.run([os.environ["PROGRAM"], "--help"], stdout=full, stderr=subprocess.PIPE)
+        self.assertEqual(result.returncode, 2)
+
     def test_ten_grades_for_150_years(self):
         result = self.run_on([knockout(32)] * 1500)
         self.assertEqual((result.returncode, result.stdout.count("Champions: ")), (0, 1500))
