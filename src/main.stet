@@ -44,8 +44,12 @@ fn load_seasons(file: cli.File) -> List<Season> {
 }
 
 fn main() -> u8 {
-  // Apart from --help, all that's printed is the report on what both readers found in the archive.
+  // Only io.write_stdout prints, since the other ways exit with 101 if their output is lost.
   claim never uses Stdout except [io.write_stdout, cli.read, cli.report]
+  claim before cli.read<Options>(prints_help: prints) { not prints }
+  claim before cli.report(stop) { stop.reason is not :help }
+
+  // Apart from --help, all that's printed is the report on what both readers found in the archive.
   claim io.write_stdout.calls.size <= 1
   claim before cross_check.read_confirmed(archive) {
     last io.read returned contents and contents == archive
