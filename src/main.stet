@@ -43,6 +43,17 @@ fn load_seasons(file: cli.File) -> List<Season> {
   }
 }
 
+fn help_text(request: cli.Error) -> Text { request.help.map(line => "{line}\n").join("") }
+
+// Returns `exit_code`, unless the text can't be written.
+fn print(text: Str, exit_code: u8) -> u8 {
+  io.write_stdout(text) catch e {
+    return io.report(exit_failed, "rebuild-draw: the output is incomplete: {e}")
+  }
+
+  exit_code
+}
+
 fn main() -> u8 {
   // Only io.write_stdout prints, since the other ways exit with 101 if their output is lost.
   claim never uses Stdout except [io.write_stdout, cli.read, cli.report]
@@ -60,7 +71,8 @@ fn main() -> u8 {
   }
 
   claim before io.write_stdout(bytes) {
-    last archive_report returned made and bytes == made.text.bytes
+    (last archive_report returned made and bytes == made.text.bytes)
+      or (cli.read<Options> failed cli.Error { reason: :help, .. })
   }
 
   // It never gives up on an archive that can be read and confirmed, unless it has no season.
@@ -83,14 +95,17 @@ fn main() -> u8 {
     if confirmed.is_empty() { result == 2 and io.write_stdout never called }
   }
 
-  claim result >= 2 or io.write_stdout returned _ or cli.read<Options> failed _
+  claim result >= 2 or io.write_stdout returned _
 
   // An archive never passes unless some season in it was checked.
   claim result != 0
-    or cli.read<Options> failed _
+    or cli.read<Options> failed cli.Error { reason: :help, .. }
     or any archive_report(checked, _) returned made { checked.size > 0 and not made.has_flags }
 
-  options = cli.read<Options>("rebuild-draw") catch e { return cli.report(e) }
+  options = cli.read<Options>("rebuild-draw", prints_help: false) catch e {
+    return if e.reason is :help { print(help_text(e), exit_code: 0) } else { cli.report(e) }
+  }
+
   seasons = load_seasons(options.archive) catch failure {
     return io.report(failure.exit_code, "rebuild-draw: {system.unquoted_line(failure.message)}")
   }
@@ -100,9 +115,5 @@ fn main() -> u8 {
   }
 
   output = archive_report(seasons, as_list: options.list)
-  io.write_stdout(output.text) catch e {
-    return io.report(exit_failed, "rebuild-draw: the output is incomplete: {e}")
-  }
-
-  if output.has_flags { exit_flagged } else { 0 }
+  print(output.text, exit_code: if output.has_flags { exit_flagged } else { 0 })
 }

@@ -64,6 +64,19 @@ test "a command with no archive fails, and nothing is printed" with scenarios {
   })
 }
 
+test "--help prints the usage" with scenarios {
+  stdout = """
+    usage: rebuild-draw [options] ARCHIVE
+    Rebuilds each championship's bracket from its results, and flags those that don't fit.
+      --list  list the rounds one below another, which suits a narrow screen
+      -h, --help
+
+    """
+
+  option = each("--help", "-h")
+  with_archive("", () => { expect run_command(option) == CommandResult { stdout } })
+}
+
 const knockout = """
   SEASON | 1998 Senior | 4 teams | knockout
   Ballybeg | 1-12 | Kilmore | 0-15
