@@ -1,8 +1,7 @@
 # Notes
 
 ## Open questions
-- Can a beaten team rejoin the main draw before round N of `back door N` is over? Today that tie is placed after round N, so an unbeaten team that loses it is out.
-- Is there a limit on second-chance rounds? Today only main rounds are counted, so one team may play all the other losers in turn.
+- Should a dash other than `-` be left out of a name too? A word processor may turn `Glenroe - Ardmore` into `Glenroe – Ardmore`. Today that's another team, so a beaten team isn't flagged for playing on under it.
 
 ## Rules that must always hold
 1. A goal counts as three points, and the higher total wins.
@@ -23,7 +22,7 @@
 - A beaten team may rejoin without playing a second-chance round, since it may have had a bye there.
 - A season may have as many main rounds as a knockout of its stated teams, and N more with `back door N`.
 - A last round of more than one tie is numbered, even in a season with champions.
-- An accent is a mark that Unicode can part from its letter, and that belongs to no one script. So `ø` and `ł` are letters of their own. A dash other than `-` counts as part of a name.
+- An accent is a mark that Unicode can part from its letter, and that belongs to no one script. So `ø` and `ł` are letters of their own.
 - A team's match against itself is left out of the draw, and is neither a defeat nor playing on. The team still counts as one of the season's, so if that's its only match, it's still in.
 - A bracket of more than 12 rounds is printed as a list.
 - Reading stops at the first bad line, and then no season is printed. That line is reported even if the archive has no season.

@@ -56,9 +56,11 @@ The champions are the only team left in, provided that it won a tie in the last 
 Otherwise the archive can't settle who won. There's no `Champions:` line, the rounds are numbered, and the season's heading is flagged.
 
 ## Limits
-- Names that differ in a letter or a digit are different teams, such as `Kilmore` and `Kilmore B`, or `St Marys` and `Saint Marys`. So a beaten team that returns under such a name isn't flagged for playing on.
+- Names that differ in a letter or a digit are different teams, such as `Kilmore` and `Kilmore B`, or `St Marys` and `Saint Marys`. So are those that differ in other punctuation, such as a long dash. A beaten team that returns under such a name isn't flagged for playing on.
 - A stray match that makes a round after the real final withholds the title too.
 - Two back-door survivors who meet are shown in a second-chance round, even if they met on rejoining the main draw, since the results look the same. A tie that follows theirs may then be shown in too early a round.
+- A beaten team can't rejoin the main draw until round N of `back door N` is over. A tie between it and an unbeaten team is placed after that round, even if it was really played earlier.
+- The heading doesn't say how many second-chance rounds there are, so any number fits.
 
 ## What's flagged
 - A team that plays on after its last permitted defeat, at each match that it plays. Its results still count, so a team that it beats is beaten.
@@ -75,12 +77,13 @@ The proofs cover every archive, in any run that finishes without a panic.
 
 **Matches and places**
 - A goal counts as three points, the higher total wins, and equal totals are a draw. A walkover is a win and a defeat.
-- Each team ends up with one spelling, no name becomes another team's, and only a team's match against itself is set aside. That team still counts as one of the season's. Which differences in typing count as the same name, and that the first spelling is the one kept, are only tested.
+- Each team ends up with one spelling, no name becomes another team's, and the only match that's set aside is a team's against itself. That team still counts as one of the season's. Which differences in typing count as the same name, and that the first spelling is the one kept, are only tested.
+- A bye is left out exactly when it's below the first match that names its team, in any spelling. Each such bye gets a flag that cites that match, and the byes, matches and spellings that go into the draw are the same as without it. That the rest of the printed report is the same too is only tested.
 - Two matches share a place in the draw exactly when the same teams meet again with nothing settled between them. A place holds just its own matches, in order. All but the last are drawn, and the last gives the tie's winner and loser.
 - Each place is in just one of the rounds that are passed on to be printed.
 
 **Rounds and second chances**
-- Each tie's section and round follow from the listed byes and the matches before its first, by the rules in NOTES.md, which src/placing.stet states exactly. That these rules recover the draw that was really held is only tested.
+- Each tie's section and round follow from the byes that aren't late and the matches before its first, by the rules in NOTES.md, which src/placing.stet states exactly. That these rules recover the draw that was really held is only tested.
 - With a back door, a tie that's the first for both teams puts neither out, unless one had a bye. With `back door N`, a team that has been through N main rounds is out if it loses.
 - Only a team that lost an earlier match in the back door's rounds is placed in a second-chance round, so a knockout has none.
 - A season is flagged if its main draw skips one of the back door's rounds.
@@ -93,14 +96,14 @@ The proofs cover every archive, in any run that finishes without a panic.
 **The output**
 - Below its draw, each season's report has a `Champions:` line if it has champions, then a line for each flag, and nothing else. No name can split one of those lines.
 - Apart from `--help`, the command prints only the reports on the seasons that both readers found, and it always tries to print them all.
-- Once they're printed, the exit code is 1 if any season has a flag, and otherwise 0. So 0 means that every season has champions and nobody played on. It's 2 if the archive can't be read or the output can't be written, and 3 if the old reader disagrees or fails.
+- Once they're printed, the exit code is 1 if any season has a flag, and otherwise 0. So apart from `--help`, 0 means that there's at least one season, that every season has champions and that nobody played on. It's 2 if the archive can't be read or has no season, or if the report or the help can't be written, and 3 if the old reader disagrees or fails.
 
-Checked on every run: the old reader finds the same seasons, matches and winners, or no bracket is printed.
+Checked on every run: the old reader finds the same seasons, byes, matches and winners, or no bracket is printed. It doesn't know which line a bye is on, or refuse a blank name, so it checks neither.
 
 Only tested:
-- Both readers, and which of 2 and 3 is the exit code when a reader refuses a line or Python's process dies.
+- Both readers, including the refusal of a blank name, and which of 2 and 3 is the exit code when a reader refuses a line or Python's process dies.
 - The other flags, and the wording of all but the one for playing on.
 - Moving a knockout tie to the round just before its winner's next, and the rest of the rounds' names.
 - Drawing the brackets and the listing.
 
-The tests hold generated championships of 2 to 33 teams, with open draws and any number of byes, and expect the same draw back, within the limits above, or a flag if the heading misstates who had a second chance. A plain model in src/model.tests gives the title and every flag for championships with a slip in copying, and the exit code too for jumbled archives. Other tests cut a season short to see that no result changes what came before it, read the printed brackets and listings back, and run the built program on 1,500 seasons and on one season of 9,999 teams.
+The tests hold generated championships of 2 to 33 teams, with open draws and any number of byes, and expect the same draw back, within the limits above, or a flag if the heading misstates who had a second chance. A plain model in src/model.tests gives the title and every flag for championships with a slip in copying, and the exit code too for jumbled archives. Other tests retype names or add a late bye to see that nothing else changes, cut a season short to see that no result changes what came before it, read the printed brackets and listings back, and run the built program on 1,500 seasons and on one season of 9,999 teams.
