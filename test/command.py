@@ -72,5 +72,12 @@ class CommandTest(unittest.TestCase):
         result = self.run_on([Season("Senior", 2, 0, [], [Match("A", Score(1, 0), "B", Score(0, 2))] * 50000)])
         self.assertEqual((result.returncode, result.stdout.count("B plays on")), (1, 49999))
 
+    def test_a_late_bye_below_every_match(self):
+        path = pathlib.Path(self.enterContext(tempfile.TemporaryDirectory(dir="."))) / "archive"
+        ties = "".join("Á%d | w/o | B%d | scr\nBYE | a-%d\n" % (n, n, n) for n in range(50000))
+        path.write_text("SEASON | Senior | 9999 teams | knockout\n" + ties, "utf-8")
+        result = run(path)
+        self.assertEqual((result.returncode, result.stdout.count("its bye is left out")), (1, 50000))
+
 
 unittest.main()
