@@ -143,17 +143,13 @@ fn place_ties(season: Season, all_ties: [Tie], tie_of: [Size]) -> List<Place> {
   claim are_rightly_placed(season, result, tie_of)
 
   var places = List<Place>(), progress = Map<Text, Progress>()
-  for at, bye in season.byes {
-    invariant every team: Text {
-      progress.has(team) == any done in 0..at { season.byes[done].team == team }
-    }
-
-    progress[bye.team] = Progress { main_round: 1 }
-  }
+  for bye in season.byes { progress[bye.team] = Progress { main_round: 1 } }
 
   for at, index in tie_of {
     invariant places.size <= all_ties.size and has_begun(tie_of[..at], places.size)
     invariant every done, place in places { place.tie == all_ties[done] }
+
+    // The places so far already meet this function's claims.
     invariant every place in places { comes_after_previous(places, place) }
     invariant are_rightly_placed(season, places, tie_of)
     invariant every team: Text { sums_up(progress, season, places, team) }
