@@ -401,6 +401,13 @@ test "a late bye adds its own flag, and changes nothing else in the report" (
 ) {
   var board = hold_championship(format, seed)
   var season = if slip is some(made) { board.miscopied(made) } else { copy board.season }
+  if season.matches.is_empty() {
+    // The slip took away the only match, so no bye can be late.
+    season.byes.push(Bye { line: 1, team: "T0" })
+    expect names.tidy(season) == season
+    return
+  }
+
   for edit game in season.matches { game.line *= 2 }  // This leaves a free line below each match.
   before = season_report(season, as_list)
 
