@@ -59,7 +59,7 @@ Otherwise the archive can't settle who won. There's no `Champions:` line, the ro
 - Names that differ in a letter or a digit are different teams, such as `Kilmore` and `Kilmore B`, or `St Marys` and `Saint Marys`. So are those that differ in other punctuation, such as a long dash. A beaten team that returns under such a name isn't flagged for playing on.
 - A stray match that makes a round after the real final withholds the title too.
 - Two back-door survivors who meet are shown in a second-chance round, even if they met on rejoining the main draw, since the results look the same. A tie that follows theirs may then be shown in too early a round.
-- A beaten team can't rejoin the main draw until round N of `back door N` is over. A tie between it and an unbeaten team is placed after that round, even if it was really played earlier.
+- A beaten team can't rejoin the main draw until round N of `back door N` is over. A tie between it and an unbeaten team is placed after that round, even if it was really played earlier. If a knockout of the stated teams would take fewer than N rounds, it only waits for that many.
 - The heading doesn't say how many second-chance rounds there are, so any number fits.
 
 ## What's flagged
