@@ -1,21 +1,23 @@
 # Notes
 
 ## Open questions
-- Should a dash other than `-` be left out of a name too? A word processor may turn `Glenroe - Ardmore` into `Glenroe – Ardmore`. Today that's another team, so a beaten team isn't flagged for playing on under it.
+- Should a season with groups be allowed more rounds for a play-off, or fewer because only some teams qualify? Its limit is still that of a knockout of all its stated teams. So if three of a group of four share second place, two play-offs and a final are flagged as a round too many.
 
 ## Rules that must always hold
 1. A goal counts as three points, and the higher total wins.
-2. A drawn match and its replays fill one place in the bracket, and no other matches share a place.
-3. A team that plays on after its last permitted defeat is always flagged, whichever spelling of its name it plays under, and a team that's still in never is.
-4. No match between two teams goes missing from the draw, or is in it twice.
-5. No bracket is printed unless the old reader finds the same matches and the same winners.
+2. A drawn knockout match and its replays fill one place in the bracket, and no other matches share a place. A drawn group match isn't replayed.
+3. A team that plays on after its last permitted defeat is always flagged, even in a group match and whichever spelling of its name it plays under, and a team that's still in never is.
+4. Every match between two teams is in exactly one group or one tie.
+5. No bracket or table is printed unless the old reader finds the same groups, matches and winners.
 6. Champions are always the only team left in and, if any tie was played, won in the main draw's last round. Such a team is always named.
 7. A tie that's called the Final was won by the champions.
 8. A late `BYE` line adds its own flag, and changes nothing else in its season's report.
 9. Apart from `--help`, exit code 0 means that at least one season was checked, and that nothing was flagged.
+10. A team that its group put out is never champions, and is flagged whenever it plays another team in the knockout.
+11. A table doesn't depend on the order of its group's matches, or on which team is written first.
 
 ## Other rules
-- The next meeting of two teams that drew is their replay, however late it comes. It may be drawn too, or be a walkover.
+- The next meeting of two teams that drew in the knockout is their replay, however late it comes. It may be drawn too, or be a walkover.
 - A tie is placed by the results before its first match. So a team that plays someone else before a replay isn't beaten until it loses that replay.
 - A tie is in the round after the later of its teams' last rounds. One that gives no second chance is shown in the round just before its winner's next.
 - A beaten team rejoins the main draw when it meets a team that's still there. That tie comes after round N of `back door N`, or after as many rounds as a knockout would take, if that's fewer. So an N above that number gives an unbeaten finalist a second chance too.
@@ -24,6 +26,11 @@
 - A last round of more than one tie is numbered, even in a season with champions.
 - An accent is a mark that Unicode can part from its letter, and that belongs to no one script. So `ø` and `ł` are letters of their own.
 - A team's match against itself is left out of the draw, and is neither a defeat nor playing on. The team still counts as one of the season's, so if that's its only match, it's still in.
+- A team's match against itself is never a group match or a tie. It does make a bye below it late.
+- Who won their match separates two teams only if no third has the same points. It isn't tried again for two that are still level after For.
+- At one line, `didn't qualify` comes after any other flags, with the home team's first.
+- `back door 0` is a knockout, so it may have groups. Two groups may have the same name.
+- Like `SEASON` and `BYE`, `GROUP` is reserved only as a line's first field, and only in capitals.
 - A bracket of more than 12 rounds is printed as a list.
 - Reading stops at the first bad line, and then no season is printed. That line is reported even if the archive has no season.
 - A line with both a blank name and another mistake is refused for the other mistake.
