@@ -48,7 +48,7 @@ It's UTF-8 text, with each season's matches in order below its heading. Blank li
 
 A season is a knockout or has a back door. List the byes of a back-door season, or else two teams that both had one will seem to meet in round 1. A knockout doesn't need them. A bye goes anywhere above its team's first match, and one in a later round isn't listed.
 
-Within a season, names are one team if they're the same apart from case, accents, spaces, full stops, hyphens (`-`), apostrophes and invisible characters, as with `Cill Mhór` and `CillMhor`, or `St. Mary's` and `St Marys`. A team is printed as it's first spelled. A name that has nothing else in it is refused.
+Within a season, names are one team if they're the same apart from case, accents, spaces, full stops, dashes of any kind, minus signs, apostrophes and invisible characters, as with `Cill Mhór` and `CillMhor`, or `St. Mary's` and `St Marys`. A team is printed as it's first spelled. A name that has nothing else in it is refused.
 
 ## The champions
 The champions are the only team left in, provided that it won a tie in the last round of the main draw. A replay or a walkover will do, and in a season with no ties, being the only team is enough.
@@ -56,7 +56,7 @@ The champions are the only team left in, provided that it won a tie in the last 
 Otherwise the archive can't settle who won. There's no `Champions:` line, the rounds are numbered, and the season's heading is flagged.
 
 ## Limits
-- Names that differ in a letter or a digit are different teams, such as `Kilmore` and `Kilmore B`, or `St Marys` and `Saint Marys`. So are those that differ in other punctuation, such as a long dash. A beaten team that returns under such a name isn't flagged for playing on.
+- Names that differ in a letter or a digit are different teams, such as `Kilmore` and `Kilmore B`, or `St Marys` and `Saint Marys`. So are those that differ in other punctuation, such as a slash. A beaten team that returns under such a name isn't flagged for playing on.
 - A stray match that makes a round after the real final withholds the title too.
 - Two back-door survivors who meet are shown in a second-chance round, even if they met on rejoining the main draw, since the results look the same. A tie that follows theirs may then be shown in too early a round.
 - A beaten team can't rejoin the main draw until round N of `back door N` is over. A tie between it and an unbeaten team is placed after that round, even if it was really played earlier. If a knockout of the stated teams would take fewer than N rounds, it only waits for that many.

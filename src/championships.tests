@@ -362,7 +362,22 @@ test "with any one slip in copying, the title and the flags are the model's" (
   }
 }
 
-const gaps: List<Text> = ["", "", " ", "\t", "\u{a0}", ".", "-", "'", "’", "´", "\u{200b}", ". "]
+const gaps: List<Text> = [
+  "",
+  "",
+  " ",
+  "\t",
+  "\u{a0}",
+  ".",
+  "-",
+  "'",
+  "’",
+  "´",
+  "\u{200b}",
+  ". ",
+  "–",
+  "−",
+]
 
 // Types a name with its case, accents, spaces and punctuation chosen at random.
 fn mistyped(name: Str, edit rng: random.Rng) -> Text {

@@ -193,7 +193,13 @@ fn without(name: Str, is_left_out: fn(Char) -> Bool) -> Text {
 }
 
 fn is_often_dropped(typed: Char) -> Bool {
-  typed.is_space() or typed is '.' | '-' or apostrophes.has(typed) or is_accent(typed)
+  typed.is_space() or typed is '.' or is_dash(typed) or apostrophes.has(typed) or is_accent(typed)
+}
+
+const minus_sign: Char = '\u{2212}'
+
+fn is_dash(typed: Char) -> Bool {
+  unicode.category(typed) is :dash_punctuation or typed == minus_sign
 }
 
 // A mark that has a script of its own, such as a Hindi vowel, is as good as a letter.

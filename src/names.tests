@@ -14,6 +14,18 @@ test "any mark that's typed for an apostrophe is one" {
   expect teams_among(["O'Loughlin's", "O{mark}Loughlin{mark}s"]) == ["O'Loughlin's"]
 }
 
+test "any dash, and the minus sign, is as good as a hyphen" {
+  for dash in "֊־᐀᠆‐‑‒–—―⸗⸚⸺⸻⹀⹝〜〰゠︱︲﹘﹣－\u{10d6e}\u{10ead}−".chars {
+    expect teams_among(["Kilmore-Tully", "Kilmore {dash} Tully"]) == ["Kilmore-Tully"]
+    expect is_blank("{dash}")
+  }
+}
+
+test "other marks between two names make another team" {
+  mark = each("/", "_", "~", "+", "─")
+  expect teams_among(["Kilmore-Tully", "Kilmore{mark}Tully"]).size == 2
+}
+
 test "a club's second team is another team" {
   expect teams_among(["Kilmore", "Kilmore B"]).size == 2
 }
