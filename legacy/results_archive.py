@@ -11,6 +11,10 @@ An archive is UTF-8 text, with one record on each line and bars between its fiel
 Matches are in the order that they were played, and nothing marks a round or a replay. A season
 with second chances says "back door N" in place of "knockout". Blank lines, and lines that begin
 with #, are skipped.
+
+A knockout may begin with groups, which are listed before any of its byes or matches:
+
+    GROUP | A | top 2 | Ballybeg | Kilmore | Glenroe
 """
 
 import codecs
@@ -22,7 +26,10 @@ WALKOVER = "w/o"
 SCRATCHED = "scr"
 
 # back_door is the last round whose losers have a second chance, or 0 for a knockout.
-Season = namedtuple("Season", "title team_count back_door byes matches line", defaults=[None])
+Season = namedtuple("Season", "title team_count back_door byes matches line groups", defaults=[None, ()])
+
+# top is the last position in the group's table that qualifies.
+Group = namedtuple("Group", "name top teams line", defaults=[None])
 
 
 class Score(namedtuple("Score", "goals points")):
@@ -64,7 +71,7 @@ def read(data):
                 _read_record(seasons, fields, line)
         except ValueError:
             raise BadLine(line) from None
-    return seasons
+    return [season._replace(groups=tuple(season.groups)) for season in seasons]
 
 
 def _read_record(seasons, fields, line):
@@ -74,9 +81,18 @@ def _read_record(seasons, fields, line):
         _, title, teams, structure = fields
         (team_count,) = _numbers(NUMBER + " teams", teams)
         (back_door,) = [0] if structure == "knockout" else _numbers("back door " + NUMBER, structure)
-        seasons.append(Season(title, team_count, back_door, [], [], line))
+        seasons.append(Season(title, team_count, back_door, [], [], line, []))
     elif not seasons:
         raise ValueError("no season")
+    elif fields[0] == "GROUP":
+        season = seasons[-1]
+        _, name, places, *teams = fields
+        (top,) = _numbers("top " + NUMBER, places)
+        if season.back_door or season.byes or season.matches:
+            raise ValueError("misplaced group")
+        if len(teams) < 2 or not 1 <= top <= len(teams):
+            raise ValueError("too few teams")
+        season.groups.append(Group(name, top, teams, line))
     elif fields[0] == "BYE":
         _, team = fields
         seasons[-1].byes.append(team)
@@ -102,6 +118,7 @@ def store(path, season):
     """Adds a season to the end of an archive. Raises ValueError if it wouldn't read back."""
     structure = "back door %d" % season.back_door if season.back_door else "knockout"
     records = [("SEASON", season.title, "%d teams" % season.team_count, structure)]
+    records += [("GROUP", group.name, "top %d" % group.top, *group.teams) for group in season.groups]
     records += [("BYE", team) for team in season.byes]
     records += [match[:4] for match in season.matches]
     data = "".join(" | ".join(map(str, record)) + "\n" for record in records).encode("utf-8")
@@ -120,4 +137,5 @@ def store(path, season):
 
 def _without_lines(season):
     matches = [match._replace(line=None) for match in season.matches]
-    return season._replace(line=None, byes=list(season.byes), matches=matches)
+    groups = [group._replace(line=None, teams=list(group.teams)) for group in season.groups]
+    return season._replace(line=None, byes=list(season.byes), matches=matches, groups=groups)

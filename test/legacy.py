@@ -8,7 +8,7 @@ import unittest
 
 sys.dont_write_bytecode = True
 sys.path.insert(0, str(pathlib.Path(__file__).resolve().parent.parent / "legacy"))
-from results_archive import SCRATCHED, WALKOVER, BadLine, Match, Score, Season, read, store
+from results_archive import SCRATCHED, WALKOVER, BadLine, Group, Match, Score, Season, read, store
 
 
 class ArchiveTest(unittest.TestCase):
@@ -25,10 +25,36 @@ class ArchiveTest(unittest.TestCase):
         self.assertIn("Cill Mhór | 1-02 | Ballybeg | 0-15\n", self.path.read_text("utf-8"))
 
     def test_a_name_that_would_not_read_back_is_not_stored(self):
-        for name in ["", "A | B", "A\nB", "# A", " A", "BYE"]:
+        for name in ["", "A | B", "A\nB", "# A", " A", "BYE", "GROUP"]:
             with self.assertRaises(ValueError):
                 store(self.path, Season("1998", 2, 0, [], [Match(name, WALKOVER, "C", SCRATCHED)]))
         self.assertFalse(self.path.exists())
+
+    def test_stored_groups_read_back(self):
+        groups = (Group("A", 2, ["Cill Mhór", "Ballybeg"], 2), Group("B", 1, ["C", "D", "E"], 3))
+        season = Season("2016", 5, 0, ["C"], [Match("C", WALKOVER, "D", SCRATCHED, 5)], 1, groups)
+        store(self.path, season)
+        self.assertEqual(read(self.path.read_bytes()), [season])
+        self.assertIn("GROUP | A | top 2 | Cill Mhór | Ballybeg\n", self.path.read_text("utf-8"))
+
+    def test_a_group_that_would_not_read_back_is_not_stored(self):
+        for back_door, group in [
+            (1, Group("A", 1, ["B", "C"])),
+            (0, Group("A", 0, ["B", "C"])),
+            (0, Group("A", 3, ["B", "C"])),
+            (0, Group("A", 1, ["B"])),
+            (0, Group("A", 1, ["B | C", "D"])),
+            (0, Group("", 1, ["B", "C"])),
+        ]:
+            with self.assertRaises(ValueError):
+                store(self.path, Season("2016", 2, back_door, [], [], groups=[group]))
+        self.assertFalse(self.path.exists())
+
+    def test_a_group_below_a_bye_or_a_match_is_a_bad_line(self):
+        for record in [b"BYE | A", b"A | 0-1 | B | 0-2"]:
+            with self.assertRaises(BadLine) as caught:
+                read(b"SEASON | 2016 | 2 teams | knockout\n" + record + b"\nGROUP | A | top 1 | C | D")
+            self.assertEqual(caught.exception.line, 3)
 
     def test_winners(self):
         for points, winner in [(2, "A"), (3, None), (4, "B")]:
