@@ -41,8 +41,8 @@ fn ask_old_reader(archive: [u8]) -> Reading {
 }
 
 fn as_old_season(season: Season) -> OldSeason {
-  Season { line, title, team_count, back_door, byes, matches, .. } = season
-  OldSeason { line, title, team_count, back_door, byes: byes.map(bye => bye.team), matches }
+  Season { line, title, team_count, back_door, groups, byes, matches, .. } = season
+  OldSeason { line, title, team_count, back_door, groups, byes: byes.map(bye => bye.team), matches }
 }
 
 fn winners(seasons: [Season]) -> List<Text?> {
@@ -57,8 +57,9 @@ fn confirm_refusal(archive: [u8], bad_line: BadLine) {
     }
   }
 
-  // The old reader takes any field for a name, so it only has to have read this far.
-  if bad_line.mistake is :no_name { return }
+  // The old reader takes any field for a name and never compares two, so it only has to have read
+  // this far.
+  if bad_line.mistake is :no_name | :listed_twice { return }
 
   fail Unconfirmed {
     reason: "only the new reader refuses line {bad_line.line}: {bad_line.mistake.message}",

@@ -17,6 +17,9 @@ const sample = """
   Á | 1-02 | B | 0-5
   B | scr | Á | w/o
   SEASON|99|0002 teams|knockout
+  GROUP | A | top 2 | B | C
+  GROUP|B|top 1|B9|D|E
+  BYE | D
   """
 
 test "the readers agree whichever byte is changed, added or left out" {
@@ -76,6 +79,22 @@ test "a team is refused, wherever it's named, exactly when its name is all blank
   }
 }
 
+test "the readers agree on any order of lines" (picks: List<u8>) {
+  records = [
+    "SEASON | 2016 | 4 teams | knockout",
+    "SEASON | 2016 | 4 teams | back door 0",
+    "SEASON | 2016 | 4 teams | back door 1",
+    "GROUP | A | top 1 | A | B",
+    "GROUP | B | top 2 | C | D",
+    "GROUP | C | top 1 | E | .",
+    "BYE | A",
+    "A | 0-1 | GROUP | 0-2",
+  ]
+
+  lines = picks.map(pick => records[pick % records.size])
+  expect readers_agree("{records[0]}\n{lines.join("\n")}")
+}
+
 test "the readers agree on any score" (numbers: [results.Number; 4]) {
   archive = "{final}A | {numbers[0]}-{numbers[1]} | B | {numbers[2]}-{numbers[3]}"
   expect read_confirmed(archive)[0].matches.size == 2
@@ -102,6 +121,13 @@ test "a different winner is reported" {
 
 test "a different bye is reported" {
   expect disagreement("{final}BYE | Glenroe", reading_of("{final}BYE | Ardmore"))
+    == "they differ on the season at line 1"
+}
+
+test "a different group is reported" {
+  archive = "SEASON | 2016 | 2 teams | knockout\nGROUP | A | top 1 | B | C"
+  (typed, misread) = each(("| A", "| Z"), ("top 1", "top 2"), ("B | C", "C | B"), ("GROUP", "#"))
+  expect disagreement(archive, reading_of(archive.replace(typed, misread)))
     == "they differ on the season at line 1"
 }
 

@@ -50,6 +50,33 @@ test "a bye for nothing but punctuation is refused" with scenarios {
   })
 }
 
+test "a team can't be in two groups, in any spelling" with scenarios {
+  archive = """
+    SEASON | 2023 Senior | 4 teams | knockout
+    GROUP | A | top 1 | St. Mary's | Kilmore
+    GROUP | B | top 1 | Glenroe | St Marys
+    """
+
+  with_archive(archive, () => {
+    stderr = "rebuild-draw: line 3: a team is already listed in this season's groups\n"
+    expect run_command("--list archive") == CommandResult { exit_code: 2, stderr }
+  })
+}
+
+test "a season with a back door can't have groups" with scenarios {
+  archive = """
+    SEASON | 2024 Senior | 4 teams | back door 1
+    GROUP | A | top 2 | Ballybeg | Kilmore | Glenroe | Ardmore
+    """
+
+  with_archive(archive, () => {
+    stderr = "rebuild-draw: line 2: a GROUP line must be straight below a knockout heading, "
+      + "before any bye or match\n"
+
+    expect run_command("--list archive") == CommandResult { exit_code: 2, stderr }
+  })
+}
+
 test "a missing archive is reported" with scenarios {
   with_archive("", () => {
     stderr = "rebuild-draw: \"other\": no such file or folder\n"

@@ -176,7 +176,7 @@ fn Spellings.respell(edit self, edit team: Text) {
 const apostrophes: List<Char> = "'’‘ʼ´`‛′\u{2035}ʹʻʽꞌ＇".char_list()
 
 // Two names are spellings of one team if they have the same key.
-fn team_key(name: Str) -> Text {
+pub fn team_key(name: Str) -> Text {
   folded = unicode.name_key(without(name, is_invisible))
   without(unicode.nfd(folded), is_often_dropped)
 }

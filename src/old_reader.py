@@ -1,7 +1,7 @@
 """The Python side of old_reader.stet. It only converts the old module's records into Stet's."""
 
 import results_archive
-from stet import Match, OldSeason, Outcome, Reading, Refused, Score, Side
+from stet import Group, Match, OldSeason, Outcome, Reading, Refused, Score, Side
 
 
 def read_archive(archive):
@@ -15,7 +15,8 @@ def read_archive(archive):
 
 def convert_season(season):
     matches = [Match(match.line, match.home, match.away, outcome_of(match)) for match in season.matches]
-    return OldSeason(season.line, season.title, season.team_count, season.back_door, season.byes, matches)
+    groups = [Group(group.line, group.name, group.top, group.teams) for group in season.groups]
+    return OldSeason(season.line, season.title, season.team_count, season.back_door, groups, season.byes, matches)
 
 
 def outcome_of(match):

@@ -1,6 +1,6 @@
 // Reads the archive's lines. This replaces `read` in legacy/results_archive.py.
 import ./names
-import ./results { Bye, Match, Number, Outcome, Score, Season }
+import ./results { Bye, Group, Match, Number, Outcome, Score, Season }
 
 pub table Mistake | message: Str {
   not_utf8        | "the line isn't UTF-8"
@@ -9,6 +9,10 @@ pub table Mistake | message: Str {
   bad_heading     | "expected SEASON | title | number of teams | structure"
   bad_team_count  | "expected a number of teams, such as \"16 teams\""
   bad_structure   | "expected \"knockout\", or a back door such as \"back door 1\""
+  misplaced_group | "a GROUP line must be straight below a knockout heading, before any bye or match"
+  bad_group       | "expected GROUP | name | top N | team | team, and any more teams"
+  bad_top         | "expected \"top N\", where N is from 1 to the group's number of teams"
+  listed_twice    | "a team is already listed in this season's groups"
   bad_bye         | "expected BYE | team"
   bad_match       | "expected team | score | team | score"
   bad_score       | "expected two scores such as 1-08, or else w/o and scr"
@@ -22,16 +26,19 @@ const byte_order_mark = "\u{feff}"
 
 // Fails at the first line that it can't read.
 pub fn read_seasons(archive: [u8]) -> List<Season> {
-  var seasons = List<Season>(), line = 0
+  var seasons = List<Season>(), grouped = Set<Text>(), line = 0
   for bytes in (archive.strip_prefix(byte_order_mark) else archive).split('\n') {
     line += 1
-    read_line(edit seasons, bytes, line) catch mistake { fail BadLine { line, mistake } }
+    read_line(edit seasons, edit grouped, bytes, line) catch mistake {
+      fail BadLine { line, mistake }
+    }
   }
 
   seasons
 }
 
-fn read_line(edit seasons: List<Season>, bytes: [u8], line: Int) {
+// `grouped` has the key of each team in the latest season's groups.
+fn read_line(edit seasons: List<Season>, edit grouped: Set<Text>, bytes: [u8], line: Int) {
   text = (bytes.utf8() else fail Mistake.not_utf8).trim_chars(padding)
   if text.is_empty() or text.starts_with("#") { return }
 
@@ -39,11 +46,18 @@ fn read_line(edit seasons: List<Season>, bytes: [u8], line: Int) {
   if fields.any(field => field.is_empty()) { fail Mistake.empty_field }
   if fields[0] == "SEASON" {
     seasons.push(read_heading(fields, line))
+    grouped = Set()
     return
   }
 
   edit season = seasons.last() else fail Mistake.no_season
-  if fields[0] == "BYE" {
+  if fields[0] == "GROUP" {
+    if season.back_door > 0 or not season.byes.is_empty() or not season.matches.is_empty() {
+      fail Mistake.misplaced_group
+    }
+
+    season.groups.push(read_group(fields, line, edit grouped))
+  } else if fields[0] == "BYE" {
     [_, team] = fields else fail Mistake.bad_bye
     season.byes.push(Bye { line, team: read_team(team) })
   } else {
@@ -64,6 +78,22 @@ fn read_heading(fields: [Str], line: Int) -> Season {
   back_door = read_back_door(structure) else fail Mistake.bad_structure
   Season { line, title, team_count, back_door }
 }
+
+fn read_group(fields: [Str], line: Int, edit grouped: Set<Text>) -> Group {
+  [_, name, places, _, _, ..] = fields else fail Mistake.bad_group
+  teams = fields[3..]
+  top = read_top(places) else fail Mistake.bad_top
+  if not 1 <= top <= teams.size { fail Mistake.bad_top }
+  for team in teams {
+    if not names.is_blank(team) and not grouped.add(names.team_key(team)) {
+      fail Mistake.listed_twice
+    }
+  }
+
+  Group { line, name, top, teams: teams.map(team => copy read_team(team)) }
+}
+
+fn read_top(field: Str) -> Number? { read_number(try field.strip_prefix("top ")) }
 
 fn read_team_count(field: Str) -> Number? { read_number(try field.strip_suffix(" teams")) }
 

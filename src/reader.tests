@@ -56,3 +56,31 @@ test "a score is goals and points, in plain digits" {
   score = each("12", "1-", "-1", "1--2", "+1-2", "1 - 2", "1-00002", "1-٣", "w/o", "scr")
   expect mistake_in("A | {score} | B | 0-1") == :bad_score
 }
+
+test "groups are read straight below a knockout heading, and each season has its own" {
+  groups = "# Two groups\nGROUP | North | top 2 | A | B\n\nGROUP|2|top 1|C|D|E\n"
+  seasons = read_seasons("{heading}{groups}BYE | A\n{heading}{groups}")
+  expect seasons[0].groups == [
+    Group { line: 3, name: "North", top: 2, teams: ["A", "B"] },
+    Group { line: 5, name: "2", top: 1, teams: ["C", "D", "E"] },
+  ]
+
+  expect seasons[1].groups.map(group => group.line) == [9, 11]
+}
+
+test "a group is refused anywhere else" {
+  above = each("BYE | C", "C | 0-1 | D | 0-2", "SEASON | 1999 | 4 teams | back door 1")
+  expect mistake_in("{above}\nGROUP | A | top 1 | A | B") == :misplaced_group
+}
+
+test "a group's top is from 1 to its number of teams" {
+  top = each("top 0", "top 3", "top", "2", "Top 1", "top  1", "top -1", "top 00001")
+  expect mistake_in("GROUP | A | {top} | A | B") == :bad_top
+}
+
+expect read_seasons("GROUP | A | top 1 | A | B") fails BadLine { line: 1, mistake: :no_season }
+expect mistake_in("GROUP | A | top 1 | A") == :bad_group
+expect mistake_in("GROUP | 0-1 | B | 0-2") == :bad_group
+expect mistake_in("GROUP | A | top 1 | A | B |") == :empty_field
+expect mistake_in("GROUP | A | top 1 | A | – | .") == :no_name
+expect mistake_in("GROUP | A | top 1 | . | A | á") == :listed_twice

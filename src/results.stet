@@ -17,11 +17,15 @@ pub data Bye { line: Int, team: Text }
 // A bye that's listed below its team's first match, which is at `played_line`.
 pub data LateBye { line: Int, team: Text, played_line: Int }
 
+// The teams in positions 1 to `top` qualify for the knockout.
+pub data Group { line: Int, name: Text, top: Number, teams: List<Text> }
+
 pub data Season {
   line: Int,
   title: Text,
   team_count: Number,
   back_door: Number,  // The last round whose losers have a second chance, or 0 for a knockout.
+  groups: List<Group> = [],
   byes: List<Bye> = [],
   matches: List<Match> = [],
 
