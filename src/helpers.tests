@@ -1,4 +1,4 @@
-import ./results { Bye, Match, Number, Outcome, Score, Season }
+import ./results { Bye, Group, Match, Number, Outcome, Score, Season }
 
 // Makes matches from words such as "A>B" for a home win, "A<B" for an away win, "A=B" for a draw
 // and "A/B" for a walkover to A. The first is on line 1.
@@ -29,3 +29,17 @@ pub fn season_of(words: Str, back_door: Number = 0) -> Season {
 
 // The byes are listed above every match.
 pub fn byes_for(teams: List<Text>) -> List<Bye> { teams.map(team => Bye { line: 0, team }) }
+
+// Makes groups from words such as "2ABC", for the top 2 of A, B and C. They're named from 1 up, and
+// listed above every match.
+pub fn grouped_season(groups: Str, words: Str) -> Season {
+  var season = season_of(words)
+  for word in groups.words() {
+    top = word[0].to_digit(10) else panic("not a group")
+    teams = word[1..].chars.map(letter => "{letter}")
+    season.groups.push(Group { line: 0, name: "{season.groups.size + 1}", top, teams })
+  }
+
+  season.team_count = season.teams().size
+  season
+}

@@ -1,7 +1,13 @@
-// Prints rounds one below another, with a sentence for each match.
+// Prints groups and rounds one below another, with a sentence for each match.
 import ./draw { Draw }
-import ./results { Match }
+import ./results { Group, Match }
 import ./rounds { Round }
+
+pub fn list_group(group: Group) -> List<Text> {
+  var lines: List<Text> = ["Group {group.name}, top {group.top}"]
+  for game in group.matches { lines.push("  {sentence(game)}") }
+  lines
+}
 
 pub fn list_rounds(draw: Draw, all_rounds: [Round]) -> List<Text> {
   var lines = List<Text>()

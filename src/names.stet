@@ -1,13 +1,15 @@
 // Gives each team one spelling, so that a slip in typing can't bring a beaten team back as a new
 // one.
 import unicode
-import ./results { Bye, LateBye, Match, Season, Side, has_bye_or_match, is_named }
+import ./group_matches { with_group_matches_apart }
+import ./results { Bye, LateBye, Match, Season, Side, has_group_bye_or_match, is_named }
 
-// A match of a team against itself has no place in a draw, so it's moved to `self_matches`. Nor has
-// a bye for a team that has already played, so that's moved to `late_byes`.
+// Leaves just the knockout's matches and byes for the draw. A group match is moved to its group, a
+// team's match against itself to `self_matches`, and a bye for a team that has already played in
+// the knockout to `late_byes`.
 pub fn tidy(take typed: Season) -> Season {
   // Nothing else is set aside, and the rest stay in order. A late bye leaves no other trace.
-  spec listed = old typed
+  spec listed = with_group_matches_apart(old typed)
   spec timely = listed.byes.filter(bye => not is_late(listed.matches, bye))
   spec whole = respelled(Season { ..listed, byes: timely })
   claim result == Season {
@@ -18,7 +20,9 @@ pub fn tidy(take typed: Season) -> Season {
   }
 
   // No team is lost with a match that's set aside.
-  claim every team: Text { is_named(result, team) == has_bye_or_match(whole, team) }
+  claim every team: Text {
+    is_named(result, team) == has_group_bye_or_match(whole, team)
+  }
 
   // No bye that's listed below its team's first match gets into the draw.
   claim every bye in result.byes { not is_late(listed.matches, bye) }
@@ -31,8 +35,9 @@ pub fn tidy(take typed: Season) -> Season {
       and first_line(listed.matches, bye.team) == bye.played_line
   }
 
-  left_out = take_late_byes(edit typed.byes, typed.matches)
-  var season = respelled(typed)
+  var season = with_group_matches_apart(typed)
+  left_out = take_late_byes(edit season.byes, season.matches)
+  season = respelled(season)
   prove season == whole
   season.late_byes = left_out.map(((bye, debut)) => LateBye {
     line: bye.line,
@@ -117,7 +122,8 @@ fn take_late_byes(edit byes: List<Bye>, matches: [Match]) -> List<(Bye, Debut)> 
 fn respelled(take season: Season) -> Season {
   // Only names change, each to a spelling of the same team.
   spec typed = old season
-  claim result == Season { ..typed, byes: result.byes, matches: result.matches }
+  claim result
+    == Season { ..typed, groups: result.groups, byes: result.byes, matches: result.matches }
   claim result.byes.size == typed.byes.size and every at, bye in result.byes {
     bye.line == typed.byes[at].line and team_key(bye.team) == team_key(typed.byes[at].team)
   }
@@ -131,8 +137,8 @@ fn respelled(take season: Season) -> Season {
   // No team is left with two spellings.
   claim every a: Text {
     every b: Text {
-      if has_bye_or_match(result, a)
-          and has_bye_or_match(result, b)
+      if has_group_bye_or_match(result, a)
+          and has_group_bye_or_match(result, b)
           and team_key(a) == team_key(b) {
         a == b
       }
@@ -140,6 +146,14 @@ fn respelled(take season: Season) -> Season {
   }
 
   var spellings = Spellings { by_key: Map() }
+  for edit group in season.groups {
+    for edit team in group.teams { spellings.respell(edit team) }
+    for edit game in group.matches {
+      spellings.respell(edit game.home)
+      spellings.respell(edit game.away)
+    }
+  }
+
   for at, edit bye in season.byes {
     invariant every done in 0..at {
       spellings.by_key.get(team_key(typed.byes[done].team)) == season.byes[done].team

@@ -15,7 +15,7 @@ def read_archive(archive):
 
 def convert_season(season):
     matches = [Match(match.line, match.home, match.away, outcome_of(match)) for match in season.matches]
-    groups = [Group(group.line, group.name, group.top, group.teams) for group in season.groups]
+    groups = [Group(group.line, group.name, group.top, group.teams, []) for group in season.groups]
     return OldSeason(season.line, season.title, season.team_count, season.back_door, groups, season.byes, matches)
 
 

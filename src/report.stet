@@ -4,7 +4,7 @@ import ./bracket { draw_bracket }
 import ./defeats { Defeats, plays_on }
 import ./draw { Draw, Section, skips_round }
 import ./flags { Flag, find_flags }
-import ./listing { list_rounds }
+import ./listing { list_group, list_rounds }
 import ./names
 import ./results { Season }
 import ./rounds
@@ -55,9 +55,14 @@ pub fn season_report(season: Season, as_list: Bool) -> Report {
   Report { text, has_flags: not found.is_empty() }
 }
 
-// The season's heading and each section of its draw, with a blank line after each.
+// The season's heading, each group and each section of its draw, with a blank line after each.
 fn draw_text(draw: Draw, has_champion: Bool, as_list: Bool) -> Text {
   var lines: List<Text> = [draw.season.title, structure(draw.season), ""]
+  for group in draw.season.groups {
+    lines += list_group(group)
+    lines.push("")
+  }
+
   for section in Section.all {
     section_rounds = rounds.arrange(draw, section, has_champion)
     if section_rounds.is_empty() { continue }
@@ -111,7 +116,8 @@ fn printed(line: Str) -> Text {
 fn structure(season: Season) -> Text {
   teams = season.team_count.with_noun("team", "teams")
   match season.back_door {
-    0 => "{teams}, knockout"
+    0 if season.groups.is_empty() => "{teams}, knockout"
+    0 => "{teams}, {season.groups.size.with_noun("group", "groups")}, then knockout"
     1 => "{teams}, with a second chance for those beaten in round 1"
     else => "{teams}, with a second chance for those beaten in rounds 1 to {season.back_door}"
   }

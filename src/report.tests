@@ -1,4 +1,4 @@
-import ./helpers { season_of }
+import ./helpers { grouped_season, season_of }
 import ./model { verdict_in }
 import ./results { Bye }
 
@@ -32,4 +32,13 @@ test "a bye is late below a match against itself, and is flagged as its team was
     "FLAG line 1: c is listed against itself, so the match is left out",
     "FLAG line 4: c has already played, at line 1, so its bye is left out",
   ]
+}
+
+test "groups go above the knockout, and only its ties are numbered" {
+  text = season_report(grouped_season("2AB", "A=B B>A"), as_list: each(false, true)).text
+  expect text.starts_with(
+    "Senior\n2 teams, 1 group, then knockout\n\nGroup 1, top 2\n  A 1-00 drew with B 0-03\n"
+  )
+
+  expect text.count("[") == 1 and text.contains("[1]") and text.ends_with("\n\nChampions: B\n")
 }

@@ -18,7 +18,14 @@ pub data Bye { line: Int, team: Text }
 pub data LateBye { line: Int, team: Text, played_line: Int }
 
 // The teams in positions 1 to `top` qualify for the knockout.
-pub data Group { line: Int, name: Text, top: Number, teams: List<Text> }
+pub data Group {
+  line: Int,
+  name: Text,
+  top: Number,
+  teams: List<Text>,
+  // These are in the season's `matches` until names.tidy moves them here.
+  matches: List<Match> = [],
+}
 
 pub data Season {
   line: Int,
@@ -27,7 +34,7 @@ pub data Season {
   back_door: Number,  // The last round whose losers have a second chance, or 0 for a knockout.
   groups: List<Group> = [],
   byes: List<Bye> = [],
-  matches: List<Match> = [],
+  matches: List<Match> = [],  // After names.tidy, these are just the knockout's.
 
   // The matches of a team against itself. They're in `matches` until names.tidy moves them here.
   self_matches: List<Match> = [],
@@ -40,12 +47,18 @@ pub spec fn has_bye(season: Season, team: Str) -> Bool {
   any bye in season.byes { bye.team == team }
 }
 
-pub spec fn has_bye_or_match(season: Season, team: Str) -> Bool {
-  has_bye(season, team) or any game in season.matches { game.home == team or game.away == team }
+pub spec fn is_in_group(season: Season, team: Str) -> Bool {
+  any group in season.groups { group.teams.has(team) }
+}
+
+pub spec fn has_group_bye_or_match(season: Season, team: Str) -> Bool {
+  is_in_group(season, team)
+    or has_bye(season, team)
+    or any game in season.matches { game.home == team or game.away == team }
 }
 
 pub spec fn is_named(season: Season, team: Str) -> Bool {
-  has_bye_or_match(season, team) or any game in season.self_matches { game.home == team }
+  has_group_bye_or_match(season, team) or any game in season.self_matches { game.home == team }
 }
 
 // Every team that the season names, once each.
@@ -55,11 +68,12 @@ pub fn Season.teams(self) -> List<Text> {
     every earlier in 0..later { result[earlier] != result[later] }
   }
 
-  var teams = Set.of(@byes.map(bye => bye.team))
+  var teams = Set.of(@groups.flat_map(group => group.teams))
+  teams.extend(@byes.map(bye => bye.team))
   for at, game in @matches {
     invariant every team: Text {
       teams.has(team)
-        == (has_bye(self, team) or any earlier in 0..at {
+        == (is_in_group(self, team) or has_bye(self, team) or any earlier in 0..at {
           @matches[earlier].home == team or @matches[earlier].away == team
         })
     }
