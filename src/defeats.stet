@@ -2,7 +2,7 @@
 part second_chances
 
 import ./draw { Draw, is_in_last_round, won_at }
-import ./results { Season, Side, has_bye, is_named }
+import ./results { Match, Season, Side, has_bye, is_named }
 
 // Each line is that of the defeat which left the team in this state.
 pub type Standing = unbeaten | on_second_chance(line: Int) | out(line: Int)
@@ -114,6 +114,20 @@ pub fn Defeats.follow(draw: Draw) -> Defeats {
   }
 
   defeats
+}
+
+// A group match never puts a team out, but one that's below its knockout defeat is playing on.
+pub fn Defeats.played_on_in_groups(self, season: Season) -> List<PlayedOn> {
+  var found = List<PlayedOn>()
+  for game in season.groups.flat_map(group => group.matches) {
+    for side in Side.all {
+      if @standing(game.team(side)) is :out(out_line) and out_line < game.line {
+        found.push(PlayedOn { line: game.line, team: game.team(side), out_line })
+      }
+    }
+  }
+
+  found
 }
 
 // These hold however the rounds were worked out.

@@ -98,7 +98,7 @@ pub fn find_flags(draw: Draw) -> List<Flag> {
   claim flags_late_byes(result, draw.season)
 
   followed = Defeats.follow(draw)
-  played_on = followed.played_on.map(found => Flag {
+  played_on = (followed.played_on + followed.played_on_in_groups(draw.season)).map(found => Flag {
     line: found.line,
     misfit: :played_on(found.team, found.out_line),
   })

@@ -1,4 +1,5 @@
-import ./helpers { byes_for, season_of }
+import ./helpers { byes_for, grouped_season, season_of }
+import ./names
 
 fn flags_of(season: Season) -> List<Text> {
   find_flags(Draw.rebuild(season)).map(flag => "{flag.line}: {flag.misfit.message()}")
@@ -70,4 +71,19 @@ test "a back door that's stated to stay open longer than it did" {
 test "byes that leave no tie in round 1" {
   expect flags_of(Season { ..season_of("A>B C>D A>C", back_door: 1), byes: byes_for(["A", "C"]) })
     == ["0: the season gives a second chance in round 1, but the draw skips that round"]
+}
+
+fn group_flags_of(groups: Str, words: Str) -> List<Text> {
+  flags_of(names.tidy(grouped_season(groups, words)))
+}
+
+test "a group match is neither a defeat, nor a draw to replay, nor in a replay's way" {
+  expect group_flags_of("2AB 2CD", "A<B A=C C=D A>C B>D A>B").is_empty()
+}
+
+test "a team that's beaten in the knockout plays on at a later group match" {
+  expect group_flags_of("2AB 2CD", "C>D A<C B<D B<A C>D") == [
+    "4: B plays on after its last permitted defeat, at line 3",
+    "4: A plays on after its last permitted defeat, at line 2",
+  ]
 }
