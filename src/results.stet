@@ -108,7 +108,7 @@ pub Score is Shown {
   fn text(self) -> Text { "{@goals}-{@points.zero_pad(2)}" }
 }
 
-fn Score.total(self) -> Int { @goals * 3 + @points }
+pub fn Score.total(self) -> Int { @goals * 3 + @points }
 
 // Returns none for a draw.
 pub fn Outcome.winning_side(self) -> Side? {
