@@ -59,7 +59,7 @@ pub fn season_report(season: Season, as_list: Bool) -> Report {
 fn draw_text(draw: Draw, has_champion: Bool, as_list: Bool) -> Text {
   var lines: List<Text> = [draw.season.title, structure(draw.season), ""]
   for group in draw.season.groups {
-    lines += list_group(group)
+    lines += list_group(draw.season, group)
     lines.push("")
   }
 

@@ -42,3 +42,13 @@ test "groups go above the knockout, and only its ties are numbered" {
 
   expect text.count("[") == 1 and text.contains("[1]") and text.ends_with("\n\nChampions: B\n")
 }
+
+test "a table stays in line when a name is wide, or has a control character" {
+  var season = grouped_season("1AB", "")
+  season.groups[0].teams = ["東京都", "A\x1b"]
+  expect season_report(season, as_list: false).text.lines()[4..7] == [
+    "  Pos  Team    P  W  D  L  For  Against  Pts",
+    "    1  東京都  0  0  0  0    0        0    0",
+    "    1  A\u{fffd}      0  0  0  0    0        0    0",
+  ]
+}
