@@ -2,6 +2,7 @@
 part second_chances
 
 import ./draw { Draw, is_in_last_round, won_at }
+import ./qualifying { find_put_out }
 import ./results { Match, Season, Side, has_bye, is_named }
 
 // Each line is that of the defeat which left the team in this state.
@@ -23,7 +24,8 @@ pub fn Defeats.still_in(self, season: Season) -> List<Text> {
     every earlier in 0..later { result[earlier] != result[later] }
   }
 
-  season.teams().filter(team => @standing(team) is not :out(_))
+  put_out = find_put_out(season)
+  season.teams().filter(team => @standing(team) is not :out(_) and not put_out.has(team))
 }
 
 // Being left in isn't enough, since a team that's out may have played on and beaten the rest.

@@ -1,6 +1,7 @@
 // Finds the results that don't fit a season's stated structure.
 import ./defeats { Defeats, plays_on, went_out_at }
 import ./draw { Draw, skips_round }
+import ./qualifying { find_put_out, first_missing_match }
 import ./results { Season, Side }
 
 pub type Misfit =
@@ -15,6 +16,8 @@ pub type Misfit =
   | wrong_team_count(stated: Int, found: Int)
   | no_champion(still_in: List<Text>)
   | title_withheld(team: Text)
+  | not_qualified(team: Text, group: Text)
+  | missing_match(group: Text, played: Int, due: Int, team: Text, opponent: Text)
 
 pub data Flag { line: Int, misfit: Misfit }
 
@@ -41,6 +44,11 @@ pub fn Misfit.message(self) -> Text {
     :no_champion(still_in) => "there's no champion, since these are still in: {still_in.join(", ")}"
     :title_withheld(team) =>
       "there's no champion, since {team} is the only team left in but didn't win in the last round"
+    :not_qualified(team, group) => "{team} didn't qualify from Group {group}"
+    :missing_match(group, played, due, team, opponent) => {
+      noun = if due == 1 { "match" } else { "matches" }
+      "Group {group} has {played} of its {due} {noun}, and {team} never plays {opponent}"
+    }
   }
 }
 
@@ -126,6 +134,8 @@ fn other_flags(draw: Draw, followed: Defeats) -> List<Flag> {
       line: game.line,
       misfit: :played_itself(game.home),
     })
+    + unfinished_groups(draw.season)
+    + unqualified_teams(draw.season)
 }
 
 fn season_flags(draw: Draw, followed: Defeats) -> List<Flag> {
@@ -231,6 +241,36 @@ fn extra_rounds(draw: Draw) -> List<Flag> {
   for place in draw.places {
     if place.section == :main and place.round > most {
       flags.push(Flag { line: place.tie.matches[0].line, misfit: :extra_round(place.round, most) })
+    }
+  }
+
+  flags
+}
+
+fn unfinished_groups(season: Season) -> List<Flag> {
+  claim every flag in result { is_minor(flag) }
+
+  var flags = List<Flag>()
+  for group in season.groups {
+    (team, opponent) = first_missing_match(group) else continue
+    due = group.teams.size * (group.teams.size - 1) / 2
+    misfit = Misfit.missing_match(group.name, group.matches.size, due, team, opponent)
+    flags.push(Flag { line: group.line, misfit })
+  }
+
+  flags
+}
+
+fn unqualified_teams(season: Season) -> List<Flag> {
+  claim every flag in result { is_minor(flag) }
+
+  var flags = List<Flag>()
+  put_out = find_put_out(season)
+  for game in season.matches {
+    for side in Side.all {
+      if put_out.get(game.team(side)) is some(group) {
+        flags.push(Flag { line: game.line, misfit: :not_qualified(game.team(side), group) })
+      }
     }
   }
 

@@ -87,3 +87,23 @@ test "a team that's beaten in the knockout plays on at a later group match" {
     "4: A plays on after its last permitted defeat, at line 2",
   ]
 }
+
+test "a team that its group put out is flagged at each knockout match, and its wins count" {
+  expect group_flags_of("1AB 1CD", "B=D A>B C>D B>D D>D B>A D<C") == [
+    "1: B didn't qualify from Group 1",
+    "1: D didn't qualify from Group 2",
+    "4: B didn't qualify from Group 1",
+    "4: D didn't qualify from Group 2",
+    "5: D is listed against itself, so the match is left out",
+    "6: B didn't qualify from Group 1",
+    "7: D plays on after its last permitted defeat, at line 4",
+    "7: D didn't qualify from Group 2",
+  ]
+}
+
+test "a group of two that never meet" {
+  expect group_flags_of("1AB", "") == [
+    "0: there's no champion, since these are still in: A, B",
+    "0: Group 1 has 0 of its 1 match, and A never plays B",
+  ]
+}

@@ -21,6 +21,18 @@ pub fn group_table(season: Season, group: Group) -> List<Entry> {
   })
 }
 
+// Gives the name of its group for each team that one put out.
+pub fn find_put_out(season: Season) -> Map<Text, Text> {
+  var put_out = Map<Text, Text>()
+  for group in season.groups {
+    for entry in group_table(season, group) {
+      if entry.fate is :put_out { put_out[entry.row.team] = group.name }
+    }
+  }
+
+  put_out
+}
+
 // The first team in the group's line with a match missing, and its first missing opponent. Each
 // pair that's passed over has a match, so even a huge group is quick to search.
 pub fn first_missing_match(group: Group) -> (Text, Text)? {
