@@ -1,10 +1,18 @@
 // A slow, plain judge of a season, from the rules in README.md and NOTES.md. It calls none of the
 // program's functions, so that a slip in one of them can't change it too.
+import ./group_model { knockout_matches, missing_match_flag, teams_put_out }
 import ./results { Bye, Match, Season }
 
 type Game { line: Int, teams: List<Text>, loser: Text? }
 type Tie { games: List<Game>, is_main: Bool = true, round: Int = 0 }
-type Model { season: Season, byes: List<Text>, games: List<Game> = [], ties: List<Tie> = [] }
+
+type Model {
+  season: Season,
+  byes: List<Text>,
+  put_out: List<(Text, Text)>,
+  games: List<Game> = [],
+  ties: List<Tie> = [],
+}
 
 // The lines that give a report's champions and flags.
 pub fn verdict_in(report: Str) -> List<Text> {
@@ -14,9 +22,11 @@ pub fn verdict_in(report: Str) -> List<Text> {
 }
 
 // What those lines should be. The season's names have to be ASCII.
-pub fn expected_verdict(season: Season) -> List<Text> {
+pub fn expected_verdict(typed: Season) -> List<Text> {
+  season = Season { ..typed, matches: knockout_matches(typed) }
   listed = season.matches.map(game => game_of(season, game))
-  var model = Model { season, byes: timely_byes(season).map(team => first_spelling(season, team)) }
+  byes = timely_byes(season).map(team => first_spelling(season, team))
+  var model = Model { season, byes, put_out: teams_put_out(typed) }
   model.games = listed.filter(game => game.teams[0] != game.teams[1])
   model.join_replays()
   for index in 0..model.ties.size { model.place(index) }
@@ -24,6 +34,14 @@ pub fn expected_verdict(season: Season) -> List<Text> {
   var flags = List<(Int, Text)>()
   for game in listed {
     for message in model.flags_at(game) { flags.push((game.line, message)) }
+  }
+
+  for game in typed.matches.filter(each => not season.matches.has(each)) {
+    for message in model.playing_on_at(game_of(season, game)) { flags.push((game.line, message)) }
+  }
+
+  for group in season.groups {
+    if missing_match_flag(typed, group) is some(message) { flags.push((group.line, message)) }
   }
 
   for bye in season.byes {
@@ -51,10 +69,13 @@ fn letters_of(name: Str) -> List<u8> {
   name.lower_ascii().bytes.filter(byte => not " .-'".bytes.has(byte))
 }
 
-fn is_same_team(a: Str, b: Str) -> Bool { letters_of(a) == letters_of(b) }
+pub fn is_same_team(a: Str, b: Str) -> Bool { letters_of(a) == letters_of(b) }
 
 fn first_spelling(season: Season, name: Str) -> Text {
-  for other in timely_byes(season) + season.matches.flat_map(game => [game.home, game.away]) {
+  grouped = season.groups.flat_map(group => group.teams)
+  for other in grouped
+      + timely_byes(season)
+      + season.matches.flat_map(game => [game.home, game.away]) {
     if is_same_team(other, name) { return other }
   }
 
@@ -124,7 +145,7 @@ fn Model.out_line(self, team: Str) -> Int? {
 }
 
 fn Model.heading_verdict(self, listed: [Game]) -> List<Text> {
-  var teams = List<Text>(), lines = List<Text>()
+  var teams = @season.groups.flat_map(group => group.teams), lines = List<Text>()
   for team in @byes + (@games + listed).flat_map(game => game.teams) { teams.push_unique(team) }
   flag = "FLAG line {@season.line}:"
   if teams.size != @season.team_count {
@@ -132,7 +153,7 @@ fn Model.heading_verdict(self, listed: [Game]) -> List<Text> {
   }
 
   no_champion = "{flag} there's no champion, since"
-  left = teams.filter(team => @out_line(team) is none)
+  left = teams.filter(team => @out_line(team) is none and @put_out.all(out => out.0 != team))
   match left {
     [] => lines.push("{no_champion} no team is left in")
     [team] if @ties.is_empty() or @won_in_last_round(team) => lines.insert(0, "Champions: {team}")
@@ -159,11 +180,7 @@ fn Model.won_in_last_round(self, team: Str) -> Bool {
   won.any(tie => main.all(other => other.round <= tie.round))
 }
 
-fn Model.flags_at(self, game: Game) -> List<Text> {
-  (home, away) = (game.teams[0], game.teams[1])
-  tie = @ties.first_where(each => each.games.has(game))
-    else return ["{home} is listed against itself, so the match is left out"]
-
+fn Model.playing_on_at(self, game: Game) -> List<Text> {
   var messages = List<Text>()
   for team in game.teams {
     if @out_line(team) is some(line) and line < game.line {
@@ -171,6 +188,15 @@ fn Model.flags_at(self, game: Game) -> List<Text> {
     }
   }
 
+  messages
+}
+
+fn Model.flags_at(self, game: Game) -> List<Text> {
+  (home, away) = (game.teams[0], game.teams[1])
+  tie = @ties.first_where(each => each.games.has(game))
+    else return ["{home} is listed against itself, so the match is left out"]
+
+  var messages = @playing_on_at(game)
   for team in game.teams {
     last = @games.last_where(each => each.line < game.line and each.teams.has(team)) else continue
     if last.loser is none and not tie.games.has(last) {
@@ -191,6 +217,12 @@ fn Model.flags_at(self, game: Game) -> List<Text> {
   most = @knockout_rounds() + @season.back_door
   if game == tie.games[0] and tie.is_main and tie.round > most {
     messages.push("this would be round {tie.round}, but the structure allows only {most}")
+  }
+
+  for team in game.teams {
+    if @put_out.first_where(out => out.0 == team) is some((_, group)) {
+      messages.push("{team} didn't qualify from Group {group}")
+    }
   }
 
   messages
