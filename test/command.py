@@ -1,6 +1,7 @@
 #!/usr/bin/env python3
 """Runs the built program, $PROGRAM, on the sample and on archives that the old module stores."""
 
+import itertools
 import os
 import pathlib
 import subprocess
@@ -11,7 +12,7 @@ import unittest
 PROJECT = pathlib.Path(__file__).resolve().parent.parent
 sys.dont_write_bytecode = True
 sys.path.insert(0, str(PROJECT / "legacy"))
-from results_archive import Match, Score, Season, store
+from results_archive import Group, Match, Score, Season, store
 
 
 def run(path):
@@ -28,6 +29,15 @@ def knockout(team_count):
         matches.append(Match(loser, Score(0, 11), winner, Score(4, 0)))
         teams.append(winner)
     return Season("Senior", team_count, 0, [], matches)
+
+
+def league(team_count, group_size):
+    """Makes a season of groups, each of which is won by its first team."""
+    teams = ["Club %d" % number for number in range(team_count)]
+    groups = [Group(str(at), 1, teams[at : at + group_size]) for at in range(0, team_count, group_size)]
+    pairs = [pair for group in groups for pair in itertools.combinations(group.teams, 2)]
+    matches = [Match(winner, Score(1, 7), loser, Score(0, 9)) for winner, loser in pairs]
+    return Season("Senior", team_count, 0, [], matches, groups=groups)
 
 
 class CommandTest(unittest.TestCase):
@@ -71,6 +81,22 @@ class CommandTest(unittest.TestCase):
     def test_a_team_that_never_stops_playing_on(self):
         result = self.run_on([Season("Senior", 2, 0, [], [Match("A", Score(1, 0), "B", Score(0, 2))] * 50000)])
         self.assertEqual((result.returncode, result.stdout.count("B plays on")), (1, 49999))
+
+    def test_a_finished_league_of_300_teams(self):
+        result = self.run_on([league(300, group_size=300)])
+        self.assertEqual((result.returncode, result.stdout.count(" beat ")), (0, 44850))
+        self.assertTrue(result.stdout.endswith("Champions: Club 0\n"))
+
+    def test_the_most_teams_in_groups_of_three(self):
+        result = self.run_on([league(9999, group_size=3)])
+        self.assertEqual((result.returncode, result.stdout.count("  Q\n")), (1, 3333))
+
+    def test_the_most_teams_in_one_unfinished_group(self):
+        season = knockout(9999)
+        group = Group("A", 9999, ["Club %d" % number for number in range(9999)])
+        result = self.run_on([season._replace(groups=[group])])
+        self.assertEqual((result.returncode, result.stdout.count("  Q\n")), (1, 9999))
+        self.assertIn("Group A has 9998 of its 49985001 matches, and Club 0 never plays Club 2", result.stdout)
 
     def test_a_late_bye_below_every_match(self):
         path = pathlib.Path(self.enterContext(tempfile.TemporaryDirectory(dir="."))) / "archive"
