@@ -2,7 +2,7 @@
 part second_chances
 
 import ./draw { Draw, is_in_last_round, won_at }
-import ./qualifying { find_put_out }
+import ./qualifying { find_put_out, is_put_out }
 import ./results { Match, Season, Side, has_bye, is_named }
 
 // Each line is that of the defeat which left the team in this state.
@@ -17,7 +17,10 @@ pub fn Defeats.standing(self, team: Str) -> Standing { @standings.get(team) else
 
 pub fn Defeats.still_in(self, season: Season) -> List<Text> {
   claim every team: Text {
-    result.has(team) == (is_named(season, team) and @standing(team) is not :out(_))
+    result.has(team)
+      == (is_named(season, team)
+        and @standing(team) is not :out(_)
+        and not is_put_out(season, team))
   }
 
   claim every later in 0..result.size {
@@ -69,6 +72,21 @@ pub spec fn plays_on(draw: Draw, team: Str, at: Int) -> Bool {
   (game.home == team or game.away == team) and is_out(draw, team, at)
 }
 
+// The team is in this group match, which is listed below the defeat that put it out.
+pub spec fn plays_on_in_group(draw: Draw, team: Str, game: Match) -> Bool {
+  (game.home == team or game.away == team) and any at, defeat in draw.season.matches {
+    defeat.line < game.line and is_final_defeat(draw, team, at) and not is_out(draw, team, at)
+  }
+}
+
+// The team is out, and plays the match at `line`, in the knockout or in a group.
+pub spec fn plays_on_at_line(draw: Draw, team: Str, line: Int) -> Bool {
+  (any at, game in draw.season.matches { game.line == line and plays_on(draw, team, at) })
+    or any group in draw.season.groups {
+      any game in group.matches { game.line == line and plays_on_in_group(draw, team, game) }
+    }
+}
+
 pub fn Defeats.follow(draw: Draw) -> Defeats {
   claim every at, game in draw.season.matches {
     every team: Text {
@@ -78,12 +96,17 @@ pub fn Defeats.follow(draw: Draw) -> Defeats {
     }
   }
 
-  claim every found in result.played_on {
-    any at, game in draw.season.matches {
-      game.line == found.line and plays_on(draw, found.team, at)
+  claim every group in draw.season.groups {
+    every game in group.matches {
+      every team: Text {
+        if plays_on_in_group(draw, team, game) {
+          result.played_on.any(found => found.line == game.line and found.team == team)
+        }
+      }
     }
   }
 
+  claim every found in result.played_on { plays_on_at_line(draw, found.team, found.line) }
   claim every found in result.played_on { went_out_at(draw, found.team, found.out_line) }
   claim every team: Text {
     (result.standing(team) is :out(_)) == is_out(draw, team, draw.season.matches.size)
@@ -115,21 +138,72 @@ pub fn Defeats.follow(draw: Draw) -> Defeats {
     defeats.standings[loser] = defeats.standing(loser).after_defeat(game.line, gives_second_chance)
   }
 
+  defeats.played_on += defeats.played_on_in_groups(draw)
   defeats
 }
 
 // A group match never puts a team out, but one that's below its knockout defeat is playing on.
-pub fn Defeats.played_on_in_groups(self, season: Season) -> List<PlayedOn> {
-  var found = List<PlayedOn>()
-  for game in season.groups.flat_map(group => group.matches) {
-    for side in Side.all {
-      if @standing(game.team(side)) is :out(out_line) and out_line < game.line {
-        found.push(PlayedOn { line: game.line, team: game.team(side), out_line })
+fn Defeats.played_on_in_groups(self, draw: Draw) -> List<PlayedOn> {
+  proved require every team: Text {
+    (@standing(team) is :out(_)) == is_out(draw, team, draw.season.matches.size)
+  }
+
+  proved require every team: Text {
+    if @standing(team) is :out(line) { went_out_at(draw, team, line) }
+  }
+
+  claim every group in draw.season.groups {
+    every game in group.matches {
+      every team: Text {
+        if plays_on_in_group(draw, team, game) {
+          result.any(found => found.line == game.line and found.team == team)
+        }
       }
     }
   }
 
-  found
+  claim every found in result {
+    plays_on_at_line(draw, found.team, found.line) and went_out_at(draw, found.team, found.out_line)
+  }
+
+  matches = draw.season.groups.flat_map(group => group.matches)
+  prove every game in matches {
+    every team: Text {
+      @is_out_before(team, game) == plays_on_in_group(draw, team, game)
+    }
+  }
+
+  @played_on_in(matches)
+}
+
+spec fn Defeats.is_out_before(self, team: Str, game: Match) -> Bool {
+  (game.home == team or game.away == team) and @standing(team) is :out(line) and line < game.line
+}
+
+fn Defeats.played_on_in(self, matches: [Match]) -> List<PlayedOn> {
+  claim every game in matches {
+    every team: Text {
+      if @is_out_before(team, game) {
+        result.any(found => found.line == game.line and found.team == team)
+      }
+    }
+  }
+
+  claim every found in result {
+    @standing(found.team) == :out(found.out_line)
+      and any game in matches { game.line == found.line and @is_out_before(found.team, game) }
+  }
+
+  var played_on = List<PlayedOn>()
+  for game in matches {
+    for side in Side.all {
+      if @standing(game.team(side)) is :out(out_line) and out_line < game.line {
+        played_on.push(PlayedOn { line: game.line, team: game.team(side), out_line })
+      }
+    }
+  }
+
+  played_on
 }
 
 // These hold however the rounds were worked out.
@@ -155,9 +229,11 @@ pub proof fn defeats_alone_can_decide(draw: Draw, team: Text, at: Size) {
   }
 }
 
-// The season names the team, and it never had its last permitted defeat.
+// The season names the team, which neither its group nor its last permitted defeat put out.
 spec fn is_left_in(draw: Draw, team: Str) -> Bool {
-  is_named(draw.season, team) and not is_out(draw, team, draw.season.matches.size)
+  is_named(draw.season, team)
+    and not is_put_out(draw.season, team)
+    and not is_out(draw, team, draw.season.matches.size)
 }
 
 pub proof fn champions_are_left_in_alone_and_won_in_the_last_round(draw: Draw, team: Text) {
@@ -181,4 +257,9 @@ pub proof fn champions_are_left_in_alone_and_won_in_the_last_round(draw: Draw, t
   prove if left.size >= 2 {
     left.has(left[0]) and left.has(left[1]) and left[0] != left[1]
   }
+}
+
+pub proof fn a_team_that_its_group_put_out_is_never_champions(draw: Draw, team: Text) {
+  require is_put_out(draw.season, team)
+  claim Defeats.follow(draw).champion(draw) != team
 }

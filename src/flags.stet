@@ -1,5 +1,5 @@
 // Finds the results that don't fit a season's stated structure.
-import ./defeats { Defeats, plays_on, went_out_at }
+import ./defeats { Defeats, plays_on, plays_on_at_line, plays_on_in_group, went_out_at }
 import ./draw { Draw, skips_round }
 import ./qualifying { find_put_out, first_missing_match }
 import ./results { Season, Side }
@@ -89,10 +89,16 @@ pub fn find_flags(draw: Draw) -> List<Flag> {
     }
   }
 
-  claim every flag in result {
-    if flag.misfit is :played_on(team, _) {
-      any at, game in draw.season.matches { game.line == flag.line and plays_on(draw, team, at) }
+  claim every group in draw.season.groups {
+    every game in group.matches {
+      every team: Text {
+        if plays_on_in_group(draw, team, game) { is_flagged(result, team, game.line) }
+      }
     }
+  }
+
+  claim every flag in result {
+    if flag.misfit is :played_on(team, _) { plays_on_at_line(draw, team, flag.line) }
   }
 
   claim every flag in result {
@@ -106,7 +112,7 @@ pub fn find_flags(draw: Draw) -> List<Flag> {
   claim flags_late_byes(result, draw.season)
 
   followed = Defeats.follow(draw)
-  played_on = (followed.played_on + followed.played_on_in_groups(draw.season)).map(found => Flag {
+  played_on = followed.played_on.map(found => Flag {
     line: found.line,
     misfit: :played_on(found.team, found.out_line),
   })

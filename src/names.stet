@@ -2,7 +2,7 @@
 // one.
 import unicode
 import ./group_matches { with_group_matches_apart }
-import ./results { Bye, LateBye, Match, Season, Side, has_group_bye_or_match, is_named }
+import ./results { Bye, Group, LateBye, Match, Season, Side, has_group_bye_or_match, is_named }
 
 // Leaves just the knockout's matches and byes for the draw. A group match is moved to its group, a
 // team's match against itself to `self_matches`, and a bye for a team that has already played in
@@ -128,33 +128,34 @@ fn respelled(take season: Season) -> Season {
     bye.line == typed.byes[at].line and team_key(bye.team) == team_key(typed.byes[at].team)
   }
 
-  claim result.matches.size == typed.matches.size and every at, game in result.matches {
-    game == Match { ..typed.matches[at], home: game.home, away: game.away }
-      and team_key(game.home) == team_key(typed.matches[at].home)
-      and team_key(game.away) == team_key(typed.matches[at].away)
-  }
+  claim are_same_matches(result.matches, typed.matches)
+  claim result.groups.size == typed.groups.size
+    and every at, group in result.groups { is_same_group(group, typed.groups[at]) }
 
   // No team is left with two spellings.
   claim every a: Text {
     every b: Text {
-      if has_group_bye_or_match(result, a)
-          and has_group_bye_or_match(result, b)
-          and team_key(a) == team_key(b) {
+      if has_spelling(result, a) and has_spelling(result, b) and team_key(a) == team_key(b) {
         a == b
       }
     }
   }
 
   var spellings = Spellings { by_key: Map() }
-  for edit group in season.groups {
-    for edit team in group.teams { spellings.respell(edit team) }
-    for edit game in group.matches {
-      spellings.respell(edit game.home)
-      spellings.respell(edit game.away)
+  for at, edit group in season.groups {
+    invariant every done in 0..at { is_same_group(season.groups[done], typed.groups[done]) }
+    invariant every name: Text {
+      every done in 0..at {
+        if is_in(season.groups[done], name) { spellings.keeps(name) }
+      }
     }
+
+    spellings.respell_group(edit group)
   }
 
+  spec after_groups = spellings
   for at, edit bye in season.byes {
+    invariant spellings.extends(after_groups)
     invariant every done in 0..at {
       spellings.by_key.get(team_key(typed.byes[done].team)) == season.byes[done].team
     }
@@ -162,29 +163,81 @@ fn respelled(take season: Season) -> Season {
     spellings.respell(edit bye.team)
   }
 
-  for at, edit game in season.matches {
-    invariant every done, bye in season.byes {
-      spellings.by_key.get(team_key(typed.byes[done].team)) == bye.team
-    }
-
-    invariant every done in 0..at {
-      spellings.by_key.get(team_key(typed.matches[done].home)) == season.matches[done].home
-        and spellings.by_key.get(team_key(typed.matches[done].away)) == season.matches[done].away
-    }
-
-    spellings.respell(edit game.home)
-    spellings.respell(edit game.away)
-  }
-
+  spellings.respell_matches(edit season.matches)
   season
+}
+
+spec fn are_same_matches(matches: [Match], typed: [Match]) -> Bool {
+  matches.size == typed.size and every at, game in matches {
+    game == Match { ..typed[at], home: game.home, away: game.away }
+      and team_key(game.home) == team_key(typed[at].home)
+      and team_key(game.away) == team_key(typed[at].away)
+  }
+}
+
+spec fn is_same_group(group: Group, typed: Group) -> Bool {
+  group == Group { ..typed, teams: group.teams, matches: group.matches }
+    and are_same_matches(group.matches, typed.matches)
+    and group.teams.size == typed.teams.size
+    and every at, team in group.teams { team_key(team) == team_key(typed.teams[at]) }
+}
+
+spec fn is_in(group: Group, name: Str) -> Bool {
+  group.teams.has(name) or any game in group.matches { game.home == name or game.away == name }
+}
+
+spec fn has_spelling(season: Season, name: Str) -> Bool {
+  has_group_bye_or_match(season, name) or any group in season.groups { is_in(group, name) }
 }
 
 type Spellings { by_key: Map<Text, Text> }
   claim every key, spelling in @by_key { team_key(spelling) == key }
 
+spec fn Spellings.keeps(self, name: Str) -> Bool {
+  any _, spelling in @by_key { spelling == name }
+}
+
+spec fn Spellings.extends(self, earlier: Spellings) -> Bool {
+  every key, spelling in earlier.by_key { @by_key.get(key) == spelling }
+}
+
 // The first spelling that's seen is the one that's kept.
 fn Spellings.respell(edit self, edit team: Text) {
   team = @by_key.get_or_insert(team_key(team), team)
+}
+
+fn Spellings.respell_group(edit self, edit group: Group) {
+  claim @extends(old self) and is_same_group(group, old group)
+  claim every name: Text {
+    if is_in(group, name) { @keeps(name) }
+  }
+
+  for at, edit team in group.teams {
+    invariant @extends(old self)
+    invariant every done in 0..at {
+      @by_key.get(team_key((old group).teams[done])) == group.teams[done]
+    }
+
+    @respell(edit team)
+  }
+
+  @respell_matches(edit group.matches)
+}
+
+fn Spellings.respell_matches(edit self, edit matches: List<Match>) {
+  claim @extends(old self) and are_same_matches(matches, old matches)
+  claim every game in matches { @keeps(game.home) and @keeps(game.away) }
+
+  for at, edit game in matches {
+    invariant @extends(old self)
+    invariant every done in 0..at {
+      @by_key.get(team_key((old matches)[done].home)) == matches[done].home
+        and @by_key.get(team_key((old matches)[done].away)) == matches[done].away
+    }
+
+    @respell(edit game.home)
+    @respell(edit game.away)
+  }
 }
 
 const apostrophes: List<Char> = "'’‘ʼ´`‛′\u{2035}ʹʻʽꞌ＇".char_list()
