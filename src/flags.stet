@@ -1,7 +1,7 @@
 // Finds the results that don't fit a season's stated structure.
 import ./defeats { Defeats, plays_on, plays_on_at_line, plays_on_in_group, went_out_at }
 import ./draw { Draw, skips_round }
-import ./qualifying { find_put_out, first_missing_match }
+import ./qualifying { find_put_out, first_missing_match, is_finished, is_put_out, puts_out }
 import ./results { Season, Side }
 
 pub type Misfit =
@@ -72,11 +72,41 @@ spec fn flags_late_byes(flags: [Flag], season: Season) -> Bool {
   }
 }
 
+// A team that its group put out is flagged at each of its knockout matches.
+spec fn flags_unqualified_teams(flags: [Flag], season: Season) -> Bool {
+  every game in season.matches {
+    every side: Side {
+      if is_put_out(season, game.team(side)) {
+        any flag in flags {
+          flag.line == game.line
+            and flag.misfit is :not_qualified(team, _)
+            and team == game.team(side)
+        }
+      }
+    }
+  }
+}
+
+// If the flag says that a team didn't qualify, that's so, and it names the right group.
+spec fn is_fair_to_qualifiers(flag: Flag, season: Season) -> Bool {
+  if flag.misfit is :not_qualified(team, name) {
+    any group in season.groups { group.name == name and puts_out(season, group, team) }
+  }
+}
+
+spec fn flags_unfinished_groups(flags: [Flag], season: Season) -> Bool {
+  every group in season.groups {
+    is_finished(group) or any flag in flags {
+      flag.line == group.line and flag.misfit is :missing_match(_, _, _, _, _)
+    }
+  }
+}
+
 spec fn denies_title(flag: Flag) -> Bool { flag.misfit is :no_champion(_) | :title_withheld(_) }
 
-// The flag is about neither playing on nor the title.
+// The flag isn't about playing on, qualifying or the title.
 spec fn is_minor(flag: Flag) -> Bool {
-  flag.misfit is not :played_on(_, _) and not denies_title(flag)
+  flag.misfit is not :played_on(_, _) | :not_qualified(_, _) and not denies_title(flag)
 }
 
 // The flags are in order of their lines.
@@ -110,6 +140,9 @@ pub fn find_flags(draw: Draw) -> List<Flag> {
 
   claim flags_skipped_rounds(result, draw)
   claim flags_late_byes(result, draw.season)
+  claim flags_unqualified_teams(result, draw.season)
+  claim every flag in result { is_fair_to_qualifiers(flag, draw.season) }
+  claim flags_unfinished_groups(result, draw.season)
 
   followed = Defeats.follow(draw)
   played_on = followed.played_on.map(found => Flag {
@@ -125,6 +158,9 @@ fn other_flags(draw: Draw, followed: Defeats) -> List<Flag> {
   claim (followed.champion(draw) is none) == any flag in result { denies_title(flag) }
   claim flags_skipped_rounds(result, draw)
   claim flags_late_byes(result, draw.season)
+  claim flags_unqualified_teams(result, draw.season)
+  claim every flag in result { is_fair_to_qualifiers(flag, draw.season) }
+  claim flags_unfinished_groups(result, draw.season)
 
   season_flags(draw, followed)
     + skipped_rounds(draw)
@@ -145,7 +181,7 @@ fn other_flags(draw: Draw, followed: Defeats) -> List<Flag> {
 }
 
 fn season_flags(draw: Draw, followed: Defeats) -> List<Flag> {
-  claim every flag in result { flag.misfit is not :played_on(_, _) }
+  claim every flag in result { flag.misfit is not :played_on(_, _) | :not_qualified(_, _) }
   claim (followed.champion(draw) is none) == any flag in result { denies_title(flag) }
 
   var flags = List<Flag>()
@@ -255,6 +291,7 @@ fn extra_rounds(draw: Draw) -> List<Flag> {
 
 fn unfinished_groups(season: Season) -> List<Flag> {
   claim every flag in result { is_minor(flag) }
+  claim flags_unfinished_groups(result, season)
 
   var flags = List<Flag>()
   for group in season.groups {
@@ -268,7 +305,11 @@ fn unfinished_groups(season: Season) -> List<Flag> {
 }
 
 fn unqualified_teams(season: Season) -> List<Flag> {
-  claim every flag in result { is_minor(flag) }
+  claim every flag in result {
+    flag.misfit is :not_qualified(_, _) and is_fair_to_qualifiers(flag, season)
+  }
+
+  claim flags_unqualified_teams(result, season)
 
   var flags = List<Flag>()
   put_out = find_put_out(season)
