@@ -1,4 +1,6 @@
 // Adds up a group's results, and ranks its teams.
+part any_order
+
 import ./ranking { among_level, is_above, level_count, level_has_walkover, position, total }
 import ./results { Group, Match, Side }
 
@@ -35,6 +37,13 @@ pub fn rank(group: Group) -> List<Row> {
   }
 
   claim every row in result { row.position == position(group, row.team) }
+
+  // No tie-break ever lifts a team to the position of one with more points.
+  claim every row in result {
+    every other in result {
+      if row.record.points() > other.record.points() { row.position < other.position }
+    }
+  }
 
   totals = tally(group.matches)
   merits = find_merits(group, totals)
