@@ -1,8 +1,9 @@
 // Gives each team one spelling, so that a slip in typing can't bring a beaten team back as a new
 // one.
 import unicode
-import ./group_matches { with_group_matches_apart }
+import ./group_matches { match_count, with_group_matches_apart }
 import ./results { Bye, Group, LateBye, Match, Season, Side, has_group_bye_or_match, is_named }
+import ./ties { group_replays }
 
 // Leaves just the knockout's matches and byes for the draw. A group match is moved to its group, a
 // team's match against itself to `self_matches`, and a bye for a team that has already played in
@@ -48,6 +49,34 @@ pub fn tidy(take typed: Season) -> Season {
   season.self_matches = season.matches.filter(game => game.home == game.away)
   season.matches.retain(game => game.home != game.away)
   season
+}
+
+// The groups and the ties hold as many matches as were listed, less those of a team against itself.
+pub proof fn no_match_is_lost_or_counted_twice(typed: Season) {
+  spec tidied = tidy(typed)
+  spec in_groups = tidied.groups.sum(group => group.matches.size)
+  spec in_ties = group_replays(tidied.matches).ties.sum(tie => tie.matches.size)
+  claim in_groups + in_ties + tidied.self_matches.size == match_count(typed)
+
+  listed = with_group_matches_apart(typed)
+  whole = respelled(Season {
+    ..listed,
+    byes: listed.byes.filter(bye => not is_late(listed.matches, bye)),
+  })
+
+  as_many_group_matches(whole.groups, listed.groups)
+  self_matches_and_the_rest(whole.matches)
+}
+
+proof fn as_many_group_matches(a: [Group], b: [Group]) {
+  require a.size == b.size and every at, group in a { group.matches.size == b[at].matches.size }
+  claim a.sum(group => group.matches.size) == b.sum(group => group.matches.size)
+}
+
+proof fn self_matches_and_the_rest(matches: [Match]) {
+  claim matches.count(game => game.home == game.away)
+      + matches.count(game => game.home != game.away)
+    == matches.size
 }
 
 spec fn names_team(game: Match, key: Str) -> Bool {
