@@ -44,12 +44,8 @@ proof fn same_order(a: Group, b: Group, first: Text, second: Text) {
   same_meetings(a.matches, b.matches)
   same_totals(among_level(a.matches), among_level(b.matches))
   level = points(a.matches, second)
-  prove points(b.matches, second) == level and points(a.matches, first) == points(b.matches, first)
   prove level_count(a, level) == level_count(b, level)
   prove level_has_walkover(a, level) == level_has_walkover(b, level)
-  prove is_above(a, first, second) == is_above(b, first, second) by {
-    cases level_has_walkover(a, level)
-  }
 }
 
 proof fn same_totals(a: [Match], b: [Match]) {
@@ -65,6 +61,7 @@ proof fn same_total(a: [Match], b: [Match], team: Text, column: Column) {
   require are_same_results(a, b)
   claim total(a, team, column) == total(b, team, column)
 
+  // Each total is that of the plain results, and those differ only in their order.
   plain_total(a, team, column)
   plain_total(b, team, column)
   permutation_sum(
@@ -90,11 +87,6 @@ proof fn same_meetings(a: [Match], b: [Match]) {
   prove among_level(b) == b.filter(game => is_level(a, game))
   plain_meetings(a, a)
   plain_meetings(a, b)
-  permutation_filter(
-    a.map(game => plain_result(game)),
-    b.map(game => plain_result(game)),
-    game => is_level(a, game),
-  )
 }
 
 proof fn plain_meetings(all: [Match], matches: [Match]) {

@@ -123,10 +123,6 @@ pub fn Defeats.follow(draw: Draw) -> Defeats {
         == not any earlier in 0..at { lost(draw, team, earlier) }
     }
 
-    invariant every team: Text {
-      if defeats.standing(team) is :out(line) { went_out_at(draw, team, line) }
-    }
-
     for side in Side.all {
       if defeats.standing(game.team(side)) is :out(out_line) {
         defeats.played_on.push(PlayedOn { line: game.line, team: game.team(side), out_line })

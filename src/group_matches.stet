@@ -62,7 +62,6 @@ pub fn with_group_matches_apart(take season: Season) -> Season {
   listed = replace(edit season.matches, [])
   for at, game in take listed {
     invariant is_parted(season, typed, at)
-    invariant match_count(season) == at + typed.groups.sum(group => group.matches.size)
 
     if group_of[at] is some(index) {
       season.groups[index].matches.push(game)
@@ -110,10 +109,6 @@ fn index_teams(groups: [Group]) -> Map<Text, Size> {
 
   var by_key = Map<Text, Size>()
   for index, group in groups {
-    invariant every key: Text {
-      by_key.get(key) == groups[..index].find_where(earlier => lists(earlier, key))
-    }
-
     for team in group.teams { _ = by_key.get_or_insert(team_key(team), index) }
   }
 

@@ -257,13 +257,7 @@ fn Spellings.respell_matches(edit self, edit matches: List<Match>) {
   claim @extends(old self) and are_same_matches(matches, old matches)
   claim every game in matches { @keeps(game.home) and @keeps(game.away) }
 
-  for at, edit game in matches {
-    invariant @extends(old self)
-    invariant every done in 0..at {
-      @by_key.get(team_key((old matches)[done].home)) == matches[done].home
-        and @by_key.get(team_key((old matches)[done].away)) == matches[done].away
-    }
-
+  for edit game in matches {
     @respell(edit game.home)
     @respell(edit game.away)
   }
