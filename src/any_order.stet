@@ -46,6 +46,19 @@ proof fn same_order(a: Group, b: Group, first: Text, second: Text) {
   level = points(a.matches, second)
   prove level_count(a, level) == level_count(b, level)
   prove level_has_walkover(a, level) == level_has_walkover(b, level)
+
+  // Naming the totals that the tie-breaks compare keeps the search short.
+  prove are_same_totals(a.matches, b.matches, first)
+    and are_same_totals(a.matches, b.matches, second)
+  prove are_same_totals(among_level(a.matches), among_level(b.matches), first)
+  prove are_same_totals(among_level(a.matches), among_level(b.matches), second)
+}
+
+spec fn are_same_totals(a: [Match], b: [Match], team: Str) -> Bool {
+  total(a, team, :won) == total(b, team, :won)
+    and total(a, team, :drawn) == total(b, team, :drawn)
+    and total(a, team, :scored) == total(b, team, :scored)
+    and total(a, team, :conceded) == total(b, team, :conceded)
 }
 
 proof fn same_totals(a: [Match], b: [Match]) {
