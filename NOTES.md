@@ -1,11 +1,11 @@
 # Notes
 
 ## Open questions
-- Should a season with groups be allowed more rounds for a play-off, or fewer because only some teams qualify? Its limit is still that of a knockout of all its stated teams. So if three of a group of four share second place, two play-offs and a final are flagged as a round too many.
+- Should a shoot-out after scores that aren't level be refused, or flagged? The ticket asks for neither, and gives the tie to the team with more penalties, which can clash with rule 1. So the higher total wins: `A | 1-12 (3) | B | 0-14 (4)` is a win for A, with no flag, though one of its figures is probably miscopied.
 
 ## Rules that must always hold
-1. A goal counts as three points, and the higher total wins.
-2. A drawn knockout match and its replays fill one place in the bracket, and no other matches share a place. A drawn group match isn't replayed.
+1. A goal counts as three points, and the higher total wins, whatever the penalties.
+2. A drawn knockout match and its replays fill one place in the bracket, and no other matches share a place. A drawn group match isn't replayed, and nor is a match with a shoot-out.
 3. A team that plays on after its last permitted defeat is always flagged, even in a group match and whichever spelling of its name it plays under, and a team that's still in never is.
 4. Every match between two teams is in exactly one group or one tie.
 5. No bracket or table is printed unless the old reader finds the same groups, matches and winners.
@@ -15,14 +15,18 @@
 9. Apart from `--help`, exit code 0 means that at least one season was checked, and that nothing was flagged.
 10. A team that its group put out is never champions, and is flagged whenever it plays another team in the knockout.
 11. A table doesn't depend on the order of its group's matches, or on which team is written first.
+12. Outside a group match, a shoot-out settles level scores, and a team beaten on penalties is treated just like any other beaten team.
+13. Penalties never change a group's table.
 
 ## Other rules
 - The next meeting of two teams that drew in the knockout is their replay, however late it comes. It may be drawn too, or be a walkover.
+- Two teams that meet again after a shoot-out start a new tie.
+- A knockout match is listed as won `on penalties` whenever its winner scored more of them, even if it had the higher total too.
 - A tie is placed by the results before its first match. So a team that plays someone else before a replay isn't beaten until it loses that replay.
 - A tie is in the round after the later of its teams' last rounds. One that gives no second chance is shown in the round just before its winner's next.
 - A beaten team rejoins the main draw when it meets a team that's still there. That tie comes after round N of `back door N`, or after as many rounds as a knockout would take, if that's fewer. So an N above that number gives an unbeaten finalist a second chance too.
 - A beaten team may rejoin without playing a second-chance round, since it may have had a bye there.
-- A season may have as many main rounds as a knockout of its stated teams, and N more with `back door N`.
+- A season may have as many main rounds as a knockout of its stated teams, with or without groups, and N more with `back door N`.
 - A last round of more than one tie is numbered, even in a season with champions.
 - An accent is a mark that Unicode can part from its letter, and that belongs to no one script. So `ø` and `ł` are letters of their own.
 - A team's match against itself is left out of the draw, and is neither a defeat nor playing on. The team still counts as one of the season's, so if that's its only match, it's still in.
