@@ -15,6 +15,10 @@ with #, are skipped.
 A knockout may begin with groups, which are listed before any of its byes or matches:
 
     GROUP | A | top 2 | Ballybeg | Kilmore | Glenroe
+
+After a shoot-out, each score is followed by that team's penalties:
+
+    Ballybeg | 1-12 (3) | Kilmore | 0-15 (4)
 """
 
 import codecs
@@ -31,6 +35,9 @@ Season = namedtuple("Season", "title team_count back_door byes matches line grou
 # top is the last position in the group's table that qualifies.
 Group = namedtuple("Group", "name top teams line", defaults=[None])
 
+# The penalties that each team scored, which are never equal.
+ShootOut = namedtuple("ShootOut", "home away")
+
 
 class Score(namedtuple("Score", "goals points")):
     def total(self):
@@ -40,8 +47,11 @@ class Score(namedtuple("Score", "goals points")):
         return "%d-%02d" % self
 
 
-class Match(namedtuple("Match", "home home_score away away_score line", defaults=[None])):
-    """Either both scores are Scores, or one is WALKOVER and the other is SCRATCHED."""
+class Match(namedtuple("Match", "home home_score away away_score line shoot_out", defaults=[None, None])):
+    """Either both scores are Scores, or one is WALKOVER and the other is SCRATCHED.
+
+    Only a match with Scores can have a ShootOut.
+    """
 
     def winner(self):
         """Returns the winning team, or None for a draw."""
@@ -98,9 +108,22 @@ def _read_record(seasons, fields, line):
         seasons[-1].byes.append(team)
     else:
         home, home_score, away, away_score = fields
+        shoot_out = None
         if {home_score, away_score} != {WALKOVER, SCRATCHED}:
+            if home_score.endswith(")"):
+                home_score, home_penalties = _cut_penalties(home_score)
+                away_score, away_penalties = _cut_penalties(away_score)
+                if home_penalties == away_penalties:
+                    raise ValueError("equal penalties")
+                shoot_out = ShootOut(home_penalties, away_penalties)
             home_score, away_score = _score(home_score), _score(away_score)
-        seasons[-1].matches.append(Match(home, home_score, away, away_score, line))
+        seasons[-1].matches.append(Match(home, home_score, away, away_score, line, shoot_out))
+
+
+def _cut_penalties(field):
+    score, _, brackets = field.partition(" ")
+    (penalties,) = _numbers(r"\(" + NUMBER + r"\)", brackets)
+    return score, penalties
 
 
 def _score(field):
@@ -120,7 +143,7 @@ def store(path, season):
     records = [("SEASON", season.title, "%d teams" % season.team_count, structure)]
     records += [("GROUP", group.name, "top %d" % group.top, *group.teams) for group in season.groups]
     records += [("BYE", team) for team in season.byes]
-    records += [match[:4] for match in season.matches]
+    records += [_match_record(match) for match in season.matches]
     data = "".join(" | ".join(map(str, record)) + "\n" for record in records).encode("utf-8")
 
     try:
@@ -133,6 +156,13 @@ def store(path, season):
     with open(path, "ab") as archive:
         # The line break also ends a last line that someone typed without one.
         archive.write(b"\n" + data if archive.tell() else data)
+
+
+def _match_record(match):
+    if match.shoot_out is None:
+        return match[:4]
+    home, away = match.shoot_out
+    return match.home, "%s (%s)" % (match.home_score, home), match.away, "%s (%s)" % (match.away_score, away)
 
 
 def _without_lines(season):

@@ -8,7 +8,7 @@ import unittest
 
 sys.dont_write_bytecode = True
 sys.path.insert(0, str(pathlib.Path(__file__).resolve().parent.parent / "legacy"))
-from results_archive import SCRATCHED, WALKOVER, BadLine, Group, Match, Score, Season, read, store
+from results_archive import SCRATCHED, WALKOVER, BadLine, Group, Match, Score, Season, ShootOut, read, store
 
 
 class ArchiveTest(unittest.TestCase):
@@ -55,6 +55,37 @@ class ArchiveTest(unittest.TestCase):
             with self.assertRaises(BadLine) as caught:
                 read(b"SEASON | 2016 | 2 teams | knockout\n" + record + b"\nGROUP | A | top 1 | C | D")
             self.assertEqual(caught.exception.line, 3)
+
+    def test_a_stored_shoot_out_reads_back(self):
+        season = Season("2020", 2, 0, [], [Match("A", Score(1, 2), "B", Score(0, 5), 2, ShootOut(0, 9999))], 1)
+        store(self.path, season)
+        self.assertEqual(read(self.path.read_bytes()), [season])
+        self.assertIn("A | 1-02 (0) | B | 0-05 (9999)\n", self.path.read_text("utf-8"))
+
+    def test_a_shoot_out_that_would_not_read_back_is_not_stored(self):
+        level = Match("A", Score(1, 2), "B", Score(0, 5))
+        for match, shoot_out in [
+            (level, ShootOut(4, 4)),
+            (level, ShootOut(4, None)),
+            (level, ShootOut(-1, 4)),
+            (level, ShootOut(10000, 4)),
+            (Match("A", WALKOVER, "B", SCRATCHED), ShootOut(3, 0)),
+        ]:
+            with self.assertRaises(ValueError):
+                store(self.path, Season("2020", 2, 0, [], [match._replace(shoot_out=shoot_out)]))
+        self.assertFalse(self.path.exists())
+
+    def test_penalties_are_two_different_numbers_after_two_scores(self):
+        for home, away in [
+            (b"0-1 (3)", b"0-1"),
+            (b"0-1", b"0-1 (3)"),
+            (b"0-1 (4)", b"0-1 (04)"),
+            (b"w/o (3)", b"scr (0)"),
+            (b"0-1(3)", b"0-1 (4)"),
+        ]:
+            with self.assertRaises(BadLine) as caught:
+                read(b"SEASON | 2020 | 2 teams | knockout\nA | %s | B | %s" % (home, away))
+            self.assertEqual(caught.exception.line, 2)
 
     def test_winners(self):
         for points, winner in [(2, "A"), (3, None), (4, "B")]:
