@@ -16,6 +16,7 @@ const sample = """
 
   Á | 1-02 | B | 0-5
   B | scr | Á | w/o
+  C | 0-3 (9) | Á | 1-0 (0090)
   SEASON|99|0002 teams|knockout
   GROUP | A | top 2 | B | C
   GROUP|B|top 1|B9|D|E
@@ -41,6 +42,9 @@ test "the readers agree whichever byte is changed, added or left out" {
       "-",
       "+",
       "_",
+      "(",
+      ")",
+      " (1)",
       "٣",
       "\u{a0}",
       "\u{2028}",
@@ -100,6 +104,12 @@ test "the readers agree on any score" (numbers: [results.Number; 4]) {
   expect read_confirmed(archive)[0].matches.size == 2
 }
 
+test "the readers agree on any mix of scores, walkovers and penalties" {
+  home = "{each("0-3", "1-0", "0-4", "w/o", "scr")}{each("", " (0)", " (1)")}"
+  away = "{each("0-3", "w/o", "scr")}{each("", " (00)", " (1)")}"
+  expect readers_agree("{final}A | {home} | B | {away}")
+}
+
 // The rest set the old reader's answer, to see each kind of disagreement reported.
 fn disagreement(archive: Str, take old_reading: Reading) -> Text? {
   OldReader.read_archive.answer_next(old_reading)
@@ -112,6 +122,13 @@ fn reading_of(archive: Str) -> Reading { OldReader.read_archive(archive) }
 test "a different score is reported" {
   expect disagreement(final, reading_of(final.replace("0-05", "0-04")))
     == "they differ on the match at line 2"
+}
+
+test "a different or missing shoot-out is reported" {
+  archive = "{final}A | 0-1 (3) | B | 0-1 (5)"
+  misread = each("A | 0-1 (3) | B | 0-1 (4)", "A | 0-1 | B | 0-1")
+  expect disagreement(archive, reading_of("{final}{misread}"))
+    == "they differ on the match at line 3"
 }
 
 test "a different winner is reported" {

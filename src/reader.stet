@@ -1,22 +1,25 @@
 // Reads the archive's lines. This replaces `read` in legacy/results_archive.py.
 import ./names
-import ./results { Bye, Group, Match, Number, Outcome, Score, Season }
+import ./results { Bye, Group, Match, Number, Outcome, Score, Season, ShootOut }
 
-pub table Mistake | message: Str {
-  not_utf8        | "the line isn't UTF-8"
-  empty_field     | "a field is empty"
-  no_season       | "expected a SEASON line first"
-  bad_heading     | "expected SEASON | title | number of teams | structure"
-  bad_team_count  | "expected a number of teams, such as \"16 teams\""
-  bad_structure   | "expected \"knockout\", or a back door such as \"back door 1\""
-  misplaced_group | "a GROUP line must be straight below a knockout heading, before any bye or match"
-  bad_group       | "expected GROUP | name | top N | team | team, and any more teams"
-  bad_top         | "expected \"top N\", where N is from 1 to the group's number of teams"
-  listed_twice    | "a team is already listed in this season's groups"
-  bad_bye         | "expected BYE | team"
-  bad_match       | "expected team | score | team | score"
-  bad_score       | "expected two scores such as 1-08, or else w/o and scr"
-  no_name         | "a team has no name"
+pub table Mistake    | message: Str {
+  not_utf8           | "the line isn't UTF-8"
+  empty_field        | "a field is empty"
+  no_season          | "expected a SEASON line first"
+  bad_heading        | "expected SEASON | title | number of teams | structure"
+  bad_team_count     | "expected a number of teams, such as \"16 teams\""
+  bad_structure      | "expected \"knockout\", or a back door such as \"back door 1\""
+  misplaced_group    | "a GROUP line must be straight below a knockout heading, before any bye or match"
+  bad_group          | "expected GROUP | name | top N | team | team, and any more teams"
+  bad_top            | "expected \"top N\", where N is from 1 to the group's number of teams"
+  listed_twice       | "a team is already listed in this season's groups"
+  bad_bye            | "expected BYE | team"
+  bad_match          | "expected team | score | team | score"
+  bad_score          | "expected two scores such as 1-08, or else w/o and scr"
+  bad_penalties      | "expected penalties after both scores, as in 1-08 (4), or after neither"
+  equal_penalties    | "a shoot-out can't end level"
+  walkover_penalties | "a walkover can't have penalties"
+  no_name            | "a team has no name"
 }
 
 pub data BadLine { line: Int, mistake: Mistake }
@@ -61,9 +64,7 @@ fn read_line(edit seasons: List<Season>, edit grouped: Set<Text>, bytes: [u8], l
     [_, team] = fields else fail Mistake.bad_bye
     season.byes.push(Bye { line, team: read_team(team) })
   } else {
-    [home, home_score, away, away_score] = fields else fail Mistake.bad_match
-    outcome = read_outcome(home_score, away_score) else fail Mistake.bad_score
-    season.matches.push(Match { line, home: read_team(home), away: read_team(away), outcome })
+    season.matches.push(read_match(fields, line))
   }
 }
 
@@ -92,6 +93,27 @@ fn read_group(fields: [Str], line: Int, edit grouped: Set<Text>) -> Group {
 
   Group { line, name, top, teams: teams.map(team => copy read_team(team)) }
 }
+
+fn read_match(fields: [Str], line: Int) -> Match {
+  [home, home_field, away, away_field] = fields else fail Mistake.bad_match
+  (home_score, home_penalties) = home_field.cut_text(" (")
+  (away_score, away_penalties) = away_field.cut_text(" (")
+  outcome = read_outcome(home_score, away_score) else fail Mistake.bad_score
+  shoot_out = read_shoot_out(outcome, home_penalties, away_penalties)
+  Match { line, home: read_team(home), away: read_team(away), outcome, shoot_out }
+}
+
+// Takes what follows each score's opening bracket, if it has one.
+fn read_shoot_out(outcome: Outcome, home_rest: Str?, away_rest: Str?) -> ShootOut? {
+  if home_rest is none and away_rest is none { return none }
+  if outcome is :walkover(_) { fail Mistake.walkover_penalties }
+  home = read_penalties(home_rest) else fail Mistake.bad_penalties
+  away = read_penalties(away_rest) else fail Mistake.bad_penalties
+  if home == away { fail Mistake.equal_penalties }
+  ShootOut { home, away }
+}
+
+fn read_penalties(rest: Str?) -> Number? { read_number(try (try rest).strip_suffix(")")) }
 
 fn read_top(field: Str) -> Number? { read_number(try field.strip_prefix("top ")) }
 

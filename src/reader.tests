@@ -57,6 +57,30 @@ test "a score is goals and points, in plain digits" {
   expect mistake_in("A | {score} | B | 0-1") == :bad_score
 }
 
+test "each score may be followed by its team's penalties" {
+  game = read_seasons("{heading}A (B) | 1-12 (0) | C | 0-15 (0010)")[0].matches[0]
+  outcome = Outcome.played(Score { goals: 1, points: 12 }, Score { goals: 0, points: 15 })
+  shoot_out = ShootOut { home: 0, away: 10 }
+  expect game == Match { line: 2, home: "A (B)", away: "C", outcome, shoot_out }
+}
+
+test "penalties are one to four digits in brackets, after both scores" {
+  penalties = each("", "()", "(3", "(3))", "((3)", "( 3)", "(+3)", "(00003)", "(٣)", "(3) (3)")
+  expect mistake_in("A | 0-1 {penalties} | B | 0-1 (4)") == :bad_penalties
+  expect mistake_in("A | 0-1 (4) | B | 0-1 {penalties}") == :bad_penalties
+}
+
+test "just one space comes between a score and its penalties" {
+  score = each("0-1(3)", "0-1  (3)", "0-1\t(3)", "0-1\u{a0}(3)", "0-1 3", "(3)", "(3) 0-1")
+  expect mistake_in("A | {score} | B | 0-1 (4)") == :bad_score
+}
+
+expect mistake_in("A | 0-1 (9999) | B | 0-2 (0)") is none
+expect mistake_in("A | 0-1 (4) | B | 0-1 (04)") == :equal_penalties
+expect mistake_in(". | 0-1 (0) | B | 0-1 (0)") == :equal_penalties
+expect mistake_in("A | w/o (3) | B | scr (0)") == :walkover_penalties
+expect mistake_in("A | scr | B | w/o (3)") == :walkover_penalties
+
 test "groups are read straight below a knockout heading, and each season has its own" {
   groups = "# Two groups\nGROUP | North | top 2 | A | B\n\nGROUP|2|top 1|C|D|E\n"
   seasons = read_seasons("{heading}{groups}BYE | A\n{heading}{groups}")

@@ -6,10 +6,15 @@ pub type Number = Int where 0 <= it <= 9999
 pub data Score { goals: Number, points: Number }
 
 pub type Side = home | away
+
+// How a match stood when play ended, before any penalties.
 pub type Outcome = played(home: Score, away: Score) | walkover(winner: Side)
 
+// The penalties that each team scored.
+pub data ShootOut { home: Number, away: Number } where home != away
+
 // `line` is where the match is in the archive, counting from 1.
-pub data Match { line: Int, home: Text, away: Text, outcome: Outcome }
+pub data Match { line: Int, home: Text, away: Text, outcome: Outcome, shoot_out: ShootOut? = none }
 
 // The team starts in round 2.
 pub data Bye { line: Int, team: Text }
