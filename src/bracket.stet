@@ -2,7 +2,7 @@
 import printf
 import unicode { display_width, pad_end, pad_start }
 import ./draw { Draw, Place }
-import ./results { Match, Side }
+import ./results { Side }
 import ./rounds { Round }
 
 // The rows of a tie's two teams, and the one between them where its winner's line starts.
@@ -126,12 +126,8 @@ fn entrant(draw: Draw, place: Place, side: Side) -> Text {
 
 // One team's score in each of a tie's matches.
 fn scores(place: Place, side: Side) -> Text {
-  place.tie.matches.map(game => score_of(game, place.tie.team(side))).join(", ")
-}
-
-fn score_of(game: Match, team: Str) -> Text {
-  match game.outcome {
-    :played(home, away) => if game.home == team { "{home}" } else { "{away}" }
-    :walkover(side) => if game.team(side) == team { "w/o" } else { "scr" }
-  }
+  team = place.tie.team(side)
+  place.tie.matches
+    .map(game => game.score_text(if game.home == team { :home } else { :away }))
+    .join(", ")
 }

@@ -68,11 +68,13 @@ table Team | letter: Str {
 }
 
 // The scores that season_of gives for each sign.
-table Ending | sign: Str | home: Str | away: Str {
-  home_win   | ">"       | "1-00"    | "0-02"
-  away_win   | "<"       | "1-00"    | "0-04"
-  drawn      | "="       | "1-00"    | "0-03"
-  walkover   | "/"       | "w/o"     | "scr"
+table Ending | sign: Str | home: Str   | away: Str {
+  home_win   | ">"       | "1-00"      | "0-02"
+  away_win   | "<"       | "1-00"      | "0-04"
+  drawn      | "="       | "1-00"      | "0-03"
+  home_kicks | "+"       | "1-00 (10)" | "0-03 (9)"
+  away_kicks | "-"       | "1-00 (0)"  | "0-03 (3)"
+  walkover   | "/"       | "w/o"       | "scr"
 }
 
 // A row's text in some columns, without the lines that are drawn there.
@@ -120,7 +122,9 @@ test "each tie's lines join its teams and their scores to its winner, below its 
             if game.home == team { ending.home } else { ending.away }
           })
 
-          expect (label.cut(')').1 else label[1..]) == " {own_scores.join(", ")}"
+          has_note = label.starts_with("{team} (")
+          expect (if has_note { label.cut(')').1 else "" } else { label[1..] })
+            == " {own_scores.join(", ")}"
         }
       }
     }

@@ -1,20 +1,28 @@
-import ./results { Bye, Group, Match, Number, Outcome, Score, Season }
+import ./results { Bye, Group, Match, Number, Outcome, Score, Season, ShootOut }
 
 // Makes matches from words such as "A>B" for a home win, "A<B" for an away win, "A=B" for a draw
-// and "A/B" for a walkover to A. The first is on line 1.
+// and "A/B" for a walkover to A. "A+B" and "A-B" are level, and A scores more penalties or fewer.
+// The first is on line 1.
 pub fn matches_of(words: Str) -> List<Match> {
   var matches = List<Match>()
   one_goal = Score { goals: 1, points: 0 }
   for word in words.words() {
     outcome: Outcome = match word[1] {
       '>' => :played(one_goal, Score { goals: 0, points: 2 })
-      '=' => :played(one_goal, Score { goals: 0, points: 3 })
+      '=' | '+' | '-' => :played(one_goal, Score { goals: 0, points: 3 })
       '<' => :played(one_goal, Score { goals: 0, points: 4 })
       '/' => :walkover(:home)
       else => panic("not a result")
     }
 
-    matches.push(Match { line: matches.size + 1, home: word[..1], away: word[2..], outcome })
+    shoot_out: ShootOut? = match word[1] {
+      '+' => ShootOut { home: 10, away: 9 }
+      '-' => ShootOut { home: 0, away: 3 }
+      else => none
+    }
+
+    line = matches.size + 1
+    matches.push(Match { line, home: word[..1], away: word[2..], outcome, shoot_out })
   }
 
   matches

@@ -72,10 +72,15 @@ pub fn list_rounds(draw: Draw, all_rounds: [Round]) -> List<Text> {
 }
 
 fn sentence(game: Match) -> Text {
-  match (game.outcome, game.outcome.winning_side()) {
-    (:walkover(side), _) => "{game.team(side)} had a walkover from {game.opponent(side)}"
-    (:played(home, away), none) => "{game.home} {home} drew with {game.away} {away}"
-    (:played(home, away), some(:home)) => "{game.home} {home} beat {game.away} {away}"
-    (:played(home, away), some(:away)) => "{game.away} {away} beat {game.home} {home}"
+  if game.outcome is :walkover(side) {
+    return "{game.team(side)} had a walkover from {game.opponent(side)}"
+  }
+
+  home = "{game.home} {game.score_text(:home)}"
+  away = "{game.away} {game.score_text(:away)}"
+  match game.outcome.winning_side() {
+    none => "{home} drew with {away}"
+    some(:home) => "{home} beat {away}"
+    some(:away) => "{away} beat {home}"
   }
 }

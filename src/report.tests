@@ -52,3 +52,13 @@ test "a table stays in line when a name is wide, or has a control character" {
     "    1  A\u{fffd}      0  0  0  0    0        0    0",
   ]
 }
+
+test "a group match's penalties are printed, but not counted" {
+  text = season_report(grouped_season("2AB", "A-B"), as_list: each(false, true)).text
+  expect text.lines()[4..8] == [
+    "  A 1-00 (0) drew with B 0-03 (3)",
+    "  Pos  Team  P  W  D  L  For  Against  Pts",
+    "    1  A     1  0  1  0    3        3    1  Q",
+    "    1  B     1  0  1  0    3        3    1  Q",
+  ]
+}

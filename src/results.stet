@@ -133,6 +133,17 @@ pub fn Match.opponent(self, side: Side) -> Str {
   if side is :home { @away } else { @home }
 }
 
+// One side's result as the archive has it, such as "1-08", "0-15 (4)" or "w/o".
+pub fn Match.score_text(self, side: Side) -> Text {
+  score: Text = match @outcome {
+    :played(home, away) => if side is :home { "{home}" } else { "{away}" }
+    :walkover(winner) => if side == winner { "w/o" } else { "scr" }
+  }
+
+  penalties = @shoot_out else return score
+  "{score} ({if side is :home { penalties.home } else { penalties.away }})"
+}
+
 pub fn Match.is_drawn(self) -> Bool { @outcome.winning_side() is none }
 
 pub fn Match.winner(self) -> Str? { @team(try @outcome.winning_side()) }
