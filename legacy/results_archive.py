@@ -54,12 +54,17 @@ class Match(namedtuple("Match", "home home_score away away_score line shoot_out"
     """
 
     def winner(self):
-        """Returns the winning team, or None for a draw."""
+        """Returns the winning team, or None for a draw. A shoot-out only settles level scores.
+
+        A Match doesn't know if it's in a group, where the table takes level scores for a draw.
+        """
         if self.home_score == WALKOVER:
             return self.home
         if self.away_score == WALKOVER:
             return self.away
         margin = self.home_score.total() - self.away_score.total()
+        if margin == 0 and self.shoot_out is not None:
+            margin = self.shoot_out.home - self.shoot_out.away
         if margin == 0:
             return None
         return self.home if margin > 0 else self.away

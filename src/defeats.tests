@@ -20,6 +20,11 @@ test "a draw isn't a defeat, but losing its replay is" {
   expect who_plays_on("A=B A=B A>B B=C C>B") == "B4/3 B5/3"
 }
 
+test "losing on penalties is a defeat like any other" {
+  expect who_plays_on("A+B B>C") == "B2/1"
+  expect who_plays_on("A+B C-D B-C A>C B>A", back_door: 1) == "B5/3"
+}
+
 test "the back door forgives only a first defeat" {
   expect who_plays_on("A>B C>D B>D A>B", back_door: 5) == ""
   expect who_plays_on("A>B C>D B>D A>B B>D", back_door: 5) == "B5/4 D5/3"

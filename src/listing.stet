@@ -3,13 +3,16 @@ import printf
 import unicode { display_width, pad_end, pad_start }
 import ./draw { Draw }
 import ./qualifying { Entry, group_table }
-import ./results { Group, Match, Season }
+import ./results { Group, Match, Season, Side }
 import ./rounds { Round }
 import ./tables { Row }
 
 pub fn list_group(season: Season, group: Group) -> List<Text> {
   var lines: List<Text> = ["Group {group.name}, top {group.top}"]
-  for game in group.matches { lines.push("  {sentence(game)}") }
+  for game in group.matches {
+    lines.push("  {sentence(game, game.outcome.winning_side())}")
+  }
+
   lines + table_lines(group_table(season, group).sorted_by(entry => entry.row.position))
 }
 
@@ -61,9 +64,9 @@ pub fn list_rounds(draw: Draw, all_rounds: [Round]) -> List<Text> {
     for index in round.places {
       number = "  [{index + 1}]"
       matches = draw.places[index].tie.matches
-      lines.push("{number} {sentence(matches[0])}")
+      lines.push("{number} {knockout_sentence(matches[0])}")
       for replay in matches[1..] {
-        lines.push("{" ".repeat(number.size)} Replay: {sentence(replay)}")
+        lines.push("{" ".repeat(number.size)} Replay: {knockout_sentence(replay)}")
       }
     }
   }
@@ -71,14 +74,20 @@ pub fn list_rounds(draw: Draw, all_rounds: [Round]) -> List<Text> {
   lines
 }
 
-fn sentence(game: Match) -> Text {
+fn knockout_sentence(game: Match) -> Text {
+  winner = game.winning_side()
+  is_on_penalties = game.shoot_out is some(penalties) and winner == penalties.winning_side()
+  if is_on_penalties { "{sentence(game, winner)} on penalties" } else { sentence(game, winner) }
+}
+
+fn sentence(game: Match, winner: Side?) -> Text {
   if game.outcome is :walkover(side) {
     return "{game.team(side)} had a walkover from {game.opponent(side)}"
   }
 
   home = "{game.home} {game.score_text(:home)}"
   away = "{game.away} {game.score_text(:away)}"
-  match game.outcome.winning_side() {
+  match winner {
     none => "{home} drew with {away}"
     some(:home) => "{home} beat {away}"
     some(:away) => "{away} beat {home}"

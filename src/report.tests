@@ -1,6 +1,6 @@
 import ./helpers { grouped_season, season_of }
 import ./model { verdict_in }
-import ./results { Bye }
+import ./results { Bye, ShootOut }
 
 test "too many rounds for a bracket are listed" {
   expect season_report(season_of("A>B ".repeat(12)), as_list: false).text.contains("[12] ├─ A")
@@ -61,4 +61,15 @@ test "a group match's penalties are printed, but not counted" {
     "    1  A     1  0  1  0    3        3    1  Q",
     "    1  B     1  0  1  0    3        3    1  Q",
   ]
+}
+
+test "after scores that aren't level, the higher total wins, in a group and in the knockout" {
+  var season = grouped_season("2AB", "A>B A>B")
+  for edit game in season.matches { game.shoot_out = ShootOut { home: 3, away: 4 } }
+  text = season_report(season, as_list: true).text
+  expect text.count(" A 1-00 (3) beat B 0-02 (4)\n") == 2 and text.ends_with("Champions: A\n")
+
+  for edit game in season.matches { game.shoot_out = ShootOut { home: 4, away: 3 } }
+  expect season_report(season, as_list: true).text.lines().filter(line => line.contains(" beat "))
+    == ["  A 1-00 (4) beat B 0-02 (3)", "  [1] A 1-00 (4) beat B 0-02 (3) on penalties"]
 }

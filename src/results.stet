@@ -115,7 +115,7 @@ pub Score is Shown {
 
 pub fn Score.total(self) -> Int { @goals * 3 + @points }
 
-// Returns none for a draw.
+// Returns none for level scores. This is all that counts in a group match.
 pub fn Outcome.winning_side(self) -> Side? {
   match self {
     :walkover(side) => side
@@ -124,6 +124,13 @@ pub fn Outcome.winning_side(self) -> Side? {
     :played(_, _) => none
   }
 }
+
+pub fn ShootOut.winning_side(self) -> Side {
+  if @home > @away { :home } else { :away }
+}
+
+// Who won in the knockout, or none for a draw. Penalties never overturn a higher total.
+pub fn Match.winning_side(self) -> Side? { @outcome.winning_side() else @shoot_out?.winning_side() }
 
 pub fn Match.team(self, side: Side) -> Str {
   if side is :home { @home } else { @away }
@@ -144,11 +151,11 @@ pub fn Match.score_text(self, side: Side) -> Text {
   "{score} ({if side is :home { penalties.home } else { penalties.away }})"
 }
 
-pub fn Match.is_drawn(self) -> Bool { @outcome.winning_side() is none }
+pub fn Match.is_drawn(self) -> Bool { @winning_side() is none }
 
-pub fn Match.winner(self) -> Str? { @team(try @outcome.winning_side()) }
+pub fn Match.winner(self) -> Str? { @team(try @winning_side()) }
 
-pub fn Match.loser(self) -> Str? { @opponent(try @outcome.winning_side()) }
+pub fn Match.loser(self) -> Str? { @opponent(try @winning_side()) }
 
 pub proof fn a_goal_is_three_points(game: Match) {
   claim if game.outcome is :played(home, away) {
@@ -157,10 +164,25 @@ pub proof fn a_goal_is_three_points(game: Match) {
       game.winner() == game.home and game.loser() == game.away and not game.is_drawn()
     } else if margin < 0 {
       game.winner() == game.away and game.loser() == game.home and not game.is_drawn()
-    } else {
+    } else if game.shoot_out is none {
       game.winner() is none and game.loser() is none and game.is_drawn()
     }
   }
+}
+
+pub proof fn a_shoot_out_settles_level_scores(game: Match) {
+  claim if game.outcome is :played(home, away)
+      and 3 * home.goals + home.points == 3 * away.goals + away.points
+      and game.shoot_out is some(penalties) {
+    if penalties.home > penalties.away {
+      game.winner() == game.home and game.loser() == game.away
+    } else {
+      game.winner() == game.away and game.loser() == game.home
+    }
+  }
+
+  // Only a drawn match is replayed.
+  claim if game.shoot_out is not none { not game.is_drawn() }
 }
 
 pub proof fn a_walkover_is_a_win_and_a_defeat(game: Match) {

@@ -13,3 +13,9 @@ test "a goal beats two points, draws with three and loses to four" {
 test "the team that scores more often can lose" {
   expect played((0, 14), (4, 3)).loser() == "Ballybeg"
 }
+
+test "a shoot-out settles level scores, and never overturns a higher total" {
+  shoot_out = ShootOut { home: 3, away: 4 }
+  expect Match { ..played((1, 0), (0, 3)), shoot_out }.winner() == "Kilmore"
+  expect Match { ..played((1, 0), (0, 2)), shoot_out }.winner() == "Ballybeg"
+}

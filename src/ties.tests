@@ -19,3 +19,9 @@ test "a second replay, or a walkover, can settle a draw" {
 test "teams that meet again after a result start a new tie" {
   expect lines_by_tie("A=B A>B A=B B>A") == "[[1, 2], [3, 4]]"
 }
+
+test "a shoot-out ends a tie, in its first match or in a replay" {
+  expect lines_by_tie("A+B A>B") == "[[1], [2]]"
+  expect lines_by_tie("A=B B-A A>B") == "[[1, 2], [3]]"
+  expect group_replays(matches_of("A=B B-A")).ties[0].winner() == "A"
+}

@@ -93,6 +93,11 @@ class ArchiveTest(unittest.TestCase):
         self.assertEqual(Match("A", WALKOVER, "B", SCRATCHED).winner(), "A")
         self.assertEqual(Match("A", SCRATCHED, "B", WALKOVER).winner(), "B")
 
+    def test_a_shoot_out_only_settles_level_scores(self):
+        for shoot_out, winners in [(ShootOut(10, 9), "AAB"), (ShootOut(0, 1), "ABB")]:
+            for points, winner in zip([2, 3, 4], winners):
+                self.assertEqual(Match("A", Score(1, 0), "B", Score(0, points), shoot_out=shoot_out).winner(), winner)
+
     def test_the_first_bad_line_is_named(self):
         for record in [b"A | 1-2 | B", b"A | 12 | B | 0-1", b"A | w/o | B | w/o", b"BYE |", b"\xff"]:
             with self.assertRaises(BadLine) as caught:
