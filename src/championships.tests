@@ -7,7 +7,7 @@ import ./helpers { byes_for }
 import ./model { expected_verdict, verdict_in }
 import ./names
 import ./report { season_report }
-import ./results { Bye, Match, Outcome, Score, Season, Side }
+import ./results { Bye, Match, Outcome, Score, Season, ShootOut, Side }
 import ./rounds
 
 type TeamCount = Int where 2 <= it <= 33
@@ -330,6 +330,33 @@ test "however jumbled the results, the champions agree with the printed draw" (
   expect_rightful_champions(season)
 }
 
+// Turns about half of the wins in play into wins on penalties, for the same teams.
+fn with_shoot_outs(take season: Season, edit rng: random.Rng) -> Season {
+  for edit game in season.matches {
+    side = Side.all.first_where(each => game.outcome == score_for(each)) else continue
+    if rng.below(2) == 0 { continue }
+    (fewer, more) = (rng.below(5), 5 + rng.below(10))
+    game.outcome = score_for(none)
+    game.shoot_out = if side is :home {
+      ShootOut { home: more, away: fewer }
+    } else {
+      ShootOut { home: fewer, away: more }
+    }
+  }
+
+  season
+}
+
+// A season's listing, with nothing to show how its ties were won.
+fn listing_without_scores(season: Season) -> List<Text> {
+  lines = season_report(season, as_list: true).text.replace(" on penalties", "").lines()
+  lines.map(line => line.words().filter(word => not is_score(word)).join(" "))
+}
+
+fn is_score(word: Str) -> Bool {
+  word.starts_with("(") or (word[0].is_digit() and word.contains("-"))
+}
+
 type Slip = reversed | left_out | repeated | moved | drawn | wrong_team | respelled | unlisted_byes
 
 fn Board.miscopied(edit self, slip: Slip) -> Season {
@@ -360,6 +387,17 @@ test "with any one slip in copying, the title and the flags are the model's" (
     season = board.miscopied(slip)
     expect verdict_in(season_report(season, as_list: false).text) == expected_verdict(season)
   }
+}
+
+test "a team beaten on penalties fares just as if it were beaten in play" (
+  format: Format,
+  slip: Slip?,
+  seed: u32,
+) {
+  var board = hold_championship(format, seed)
+  in_play = if slip is some(made) { board.miscopied(made) } else { copy board.season }
+  on_penalties = with_shoot_outs(in_play, edit board.rng)
+  expect listing_without_scores(on_penalties) == listing_without_scores(in_play)
 }
 
 const gaps: List<Text> = [

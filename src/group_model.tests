@@ -23,7 +23,8 @@ pub fn knockout_matches(season: Season) -> List<Match> {
   season.matches.filter(game => not in_groups.has(game))
 }
 
-// One match, as one of its teams sees it. A walkover's margin is 1 or -1.
+// One match, as one of its teams sees it. A walkover's margin is 1 or -1, and penalties don't
+// count.
 type Showing { margin: Int, scored: Int = 0, conceded: Int = 0, is_walkover: Bool = false }
 
 fn showings(season: Season, team: Str, opponents: [Text]) -> List<Showing> {

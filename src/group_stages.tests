@@ -3,7 +3,7 @@ import random
 import ./group_model { expected_tables, tables_in, teams_put_out }
 import ./model { expected_verdict, verdict_in }
 import ./report { season_report }
-import ./results { Bye, Group, Match, Outcome, Score, Season, Side }
+import ./results { Bye, Group, Match, Outcome, Score, Season, ShootOut, Side }
 
 type GroupSize = Int where 2 <= it <= 5
 type GroupSizes = List<GroupSize> where 1 <= it.size <= 4
@@ -19,6 +19,12 @@ fn any_outcome(edit rng: random.Rng) -> Outcome {
     Score { goals: rng.below(2), points: rng.below(2) },
     Score { goals: 0, points: rng.below(5) },
   )
+}
+
+// The scores needn't be level.
+fn add_shoot_out(edit game: Match, edit rng: random.Rng) {
+  if game.outcome is :walkover(_) { return }
+  game.shoot_out = ShootOut { home: 2 * rng.below(5), away: 2 * rng.below(5) + 1 }
 }
 
 fn Season.play(edit self, home: Str, away: Str, outcome: Outcome) {
@@ -71,7 +77,17 @@ test "a sound championship has the model's tables, its champions and no flag" (
   expect verdict_in(text) == ["Champions: {champions}"]
 }
 
-type Slip = left_out | cut_short | repeated | moved | rescored | wrong_team | respelled | bye
+type Slip =
+  | left_out
+  | cut_short
+  | repeated
+  | moved
+  | rescored
+  | wrong_team
+  | respelled
+  | bye
+  | shoot_out
+
 type Slips = List<Slip> where it.size <= 4
 
 fn Season.miscopy(edit self, slip: Slip, edit rng: random.Rng) {
@@ -82,7 +98,12 @@ fn Season.miscopy(edit self, slip: Slip, edit rng: random.Rng) {
     :cut_short => @matches.truncate(at)
     :repeated => @matches.insert(other, @matches[at])
     :moved => @matches.swap(at, other)
-    :rescored => @matches[at].outcome = any_outcome(edit rng)
+    :rescored => @matches[at] = Match {
+      ..@matches[at],
+      outcome: any_outcome(edit rng),
+      shoot_out: none,
+    }
+    :shoot_out => add_shoot_out(edit @matches[at], edit rng)
     :wrong_team => @matches[at].home = @matches[other].away
     :respelled => @matches[at].away = "{@matches[at].away.lower_ascii()}."
     :bye => @byes.push(Bye { line: 9 + 2 * at, team: @matches[other].home.lower_ascii() })
@@ -134,4 +155,21 @@ test "no table depends on the order of the matches, or on who's written first" (
   }
 
   expect tables_in(season_report(season, as_list: true).text) == before
+}
+
+test "shoot-outs in group matches change no table, and nothing about who goes on" (
+  format: Format,
+  seed: u32,
+) {
+  var rng = random.new(seed)
+  var season = play_groups(format, edit rng)
+  before = season_report(season, as_list: true).text
+  for edit game in season.matches {
+    if rng.below(2) == 0 { add_shoot_out(edit game, edit rng) }
+  }
+
+  var after = season_report(season, as_list: true).text
+  expect after.count("(") == 2 * season.matches.count(game => game.shoot_out is not none)
+  for penalties in 0..10 { after = after.replace(" ({penalties})", "") }
+  expect after == before
 }

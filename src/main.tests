@@ -3,7 +3,7 @@ import sim
 import server/scenarios { CommandResult, run_command }
 import ./model { expected_verdict, verdict_in }
 import ./old_reader { OldReader, Reading, Refused }
-import ./results { Bye, Match, Outcome, Score, Side }
+import ./results { Bye, Match, Outcome, Score, ShootOut, Side }
 
 fn with_archive(archive: Str, scene: fn()) {
   scenarios.run(main, autostart: false, files: [("archive", archive)], scene)
@@ -1069,7 +1069,16 @@ table Name         | typed: Str {
 }
 
 type Few = Int where 0 <= it <= 4
-type Entry { home: Name, away: Name, scores: [Few; 4], walkover: Side?, bye_below: Name? }
+
+type Entry {
+  home: Name,
+  away: Name,
+  scores: [Few; 4],
+  penalties: ShootOut?,
+  walkover: Side?,
+  bye_below: Name?,
+}
+
 type Entries = List<Entry> where it.size <= 12
 type Year { team_count: Few, back_door: Few, byes: List<Name>, entries: Entries }
 type Years = List<Year> where it.size <= 3
@@ -1087,10 +1096,13 @@ fn write_season(year: Year, edit lines: List<Text>) -> Season {
   var season = Season { line: lines.size, title: "Senior", team_count, back_door }
   for name in year.byes { season.byes.push(write_bye(name, edit lines)) }
 
-  for Entry { home, away, scores, walkover, bye_below } in year.entries {
+  for Entry { home, away, scores, penalties, walkover, bye_below } in year.entries {
     home_score = Score { goals: scores[0], points: scores[1] }
     away_score = Score { goals: scores[2], points: scores[3] }
+    shoot_out: ShootOut? = if walkover is none { penalties } else { none }
     lines.push(match walkover {
+      none if shoot_out is some(kicks) =>
+        "{home.typed} | {home_score} ({kicks.home}) | {away.typed} | {away_score} ({kicks.away})"
       none => "{home.typed} | {home_score} | {away.typed} | {away_score}"
       some(:home) => "{home.typed} | w/o | {away.typed} | scr"
       some(:away) => "{home.typed} | scr | {away.typed} | w/o"
@@ -1102,7 +1114,14 @@ fn write_season(year: Year, edit lines: List<Text>) -> Season {
       :played(home_score, away_score)
     }
 
-    season.matches.push(Match { line: lines.size, home: home.typed, away: away.typed, outcome })
+    season.matches.push(Match {
+      line: lines.size,
+      home: home.typed,
+      away: away.typed,
+      outcome,
+      shoot_out,
+    })
+
     if bye_below is some(name) { season.byes.push(write_bye(name, edit lines)) }
   }
 

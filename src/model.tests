@@ -84,12 +84,13 @@ fn first_spelling(season: Season, name: Str) -> Text {
 
 fn game_of(season: Season, game: Match) -> Game {
   teams = [game.home, game.away].map(name => first_spelling(season, name))
-  margin = match game.outcome {
+  var margin = match game.outcome {
     :played(home, away) => 3 * (home.goals - away.goals) + home.points - away.points
     :walkover(:home) => 1
     :walkover(:away) => -1
   }
 
+  if margin == 0 and game.shoot_out is some(penalties) { margin = penalties.home - penalties.away }
   loser: Text? = if margin > 0 { teams[1] } else if margin < 0 { teams[0] } else { none }
   Game { line: game.line, teams, loser }
 }
