@@ -1,11 +1,12 @@
-// A table doesn't depend on how its group's matches are written down. None of this is run.
+// A table doesn't depend on how its group's matches are written down, or on their penalties. None
+// of this is run.
 part of tables
 
 import ./ranking { Column, entry, points }
 
-// The match without its line, and with its teams in alphabetical order.
+// The match without its line or its penalties, and with its teams in alphabetical order.
 spec fn plain_result(game: Match) -> Match {
-  if game.home <= game.away { return Match { ..game, line: 0 } }
+  if game.home <= game.away { return Match { ..game, line: 0, shoot_out: none } }
   outcome: results.Outcome = match game.outcome {
     :played(home, away) => :played(away, home)
     :walkover(:home) => :walkover(:away)
@@ -25,6 +26,20 @@ pub proof fn the_same_results_give_the_same_table(a: Group, b: Group) {
 
   same_totals(a.matches, b.matches)
   prove every team: Text { position(a, team) == position(b, team) } by { same_position(a, b, team) }
+}
+
+// The matches are the same, but for any shoot-outs.
+pub spec fn differ_only_in_penalties(a: [Match], b: [Match]) -> Bool {
+  a.size == b.size and every at, game in a { game == Match { ..b[at], shoot_out: game.shoot_out } }
+}
+
+pub proof fn penalties_never_change_a_table(a: Group, b: Group) {
+  require a.teams == b.teams and differ_only_in_penalties(a.matches, b.matches)
+  claim rank(a) == rank(b)
+
+  prove a.matches.map(game => plain_result(game)) == b.matches.map(game => plain_result(game))
+
+  the_same_results_give_the_same_table(a, b)
 }
 
 proof fn same_position(a: Group, b: Group, team: Text) {

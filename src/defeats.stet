@@ -225,6 +225,26 @@ pub proof fn defeats_alone_can_decide(draw: Draw, team: Text, at: Size) {
   }
 }
 
+spec fn lost_on_penalties(game: Match, team: Str) -> Bool {
+  game.outcome is :played(home, away)
+    and 3 * home.goals + home.points == 3 * away.goals + away.points
+    and game.shoot_out is some(penalties)
+    and team == if penalties.home < penalties.away { game.home } else { game.away }
+}
+
+pub proof fn losing_on_penalties_is_a_defeat(draw: Draw, team: Text, at: Size) {
+  require at < draw.season.matches.size and lost_on_penalties(draw.season.matches[at], team)
+
+  // Every rule about defeats is stated in these terms.
+  claim lost(draw, team, at)
+
+  // No replay can undo it.
+  claim every later in at + 1..draw.place_of.size { draw.place_of[later] != draw.place_of[at] }
+
+  // Without a back door, the team can never be champions.
+  claim if draw.season.back_door == 0 { Defeats.follow(draw).champion(draw) != team }
+}
+
 // The season names the team, which neither its group nor its last permitted defeat put out.
 spec fn is_left_in(draw: Draw, team: Str) -> Bool {
   is_named(draw.season, team)

@@ -1,7 +1,7 @@
 // Decides which of a group's teams go on to the knockout.
 import ./ranking { position }
 import ./results { Group, Season }
-import ./tables { Row, rank }
+import ./tables { Row, differ_only_in_penalties, penalties_never_change_a_table, rank }
 
 pub type Fate = undecided | qualified | put_out
 
@@ -52,6 +52,14 @@ pub fn group_table(season: Season, group: Group) -> List<Entry> {
       :put_out
     },
   })
+}
+
+pub proof fn penalties_never_change_who_qualifies(season: Season, a: Group, b: Group) {
+  require a.teams == b.teams and a.top == b.top and differ_only_in_penalties(a.matches, b.matches)
+  claim group_table(season, a) == group_table(season, b)
+
+  penalties_never_change_a_table(a, b)
+  prove is_finished(a) == is_finished(b)
 }
 
 // Gives the name of its group for each team that one put out.
