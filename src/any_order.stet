@@ -57,6 +57,8 @@ proof fn same_order(a: Group, b: Group, first: Text, second: Text) {
 
   same_totals(a.matches, b.matches)
   same_meetings(a.matches, b.matches)
+
+  // The tie-breaks may count just the level teams' meetings, so those totals have to agree too.
   same_totals(among_level(a.matches), among_level(b.matches))
   level = points(a.matches, second)
   prove level_count(a, level) == level_count(b, level)

@@ -242,7 +242,6 @@ fn Spellings.respell_group(edit self, edit group: Group) {
   }
 
   for at, edit team in group.teams {
-    invariant @extends(old self)
     invariant every done in 0..at {
       @by_key.get(team_key((old group).teams[done])) == group.teams[done]
     }
