@@ -12,7 +12,7 @@ import unittest
 PROJECT = pathlib.Path(__file__).resolve().parent.parent
 sys.dont_write_bytecode = True
 sys.path.insert(0, str(PROJECT / "legacy"))
-from results_archive import Group, Match, Score, Season, store
+from results_archive import Group, Match, Score, Season, ShootOut, store
 
 
 def run(path):
@@ -77,6 +77,17 @@ class CommandTest(unittest.TestCase):
     def test_the_largest_bracket_that_is_drawn(self):
         result = self.run_on([knockout(4096)])
         self.assertEqual((result.returncode, result.stdout.count("├")), (0, 4095))
+
+    def test_the_largest_seasons_with_every_replay_won_on_penalties(self):
+        seasons = [knockout(9999), knockout(4096)]
+        for season in seasons:
+            season.matches[1::2] = [
+                replay._replace(away_score=replay.home_score, shoot_out=ShootOut(9998, 9999))
+                for replay in season.matches[1::2]
+            ]
+        result = self.run_on(seasons)
+        self.assertEqual((result.returncode, result.stdout.count(" on penalties")), (0, 9998))
+        self.assertEqual(result.stdout.count("1-07, 0-11 (9999) ─"), 4095)
 
     def test_a_team_that_never_stops_playing_on(self):
         result = self.run_on([Season("Senior", 2, 0, [], [Match("A", Score(1, 0), "B", Score(0, 2))] * 50000)])
