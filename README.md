@@ -1,6 +1,6 @@
 # County Championship Draw Rebuilder
 
-Rebuilds the brackets of Gaelic football championships from the county board's flat list of results, with its groups, replays, walkovers and second chances, and flags the results that don't fit each season's stated structure. It replaces the reader in the old Python module, legacy/results_archive.py, and checks every group, match and winner against that reader on each run.
+Rebuilds the brackets of Gaelic football championships from the county board's flat list of results, with its groups, replays, shoot-outs, walkovers and second chances, and flags the results that don't fit each season's stated structure. It replaces the reader in the old Python module, legacy/results_archive.py, and checks every group, match and winner against that reader on each run.
 
 ## Running it
 Building needs Python 3.11 or later and a C compiler. The program needs the folder main.foreign that's built beside it.
@@ -45,11 +45,21 @@ It's UTF-8 text, with each season's matches in order below its heading. Blank li
     GROUP | name | top 2 | team | team ...    A round-robin group, whose top 2 go on to the knockout.
     BYE | team                                The team starts in round 2.
     team | 1-12 | team | 0-15                 Goals and points.
+    team | 1-12 (3) | team | 0-15 (4)         The same, with each team's penalties in a shoot-out.
     team | w/o | team | scr                   A walkover to the team marked w/o.
 
 A season is a knockout or has a back door. List the byes of a back-door season, or else two teams that both had one will seem to meet in round 1. A knockout doesn't need them. A bye goes anywhere above its team's first match, not counting group matches, and one in a later round isn't listed.
 
 Within a season, names are one team if they're the same apart from case, accents, spaces, full stops, dashes of any kind, minus signs, apostrophes and invisible characters, as with `Cill Mhór` and `CillMhor`, or `St. Mary's` and `St Marys`. A team is printed as it's first spelled, which for a team in a group is in its `GROUP` line. A name that has nothing else in it is refused.
+
+## Shoot-outs
+After a shoot-out, each score is followed by one space and that team's penalties, in brackets. The line is refused if just one score has them, if the two numbers are equal, or if they follow `w/o` or `scr`.
+
+The team that scored more penalties wins the tie, in its first match or in a replay, and no replay follows. The other is beaten as by any defeat, with a second chance if the back door gives one. Penalties are printed after each score, and `--list` says:
+
+    Kilmore 0-15 (4) beat Ballybeg 1-12 (3) on penalties
+
+In a group match they're printed too, but count for nothing in the table or its tie-breaks.
 
 ## Groups
 `GROUP` lines go straight below a `knockout` heading, before any bye or match. One is refused if it's anywhere else, has fewer than two teams, has a `top` outside 1 to its number of teams, or names a blank team or one that's already in that season's groups.
@@ -76,7 +86,7 @@ If any of the level teams gave or had a walkover in the group, steps 2 and 3 cou
 Every team whose position is within `top N` qualifies, and is marked `Q`. So teams that share the last such position all go on, and their play-off is a knockout tie. The rest are out. But until the knockout has a tie, a group with a match missing marks nobody and puts nobody out.
 
 ## The champions
-The champions are the only team left in, provided that it won a tie in the last round of the main draw. A replay or a walkover will do, and in a season with no ties, being the only team left in is enough. So a finished league with `top 1` needs no final.
+The champions are the only team left in, provided that it won a tie in the last round of the main draw. A replay, a shoot-out or a walkover will do, and in a season with no ties, being the only team left in is enough. So a finished league with `top 1` needs no final.
 
 Otherwise the archive can't settle who won. There's no `Champions:` line, the rounds are numbered, and the season's heading is flagged.
 
@@ -90,6 +100,8 @@ Otherwise the archive can't settle who won. There's no `Champions:` line, the ro
 - The teams of a group meet once. A second meeting is taken for a knockout tie.
 - A missing group match is filled by a later meeting of its teams, even if that was really in the knockout.
 - Relegation play-offs need their own `SEASON` heading, or their teams are flagged for not qualifying.
+- A season with groups may have only as many rounds as a knockout of all its stated teams. So play-offs between teams sharing a position can be flagged as a round too many.
+- Penalties never overturn a higher total. A shoot-out after scores that aren't level is printed, and isn't flagged, but the higher total wins.
 
 ## What's flagged
 - A team that plays on after its last permitted defeat, at each match that it plays, even in its group. Its results still count, so a team that it beats is beaten.
@@ -107,7 +119,8 @@ Otherwise the archive can't settle who won. There's no `Champions:` line, the ro
 The proofs cover every archive, in any run that finishes without a panic.
 
 **Matches and places**
-- A goal counts as three points, the higher total wins, and equal totals are a draw. A walkover is a win and a defeat.
+- A goal counts as three points, the higher total wins whatever the penalties, and equal totals with no shoot-out are a draw. A walkover is a win and a defeat.
+- In the knockout, equal totals with a shoot-out are a win for the team with more penalties, and no replay follows. For the other team it's a defeat, in every rule below. That its season is listed just as after a defeat in play, apart from the scores and the words `on penalties`, is only tested.
 - Each team ends up with one spelling, no name becomes another team's, and the only match that's set aside is a team's against itself. That team still counts as one of the season's. Which differences in typing count as the same name, and that the first spelling is the one kept, are only tested.
 - A bye is left out exactly when it's below the first match, other than a group match, that names its team, in any spelling. Each such bye gets a flag that cites that match, and the byes, matches and spellings that go into the draw are the same as without it. That the rest of the printed report is the same too is only tested.
 - Two knockout matches share a place in the draw exactly when the same teams meet again with nothing settled between them. A place holds just its own matches, in order. All but the last are drawn, and the last gives the tie's winner and loser.
@@ -117,6 +130,7 @@ The proofs cover every archive, in any run that finishes without a panic.
 - A match goes to a group exactly when it's the first meeting of two of that group's teams, in any spelling. Every match between two teams is in exactly one group or one tie.
 - Each team's wins, draws, defeats, For, Against and position follow the rules above, which src/ranking.stet states exactly. A team with more points is always placed higher.
 - Those figures don't depend on the order of the group's matches, or on which team is written first.
+- Penalties never change those figures, or which teams qualify.
 - A group puts out exactly the teams whose position is outside its `top`, and the rest qualify, once it's finished or the knockout has a tie. Until then it does neither. Printing the figures and the `Q` marks is only tested.
 - A team that its group put out is never champions, and is flagged at each knockout match with another team. No other team is flagged for not qualifying.
 - A group with a match missing is flagged at its line. The counts and the teams in that flag, and that a finished group gets none, are only tested.
@@ -137,12 +151,12 @@ The proofs cover every archive, in any run that finishes without a panic.
 - Apart from `--help`, the command prints only the reports on the seasons that both readers found, and it always tries to print them all.
 - Once they're printed, the exit code is 1 if any season has a flag, and otherwise 0. So apart from `--help`, 0 means that there's at least one season, that every season has champions and that nobody played on. It's 2 if the archive can't be read or has no season, or if the report or the help can't be written, and 3 if the old reader disagrees or fails.
 
-Checked on every run: the old reader finds the same seasons, groups, byes, matches and winners, or nothing is printed. It doesn't know which line a bye is on, or refuse a blank name or a team that's in the groups twice, so it checks none of those. Nor does it work out the tables.
+Checked on every run: the old reader finds the same seasons, groups, byes, matches, shoot-outs and winners, or nothing is printed. It doesn't know which line a bye is on, or refuse a blank name or a team that's in the groups twice, so it checks none of those. Nor does it work out the tables, or know which matches are group matches, so for a level one with a shoot-out, the winner that it confirms is the shoot-out's.
 
 Only tested:
-- Both readers, including the refusal of a blank name or a bad `GROUP` line, and which of 2 and 3 is the exit code when a reader refuses a line or Python's process dies.
+- Both readers, including the refusal of a blank name, bad penalties or a bad `GROUP` line, and which of 2 and 3 is the exit code when a reader refuses a line or Python's process dies.
 - The other flags, and the wording of all but the one for playing on.
 - Moving a knockout tie to the round just before its winner's next, and the rest of the rounds' names.
 - Drawing the brackets, the listing and the tables.
 
-The tests hold generated championships of 2 to 33 teams, with open draws and any number of byes, and expect the same draw back, within the limits above, or a flag if the heading misstates who had a second chance. A plain model in src/model.tests gives the title and every flag for championships with a slip in copying, and the exit code too for jumbled archives. With src/group_model.tests, it also gives the tables, the title and the flags for generated championships with up to four groups. Other tests retype names or add a late bye to see that nothing else changes, cut a season short to see that no result changes what came before it, read the printed brackets and listings back, and run the built program on 1,500 seasons, on a league of 300 teams, and on seasons of 9,999 teams with and without groups.
+The tests hold generated championships of 2 to 33 teams, with open draws and any number of byes, and expect the same draw back, within the limits above, or a flag if the heading misstates who had a second chance. A plain model in src/model.tests gives the title and every flag for championships with a slip in copying, and the exit code too for jumbled archives. With src/group_model.tests, it also gives the tables, the title and the flags for generated championships with up to four groups. Other tests retype names, add a late bye, turn wins into wins on penalties or add shoot-outs to group matches to see that nothing else changes, cut a season short to see that no result changes what came before it, read the printed brackets and listings back, and run the built program on 1,500 seasons, on a league of 300 teams, and on seasons of 9,999 teams with groups, with shoot-outs and with neither.

@@ -107,3 +107,8 @@ test "a group of two that never meet" {
     "0: Group 1 has 0 of its 1 match, and A never plays B",
   ]
 }
+
+test "play-offs for a shared position count toward the limit on rounds" {
+  season = names.tidy(grouped_season("2ABCD", "A>B A>C A>D B>C C>D D>B B>C B>D A>B"))
+  expect flags_of(season) == ["9: this would be round 3, but the structure allows only 2"]
+}
