@@ -116,11 +116,13 @@ Otherwise the archive can't settle who won. There's no `Champions:` line, the ro
 - A late bye, which is a `BYE` line below any match of that season that names its team, other than a group match. It's left out of the draw.
 
 ## What's proved, and what's tested
-The proofs cover every archive, in any run that finishes without a panic.
+The proofs cover every archive, in any run that finishes without a panic. They start from the results as they were read, since reading is only tested.
+
+The archive never names the rounds, so a round here is the one that the program works out. That it's the round that was really played is only tested, and it can be wrong. For example, two teams that both had a bye in round 2 are taken to meet in round 2, so with `back door 2` the loser gets a second chance that it didn't have.
 
 **Matches and places**
 - A goal counts as three points, the higher total wins whatever the penalties, and equal totals with no shoot-out are a draw. A walkover is a win and a defeat.
-- In the knockout, equal totals with a shoot-out are a win for the team with more penalties, and no replay follows. For the other team it's a defeat, in every rule below. That its season is listed just as after a defeat in play, apart from the scores and the words `on penalties`, is only tested.
+- In the knockout, equal totals with a shoot-out are a win for the team with more penalties, and no replay follows. For the other team it's a defeat, in every rule below. How the shoot-out is printed is only tested.
 - Each team ends up with one spelling, no name becomes another team's, and the only match that's set aside is a team's against itself. That team still counts as one of the season's. Which differences in typing count as the same name, and that the first spelling is the one kept, are only tested.
 - A bye is left out exactly when it's below the first match, other than a group match, that names its team, in any spelling. Each such bye gets a flag that cites that match, and the byes, matches and spellings that go into the draw are the same as without it. That the rest of the printed report is the same too is only tested.
 - Two knockout matches share a place in the draw exactly when the same teams meet again with nothing settled between them. A place holds just its own matches, in order. All but the last are drawn, and the last gives the tie's winner and loser.
@@ -136,13 +138,14 @@ The proofs cover every archive, in any run that finishes without a panic.
 - A group with a match missing is flagged at its line. The counts and the teams in that flag, and that a finished group gets none, are only tested.
 
 **Rounds and second chances**
-- Each tie's section and round follow from the byes that aren't late and the knockout matches before its first, by the rules in NOTES.md, which src/placing.stet states exactly. That these rules recover the draw that was really held is only tested.
-- With a back door, a tie that's the first for both teams puts neither out, unless one had a bye. With `back door N`, a team that has been through N main rounds is out if it loses.
+- Each tie is put in the main draw or among the second chances, in the earliest round that the byes and the knockout matches before it allow. The rules are in NOTES.md, and src/placing.stet states them exactly. A tie that gives no second chance may be printed in a later round, just before its winner's next, and that move is only tested.
+- With a back door, a tie that's the first for both teams puts neither out, unless one had a bye. With `back door N`, a team that has already played N ties in the main draw is out if it loses. A listed bye counts as one of those, but a bye in a later round doesn't.
 - Only a team that lost an earlier match in the back door's rounds is placed in a second-chance round, so a knockout has none.
-- A season is flagged if its main draw skips one of the back door's rounds.
+- A season is flagged if one of the back door's rounds has no tie in the main draw, though a later round does.
 
 **Playing on, and the champions**
-- A team is flagged for playing on at every match with another team, in its group or not, after its second defeat, or after a defeat outside the back door's rounds, and at no other. A defeat in a group match doesn't count. So nobody gets a third chance, or a second in a knockout, and an unbeaten team is never flagged for it. The flag cites the defeat that put the team out.
+- A team is out after its second defeat, or after one outside the back door's rounds. A defeat in a group match doesn't count. So nobody gets a third chance, or a second in a knockout.
+- After that defeat, it's flagged for playing on at every match with another team, even in its group, and the flag cites the defeat. That flag is never given otherwise.
 - A team is champion exactly when it's the only one left in and, if any tie was played, it won a match in the last round of the main draw. A season is flagged as having no champion exactly when there's none.
 - A tie that's called the Final was won by the champions. Printing that name above the tie is only tested.
 
@@ -151,12 +154,13 @@ The proofs cover every archive, in any run that finishes without a panic.
 - Apart from `--help`, the command prints only the reports on the seasons that both readers found, and it always tries to print them all.
 - Once they're printed, the exit code is 1 if any season has a flag, and otherwise 0. So apart from `--help`, 0 means that there's at least one season, that every season has champions and that nobody played on. It's 2 if the archive can't be read or has no season, or if the report or the help can't be written, and 3 if the old reader disagrees or fails.
 
-Checked on every run: the old reader finds the same seasons, groups, byes, matches, shoot-outs and winners, or nothing is printed. It doesn't know which line a bye is on, or refuse a blank name or a team that's in the groups twice, so it checks none of those. Nor does it work out the tables, or know which matches are group matches, so for a level one with a shoot-out, the winner that it confirms is the shoot-out's.
+Checked on every run: the old reader finds the same seasons, groups, byes, matches, shoot-outs and winners, or nothing is printed. It doesn't check which line a bye is on, blank names, or a team that's in the groups twice. Nor does it check the tables, since it takes every match for a knockout match.
 
 Only tested:
 - Both readers, including the refusal of a blank name, bad penalties or a bad `GROUP` line, and which of 2 and 3 is the exit code when a reader refuses a line or Python's process dies.
-- The other flags, and the wording of all but the one for playing on.
-- Moving a knockout tie to the round just before its winner's next, and the rest of the rounds' names.
+- That a season with nothing wrong gets no flag.
+- The other flags, such as those for a missing replay or a wrong number of teams, and the wording of every flag but the one for playing on.
+- The names of the rounds other than the Final.
 - Drawing the brackets, the listing and the tables.
 
 The tests hold generated championships of 2 to 33 teams, with open draws and any number of byes, and expect the same draw back, within the limits above, or a flag if the heading misstates who had a second chance. A plain model in src/model.tests gives the title and every flag for championships with a slip in copying, and the exit code too for jumbled archives. With src/group_model.tests, it also gives the tables, the title and the flags for generated championships with up to four groups. Other tests retype names, add a late bye, turn wins into wins on penalties or add shoot-outs to group matches to see that nothing else changes, cut a season short to see that no result changes what came before it, read the printed brackets and listings back, and run the built program on 1,500 seasons, on a league of 300 teams, and on seasons of 9,999 teams with groups, with shoot-outs and with neither.
