@@ -36,3 +36,47 @@ C is out in round 3, and A are champions. The program puts A against C in round 
 - Reading through a link or a pipe, running through a link or with an empty environment, and a closed or full output.
 - The old module's `store`, with good and bad shoot-outs, through a link, after a last line with no line break, and from four processes at once. No season was lost.
 - 100,000 seasons, 50,000 replays of one tie, ladders of 9,999 teams, 4,999 groups, a league of 600 teams and a name of a million letters. Each took under 3 seconds.
+
+## 2027-01-08, a second look at the same code (a83bd4b)
+No bug was found. The last review mostly asked whether sound seasons pass, so this one asked which unsound ones do.
+
+### For the owner to decide
+These follow the four above, and each was seen in the built program. The worst is first.
+
+**5. A league's group match that's listed twice becomes its final.**
+
+    SEASON | S | 3 teams | knockout
+    GROUP | A | top 2 | A | B | C
+    A | 1-10 | C | 0-07
+    B | 1-10 | C | 0-07
+    A | 1-10 | B | 0-07
+    A | 1-10 | B | 0-07
+
+No final was played, and without the last line the season is flagged for having no champion. With it, there's a `Final`, `Champions: A` and exit code 0. README.md gives it as a limit that a second meeting is a knockout tie, but this shows that the wrong title needn't come with a flag, as the last review found that it did. A drawn knockout match that's listed twice passes too, as an extra replay. Should a line that repeats the same teams and scores be flagged?
+
+**6. A back-door season can lose a match of round 1 and still pass.** Take `4 teams | back door 1`, with no `BYE` line:
+
+    Round 1          A beats B, C beats D
+    Second chances   B beats D
+    Semi-final       A beats C
+    Final            A beats B
+
+Leave out `C beats D`. The second-chance tie is then printed as a semi-final, C and D are taken to have had byes, and the exit code is 0. The champions are right, but the draw isn't. README.md asks for a back-door season's byes to be listed, so the archive does show the slip. Should a team with no `BYE` line be flagged there if its first tie is after round 1?
+
+**7. The old module's `store` can leave an archive that the command refuses, or reads differently.** No earlier season is lost in any of these.
+- It stores a team named `-`, or a group of `A`, `B` and `A`, with no error. The command then refuses the whole archive, until that line is mended by hand.
+- If a write fails part way, here at a limit on the file's size, `store` raises an error but leaves the half line `A | 0-12 | B`. Storing the season again succeeds, and the archive is still refused.
+- A season that's passed from `read` to `store` has its late byes moved to the top. In the whole season of item 6, `BYE | A` below `C beats D` gets just its own flag. The stored copy loses that flag, and gets four others, two of which accuse B of playing on.
+
+Should `store` refuse such seasons, and undo a failed write?
+
+**8. An `í` that's typed as a dotless `ı` and an accent makes another team.** Text that's copied from a PDF can have this form, U+0131 U+0301, which looks the same. In `4 teams | knockout`, A beats `Naomh Bríd`, which then beats C and A under the other form. It's named champions with exit code 0. That needs the number of teams to fit, and otherwise only the heading and any extra round are flagged. By NOTES.md, `ı` is a letter of its own. Should it count as `i`?
+
+### What was tried
+- 56,946 copies of sound seasons with one slip: a line dropped, repeated or swapped with the next, a result reversed, a wrong team, or the season cut short. The champions changed with no flag only in seasons of one group, by a reversed result with `top 1`, or by the final swapped with its teams' group match. No program could tell those from sound seasons.
+- 30,000 sound seasons of 2 to 20 teams, with back doors of up to 4 rounds and varying numbers of second-chance rounds. Only those with a bye in a later round of the back door were ever flagged. That's item 2, and it happens with `back door 3` too.
+- 20,000 jumbled seasons with wide, combining and invisible characters in their names. Each tie's lines joined up, under the round that `--list` gives it.
+- 17,427 characters inside a name, and 4,517 pairs of letters that differ in case or accent. Only `ı` and the Greek iota subscript parted a pair.
+- Python's environment variables, files named like its modules in the working folder, closed input and error streams, odd paths and arguments, the program's output as its input, and 40 runs at once.
+- The 31 given cases, which all pass.
+- A million matches under one heading, which took 18 seconds and printed 255 MB. `back door 9999` with 200,000 matches, a group of 9,999 teams, 100,000 unreplayed draws, a bracket of 12 rounds and 100 MB of comments each took under 4 seconds.
