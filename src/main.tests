@@ -1058,6 +1058,71 @@ test "penalties that are equal, for one team or after a walkover are refused" wi
   })
 }
 
+test "a shoot-out after scores that aren't level is flagged, and wins nothing" with scenarios {
+  archive = """
+    SEASON | 2021 Senior | 4 teams | knockout
+    Ballybeg | 1-12 (5) | Glenroe | 0-10 (4)
+    Kilmore | 0-11 (4) | Ardmore | 1-08 (2)
+    Ballybeg | 1-12 (3) | Kilmore | 0-14 (4)
+    """
+
+  stdout = """
+    2021 Senior
+    4 teams, knockout
+
+    Semi-finals
+      [1] Ballybeg 1-12 (5) beat Glenroe 0-10 (4)
+      [2] Kilmore 0-11 (4) beat Ardmore 1-08 (2) on penalties
+    Final
+      [3] Ballybeg 1-12 (3) beat Kilmore 0-14 (4)
+
+    Champions: Ballybeg
+    FLAG line 2: the scores aren't level, so the penalties don't count
+    FLAG line 4: the scores aren't level, so the penalties don't count
+
+    """
+
+  with_archive(archive, () => {
+    expect run_command("--list archive") == CommandResult { exit_code: 1, stdout }
+  })
+}
+
+test "a shoot-out after scores that aren't level is flagged in a group too" with scenarios {
+  archive = """
+    SEASON | 2022 Senior | 3 teams | knockout
+    GROUP | A | top 2 | Ballybeg | Kilmore | Glenroe
+    Ballybeg | 1-09 (1) | Kilmore | 0-12 (5)
+    Ballybeg | 1-11 (2) | Glenroe | 0-07 (3)
+    Kilmore | 0-11 | Glenroe | 1-07
+    Ballybeg | 0-13 | Kilmore | 1-11
+    """
+
+  stdout = """
+    2022 Senior
+    3 teams, 1 group, then knockout
+
+    Group A, top 2
+      Ballybeg 1-09 (1) drew with Kilmore 0-12 (5)
+      Ballybeg 1-11 (2) beat Glenroe 0-07 (3)
+      Kilmore 0-11 beat Glenroe 1-07
+      Pos  Team      P  W  D  L  For  Against  Pts
+        1  Ballybeg  2  1  1  0   26       19    3  Q
+        2  Kilmore   2  1  1  0   23       22    3  Q
+        3  Glenroe   2  0  0  2   17       25    0
+
+    Final
+      [1] Kilmore 1-11 beat Ballybeg 0-13
+
+    Champions: Kilmore
+    FLAG line 4: the scores aren't level, so the penalties don't count
+
+    """
+
+  with_archive(archive, () => {
+    expect run_command("--list archive") == CommandResult { exit_code: 1, stdout }
+  })
+}
+
 table Name         | typed: Str {
   ardmore          | "Ardmore"
   ardmore_capitals | "ARDMORE"
