@@ -1,4 +1,6 @@
 // Finds the results that don't fit a season's stated structure.
+part slips
+
 import ./defeats { Defeats, plays_on, plays_on_at_line, plays_on_in_group, went_out_at }
 import ./draw { Draw, skips_round }
 import ./qualifying { find_put_out, first_missing_match, is_finished, is_put_out, puts_out }

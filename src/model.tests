@@ -3,7 +3,7 @@
 import ./group_model { knockout_matches, missing_match_flag, teams_put_out }
 import ./results { Bye, Match, Season }
 
-type Game { line: Int, teams: List<Text>, loser: Text? }
+type Game { line: Int, teams: List<Text>, loser: Text?, has_needless_shoot_out: Bool }
 type Tie { games: List<Game>, is_main: Bool = true, round: Int = 0 }
 
 type Model {
@@ -37,7 +37,10 @@ pub fn expected_verdict(typed: Season) -> List<Text> {
   }
 
   for game in typed.matches.filter(each => not season.matches.has(each)) {
-    for message in model.playing_on_at(game_of(season, game)) { flags.push((game.line, message)) }
+    in_group = game_of(season, game)
+    for message in model.playing_on_at(in_group) + model.slips_at(in_group) {
+      flags.push((game.line, message))
+    }
   }
 
   for group in season.groups {
@@ -90,9 +93,10 @@ fn game_of(season: Season, game: Match) -> Game {
     :walkover(:away) => -1
   }
 
+  has_needless_shoot_out = margin != 0 and game.shoot_out is not none
   if margin == 0 and game.shoot_out is some(penalties) { margin = penalties.home - penalties.away }
   loser: Text? = if margin > 0 { teams[1] } else if margin < 0 { teams[0] } else { none }
-  Game { line: game.line, teams, loser }
+  Game { line: game.line, teams, loser, has_needless_shoot_out }
 }
 
 fn Tie.last(self) -> Game { @games[@games.size - 1] }
@@ -192,6 +196,15 @@ fn Model.playing_on_at(self, game: Game) -> List<Text> {
   messages
 }
 
+fn Model.slips_at(self, game: Game) -> List<Text> {
+  var messages = List<Text>()
+  if game.has_needless_shoot_out {
+    messages.push("the scores aren't level, so the penalties don't count")
+  }
+
+  messages
+}
+
 fn Model.flags_at(self, game: Game) -> List<Text> {
   (home, away) = (game.teams[0], game.teams[1])
   tie = @ties.first_where(each => each.games.has(game))
@@ -220,6 +233,7 @@ fn Model.flags_at(self, game: Game) -> List<Text> {
     messages.push("this would be round {tie.round}, but the structure allows only {most}")
   }
 
+  messages += @slips_at(game)
   for team in game.teams {
     if @put_out.first_where(out => out.0 == team) is some((_, group)) {
       messages.push("{team} didn't qualify from Group {group}")

@@ -3,7 +3,7 @@ import printf
 import ./bracket { draw_bracket }
 import ./defeats { Defeats, plays_on }
 import ./draw { Draw, Section, skips_round }
-import ./flags { Flag, find_flags }
+import ./flags { Flag, find_flags, has_needless_shoot_out }
 import ./listing { list_group, list_rounds }
 import ./names
 import ./results { Season }
@@ -45,6 +45,11 @@ pub fn season_report(season: Season, as_list: Bool) -> Report {
   // Nor does it if a round that gives a second chance was left out.
   claim every round in 1..=season.back_door {
     if skips_round(rebuilt, round) { result.has_flags }
+  }
+
+  // Nor with a shoot-out after scores that aren't level, wherever it's listed.
+  claim every game in season.matches {
+    if has_needless_shoot_out(game) { result.has_flags }
   }
 
   draw = Draw.rebuild(names.tidy(season))

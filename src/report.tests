@@ -1,6 +1,6 @@
 import ./helpers { grouped_season, season_of }
 import ./model { verdict_in }
-import ./results { Bye, ShootOut }
+import ./results { Bye, Score, ShootOut }
 
 test "too many rounds for a bracket are listed" {
   expect season_report(season_of("A>B ".repeat(12)), as_list: false).text.contains("[12] ├─ A")
@@ -72,4 +72,20 @@ test "after scores that aren't level, the higher total wins, in a group and in t
   for edit game in season.matches { game.shoot_out = ShootOut { home: 4, away: 3 } }
   expect season_report(season, as_list: true).text.lines().filter(line => line.contains(" beat "))
     == ["  A 1-00 (4) beat B 0-02 (3)", "  [1] A 1-00 (4) beat B 0-02 (3) on penalties"]
+}
+
+type Few = Int where 0 <= it <= 3
+
+test "a match is listed as won on penalties exactly when it would be drawn without them" (
+  scores: [Few; 4],
+  shoot_out: ShootOut,
+) {
+  home = Score { goals: scores[0], points: scores[1] }
+  away = Score { goals: scores[2], points: scores[3] }
+  var season = season_of("A>B")
+  season.matches[0].outcome = :played(home, away)
+  is_level = season_report(season, as_list: true).text.contains(" drew with ")
+
+  season.matches[0].shoot_out = shoot_out
+  expect season_report(season, as_list: true).text.contains(" on penalties") == is_level
 }
