@@ -1,7 +1,7 @@
 # Notes
 
 ## Open questions
-- Should a shoot-out after scores that aren't level be refused, or flagged? The ticket asks for neither, and gives the tie to the team with more penalties, which can clash with rule 1. So the higher total wins: `A | 1-12 (3) | B | 0-14 (4)` is a win for A, with no flag, though one of its figures is probably miscopied.
+None.
 
 ## Rules that must always hold
 1. A goal counts as three points, and the higher total wins, whatever the penalties.
@@ -17,11 +17,11 @@
 11. A table doesn't depend on the order of its group's matches, or on which team is written first.
 12. Outside a group match, a shoot-out settles level scores, and a team beaten on penalties is treated just like any other beaten team.
 13. Penalties never change a group's table.
+14. A shoot-out after unequal totals is always flagged.
 
 ## Other rules
 - The next meeting of two teams that drew in the knockout is their replay, however late it comes. It may be drawn too, or be a walkover.
 - Two teams that meet again after a shoot-out start a new tie.
-- A knockout match is listed as won `on penalties` whenever its winner scored more of them, even if it had the higher total too.
 - A tie is placed by the results before its first match. So a team that plays someone else before a replay isn't beaten until it loses that replay.
 - A tie is in the round after the later of its teams' last rounds. One that gives no second chance is shown in the round just before its winner's next.
 - A beaten team rejoins the main draw when it meets a team that's still there. That tie comes after round N of `back door N`, or after as many rounds as a knockout would take, if that's fewer. So an N above that number gives an unbeaten finalist a second chance too.

@@ -61,6 +61,8 @@ The team that scored more penalties wins the tie, in its first match or in a rep
 
 In a group match they're printed too, but count for nothing in the table or its tie-breaks.
 
+Penalties never overturn a higher total. After scores that aren't level they're printed, but the match is flagged, and is never listed as won `on penalties`.
+
 ## Groups
 `GROUP` lines go straight below a `knockout` heading, before any bye or match. One is refused if it's anywhere else, has fewer than two teams, has a `top` outside 1 to its number of teams, or names a blank team or one that's already in that season's groups.
 
@@ -101,7 +103,6 @@ Otherwise the archive can't settle who won. There's no `Champions:` line, the ro
 - A missing group match is filled by a later meeting of its teams, even if that was really in the knockout.
 - Relegation play-offs need their own `SEASON` heading, or their teams are flagged for not qualifying.
 - A season with groups may have only as many rounds as a knockout of all its stated teams. So play-offs between teams sharing a position can be flagged as a round too many.
-- Penalties never overturn a higher total. A shoot-out after scores that aren't level is printed, and isn't flagged, but the higher total wins.
 
 ## What's flagged
 - A team that plays on after its last permitted defeat, at each match that it plays, even in its group. Its results still count, so a team that it beats is beaten.
@@ -114,6 +115,7 @@ Otherwise the archive can't settle who won. There's no `Champions:` line, the ro
 - A season that doesn't end with just one team left in, or whose only team left in didn't win in the last round.
 - A team that's listed against itself.
 - A late bye, which is a `BYE` line below any match of that season that names its team, other than a group match. It's left out of the draw.
+- A shoot-out after scores that aren't level, in a group too.
 
 ## What's proved, and what's tested
 The proofs cover every archive, in any run that finishes without a panic. They start from the results as they were read, since reading is only tested.
@@ -148,6 +150,9 @@ The archive never names the rounds, so a round here is the one that the program 
 - After that defeat, it's flagged for playing on at every match with another team, even in its group, and the flag cites the defeat. That flag is never given otherwise.
 - A team is champion exactly when it's the only one left in and, if any tie was played, it won a match in the last round of the main draw. A season is flagged as having no champion exactly when there's none.
 - A tie that's called the Final was won by the champions. Printing that name above the tie is only tested.
+
+**Slips in copying**
+- A match between two teams is flagged for its penalties exactly when it has a shoot-out and its scores aren't level, in a group too. No season that lists such a shoot-out passes.
 
 **The output**
 - Below its draw, each season's report has a `Champions:` line if it has champions, then a line for each flag, and nothing else. No name can split one of those lines.

@@ -4,7 +4,7 @@ part slips
 import ./defeats { Defeats, plays_on, plays_on_at_line, plays_on_in_group, went_out_at }
 import ./draw { Draw, skips_round }
 import ./qualifying { find_put_out, first_missing_match, is_finished, is_put_out, puts_out }
-import ./results { Season, Side }
+import ./results { Season, Side, all_matches }
 
 pub type Misfit =
   | played_on(team: Text, out_line: Int)
@@ -20,6 +20,7 @@ pub type Misfit =
   | title_withheld(team: Text)
   | not_qualified(team: Text, group: Text)
   | missing_match(group: Text, played: Int, due: Int, team: Text, opponent: Text)
+  | needless_shoot_out
 
 pub data Flag { line: Int, misfit: Misfit }
 
@@ -51,6 +52,7 @@ pub fn Misfit.message(self) -> Text {
       noun = if due == 1 { "match" } else { "matches" }
       "Group {group} has {played} of its {due} {noun}, and {team} never plays {opponent}"
     }
+    :needless_shoot_out => "the scores aren't level, so the penalties don't count"
   }
 }
 
@@ -71,6 +73,12 @@ spec fn flags_skipped_rounds(flags: [Flag], draw: Draw) -> Bool {
 spec fn flags_late_byes(flags: [Flag], season: Season) -> Bool {
   every bye in season.late_byes {
     flags.has(Flag { line: bye.line, misfit: :late_bye(bye.team, bye.played_line) })
+  }
+}
+
+spec fn flags_self_matches(flags: [Flag], season: Season) -> Bool {
+  every game in season.self_matches {
+    flags.has(Flag { line: game.line, misfit: :played_itself(game.home) })
   }
 }
 
@@ -106,9 +114,11 @@ spec fn flags_unfinished_groups(flags: [Flag], season: Season) -> Bool {
 
 spec fn denies_title(flag: Flag) -> Bool { flag.misfit is :no_champion(_) | :title_withheld(_) }
 
-// The flag isn't about playing on, qualifying or the title.
+// The flag isn't about playing on, qualifying, the title or a slip in copying.
 spec fn is_minor(flag: Flag) -> Bool {
-  flag.misfit is not :played_on(_, _) | :not_qualified(_, _) and not denies_title(flag)
+  flag.misfit is not :played_on(_, _) | :not_qualified(_, _)
+    and not denies_title(flag)
+    and not is_slip(flag)
 }
 
 // The flags are in order of their lines.
@@ -145,6 +155,9 @@ pub fn find_flags(draw: Draw) -> List<Flag> {
   claim flags_unqualified_teams(result, draw.season)
   claim every flag in result { is_fair_to_qualifiers(flag, draw.season) }
   claim flags_unfinished_groups(result, draw.season)
+  claim flags_self_matches(result, draw.season)
+  claim flags_needless_shoot_outs(result, all_matches(draw.season))
+  claim every flag in result { is_fair_to_shoot_outs(flag, all_matches(draw.season)) }
 
   followed = Defeats.follow(draw)
   played_on = followed.played_on.map(found => Flag {
@@ -163,7 +176,11 @@ fn other_flags(draw: Draw, followed: Defeats) -> List<Flag> {
   claim flags_unqualified_teams(result, draw.season)
   claim every flag in result { is_fair_to_qualifiers(flag, draw.season) }
   claim flags_unfinished_groups(result, draw.season)
+  claim flags_self_matches(result, draw.season)
+  claim flags_needless_shoot_outs(result, all_matches(draw.season))
+  claim every flag in result { is_fair_to_shoot_outs(flag, all_matches(draw.season)) }
 
+  matches = draw.season.groups.flat_map(group => group.matches) + draw.season.matches
   season_flags(draw, followed)
     + skipped_rounds(draw)
     + skipped_replays(draw)
@@ -179,11 +196,12 @@ fn other_flags(draw: Draw, followed: Defeats) -> List<Flag> {
       misfit: :played_itself(game.home),
     })
     + unfinished_groups(draw.season)
+    + needless_shoot_outs(matches)
     + unqualified_teams(draw.season)
 }
 
 fn season_flags(draw: Draw, followed: Defeats) -> List<Flag> {
-  claim every flag in result { flag.misfit is not :played_on(_, _) | :not_qualified(_, _) }
+  claim every flag in result { is_minor(flag) or denies_title(flag) }
   claim (followed.champion(draw) is none) == any flag in result { denies_title(flag) }
 
   var flags = List<Flag>()

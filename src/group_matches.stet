@@ -55,6 +55,9 @@ pub fn with_group_matches_apart(take season: Season) -> Season {
 
   // No match is lost, or put in two lists.
   claim match_count(result) == match_count(typed)
+  claim every game in typed.matches {
+    result.matches.has(game) or any group in result.groups { group.matches.has(game) }
+  }
 
   if season.groups.is_empty() { return season }
 

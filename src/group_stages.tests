@@ -171,5 +171,14 @@ test "shoot-outs in group matches change no table, and nothing about who goes on
   var after = season_report(season, as_list: true).text
   expect after.count("(") == 2 * season.matches.count(game => game.shoot_out is not none)
   for penalties in 0..10 { after = after.replace(" ({penalties})", "") }
+
+  // Each shoot-out after scores that aren't level adds its flag, and nothing else.
+  for game in season.matches {
+    if game.shoot_out is none or game.outcome.winning_side() is none { continue }
+    flag = "FLAG line {game.line}: the scores aren't level, so the penalties don't count\n"
+    expect after.count(flag) == 1
+    after = after.replace(flag, "")
+  }
+
   expect after == before
 }

@@ -75,9 +75,8 @@ pub fn list_rounds(draw: Draw, all_rounds: [Round]) -> List<Text> {
 }
 
 fn knockout_sentence(game: Match) -> Text {
-  winner = game.winning_side()
-  is_on_penalties = game.shoot_out is some(penalties) and winner == penalties.winning_side()
-  if is_on_penalties { "{sentence(game, winner)} on penalties" } else { sentence(game, winner) }
+  text = sentence(game, game.winning_side())
+  if game.is_won_on_penalties() { "{text} on penalties" } else { text }
 }
 
 fn sentence(game: Match, winner: Side?) -> Text {

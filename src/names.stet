@@ -2,7 +2,9 @@
 // one.
 import unicode
 import ./group_matches { match_count, with_group_matches_apart }
-import ./results { Bye, Group, LateBye, Match, Season, Side, has_group_bye_or_match, is_named }
+import ./results {
+  Bye, Group, LateBye, Match, Season, Side, all_matches, has_group_bye_or_match, is_named,
+}
 import ./ties { group_replays }
 
 // Leaves just the knockout's matches and byes for the draw. A group match is moved to its group, a
@@ -66,6 +68,32 @@ pub proof fn no_match_is_lost_or_counted_twice(typed: Season) {
 
   as_many_group_matches(whole.groups, listed.groups)
   self_matches_and_the_rest(whole.matches)
+}
+
+// Wherever a match goes, nothing in it changes but the spelling of its teams.
+pub proof fn every_match_is_kept(typed: Season, game: Match) {
+  require typed.matches.has(game)
+
+  spec tidied = tidy(typed)
+  claim has_same_match(all_matches(tidied), game) or has_same_match(tidied.self_matches, game)
+
+  listed = with_group_matches_apart(typed)
+  whole = respelled(Season {
+    ..listed,
+    byes: listed.byes.filter(bye => not is_late(listed.matches, bye)),
+  })
+
+  if listed.matches.find(game) is some(at) {
+    kept = whole.matches[at]
+    prove is_same_match(kept, game)
+    prove tidied.matches.has(kept) or tidied.self_matches.has(kept)
+    prove all_matches(tidied).has(kept) or tidied.self_matches.has(kept)
+  } else if listed.groups.find_where(group => group.matches.has(game)) is some(index)
+      and listed.groups[index].matches.find(game) is some(at) {
+    kept = whole.groups[index].matches[at]
+    prove is_same_match(kept, game)
+    prove all_matches(tidied).has(kept)
+  }
 }
 
 proof fn as_many_group_matches(a: [Group], b: [Group]) {
@@ -197,11 +225,17 @@ fn respelled(take season: Season) -> Season {
 }
 
 spec fn are_same_matches(matches: [Match], typed: [Match]) -> Bool {
-  matches.size == typed.size and every at, game in matches {
-    game == Match { ..typed[at], home: game.home, away: game.away }
-      and team_key(game.home) == team_key(typed[at].home)
-      and team_key(game.away) == team_key(typed[at].away)
-  }
+  matches.size == typed.size and every at, game in matches { is_same_match(game, typed[at]) }
+}
+
+pub spec fn is_same_match(game: Match, typed: Match) -> Bool {
+  game == Match { ..typed, home: game.home, away: game.away }
+    and team_key(game.home) == team_key(typed.home)
+    and team_key(game.away) == team_key(typed.away)
+}
+
+pub spec fn has_same_match(matches: [Match], typed: Match) -> Bool {
+  any game in matches { is_same_match(game, typed) }
 }
 
 spec fn is_same_group(group: Group, typed: Group) -> Bool {

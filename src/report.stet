@@ -3,7 +3,7 @@ import printf
 import ./bracket { draw_bracket }
 import ./defeats { Defeats, plays_on }
 import ./draw { Draw, Section, skips_round }
-import ./flags { Flag, find_flags, has_needless_shoot_out }
+import ./flags { Flag, a_needless_shoot_out_is_flagged, find_flags, has_needless_shoot_out }
 import ./listing { list_group, list_rounds }
 import ./names
 import ./results { Season }
@@ -50,6 +50,8 @@ pub fn season_report(season: Season, as_list: Bool) -> Report {
   // Nor with a shoot-out after scores that aren't level, wherever it's listed.
   claim every game in season.matches {
     if has_needless_shoot_out(game) { result.has_flags }
+  } by {
+    a_needless_shoot_out_is_flagged(season, misfits, game)
   }
 
   draw = Draw.rebuild(names.tidy(season))

@@ -67,11 +67,16 @@ test "after scores that aren't level, the higher total wins, in a group and in t
   var season = grouped_season("2AB", "A>B A>B")
   for edit game in season.matches { game.shoot_out = ShootOut { home: 3, away: 4 } }
   text = season_report(season, as_list: true).text
-  expect text.count(" A 1-00 (3) beat B 0-02 (4)\n") == 2 and text.ends_with("Champions: A\n")
+  expect text.count(" A 1-00 (3) beat B 0-02 (4)\n") == 2
+  expect verdict_in(text) == [
+    "Champions: A",
+    "FLAG line 1: the scores aren't level, so the penalties don't count",
+    "FLAG line 2: the scores aren't level, so the penalties don't count",
+  ]
 
   for edit game in season.matches { game.shoot_out = ShootOut { home: 4, away: 3 } }
   expect season_report(season, as_list: true).text.lines().filter(line => line.contains(" beat "))
-    == ["  A 1-00 (4) beat B 0-02 (3)", "  [1] A 1-00 (4) beat B 0-02 (3) on penalties"]
+    == ["  A 1-00 (4) beat B 0-02 (3)", "  [1] A 1-00 (4) beat B 0-02 (3)"]
 }
 
 type Few = Int where 0 <= it <= 3

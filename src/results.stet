@@ -66,6 +66,11 @@ pub spec fn is_named(season: Season, team: Str) -> Bool {
   has_group_bye_or_match(season, team) or any game in season.self_matches { game.home == team }
 }
 
+// The groups' matches, and then the knockout's.
+pub spec fn all_matches(season: Season) -> [Match] {
+  season.groups.flat_map(group => group.matches) + season.matches
+}
+
 // Every team that the season names, once each.
 pub fn Season.teams(self) -> List<Text> {
   claim every team: Text { result.has(team) == is_named(self, team) }
@@ -149,6 +154,10 @@ pub fn Match.score_text(self, side: Side) -> Text {
 
   penalties = @shoot_out else return score
   "{score} ({if side is :home { penalties.home } else { penalties.away }})"
+}
+
+pub fn Match.is_won_on_penalties(self) -> Bool {
+  @shoot_out is not none and @outcome.winning_side() is none
 }
 
 pub fn Match.is_drawn(self) -> Bool { @winning_side() is none }

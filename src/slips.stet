@@ -1,10 +1,60 @@
 // The slips in copying that can leave a season with a draw that looks sound.
 part of flags
 
+import ./names { every_match_is_kept, is_same_match, tidy }
 import ./results { Match }
 
 pub spec fn has_needless_shoot_out(game: Match) -> Bool {
-  game.shoot_out is not none
-    and game.outcome is :played(home, away)
-    and 3 * home.goals + home.points != 3 * away.goals + away.points
+  is_level = game.outcome is :played(home, away)
+    and 3 * home.goals + home.points == 3 * away.goals + away.points
+
+  game.shoot_out is not none and not is_level
+}
+
+spec fn is_slip(flag: Flag) -> Bool { flag.misfit is :needless_shoot_out }
+
+spec fn flags_needless_shoot_outs(flags: [Flag], matches: [Match]) -> Bool {
+  every game in matches {
+    if has_needless_shoot_out(game) {
+      flags.has(Flag { line: game.line, misfit: :needless_shoot_out })
+    }
+  }
+}
+
+spec fn is_fair_to_shoot_outs(flag: Flag, matches: [Match]) -> Bool {
+  if flag.misfit is :needless_shoot_out {
+    any game in matches { game.line == flag.line and has_needless_shoot_out(game) }
+  }
+}
+
+fn needless_shoot_outs(matches: [Match]) -> List<Flag> {
+  claim flags_needless_shoot_outs(result, matches)
+  claim every flag in result {
+    flag.misfit is :needless_shoot_out and is_fair_to_shoot_outs(flag, matches)
+  }
+
+  var flags = List<Flag>()
+  for game in matches {
+    if game.shoot_out is not none and not game.is_won_on_penalties() {
+      flags.push(Flag { line: game.line, misfit: :needless_shoot_out })
+    }
+  }
+
+  flags
+}
+
+// The match is as it was read, before names.tidy moved it.
+pub proof fn a_needless_shoot_out_is_flagged(typed: Season, flags: [Flag], game: Match) {
+  spec tidied = tidy(typed)
+
+  require flags_self_matches(flags, tidied)
+    and flags_needless_shoot_outs(flags, all_matches(tidied))
+  require typed.matches.has(game)
+
+  claim if has_needless_shoot_out(game) { flags.size > 0 }
+
+  every_match_is_kept(typed, game)
+  if all_matches(tidied).first_where(each => is_same_match(each, game)) is some(kept) {
+    prove has_needless_shoot_out(kept) == has_needless_shoot_out(game)
+  }
 }
