@@ -1123,6 +1123,102 @@ test "a shoot-out after scores that aren't level is flagged in a group too" with
   })
 }
 
+test "a back-door season that loses a match of round 1 is flagged" with scenarios {
+  archive = """
+    SEASON | 2007 Senior | 4 teams | back door 1
+    Ballybeg | 1-08 | Kilmore | 0-09
+    Kilmore | 0-12 | Ardmore | 1-07
+    Ballybeg | 2-09 | Glenroe | 0-11
+    Ballybeg | 0-14 | Kilmore | 1-09
+    """
+
+  stdout = """
+    2007 Senior
+    4 teams, with a second chance for those beaten in round 1
+
+    Round 1
+      [1] Ballybeg 1-08 beat Kilmore 0-09
+    Semi-finals
+      [2] Kilmore 0-12 beat Ardmore 1-07
+      [3] Ballybeg 2-09 beat Glenroe 0-11
+    Final
+      [4] Ballybeg 0-14 beat Kilmore 1-09
+
+    Champions: Ballybeg
+    FLAG line 3: Ardmore starts after round 1, but has no bye
+    FLAG line 4: Glenroe starts after round 1, but has no bye
+
+    """
+
+  with_archive(archive, () => {
+    expect run_command("--list archive") == CommandResult { exit_code: 1, stdout }
+  })
+}
+
+test "a team that starts after round 1 needs a timely bye, unless it's in a knockout"
+    with scenarios {
+  archive = """
+    SEASON | 2008 Junior | 3 teams | back door 1
+    BYE | Glenroe
+    Ballybeg | 1-08 | Kilmore | 0-09
+    Ballybeg | 0-10 | Glenroe | 1-09
+    Glenroe | 2-07 | Kilmore | 0-11
+    SEASON | 2009 Junior | 3 teams | back door 1
+    Ballybeg | 1-08 | Kilmore | 0-09
+    Ballybeg | 0-12 | Glenroe | 1-09
+    Glenroe | 1-10 | Ballybeg | 0-08
+    BYE | Glenroe
+    Glenroe | 2-07 | Kilmore | 0-11
+    SEASON | 2010 Junior | 3 teams | knockout
+    Ballybeg | 1-08 | Kilmore | 0-09
+    Ballybeg | 0-10 | Glenroe | 1-09
+    """
+
+  stdout = """
+    2008 Junior
+    3 teams, with a second chance for those beaten in round 1
+
+    Round 1
+      [1] Ballybeg 1-08 beat Kilmore 0-09
+    Semi-final
+      [2] Glenroe 1-09 beat Ballybeg 0-10
+    Final
+      [3] Glenroe 2-07 beat Kilmore 0-11
+
+    Champions: Glenroe
+
+    2009 Junior
+    3 teams, with a second chance for those beaten in round 1
+
+    Round 1
+      [1] Ballybeg 1-08 beat Kilmore 0-09
+    Semi-final
+      [2] Ballybeg 0-12 drew with Glenroe 1-09
+          Replay: Glenroe 1-10 beat Ballybeg 0-08
+    Final
+      [3] Glenroe 2-07 beat Kilmore 0-11
+
+    Champions: Glenroe
+    FLAG line 8: Glenroe starts after round 1, but has no bye
+    FLAG line 10: Glenroe has already played, at line 8, so its bye is left out
+
+    2010 Junior
+    3 teams, knockout
+
+    Semi-final
+      [1] Ballybeg 1-08 beat Kilmore 0-09
+    Final
+      [2] Glenroe 1-09 beat Ballybeg 0-10
+
+    Champions: Glenroe
+
+    """
+
+  with_archive(archive, () => {
+    expect run_command("--list archive") == CommandResult { exit_code: 1, stdout }
+  })
+}
+
 table Name         | typed: Str {
   ardmore          | "Ardmore"
   ardmore_capitals | "ARDMORE"
