@@ -389,6 +389,17 @@ test "with any one slip in copying, the title and the flags are the model's" (
   }
 }
 
+test "a back-door championship never passes with a tie of round 1 left out" (
+  format: Format,
+  seed: u32,
+) {
+  board = hold_championship(Format { ..format, back_door: max(format.back_door, 1) }, seed)
+  for fixture in board.fixtures.filter(each => each.main_round == 1) {
+    matches = board.season.matches.filter(game => not fixture.lines.has(game.line))
+    expect not find_flags(Draw.rebuild(Season { ..board.season, matches })).is_empty()
+  }
+}
+
 test "a team beaten on penalties fares just as if it were beaten in play" (
   format: Format,
   slip: Slip?,

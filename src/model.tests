@@ -202,6 +202,16 @@ fn Model.slips_at(self, game: Game) -> List<Text> {
     messages.push("the scores aren't level, so the penalties don't count")
   }
 
+  for team in game.teams {
+    first = @ties.first_where(tie => tie.has(team)) else continue
+    if @season.back_door > 0
+        and first.games[0] == game
+        and first.round > 1
+        and not @byes.has(team) {
+      messages.push("{team} starts after round 1, but has no bye")
+    }
+  }
+
   messages
 }
 

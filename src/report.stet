@@ -3,7 +3,9 @@ import printf
 import ./bracket { draw_bracket }
 import ./defeats { Defeats, plays_on }
 import ./draw { Draw, Section, skips_round }
-import ./flags { Flag, a_needless_shoot_out_is_flagged, find_flags, has_needless_shoot_out }
+import ./flags {
+  Flag, a_needless_shoot_out_is_flagged, find_flags, has_needless_shoot_out, starts_late,
+}
 import ./listing { list_group, list_rounds }
 import ./names
 import ./results { Season }
@@ -52,6 +54,13 @@ pub fn season_report(season: Season, as_list: Bool) -> Report {
     if has_needless_shoot_out(game) { result.has_flags }
   } by {
     a_needless_shoot_out_is_flagged(season, misfits, game)
+  }
+
+  // Nor if it has a back door, and a team misses round 1 without a bye.
+  claim every index in 0..rebuilt.places.size {
+    every team: Text {
+      if starts_late(rebuilt, team, index) { result.has_flags }
+    }
   }
 
   draw = Draw.rebuild(names.tidy(season))

@@ -2,7 +2,8 @@
 part of flags
 
 import ./names { every_match_is_kept, is_same_match, tidy }
-import ./results { Match }
+import ./placing { plays_at }
+import ./results { Match, has_bye }
 
 pub spec fn has_needless_shoot_out(game: Match) -> Bool {
   is_level = game.outcome is :played(home, away)
@@ -57,4 +58,12 @@ pub proof fn a_needless_shoot_out_is_flagged(typed: Season, flags: [Flag], game:
   if all_matches(tidied).first_where(each => is_same_match(each, game)) is some(kept) {
     prove has_needless_shoot_out(kept) == has_needless_shoot_out(game)
   }
+}
+
+// The season has a back door, and this is the first tie of a team with no bye, but not in round 1.
+pub spec fn starts_late(draw: Draw, team: Str, index: Int) -> Bool {
+  draw.season.back_door >= 1
+    and not has_bye(draw.season, team)
+    and draw.places.find_where(place => plays_at(place, team)) == index
+    and draw.places[index].round > 1
 }
