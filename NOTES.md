@@ -18,6 +18,7 @@ None.
 12. Outside a group match, a shoot-out settles level scores, and a team beaten on penalties is treated just like any other beaten team.
 13. Penalties never change a group's table.
 14. A shoot-out after unequal totals is always flagged.
+15. In a back-door season, every team whose first tie is after round 1 has either a bye or a flag.
 
 ## Other rules
 - The next meeting of two teams that drew in the knockout is their replay, however late it comes. It may be drawn too, or be a walkover.

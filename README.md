@@ -48,7 +48,7 @@ It's UTF-8 text, with each season's matches in order below its heading. Blank li
     team | 1-12 (3) | team | 0-15 (4)         The same, with each team's penalties in a shoot-out.
     team | w/o | team | scr                   A walkover to the team marked w/o.
 
-A season is a knockout or has a back door. List the byes of a back-door season, or else two teams that both had one will seem to meet in round 1. A knockout doesn't need them. A bye goes anywhere above its team's first match, not counting group matches, and one in a later round isn't listed.
+A season is a knockout or has a back door. List the byes of a back-door season, or else a team that had one is flagged for starting after round 1, and two that both had one will seem to meet in round 1. A knockout doesn't need them. A bye goes anywhere above its team's first match, not counting group matches, and one in a later round isn't listed.
 
 Within a season, names are one team if they're the same apart from case, accents, spaces, full stops, dashes of any kind, minus signs, apostrophes and invisible characters, as with `Cill Mhór` and `CillMhor`, or `St. Mary's` and `St Marys`. A team is printed as it's first spelled, which for a team in a group is in its `GROUP` line. A name that has nothing else in it is refused.
 
@@ -101,6 +101,7 @@ Otherwise the archive can't settle who won. There's no `Champions:` line, the ro
 - There's one order of tie-breaks, and a season can't state another.
 - The teams of a group meet once. A second meeting is taken for a knockout tie.
 - A missing group match is filled by a later meeting of its teams, even if that was really in the knockout.
+- Likewise, a tie that's missing from round 1 of a back-door season is filled by its teams' next meeting, if neither plays anyone else first.
 - Relegation play-offs need their own `SEASON` heading, or their teams are flagged for not qualifying.
 - A season with groups may have only as many rounds as a knockout of all its stated teams. So play-offs between teams sharing a position can be flagged as a round too many.
 
@@ -116,6 +117,7 @@ Otherwise the archive can't settle who won. There's no `Champions:` line, the ro
 - A team that's listed against itself.
 - A late bye, which is a `BYE` line below any match of that season that names its team, other than a group match. It's left out of the draw.
 - A shoot-out after scores that aren't level, in a group too.
+- With a back door, a team that has no bye, but whose first tie is placed after round 1. It's flagged once, at that tie's first match, and a late bye doesn't count.
 
 ## What's proved, and what's tested
 The proofs cover every archive, in any run that finishes without a panic. They start from the results as they were read, since reading is only tested.
@@ -153,6 +155,7 @@ The archive never names the rounds, so a round here is the one that the program 
 
 **Slips in copying**
 - A match between two teams is flagged for its penalties exactly when it has a shoot-out and its scores aren't level, in a group too. No season that lists such a shoot-out passes.
+- A team is flagged for starting after round 1 exactly when the season has a back door, the team has no bye, and its first tie is placed after round 1. The flag is at that tie's first match. That it's given just once is only tested.
 
 **The output**
 - Below its draw, each season's report has a `Champions:` line if it has champions, then a line for each flag, and nothing else. No name can split one of those lines.

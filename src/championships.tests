@@ -396,6 +396,12 @@ test "a back-door championship never passes with a tie of round 1 left out" (
   board = hold_championship(Format { ..format, back_door: max(format.back_door, 1) }, seed)
   for fixture in board.fixtures.filter(each => each.main_round == 1) {
     matches = board.season.matches.filter(game => not fixture.lines.has(game.line))
+
+    // If the two teams' next tie is with each other, it stands in for the one that's missing.
+    pair = [fixture.winner, fixture.loser]
+    next = matches.first_where(game => pair.has(game.home) or pair.has(game.away))
+    if next is some(game) and pair.has(game.home) and pair.has(game.away) { continue }
+
     expect not find_flags(Draw.rebuild(Season { ..board.season, matches })).is_empty()
   }
 }

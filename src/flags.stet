@@ -21,6 +21,7 @@ pub type Misfit =
   | not_qualified(team: Text, group: Text)
   | missing_match(group: Text, played: Int, due: Int, team: Text, opponent: Text)
   | needless_shoot_out
+  | late_start(team: Text)
 
 pub data Flag { line: Int, misfit: Misfit }
 
@@ -53,6 +54,7 @@ pub fn Misfit.message(self) -> Text {
       "Group {group} has {played} of its {due} {noun}, and {team} never plays {opponent}"
     }
     :needless_shoot_out => "the scores aren't level, so the penalties don't count"
+    :late_start(team) => "{team} starts after round 1, but has no bye"
   }
 }
 
@@ -158,6 +160,8 @@ pub fn find_flags(draw: Draw) -> List<Flag> {
   claim flags_self_matches(result, draw.season)
   claim flags_needless_shoot_outs(result, all_matches(draw.season))
   claim every flag in result { is_fair_to_shoot_outs(flag, all_matches(draw.season)) }
+  claim flags_late_starts(result, draw)
+  claim every flag in result { is_fair_to_starters(flag, draw) }
 
   followed = Defeats.follow(draw)
   played_on = followed.played_on.map(found => Flag {
@@ -179,6 +183,8 @@ fn other_flags(draw: Draw, followed: Defeats) -> List<Flag> {
   claim flags_self_matches(result, draw.season)
   claim flags_needless_shoot_outs(result, all_matches(draw.season))
   claim every flag in result { is_fair_to_shoot_outs(flag, all_matches(draw.season)) }
+  claim flags_late_starts(result, draw)
+  claim every flag in result { is_fair_to_starters(flag, draw) }
 
   matches = draw.season.groups.flat_map(group => group.matches) + draw.season.matches
   season_flags(draw, followed)
@@ -197,6 +203,7 @@ fn other_flags(draw: Draw, followed: Defeats) -> List<Flag> {
     })
     + unfinished_groups(draw.season)
     + needless_shoot_outs(matches)
+    + late_starts(draw)
     + unqualified_teams(draw.season)
 }
 

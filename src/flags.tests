@@ -70,7 +70,11 @@ test "a back door that's stated to stay open longer than it did" {
 
 test "byes that leave no tie in round 1" {
   expect flags_of(Season { ..season_of("A>B C>D A>C", back_door: 1), byes: byes_for(["A", "C"]) })
-    == ["0: the season gives a second chance in round 1, but the draw skips that round"]
+    == [
+      "0: the season gives a second chance in round 1, but the draw skips that round",
+      "1: B starts after round 1, but has no bye",
+      "2: D starts after round 1, but has no bye",
+    ]
 }
 
 fn group_flags_of(groups: Str, words: Str) -> List<Text> {

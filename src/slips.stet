@@ -12,7 +12,7 @@ pub spec fn has_needless_shoot_out(game: Match) -> Bool {
   game.shoot_out is not none and not is_level
 }
 
-spec fn is_slip(flag: Flag) -> Bool { flag.misfit is :needless_shoot_out }
+spec fn is_slip(flag: Flag) -> Bool { flag.misfit is :needless_shoot_out | :late_start(_) }
 
 spec fn flags_needless_shoot_outs(flags: [Flag], matches: [Match]) -> Bool {
   every game in matches {
@@ -66,4 +66,49 @@ pub spec fn starts_late(draw: Draw, team: Str, index: Int) -> Bool {
     and not has_bye(draw.season, team)
     and draw.places.find_where(place => plays_at(place, team)) == index
     and draw.places[index].round > 1
+}
+
+spec fn flags_late_starts(flags: [Flag], draw: Draw) -> Bool {
+  every index, place in draw.places {
+    every team: Text {
+      if starts_late(draw, team, index) {
+        flags.has(Flag { line: place.tie.matches[0].line, misfit: :late_start(team) })
+      }
+    }
+  }
+}
+
+spec fn is_fair_to_starters(flag: Flag, draw: Draw) -> Bool {
+  if flag.misfit is :late_start(team) {
+    any index, place in draw.places {
+      place.tie.matches[0].line == flag.line and starts_late(draw, team, index)
+    }
+  }
+}
+
+fn late_starts(draw: Draw) -> List<Flag> {
+  claim flags_late_starts(result, draw)
+  claim every flag in result {
+    flag.misfit is :late_start(_) and is_fair_to_starters(flag, draw)
+  }
+
+  if draw.season.back_door == 0 { return [] }
+
+  var flags = List<Flag>(), started = Set.of(draw.season.byes.map(bye => bye.team))
+  for index, place in draw.places {
+    invariant every team: Text {
+      started.has(team)
+        == (has_bye(draw.season, team)
+          or any earlier in 0..index { plays_at(draw.places[earlier], team) })
+    }
+
+    for side in Side.all {
+      team = place.tie.team(side)
+      if started.add(team) and place.round > 1 {
+        flags.push(Flag { line: place.tie.matches[0].line, misfit: :late_start(team) })
+      }
+    }
+  }
+
+  flags
 }
