@@ -120,15 +120,15 @@ fn Board.play_tie(edit self, winner: Str, loser: Str, main_round: Int?) {
   for played in 0..=draws {
     side: Side = if @rng.below(2) == 0 { :home } else { :away }
     (home, away) = if side is :home { (winner, loser) } else { (loser, winner) }
+    line = @season.matches.size + 1
     outcome = if played < draws {
-      score_for(none)
+      score_for(none, extra: line)
     } else if @rng.below(5) == 0 {
       :walkover(side)
     } else {
-      score_for(side)
+      score_for(side, extra: line)
     }
 
-    line = @season.matches.size + 1
     @season.matches.push(Match { line, home, away, outcome })
     lines.push(line)
   }
@@ -137,14 +137,15 @@ fn Board.play_tie(edit self, winner: Str, loser: Str, main_round: Int?) {
   @fixtures.push(Fixture { main_round, winner, loser, lines, is_between_survivors })
 }
 
-fn score_for(winner: Side?) -> Outcome {
+// Both teams score `extra` points more, so that one result needn't repeat another.
+fn score_for(winner: Side?, extra: Int = 0) -> Outcome {
   points = match winner {
     some(:home) => 8
     none => 9
     some(:away) => 10
   }
 
-  :played(Score { goals: 2, points: 3 }, Score { goals: 0, points })
+  :played(Score { goals: 2, points: 3 + extra }, Score { goals: 0, points: points + extra })
 }
 
 fn expect_same_ties_and_champions(board: Board, rebuilt: Draw) {
@@ -330,13 +331,17 @@ test "however jumbled the results, the champions agree with the printed draw" (
   expect_rightful_champions(season)
 }
 
-// Turns about half of the wins in play into wins on penalties, for the same teams.
-fn with_shoot_outs(take season: Season, edit rng: random.Rng) -> Season {
+// Turns about half of the wins in play into wins on penalties, for the same teams. A result that's
+// typed twice is treated the same way both times.
+fn with_shoot_outs(take season: Season, seed: u32) -> Season {
   for edit game in season.matches {
-    side = Side.all.first_where(each => game.outcome == score_for(each)) else continue
+    :played(home, _) = game.outcome else continue
+    extra = home.points - 3
+    side = Side.all.first_where(each => game.outcome == score_for(each, extra)) else continue
+    var rng = random.new(Int(seed) + extra)
     if rng.below(2) == 0 { continue }
     (fewer, more) = (rng.below(5), 5 + rng.below(10))
-    game.outcome = score_for(none)
+    game.outcome = score_for(none, extra)
     game.shoot_out = if side is :home {
       ShootOut { home: more, away: fewer }
     } else {
@@ -413,7 +418,7 @@ test "a team beaten on penalties fares just as if it were beaten in play" (
 ) {
   var board = hold_championship(format, seed)
   in_play = if slip is some(made) { board.miscopied(made) } else { copy board.season }
-  on_penalties = with_shoot_outs(in_play, edit board.rng)
+  on_penalties = with_shoot_outs(in_play, seed)
   expect listing_without_scores(on_penalties) == listing_without_scores(in_play)
 }
 

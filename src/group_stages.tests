@@ -57,9 +57,9 @@ fn hold_championship(format: Format, edit rng: random.Rng) -> (Season, Text) {
   rng.shuffle(edit left)
   while left.size > 1 {
     (winner, loser) = (left.remove(0), left.remove(0))
-    nil = Score { goals: 0, points: 0 }
-    if rng.below(4) == 0 { season.play(loser, winner, :played(nil, nil)) }
-    season.play(winner, loser, :played(Score { goals: 1, points: 0 }, nil))
+    five = Score { goals: 0, points: 5 }  // No group match has this score, so none is repeated.
+    if rng.below(4) == 0 { season.play(loser, winner, :played(five, five)) }
+    season.play(winner, loser, :played(Score { goals: 1, points: 5 }, five))
     left.push(winner)
   }
 

@@ -1,15 +1,24 @@
 // A slow, plain judge of a season, from the rules in README.md and NOTES.md. It calls none of the
 // program's functions, so that a slip in one of them can't change it too.
 import ./group_model { knockout_matches, missing_match_flag, teams_put_out }
-import ./results { Bye, Match, Season }
+import ./results { Bye, Match, Score, Season }
 
-type Game { line: Int, teams: List<Text>, loser: Text?, has_needless_shoot_out: Bool }
+// `showings` has each team's name with its figures, and is empty for a walkover.
+type Game {
+  line: Int,
+  teams: List<Text>,
+  loser: Text?,
+  has_needless_shoot_out: Bool,
+  showings: Set<(Text, Score, Int?)>,
+}
+
 type Tie { games: List<Game>, is_main: Bool = true, round: Int = 0 }
 
 type Model {
   season: Season,
   byes: List<Text>,
   put_out: List<(Text, Text)>,
+  with_group_games: List<Game>,
   games: List<Game> = [],
   ties: List<Tie> = [],
 }
@@ -26,7 +35,8 @@ pub fn expected_verdict(typed: Season) -> List<Text> {
   season = Season { ..typed, matches: knockout_matches(typed) }
   listed = season.matches.map(game => game_of(season, game))
   byes = timely_byes(season).map(team => first_spelling(season, team))
-  var model = Model { season, byes, put_out: teams_put_out(typed) }
+  with_group_games = typed.matches.map(game => game_of(season, game))
+  var model = Model { season, byes, put_out: teams_put_out(typed), with_group_games }
   model.games = listed.filter(game => game.teams[0] != game.teams[1])
   model.join_replays()
   for index in 0..model.ties.size { model.place(index) }
@@ -96,7 +106,13 @@ fn game_of(season: Season, game: Match) -> Game {
   has_needless_shoot_out = margin != 0 and game.shoot_out is not none
   if margin == 0 and game.shoot_out is some(penalties) { margin = penalties.home - penalties.away }
   loser: Text? = if margin > 0 { teams[1] } else if margin < 0 { teams[0] } else { none }
-  Game { line: game.line, teams, loser, has_needless_shoot_out }
+  var showings = Set<(Text, Score, Int?)>()
+  if game.outcome is :played(home, away) {
+    showings.add((teams[0], home, game.shoot_out?.home))
+    showings.add((teams[1], away, game.shoot_out?.away))
+  }
+
+  Game { line: game.line, teams, loser, has_needless_shoot_out, showings }
 }
 
 fn Tie.last(self) -> Game { @games[@games.size - 1] }
@@ -210,6 +226,12 @@ fn Model.slips_at(self, game: Game) -> List<Text> {
         and not @byes.has(team) {
       messages.push("{team} starts after round 1, but has no bye")
     }
+  }
+
+  if not game.showings.is_empty()
+      and @with_group_games.first_where(each => each.showings == game.showings) is some(first)
+      and first.line < game.line {
+    messages.push("this repeats the result at line {first.line}")
   }
 
   messages

@@ -4,7 +4,8 @@ import ./bracket { draw_bracket }
 import ./defeats { Defeats, plays_on }
 import ./draw { Draw, Section, skips_round }
 import ./flags {
-  Flag, a_needless_shoot_out_is_flagged, find_flags, has_needless_shoot_out, starts_late,
+  Flag, a_needless_shoot_out_is_flagged, find_flags, has_needless_shoot_out, is_typed_again,
+  starts_late,
 }
 import ./listing { list_group, list_rounds }
 import ./names
@@ -60,6 +61,13 @@ pub fn season_report(season: Season, as_list: Bool) -> Report {
   claim every index in 0..rebuilt.places.size {
     every team: Text {
       if starts_late(rebuilt, team, index) { result.has_flags }
+    }
+  }
+
+  // Nor with a result that's typed twice.
+  claim every game in season.matches {
+    every earlier in season.matches {
+      if is_typed_again(game, earlier) { result.has_flags }
     }
   }
 

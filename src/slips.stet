@@ -1,7 +1,7 @@
 // The slips in copying that can leave a season with a draw that looks sound.
 part of flags
 
-import ./names { every_match_is_kept, is_same_match, tidy }
+import ./names { every_match_is_kept, is_same_match, team_key, tidy }
 import ./placing { plays_at }
 import ./results { Match, has_bye }
 
@@ -111,4 +111,22 @@ fn late_starts(draw: Draw) -> List<Flag> {
   }
 
   flags
+}
+
+// Each side has the same goals, points and penalties in both matches, or else each has the other's.
+spec fn has_same_figures(a: Match, b: Match, is_turned_round: Bool) -> Bool {
+  :played(home, away) = b.outcome else return false
+  if not is_turned_round { return a.outcome == b.outcome and a.shoot_out == b.shoot_out }
+  a.outcome == :played(away, home)
+    and a.shoot_out?.home == b.shoot_out?.away
+    and a.shoot_out?.away == b.shoot_out?.home
+}
+
+// The matches are as they were read, so their teams may be in any spelling.
+pub spec fn is_typed_again(game: Match, earlier: Match) -> Bool {
+  teams = (team_key(game.home), team_key(game.away))
+  (home, away) = (team_key(earlier.home), team_key(earlier.away))
+  earlier.line < game.line
+    and ((teams == (home, away) and has_same_figures(game, earlier, is_turned_round: false))
+      or (teams == (away, home) and has_same_figures(game, earlier, is_turned_round: true)))
 }
