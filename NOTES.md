@@ -17,7 +17,7 @@ None.
 11. A table doesn't depend on the order of its group's matches, or on which team is written first.
 12. Outside a group match, a shoot-out settles level scores, and a team beaten on penalties is treated just like any other beaten team.
 13. Penalties never change a group's table.
-14. A shoot-out after unequal totals is always flagged.
+14. A shoot-out after unequal totals, and a repeated score between the same two teams, are always flagged.
 15. In a back-door season, every team whose first tie is after round 1 has either a bye or a flag.
 
 ## Other rules
@@ -31,9 +31,9 @@ None.
 - A last round of more than one tie is numbered, even in a season with champions.
 - An accent is a mark that Unicode can part from its letter, and that belongs to no one script. So `ø` and `ł` are letters of their own.
 - A team's match against itself is left out of the draw, and is neither a defeat nor playing on. The team still counts as one of the season's, so if that's its only match, it's still in.
-- A team's match against itself is never a group match or a tie. It does make a bye below it late.
+- A team's match against itself is never a group match or a tie. It does make a bye below it late. It gets no flag but its own, even if it's typed twice or has a shoot-out.
 - Who won their match separates two teams only if no third has the same points. It isn't tried again for two that are still level after For.
-- At one line, `didn't qualify` comes after any other flags, with the home team's first.
+- At one line, the last flags are those for a shoot-out, for starting after round 1, for a repeat and for not qualifying, in that order, with the home team's first.
 - `back door 0` is a knockout, so it may have groups. Two groups may have the same name.
 - Like `SEASON` and `BYE`, `GROUP` is reserved only as a line's first field, and only in capitals.
 - A bracket of more than 12 rounds is printed as a list.

@@ -102,6 +102,7 @@ Otherwise the archive can't settle who won. There's no `Champions:` line, the ro
 - The teams of a group meet once. A second meeting is taken for a knockout tie.
 - A missing group match is filled by a later meeting of its teams, even if that was really in the knockout.
 - Likewise, a tie that's missing from round 1 of a back-door season is filled by its teams' next meeting, if neither plays anyone else first.
+- A result that really happened twice is flagged, and a walkover that's typed twice isn't.
 - Relegation play-offs need their own `SEASON` heading, or their teams are flagged for not qualifying.
 - A season with groups may have only as many rounds as a knockout of all its stated teams. So play-offs between teams sharing a position can be flagged as a round too many.
 
@@ -118,6 +119,7 @@ Otherwise the archive can't settle who won. There's no `Champions:` line, the ro
 - A late bye, which is a `BYE` line below any match of that season that names its team, other than a group match. It's left out of the draw.
 - A shoot-out after scores that aren't level, in a group too.
 - With a back door, a team that has no bye, but whose first tie is placed after round 1. It's flagged once, at that tie's first match, and a late bye doesn't count.
+- A match that repeats an earlier one of its season, in a group or not: the same two teams, each with the same goals, points and penalties, whichever is written first. The flag cites the earliest, and the match still counts.
 
 ## What's proved, and what's tested
 The proofs cover every archive, in any run that finishes without a panic. They start from the results as they were read, since reading is only tested.
@@ -156,6 +158,7 @@ The archive never names the rounds, so a round here is the one that the program 
 **Slips in copying**
 - A match between two teams is flagged for its penalties exactly when it has a shoot-out and its scores aren't level, in a group too. No season that lists such a shoot-out passes.
 - A team is flagged for starting after round 1 exactly when the season has a back door, the team has no bye, and its first tie is placed after round 1. The flag is at that tie's first match. That it's given just once is only tested.
+- Once each team has its one spelling, a match is flagged as a repeat exactly when an earlier one has the same two teams, each with the same goals, points and penalties. The flag cites the earliest, and a walkover never gets it.
 
 **The output**
 - Below its draw, each season's report has a `Champions:` line if it has champions, then a line for each flag, and nothing else. No name can split one of those lines.

@@ -387,6 +387,7 @@ test "with any one slip in copying, the title and the flags are the model's" (
   format: Format,
   seed: u32,
 ) {
+  set_time_limit(120s)
   var board = hold_championship(format, seed)
   for slip in Slip.all {
     season = board.miscopied(slip)

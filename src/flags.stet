@@ -22,6 +22,7 @@ pub type Misfit =
   | missing_match(group: Text, played: Int, due: Int, team: Text, opponent: Text)
   | needless_shoot_out
   | late_start(team: Text)
+  | repeated_result(first_line: Int)
 
 pub data Flag { line: Int, misfit: Misfit }
 
@@ -55,6 +56,7 @@ pub fn Misfit.message(self) -> Text {
     }
     :needless_shoot_out => "the scores aren't level, so the penalties don't count"
     :late_start(team) => "{team} starts after round 1, but has no bye"
+    :repeated_result(first_line) => "this repeats the result at line {first_line}"
   }
 }
 
@@ -158,10 +160,8 @@ pub fn find_flags(draw: Draw) -> List<Flag> {
   claim every flag in result { is_fair_to_qualifiers(flag, draw.season) }
   claim flags_unfinished_groups(result, draw.season)
   claim flags_self_matches(result, draw.season)
-  claim flags_needless_shoot_outs(result, all_matches(draw.season))
-  claim every flag in result { is_fair_to_shoot_outs(flag, all_matches(draw.season)) }
-  claim flags_late_starts(result, draw)
-  claim every flag in result { is_fair_to_starters(flag, draw) }
+  claim flags_slips(result, draw)
+  claim every flag in result { not is_slip(flag) or is_real_slip(flag, draw) }
 
   followed = Defeats.follow(draw)
   played_on = followed.played_on.map(found => Flag {
@@ -181,12 +181,9 @@ fn other_flags(draw: Draw, followed: Defeats) -> List<Flag> {
   claim every flag in result { is_fair_to_qualifiers(flag, draw.season) }
   claim flags_unfinished_groups(result, draw.season)
   claim flags_self_matches(result, draw.season)
-  claim flags_needless_shoot_outs(result, all_matches(draw.season))
-  claim every flag in result { is_fair_to_shoot_outs(flag, all_matches(draw.season)) }
-  claim flags_late_starts(result, draw)
-  claim every flag in result { is_fair_to_starters(flag, draw) }
+  claim flags_slips(result, draw)
+  claim every flag in result { not is_slip(flag) or is_real_slip(flag, draw) }
 
-  matches = draw.season.groups.flat_map(group => group.matches) + draw.season.matches
   season_flags(draw, followed)
     + skipped_rounds(draw)
     + skipped_replays(draw)
@@ -202,8 +199,7 @@ fn other_flags(draw: Draw, followed: Defeats) -> List<Flag> {
       misfit: :played_itself(game.home),
     })
     + unfinished_groups(draw.season)
-    + needless_shoot_outs(matches)
-    + late_starts(draw)
+    + slips(draw)
     + unqualified_teams(draw.season)
 }
 

@@ -11,7 +11,7 @@ test "a season that fits has no flags" {
 }
 
 test "an unbeaten finalist has a second chance if the back door is still open" {
-  expect flags_of(season_of("A>B C>D A>C B>D C>B C>A A>C", back_door: 3)).is_empty()
+  expect flags_of(season_of("A>B C>D A>C B>D C>B C>A C<A", back_door: 3)).is_empty()
   expect flags_of(season_of("A>B C>D A>C B>D C>B C>A A<C", back_door: 2))
     == ["7: A plays on after its last permitted defeat, at line 6"]
 }
@@ -86,7 +86,7 @@ test "a group match is neither a defeat, nor a draw to replay, nor in a replay's
 }
 
 test "a team that's beaten in the knockout plays on at a later group match" {
-  expect group_flags_of("2AB 2CD", "C>D A<C B<D B<A C>D") == [
+  expect group_flags_of("2AB 2CD", "C>D A<C B<D B<A D<C") == [
     "4: B plays on after its last permitted defeat, at line 3",
     "4: A plays on after its last permitted defeat, at line 2",
   ]
@@ -113,6 +113,6 @@ test "a group of two that never meet" {
 }
 
 test "play-offs for a shared position count toward the limit on rounds" {
-  season = names.tidy(grouped_season("2ABCD", "A>B A>C A>D B>C C>D D>B B>C B>D A>B"))
+  season = names.tidy(grouped_season("2ABCD", "A>B A>C A>D B>C C>D D>B C<B B>D B<A"))
   expect flags_of(season) == ["9: this would be round 3, but the structure allows only 2"]
 }

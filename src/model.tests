@@ -33,9 +33,9 @@ pub fn verdict_in(report: Str) -> List<Text> {
 // What those lines should be. The season's names have to be ASCII.
 pub fn expected_verdict(typed: Season) -> List<Text> {
   season = Season { ..typed, matches: knockout_matches(typed) }
-  listed = season.matches.map(game => game_of(season, game))
-  byes = timely_byes(season).map(team => first_spelling(season, team))
   with_group_games = typed.matches.map(game => game_of(season, game))
+  listed = with_group_games.filter(game => season.matches.any(each => each.line == game.line))
+  byes = timely_byes(season).map(team => first_spelling(season, team))
   var model = Model { season, byes, put_out: teams_put_out(typed), with_group_games }
   model.games = listed.filter(game => game.teams[0] != game.teams[1])
   model.join_replays()
@@ -46,9 +46,8 @@ pub fn expected_verdict(typed: Season) -> List<Text> {
     for message in model.flags_at(game) { flags.push((game.line, message)) }
   }
 
-  for game in typed.matches.filter(each => not season.matches.has(each)) {
-    in_group = game_of(season, game)
-    for message in model.playing_on_at(in_group) + model.slips_at(in_group) {
+  for game in with_group_games.filter(each => not listed.has(each)) {
+    for message in model.playing_on_at(game) + model.slips_at(game) {
       flags.push((game.line, message))
     }
   }

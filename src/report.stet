@@ -3,13 +3,10 @@ import printf
 import ./bracket { draw_bracket }
 import ./defeats { Defeats, plays_on }
 import ./draw { Draw, Section, skips_round }
-import ./flags {
-  Flag, a_needless_shoot_out_is_flagged, find_flags, has_needless_shoot_out, is_typed_again,
-  starts_late,
-}
+import ./flags { Flag, find_flags, has_needless_shoot_out, has_same_result, starts_late }
 import ./listing { list_group, list_rounds }
 import ./names
-import ./results { Season }
+import ./results { Season, all_matches }
 import ./rounds
 
 // Results that aren't really a championship, such as a league's, can chain into hundreds of rounds.
@@ -54,7 +51,7 @@ pub fn season_report(season: Season, as_list: Bool) -> Report {
   claim every game in season.matches {
     if has_needless_shoot_out(game) { result.has_flags }
   } by {
-    a_needless_shoot_out_is_flagged(season, misfits, game)
+    flags.a_needless_shoot_out_is_flagged(season, misfits, game)
   }
 
   // Nor if it has a back door, and a team misses round 1 without a bye.
@@ -65,9 +62,9 @@ pub fn season_report(season: Season, as_list: Bool) -> Report {
   }
 
   // Nor with a result that's typed twice.
-  claim every game in season.matches {
-    every earlier in season.matches {
-      if is_typed_again(game, earlier) { result.has_flags }
+  claim every game in all_matches(rebuilt.season) {
+    every earlier in all_matches(rebuilt.season) {
+      if earlier.line < game.line and has_same_result(game, earlier) { result.has_flags }
     }
   }
 

@@ -72,6 +72,7 @@ test "after scores that aren't level, the higher total wins, in a group and in t
     "Champions: A",
     "FLAG line 1: the scores aren't level, so the penalties don't count",
     "FLAG line 2: the scores aren't level, so the penalties don't count",
+    "FLAG line 2: this repeats the result at line 1",
   ]
 
   for edit game in season.matches { game.shoot_out = ShootOut { home: 4, away: 3 } }

@@ -1,9 +1,33 @@
 // The slips in copying that can leave a season with a draw that looks sound.
 part of flags
 
-import ./names { every_match_is_kept, is_same_match, team_key, tidy }
+import ./names { every_match_is_kept, is_same_match, tidy }
 import ./placing { plays_at }
-import ./results { Match, has_bye }
+import ./results { Match, Number, Score, has_bye }
+
+spec fn is_slip(flag: Flag) -> Bool {
+  flag.misfit is :needless_shoot_out | :late_start(_) | :repeated_result(_)
+}
+
+spec fn flags_slips(flags: [Flag], draw: Draw) -> Bool {
+  flags_needless_shoot_outs(flags, all_matches(draw.season))
+    and flags_late_starts(flags, draw)
+    and flags_repeated_results(flags, all_matches(draw.season))
+}
+
+spec fn is_real_slip(flag: Flag, draw: Draw) -> Bool {
+  is_fair_to_shoot_outs(flag, all_matches(draw.season))
+    and is_fair_to_starters(flag, draw)
+    and is_fair_to_rematches(flag, all_matches(draw.season))
+}
+
+fn slips(draw: Draw) -> List<Flag> {
+  claim flags_slips(result, draw)
+  claim every flag in result { is_slip(flag) and is_real_slip(flag, draw) }
+
+  matches = draw.season.groups.flat_map(group => group.matches) + draw.season.matches
+  needless_shoot_outs(matches) + late_starts(draw) + repeated_results(matches)
+}
 
 pub spec fn has_needless_shoot_out(game: Match) -> Bool {
   is_level = game.outcome is :played(home, away)
@@ -11,8 +35,6 @@ pub spec fn has_needless_shoot_out(game: Match) -> Bool {
 
   game.shoot_out is not none and not is_level
 }
-
-spec fn is_slip(flag: Flag) -> Bool { flag.misfit is :needless_shoot_out | :late_start(_) }
 
 spec fn flags_needless_shoot_outs(flags: [Flag], matches: [Match]) -> Bool {
   every game in matches {
@@ -122,11 +144,103 @@ spec fn has_same_figures(a: Match, b: Match, is_turned_round: Bool) -> Bool {
     and a.shoot_out?.away == b.shoot_out?.home
 }
 
-// The matches are as they were read, so their teams may be in any spelling.
-pub spec fn is_typed_again(game: Match, earlier: Match) -> Bool {
-  teams = (team_key(game.home), team_key(game.away))
-  (home, away) = (team_key(earlier.home), team_key(earlier.away))
-  earlier.line < game.line
-    and ((teams == (home, away) and has_same_figures(game, earlier, is_turned_round: false))
-      or (teams == (away, home) and has_same_figures(game, earlier, is_turned_round: true)))
+pub spec fn has_same_result(a: Match, b: Match) -> Bool {
+  a.home != a.away
+    and ((a.home == b.home and a.away == b.away and has_same_figures(a, b, is_turned_round: false))
+      or (a.home == b.away and a.away == b.home and has_same_figures(a, b, is_turned_round: true)))
+}
+
+// The earliest match with the same result as this one is above it, at `line`.
+spec fn repeats(game: Match, matches: [Match], line: Int) -> Bool {
+  line < game.line
+    and (any other in matches { other.line == line and has_same_result(game, other) })
+    and every other in matches {
+      if has_same_result(game, other) { line <= other.line }
+    }
+}
+
+spec fn flags_repeated_results(flags: [Flag], matches: [Match]) -> Bool {
+  every game in matches {
+    every earlier in matches {
+      if earlier.line < game.line and has_same_result(game, earlier) {
+        any flag in flags {
+          flag.line == game.line and flag.misfit is :repeated_result(_)
+        }
+      }
+    }
+  }
+}
+
+spec fn is_fair_to_rematches(flag: Flag, matches: [Match]) -> Bool {
+  if flag.misfit is :repeated_result(line) {
+    any game in matches { game.line == flag.line and repeats(game, matches, line) }
+  }
+}
+
+// One team's half of a result.
+type Showing { team: Text, score: Score, penalties: Number? }
+
+// This is the same whichever team is written first. It's none unless two teams played.
+fn result_key(game: Match) -> (Showing, Showing)? {
+  :played(home_score, away_score) = game.outcome else return none
+  home = Showing { team: game.home, score: home_score, penalties: game.shoot_out?.home }
+  away = Showing { team: game.away, score: away_score, penalties: game.shoot_out?.away }
+  if game.home < game.away {
+    (home, away)
+  } else if game.away < game.home {
+    (away, home)
+  } else {
+    none
+  }
+}
+
+proof fn a_key_stands_for_one_result(a: Match, b: Match) {
+  claim has_same_result(a, b) == (result_key(a) is not none and result_key(a) == result_key(b))
+}
+
+// Gives the line of the earliest match with each result.
+fn find_first_lines(matches: [Match]) -> Map<(Showing, Showing), Int> {
+  claim every game in matches {
+    if result_key(game) is some(key) { result.get(key) is some(line) and line <= game.line }
+  }
+
+  claim every key, line in result {
+    any game in matches { game.line == line and result_key(game) == key }
+  }
+
+  var first_lines = Map<(Showing, Showing), Int>()
+  for game in matches {
+    key = result_key(game) else continue
+    edit first = first_lines.get_or_insert(key, game.line)
+    first = min(first, game.line)
+  }
+
+  first_lines
+}
+
+fn repeated_results(matches: [Match]) -> List<Flag> {
+  claim flags_repeated_results(result, matches)
+  claim every flag in result {
+    flag.misfit is :repeated_result(_) and is_fair_to_rematches(flag, matches)
+  }
+
+  prove every a in matches {
+    every b in matches {
+      has_same_result(a, b) == (result_key(a) is not none and result_key(a) == result_key(b))
+    }
+  } by {
+    a_key_stands_for_one_result(a, b)
+  }
+
+  var flags = List<Flag>()
+  first_lines = find_first_lines(matches)
+  for game in matches {
+    key = result_key(game) else continue
+    first = first_lines[key]
+    if first < game.line {
+      flags.push(Flag { line: game.line, misfit: :repeated_result(first) })
+    }
+  }
+
+  flags
 }
