@@ -1305,6 +1305,37 @@ test "a draw that's typed again is flagged each time, but a walkover isn't" with
   })
 }
 
+test "a beaten team can't play on under a dotless i" with scenarios {
+  archive = """
+    SEASON | 1973 Senior | 4 teams | knockout
+    Ballybeg | 1-10 | Naomh Bríd | 0-07
+    Naomh Br\u{131}\u{301}d | 2-08 | Glenroe | 0-09
+    Naomh Br\u{131}d | 0-12 | Ballybeg | 1-08
+    """
+
+  stdout = """
+    1973 Senior
+    4 teams, knockout
+
+    Round 2
+      [1] Ballybeg 1-10 beat Naomh Bríd 0-07
+      [2] Naomh Bríd 2-08 beat Glenroe 0-09
+    Round 3
+      [3] Naomh Bríd 0-12 beat Ballybeg 1-08
+
+    FLAG line 1: the season states 4 teams, but names 3
+    FLAG line 1: there's no champion, since no team is left in
+    FLAG line 3: Naomh Bríd plays on after its last permitted defeat, at line 2
+    FLAG line 4: Naomh Bríd plays on after its last permitted defeat, at line 2
+    FLAG line 4: this would be round 3, but the structure allows only 2
+
+    """
+
+  with_archive(archive, () => {
+    expect run_command("--list archive") == CommandResult { exit_code: 1, stdout }
+  })
+}
+
 table Name         | typed: Str {
   ardmore          | "Ardmore"
   ardmore_capitals | "ARDMORE"
