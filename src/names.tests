@@ -87,8 +87,19 @@ test "any accent on a Latin letter can be left out, however it's typed" {
   }
 }
 
+test "any letter is the same in capitals, with or without an accent" {
+  for code in 0..=0x10ffff {
+    letter = Char.of(u32(code)) else continue
+    capital = unicode.upper("{letter}")
+    if capital != "{letter}" {
+      expect teams_among([capital, "{letter}", "{letter}\u{301}"]) == [capital]
+    }
+  }
+}
+
 // A part of a name, and some of the ways to type it.
 table Piece   | ways: Str {
+  letter_i    | "i|I|í|Í|i\u{301}|İ|\u{131}|\u{131}\u{301}"
   letter_o    | "o|O|ó|Ó|o\u{301}|O\u{301}"
   letter_u    | "u|U|ú|Ú|u\u{301}|U\u{301}"
   double_f    | "ff|FF|ﬀ"
