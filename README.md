@@ -50,7 +50,7 @@ It's UTF-8 text, with each season's matches in order below its heading. Blank li
 
 A season is a knockout or has a back door. List the byes of a back-door season, or else a team that had one is flagged for starting after round 1, and two that both had one will seem to meet in round 1. A knockout doesn't need them. A bye goes anywhere above its team's first match, not counting group matches, and one in a later round isn't listed.
 
-Within a season, names are one team if they're the same apart from case, accents, spaces, full stops, dashes of any kind, minus signs, apostrophes and invisible characters, as with `Cill Mhór` and `CillMhor`, or `St. Mary's` and `St Marys`. A team is printed as it's first spelled, which for a team in a group is in its `GROUP` line. A name that has nothing else in it is refused.
+Within a season, names are one team if they're the same apart from case, accents, spaces, full stops, dashes of any kind, minus signs, apostrophes and invisible characters, as with `Cill Mhór` and `CillMhor`, or `St. Mary's` and `St Marys`. A dotless `ı` counts as `i`, with or without an accent. A team is printed as it's first spelled, which for a team in a group is in its `GROUP` line. A name that has nothing else in it is refused.
 
 ## Shoot-outs
 After a shoot-out, each score is followed by one space and that team's penalties, in brackets. The line is refused if just one score has them, if the two numbers are equal, or if they follow `w/o` or `scr`.

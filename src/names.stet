@@ -298,9 +298,12 @@ fn Spellings.respell_matches(edit self, edit matches: List<Match>) {
 
 const apostrophes: List<Char> = "'’‘ʼ´`‛′\u{2035}ʹʻʽꞌ＇".char_list()
 
+// Text that's copied from a PDF can have this and an accent for "í".
+const dotless_i = "\u{131}"
+
 // Two names are spellings of one team if they have the same key.
 pub fn team_key(name: Str) -> Text {
-  folded = unicode.name_key(without(name, is_invisible))
+  folded = unicode.name_key(without(name, is_invisible)).replace(dotless_i, "i")
   without(unicode.nfd(folded), is_often_dropped)
 }
 
