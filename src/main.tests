@@ -17,15 +17,32 @@ test "a line that can't be read is named, and nothing is printed" with scenarios
 }
 
 test "an archive with no season is refused" with scenarios {
-  archive = each(
-    "",
-    "\u{feff} \r\n\n# Nothing yet\n",
-    "# County results\rSEASON | 1965 Senior | 2 teams | knockout\rBallybeg | 1-08 | Kilmore | 0-09\r",
-  )
-
+  archive = each("", "\u{feff} \r\n\n# Nothing yet\n")
   with_archive(archive, () => {
     stderr = "rebuild-draw: the archive has no season\n"
     expect run_command("archive") == CommandResult { exit_code: 2, stderr }
+  })
+}
+
+test "a comment that runs on past a lone CR is refused" with scenarios {
+  (archive, line) = each(
+    (
+      "# County results\rSEASON | 1965 Senior | 2 teams | knockout\r"
+        + "Ballybeg | 1-08 | Kilmore | 0-09\r",
+      1,
+    ),
+    (
+      "# County results\r\nSEASON | 1974 Senior | 2 teams | knockout\r\n"
+        + "Ballybeg | 1-08 | Kilmore | 0-09\r\n"
+        + "# From the old machine\rSEASON | 1975 Senior | 2 teams | knockout\r"
+        + "Kilmore | 1-10 | Ballybeg | 0-07\rBallybeg | 0-12 | Kilmore | 0-08\r",
+      4,
+    ),
+  )
+
+  with_archive(archive, () => {
+    stderr = "rebuild-draw: line {line}: a lone CR doesn't end a line\n"
+    expect run_command("--list archive") == CommandResult { exit_code: 2, stderr }
   })
 }
 
