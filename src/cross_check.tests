@@ -83,6 +83,41 @@ test "a team is refused, wherever it's named, exactly when its name is all blank
   }
 }
 
+table Record   | text: Str {
+  heading      | "SEASON | 2016 | 2 teams | knockout"
+  result       | "A | 0-1 | B | 0-2"
+  comment      | "# From the minute book"
+  bare_comment | " #"
+  blank        | ""
+}
+
+table LineEnd | text: Str {
+  lf          | "\n"
+  cr_lf       | "\r\n"
+  cr          | "\r"
+  padded_cr   | " \r\t"
+}
+
+test "however its lines end, an archive is refused or has all of its seasons and matches" (
+  lines: List<(Record, LineEnd)>,
+) {
+  archive = final + lines.map(((record, end)) => "{record.text}{end.text}").join("")
+  seasons = read_confirmed(archive) catch BadLine { .. } { return }
+  expect seasons.size == 1 + lines.count(line => line.0 is :heading)
+  expect seasons.sum(season => season.matches.size) == 1 + lines.count(line => line.0 is :result)
+}
+
+test "a comment is refused exactly when more than padding follows a CR in it" (picks: List<u8>) {
+  pieces = picks.map(pick => ["\r", " ", "\t", "#", "|", "a", "\u{a0}"][pick % 7])
+  rest = pieces[pieces.find("\r") else pieces.size..]
+  refusal = refusal_of("{final}\r #{pieces.join("")}\n{final}")
+  if rest.all(piece => " \t\r".contains(piece)) {
+    expect refusal is none
+  } else {
+    expect refusal == "3: a lone CR doesn't end a line"
+  }
+}
+
 test "the readers agree on any order of lines" (picks: List<u8>) {
   records = [
     "SEASON | 2016 | 4 teams | knockout",
