@@ -1,7 +1,7 @@
 # Notes
 
 ## Open questions
-None.
+- Should a comment also be refused if it goes on after a rarer line break, such as U+0085, U+2028 or a form feed? Rule 16 suggests so, but the owner's refusal names only CR. So those are ordinary characters in a comment, and a season that's pasted after one is skipped with it.
 
 ## Rules that must always hold
 1. A goal counts as three points, and the higher total wins, whatever the penalties.
@@ -19,6 +19,7 @@ None.
 13. Penalties never change a group's table.
 14. A shoot-out after unequal totals, and a repeated score between the same two teams, are always flagged.
 15. In a back-door season, every team whose first tie is after round 1 has either a bye or a flag.
+16. A comment never hides a season.
 
 ## Other rules
 - The next meeting of two teams that drew in the knockout is their replay, however late it comes. It may be drawn too, or be a walkover.
@@ -39,4 +40,5 @@ None.
 - A bracket of more than 12 rounds is printed as a list.
 - Reading stops at the first bad line, and then no season is printed. That line is reported even if the archive has no season.
 - A line with both a blank name and another mistake is refused for the other mistake.
+- A comment that isn't UTF-8 is refused for that, even if it has a lone CR too.
 - Only LF ends a line, with or without a CR before it.

@@ -38,7 +38,7 @@ Second-chance rounds get a bracket of their own. A note such as `(lost 1)` or `(
 The exit code is 0 if at least one season was checked and everything fits, 1 if anything is flagged, 2 if the archive can't be read or has no season, or if the output can't be written, and 3 if the old reader disagrees or fails. It's also 2 if the command line is wrong or main.foreign is missing.
 
 ## The archive
-It's UTF-8 text, with each season's matches in order below its heading. Blank lines and lines that begin with `#` are skipped, and a number has at most four digits.
+It's UTF-8 text, with each season's matches in order below its heading. Blank lines and lines that begin with `#` are skipped, and a number has at most four digits. A CR alone doesn't end a line, so a comment is refused if a CR in it is followed by anything but spaces, tabs and CRs.
 
     SEASON | title | 8 teams | knockout       One defeat puts a team out.
     SEASON | title | 8 teams | back door 2    A team first beaten in rounds 1 to 2 has a second chance.

@@ -10,7 +10,7 @@ An archive is UTF-8 text, with one record on each line and bars between its fiel
 
 Matches are in the order that they were played, and nothing marks a round or a replay. A season
 with second chances says "back door N" in place of "knockout". Blank lines, and lines that begin
-with #, are skipped.
+with #, are skipped. A CR alone doesn't end a line, so a comment that goes on after one is refused.
 
 A knockout may begin with groups, which are listed before any of its byes or matches:
 
@@ -26,6 +26,7 @@ import re
 from collections import namedtuple
 
 NUMBER = "([0-9]{1,4})"
+PADDING = " \t\r"
 WALKOVER = "w/o"
 SCRATCHED = "scr"
 
@@ -81,9 +82,12 @@ def read(data):
     seasons = []
     for line, raw in enumerate(data.removeprefix(codecs.BOM_UTF8).split(b"\n"), 1):
         try:
-            fields = [field.strip(" \t\r") for field in raw.decode("utf-8").split("|")]
-            if fields != [""] and not fields[0].startswith("#"):
-                _read_record(seasons, fields, line)
+            text = raw.decode("utf-8").strip(PADDING)
+            if text.startswith("#"):
+                if "\r" in text:
+                    raise ValueError("lone CR")
+            elif text:
+                _read_record(seasons, [field.strip(PADDING) for field in text.split("|")], line)
         except ValueError:
             raise BadLine(line) from None
     return [season._replace(groups=tuple(season.groups)) for season in seasons]

@@ -4,6 +4,7 @@ import ./results { Bye, Group, Match, Number, Outcome, Score, Season, ShootOut }
 
 pub table Mistake    | message: Str {
   not_utf8           | "the line isn't UTF-8"
+  lone_cr            | "a lone CR doesn't end a line"
   empty_field        | "a field is empty"
   no_season          | "expected a SEASON line first"
   bad_heading        | "expected SEASON | title | number of teams | structure"
@@ -43,7 +44,12 @@ pub fn read_seasons(archive: [u8]) -> List<Season> {
 // `grouped` has the key of each team in the latest season's groups.
 fn read_line(edit seasons: List<Season>, edit grouped: Set<Text>, bytes: [u8], line: Int) {
   text = (bytes.utf8() else fail Mistake.not_utf8).trim_chars(padding)
-  if text.is_empty() or text.starts_with("#") { return }
+  if text.is_empty() { return }
+  if text.starts_with("#") {
+    // What follows the CR may have been meant as more lines, which nothing would check.
+    if text.has('\r') { fail Mistake.lone_cr }
+    return
+  }
 
   fields = text.split('|').map(field => field.trim_chars(padding))
   if fields.any(field => field.is_empty()) { fail Mistake.empty_field }

@@ -99,7 +99,7 @@ class ArchiveTest(unittest.TestCase):
                 self.assertEqual(Match("A", Score(1, 0), "B", Score(0, points), shoot_out=shoot_out).winner(), winner)
 
     def test_the_first_bad_line_is_named(self):
-        for record in [b"A | 1-2 | B", b"A | 12 | B | 0-1", b"A | w/o | B | w/o", b"BYE |", b"\xff"]:
+        for record in [b"A | 1-2 | B", b"A | 12 | B | 0-1", b"A | w/o | B | w/o", b"BYE |", b"\xff", b"# a\rBYE | A"]:
             with self.assertRaises(BadLine) as caught:
                 read(b"SEASON | 1998 | 2 teams | knockout\n# note\n" + record + b"\nbad too")
             self.assertEqual(caught.exception.line, 3)
