@@ -92,6 +92,15 @@ class CommandTest(unittest.TestCase):
     def test_a_team_that_never_stops_playing_on(self):
         result = self.run_on([Season("Senior", 2, 0, [], [Match("A", Score(1, 0), "B", Score(0, 2))] * 50000)])
         self.assertEqual((result.returncode, result.stdout.count("B plays on")), (1, 49999))
+        self.assertEqual(result.stdout.count("this repeats the result at line 2\n"), 49999)
+
+    def test_the_most_teams_starting_late_with_needless_shoot_outs(self):
+        shoot_out = ShootOut(9998, 9999)
+        matches = [Match("A", Score(1, 7), "B%d" % n, Score(0, 9), shoot_out=shoot_out) for n in range(9998)]
+        result = self.run_on([Season("Senior", 9999, 9999, [], matches)])
+        self.assertEqual((result.returncode, result.stdout.count("starts after round 1")), (1, 9997))
+        self.assertEqual(result.stdout.count("the penalties don't count"), 9998)
+        self.assertNotIn("this repeats", result.stdout)
 
     def test_a_finished_league_of_300_teams(self):
         result = self.run_on([league(300, group_size=300)])
