@@ -105,6 +105,10 @@ Otherwise the archive can't settle who won. There's no `Champions:` line, the ro
 - A result that really happened twice is flagged, and a walkover that's typed twice isn't.
 - Relegation play-offs need their own `SEASON` heading, or their teams are flagged for not qualifying.
 - A season with groups may have only as many rounds as a knockout of all its stated teams. So play-offs between teams sharing a position can be flagged as a round too many.
+- A bye after round 1 can't be listed. Two teams that both had one seem to meet a round early, so the loser may be given a second chance that it didn't have.
+- A file that's cut short inside its last score can read as a lower score.
+- A bye for a team that its group put out isn't flagged.
+- Storing a season doesn't check for blank names or a team twice in the groups, moves late byes to the top, and can leave half a line if the write fails.
 
 ## What's flagged
 - A team that plays on after its last permitted defeat, at each match that it plays, even in its group. Its results still count, so a team that it beats is beaten.
@@ -124,7 +128,7 @@ Otherwise the archive can't settle who won. There's no `Champions:` line, the ro
 ## What's proved, and what's tested
 The proofs cover every archive, in any run that finishes without a panic. They start from the results as they were read, since reading is only tested.
 
-The archive never names the rounds, so a round here is the one that the program works out. That it's the round that was really played is only tested, and it can be wrong. For example, two teams that both had a bye in round 2 are taken to meet in round 2, so with `back door 2` the loser gets a second chance that it didn't have.
+The archive never names the rounds, so a round here is the one that the program works out. That it's the round that was really played is only tested, and it can be wrong, as after a bye in round 2.
 
 **Matches and places**
 - A goal counts as three points, the higher total wins whatever the penalties, and equal totals with no shoot-out are a draw. A walkover is a win and a defeat.
@@ -168,10 +172,10 @@ The archive never names the rounds, so a round here is the one that the program 
 Checked on every run: the old reader finds the same seasons, groups, byes, matches, shoot-outs and winners, or nothing is printed. It doesn't check which line a bye is on, blank names, or a team that's in the groups twice. Nor does it check the tables, since it takes every match for a knockout match.
 
 Only tested:
-- Both readers, including the refusal of a blank name, bad penalties or a bad `GROUP` line, and which of 2 and 3 is the exit code when a reader refuses a line or Python's process dies.
+- Both readers, including the refusal of a blank name, bad penalties, a bad `GROUP` line or a comment with a lone CR, and which of 2 and 3 is the exit code when a reader refuses a line or Python's process dies.
 - That a season with nothing wrong gets no flag.
-- The other flags, such as those for a missing replay or a wrong number of teams, and the wording of every flag but the one for playing on.
+- The other flags, such as those for a missing replay or a wrong number of teams, the order of the flags at one line, and the wording of every flag but the one for playing on.
 - The names of the rounds other than the Final.
 - Drawing the brackets, the listing and the tables.
 
-The tests hold generated championships of 2 to 33 teams, with open draws and any number of byes, and expect the same draw back, within the limits above, or a flag if the heading misstates who had a second chance. A plain model in src/model.tests gives the title and every flag for championships with a slip in copying, and the exit code too for jumbled archives. With src/group_model.tests, it also gives the tables, the title and the flags for generated championships with up to four groups. Other tests retype names, add a late bye, turn wins into wins on penalties or add shoot-outs to group matches to see that nothing else changes, cut a season short to see that no result changes what came before it, read the printed brackets and listings back, and run the built program on 1,500 seasons, on a league of 300 teams, and on seasons of 9,999 teams with groups, with shoot-outs and with neither.
+The tests hold generated championships of 2 to 33 teams, with open draws and any number of byes, and expect the same draw back, within the limits above, or a flag if the heading misstates who had a second chance. A plain model in src/model.tests gives the title and every flag for championships with a slip in copying, and the exit code too for jumbled archives. With src/group_model.tests, it also gives the tables, the title and the flags for generated championships with up to four groups. Other tests retype names, add a late bye, turn wins into wins on penalties or add shoot-outs to group matches to see that nothing else changes, leave out a tie of a back door's round 1 to see that it's flagged, mix line endings to see that no season is lost, cut a season short to see that no result changes what came before it, read the printed brackets and listings back, and run the built program on 1,500 seasons, on a league of 300 teams, and on seasons of 9,999 teams with groups, with shoot-outs and with neither.

@@ -1,4 +1,5 @@
 # Reviews
+The owner has settled all eight questions below. Items 1, 5, 6 and 8 are fixed, and 2, 3, 4 and 7 are among README.md's limits.
 
 ## 2027-01-08, after penalty shoot-outs (0f4e9c5)
 No bug was found.
