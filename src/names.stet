@@ -228,13 +228,13 @@ spec fn are_same_matches(matches: [Match], typed: [Match]) -> Bool {
   matches.size == typed.size and every at, game in matches { is_same_match(game, typed[at]) }
 }
 
-pub spec fn is_same_match(game: Match, typed: Match) -> Bool {
+spec fn is_same_match(game: Match, typed: Match) -> Bool {
   game == Match { ..typed, home: game.home, away: game.away }
     and team_key(game.home) == team_key(typed.home)
     and team_key(game.away) == team_key(typed.away)
 }
 
-pub spec fn has_same_match(matches: [Match], typed: Match) -> Bool {
+spec fn has_same_match(matches: [Match], typed: Match) -> Bool {
   any game in matches { is_same_match(game, typed) }
 }
 

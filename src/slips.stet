@@ -1,7 +1,7 @@
 // The slips in copying that can leave a season with a draw that looks sound.
 part of flags
 
-import ./names { every_match_is_kept, is_same_match, tidy }
+import ./names { every_match_is_kept, tidy }
 import ./placing { plays_at }
 import ./results { Match, Number, Score, has_bye }
 
@@ -77,9 +77,6 @@ pub proof fn a_needless_shoot_out_is_flagged(typed: Season, flags: [Flag], game:
   claim if has_needless_shoot_out(game) { flags.size > 0 }
 
   every_match_is_kept(typed, game)
-  if all_matches(tidied).first_where(each => is_same_match(each, game)) is some(kept) {
-    prove has_needless_shoot_out(kept) == has_needless_shoot_out(game)
-  }
 }
 
 // The season has a back door, and this is the first tie of a team with no bye, but not in round 1.
@@ -194,10 +191,6 @@ fn result_key(game: Match) -> (Showing, Showing)? {
   }
 }
 
-proof fn a_key_stands_for_one_result(a: Match, b: Match) {
-  claim has_same_result(a, b) == (result_key(a) is not none and result_key(a) == result_key(b))
-}
-
 // Gives the line of the earliest match with each result.
 fn find_first_lines(matches: [Match]) -> Map<(Showing, Showing), Int> {
   claim every game in matches {
@@ -222,14 +215,6 @@ fn repeated_results(matches: [Match]) -> List<Flag> {
   claim flags_repeated_results(result, matches)
   claim every flag in result {
     flag.misfit is :repeated_result(_) and is_fair_to_rematches(flag, matches)
-  }
-
-  prove every a in matches {
-    every b in matches {
-      has_same_result(a, b) == (result_key(a) is not none and result_key(a) == result_key(b))
-    }
-  } by {
-    a_key_stands_for_one_result(a, b)
   }
 
   var flags = List<Flag>()
