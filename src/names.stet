@@ -221,6 +221,12 @@ fn respelled(take season: Season) -> Season {
   }
 
   spellings.respell_matches(edit season.matches)
+
+  // Without this step, only the longer search proves that no team has two spellings.
+  prove every name: Text {
+    if has_spelling(season, name) { spellings.keeps(name) }
+  }
+
   season
 }
 
