@@ -38,7 +38,7 @@ Second-chance rounds get a bracket of their own. A note such as `(lost 1)` or `(
 The exit code is 0 if at least one season was checked and everything fits, 1 if anything is flagged, 2 if the archive can't be read or has no season, or if the output can't be written, and 3 if the old reader disagrees or fails. It's also 2 if the command line is wrong or main.foreign is missing.
 
 ## The archive
-It's UTF-8 text, with each season's matches in order below its heading. Blank lines and lines that begin with `#` are skipped, and a number has at most four digits. A CR alone doesn't end a line, so a comment is refused if a CR in it is followed by anything but spaces, tabs and CRs.
+It's UTF-8 text, with each season's matches in order below its heading. Blank lines and lines that begin with `#` are skipped, and a number has at most four digits. Only LF ends a line, with or without a CR before it, so a comment is refused if a CR in it is followed by anything but spaces, tabs and CRs.
 
     SEASON | title | 8 teams | knockout       One defeat puts a team out.
     SEASON | title | 8 teams | back door 2    A team first beaten in rounds 1 to 2 has a second chance.
@@ -106,6 +106,8 @@ Otherwise the archive can't settle who won. There's no `Champions:` line, the ro
 - Relegation play-offs need their own `SEASON` heading, or their teams are flagged for not qualifying.
 - A season with groups may have only as many rounds as a knockout of all its stated teams. So play-offs between teams sharing a position can be flagged as a round too many.
 - A bye after round 1 can't be listed. Two teams that both had one seem to meet a round early, so the loser may be given a second chance that it didn't have.
+- U+0085, U+2028 and a form feed don't end a line, so whatever follows one in a comment is skipped with it, even a season.
+- A `GROUP` or `BYE` line can take what follows a lone CR for teams' names.
 - A file that's cut short inside its last score can read as a lower score.
 - A bye for a team that its group put out isn't flagged.
 - Storing a season doesn't check for blank names or a team twice in the groups, moves late byes to the top, and can leave half a line if the write fails.
