@@ -5,10 +5,10 @@ import ./draw { Draw }
 import ./flags { Flag, find_flags }
 import ./helpers { byes_for }
 import ./model { expected_verdict, verdict_in }
-import ./names
 import ./report { season_report }
 import ./results { Bye, Match, Outcome, Score, Season, ShootOut, Side }
 import ./rounds
+import ./tidying { tidy }
 
 type TeamCount = Int where 2 <= it <= 33
 type BackDoor = Int where 0 <= it <= 7
@@ -293,7 +293,7 @@ fn expect_rightful_champions(season: Season) {
   text = season_report(season, as_list: true).text
   listed = listed_main_rounds(text)
   named = text.lines().filter_map(line => line.strip_prefix("Champions: "))
-  tidied = names.tidy(season)
+  tidied = tidy(season)
   still_in = Defeats.follow(Draw.rebuild(tidied)).still_in(tidied)
   is_withheld = still_in is [team] and listed.last() is some(last) and not last.winners.has(team)
   if still_in is [team] and not is_withheld {
@@ -480,7 +480,7 @@ test "a late bye adds its own flag, and changes nothing else in the report" (
   if season.matches.is_empty() {
     // The slip took away the only match, so no bye can be late.
     season.byes.push(Bye { line: 1, team: "T0" })
-    expect names.tidy(season) == season
+    expect tidy(season) == season
     return
   }
 
@@ -495,7 +495,7 @@ test "a late bye adds its own flag, and changes nothing else in the report" (
     game => Side.all.any(side => game.team(side).upper_ascii() == team)
   ) else panic("the team has played")
 
-  spelling = names.tidy(season).teams().filter(name => name.upper_ascii() == team)[0]
+  spelling = tidy(season).teams().filter(name => name.upper_ascii() == team)[0]
   flag = "FLAG line {line}: {spelling} has already played, at line {first.line}, "
     + "so its bye is left out\n"
 
@@ -509,7 +509,7 @@ test "no result changes the round of an earlier tie, or who had played on before
   games: List<(Club, Club, Side?)>,
   back_door: BackDoor,
 ) {
-  season = names.tidy(jumbled_season(games, back_door))
+  season = tidy(jumbled_season(games, back_door))
   whole = Draw.rebuild(season)
   played_on = Defeats.follow(whole).played_on
   for at, game in season.matches {

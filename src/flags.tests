@@ -1,5 +1,5 @@
 import ./helpers { byes_for, grouped_season, season_of }
-import ./names
+import ./tidying { tidy }
 
 fn flags_of(season: Season) -> List<Text> {
   find_flags(Draw.rebuild(season)).map(flag => "{flag.line}: {flag.misfit.message()}")
@@ -78,7 +78,7 @@ test "byes that leave no tie in round 1" {
 }
 
 fn group_flags_of(groups: Str, words: Str) -> List<Text> {
-  flags_of(names.tidy(grouped_season(groups, words)))
+  flags_of(tidy(grouped_season(groups, words)))
 }
 
 test "a group match is neither a defeat, nor a draw to replay, nor in a replay's way" {
@@ -113,6 +113,6 @@ test "a group of two that never meet" {
 }
 
 test "play-offs for a shared position count toward the limit on rounds" {
-  season = names.tidy(grouped_season("2ABCD", "A>B A>C A>D B>C C>D D>B C<B B>D B<A"))
+  season = tidy(grouped_season("2ABCD", "A>B A>C A>D B>C C>D D>B C<B B>D B<A"))
   expect flags_of(season) == ["9: this would be round 3, but the structure allows only 2"]
 }

@@ -1,8 +1,8 @@
 import ./helpers { grouped_season }
-import ./names
+import ./tidying { tidy }
 
 fn fates_after(groups: Str, words: Str) -> List<Fate> {
-  season = names.tidy(grouped_season(groups, words))
+  season = tidy(grouped_season(groups, words))
   group_table(season, season.groups[0]).map(entry => entry.fate)
 }
 
@@ -17,6 +17,6 @@ test "a group with a match missing decides nothing until the knockout has a tie"
 }
 
 test "the missing match that's named is the first in the order of the group's line" {
-  group = names.tidy(grouped_season("1DCBA", "A>D C>D D>B B>C")).groups[0]
+  group = tidy(grouped_season("1DCBA", "A>D C>D D>B B>C")).groups[0]
   expect first_missing_match(group) == ("C", "A")
 }

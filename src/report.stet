@@ -5,9 +5,9 @@ import ./defeats { Defeats, plays_on }
 import ./draw { Draw, Section, skips_round }
 import ./flags { Flag, find_flags, has_needless_shoot_out, has_same_result, starts_late }
 import ./listing { list_group, list_rounds }
-import ./names
 import ./results { Season, all_matches }
 import ./rounds
+import ./tidying { tidy }
 
 // Results that aren't really a championship, such as a league's, can chain into hundreds of rounds.
 // A bracket of those would be too wide to read, so they're listed instead.
@@ -27,7 +27,7 @@ pub fn archive_report(seasons: [Season], as_list: Bool) -> Report {
 }
 
 pub fn season_report(season: Season, as_list: Bool) -> Report {
-  spec rebuilt = Draw.rebuild(names.tidy(season))
+  spec rebuilt = Draw.rebuild(tidy(season))
   spec winners = Defeats.follow(rebuilt).champion(rebuilt)
   spec misfits = find_flags(rebuilt)
   claim result.text
@@ -68,7 +68,7 @@ pub fn season_report(season: Season, as_list: Bool) -> Report {
     }
   }
 
-  draw = Draw.rebuild(names.tidy(season))
+  draw = Draw.rebuild(tidy(season))
   champion = Defeats.follow(draw).champion(draw)
   found = find_flags(draw)
   text =

@@ -28,7 +28,7 @@ pub data Group {
   name: Text,
   top: Number,
   teams: List<Text>,
-  // These are in the season's `matches` until names.tidy moves them here.
+  // These are in the season's `matches` until `tidy` moves them here.
   matches: List<Match> = [],
 }
 
@@ -39,12 +39,12 @@ pub data Season {
   back_door: Number,  // The last round whose losers have a second chance, or 0 for a knockout.
   groups: List<Group> = [],
   byes: List<Bye> = [],
-  matches: List<Match> = [],  // After names.tidy, these are just the knockout's.
+  matches: List<Match> = [],  // After `tidy`, these are just the knockout's.
 
-  // The matches of a team against itself. They're in `matches` until names.tidy moves them here.
+  // The matches of a team against itself. They're in `matches` until `tidy` moves them here.
   self_matches: List<Match> = [],
 
-  // Likewise, these are in `byes` until names.tidy moves them here.
+  // Likewise, these are in `byes` until `tidy` moves them here.
   late_byes: List<LateBye> = [],
 }
 

@@ -1,9 +1,9 @@
 // The slips in copying that can leave a season with a draw that looks sound.
 part of flags
 
-import ./names { every_match_is_kept, tidy }
 import ./placing { plays_at }
 import ./results { Match, Number, Score, has_bye }
+import ./tidying { every_match_is_kept, tidy }
 
 spec fn is_slip(flag: Flag) -> Bool {
   flag.misfit is :needless_shoot_out | :late_start(_) | :repeated_result(_)
@@ -66,7 +66,7 @@ fn needless_shoot_outs(matches: [Match]) -> List<Flag> {
   flags
 }
 
-// The match is as it was read, before names.tidy moved it.
+// The match is as it was read, before `tidy` moved it.
 pub proof fn a_needless_shoot_out_is_flagged(typed: Season, flags: [Flag], game: Match) {
   spec tidied = tidy(typed)
 

@@ -1,0 +1,130 @@
+// Gives each team one spelling, so that a slip in typing can't bring a beaten team back as a new
+// one.
+import ./names { team_key }
+import ./results { Group, Match, Season, has_group_bye_or_match }
+
+pub fn respelled(take season: Season) -> Season {
+  // Only names change, each to a spelling of the same team.
+  spec typed = old season
+  claim result
+    == Season { ..typed, groups: result.groups, byes: result.byes, matches: result.matches }
+  claim result.byes.size == typed.byes.size and every at, bye in result.byes {
+    bye.line == typed.byes[at].line and team_key(bye.team) == team_key(typed.byes[at].team)
+  }
+
+  claim are_same_matches(result.matches, typed.matches)
+  claim result.groups.size == typed.groups.size
+    and every at, group in result.groups { is_same_group(group, typed.groups[at]) }
+
+  // No team is left with two spellings.
+  claim every a: Text {
+    every b: Text {
+      if has_spelling(result, a) and has_spelling(result, b) and team_key(a) == team_key(b) {
+        a == b
+      }
+    }
+  }
+
+  var spellings = Spellings { by_key: Map() }
+  for at, edit group in season.groups {
+    invariant every done in 0..at { is_same_group(season.groups[done], typed.groups[done]) }
+    invariant every name: Text {
+      every done in 0..at {
+        if is_in(season.groups[done], name) { spellings.keeps(name) }
+      }
+    }
+
+    spellings.respell_group(edit group)
+  }
+
+  spec after_groups = spellings
+  for at, edit bye in season.byes {
+    invariant spellings.extends(after_groups)
+    invariant every done in 0..at {
+      spellings.by_key.get(team_key(typed.byes[done].team)) == season.byes[done].team
+    }
+
+    spellings.respell(edit bye.team)
+  }
+
+  spellings.respell_matches(edit season.matches)
+
+  // Without this step, only the longer search proves that no team has two spellings.
+  prove every name: Text {
+    if has_spelling(season, name) { spellings.keeps(name) }
+  }
+
+  season
+}
+
+spec fn are_same_matches(matches: [Match], typed: [Match]) -> Bool {
+  matches.size == typed.size and every at, game in matches { is_same_match(game, typed[at]) }
+}
+
+pub spec fn is_same_match(game: Match, typed: Match) -> Bool {
+  game == Match { ..typed, home: game.home, away: game.away }
+    and team_key(game.home) == team_key(typed.home)
+    and team_key(game.away) == team_key(typed.away)
+}
+
+pub spec fn has_same_match(matches: [Match], typed: Match) -> Bool {
+  any game in matches { is_same_match(game, typed) }
+}
+
+spec fn is_same_group(group: Group, typed: Group) -> Bool {
+  group == Group { ..typed, teams: group.teams, matches: group.matches }
+    and are_same_matches(group.matches, typed.matches)
+    and group.teams.size == typed.teams.size
+    and every at, team in group.teams { team_key(team) == team_key(typed.teams[at]) }
+}
+
+spec fn is_in(group: Group, name: Str) -> Bool {
+  group.teams.has(name) or any game in group.matches { game.home == name or game.away == name }
+}
+
+spec fn has_spelling(season: Season, name: Str) -> Bool {
+  has_group_bye_or_match(season, name) or any group in season.groups { is_in(group, name) }
+}
+
+type Spellings { by_key: Map<Text, Text> }
+  claim every key, spelling in @by_key { team_key(spelling) == key }
+
+spec fn Spellings.keeps(self, name: Str) -> Bool {
+  any _, spelling in @by_key { spelling == name }
+}
+
+spec fn Spellings.extends(self, earlier: Spellings) -> Bool {
+  every key, spelling in earlier.by_key { @by_key.get(key) == spelling }
+}
+
+// The first spelling that's seen is the one that's kept.
+fn Spellings.respell(edit self, edit team: Text) {
+  team = @by_key.get_or_insert(team_key(team), team)
+}
+
+fn Spellings.respell_group(edit self, edit group: Group) {
+  claim @extends(old self) and is_same_group(group, old group)
+  claim every name: Text {
+    if is_in(group, name) { @keeps(name) }
+  }
+
+  for at, edit team in group.teams {
+    invariant every done in 0..at {
+      @by_key.get(team_key((old group).teams[done])) == group.teams[done]
+    }
+
+    @respell(edit team)
+  }
+
+  @respell_matches(edit group.matches)
+}
+
+fn Spellings.respell_matches(edit self, edit matches: List<Match>) {
+  claim @extends(old self) and are_same_matches(matches, old matches)
+  claim every game in matches { @keeps(game.home) and @keeps(game.away) }
+
+  for edit game in matches {
+    @respell(edit game.home)
+    @respell(edit game.away)
+  }
+}
