@@ -1,8 +1,8 @@
 import ./draw { Section }
-import ./helpers { season_of }
+import ./helpers { draw_of, season_of }
 
 fn picture(words: Str, section: Section, back_door: results.Number = 0) -> Text {
-  rebuilt = Draw.rebuild(season_of(words, back_door))
+  rebuilt = draw_of(season_of(words, back_door))
   draw_bracket(rebuilt, rounds.arrange(rebuilt, section, has_champion: false)).join("\n")
 }
 
@@ -97,7 +97,7 @@ test "each tie's lines join its teams and their scores to its winner, below its 
 ) {
   played = games.filter(game => game.0 != game.2)
   words = played.map(((home, ending, away)) => "{home.letter}{ending.sign}{away.letter}").join(" ")
-  rebuilt = Draw.rebuild(season_of(words, back_door: if has_back_door { 2 } else { 0 }))
+  rebuilt = draw_of(season_of(words, back_door: if has_back_door { 2 } else { 0 }))
   for section in Section.all {
     arranged = rounds.arrange(rebuilt, section, has_champion: false)
     lines = draw_bracket(rebuilt, arranged)

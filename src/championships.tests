@@ -3,12 +3,12 @@ import random
 import ./defeats { Defeats }
 import ./draw { Draw }
 import ./flags { Flag, find_flags }
-import ./helpers { byes_for }
+import ./helpers { byes_for, draw_of }
 import ./model { expected_verdict, verdict_in }
 import ./report { season_report }
-import ./results { Bye, Match, Outcome, Score, Season, ShootOut, Side }
+import ./results { Bye, Match, Outcome, RawSeason, Score, ShootOut, Side }
 import ./rounds
-import ./tidying { tidy }
+import ./season { tidy }
 
 type TeamCount = Int where 2 <= it <= 33
 type BackDoor = Int where 0 <= it <= 7
@@ -32,7 +32,7 @@ type Fixture {
 type Board {
   rng: random.Rng,
   format: Format,
-  season: Season,
+  season: RawSeason,
   fixtures: List<Fixture> = [],
   beaten: Set<Text> = Set(),
   survivors: Set<Text> = Set(),  // Beaten once, and yet to meet a team from the main draw.
@@ -45,7 +45,7 @@ fn hold_championship(format: Format, seed: u32) -> Board {
   var board = Board {
     rng: random.new(seed),
     format,
-    season: Season { line: 0, title: "Senior", team_count, back_door },
+    season: RawSeason { line: 0, title: "Senior", team_count, back_door },
     main: List.filled_by(team_count, n => "T{n}"),
   }
 
@@ -176,7 +176,7 @@ test "a sound championship is rebuilt as it was held, whoever had byes" (
 ) {
   for byes in Byes.all {
     board = hold_championship(Format { team_count, back_door, byes }, seed)
-    rebuilt = Draw.rebuild(board.season)
+    rebuilt = draw_of(board.season)
     expect_same_ties_and_champions(board, rebuilt)
     expect_only_extra_rounds_flagged(board, rebuilt)
     for index, place in rebuilt.places {
@@ -195,7 +195,7 @@ test "an open draw gives the same second chances and champions as were held" (
 ) {
   for byes in Byes.all {
     board = hold_championship(Format { team_count, back_door, byes, is_open_draw: true }, seed)
-    rebuilt = Draw.rebuild(board.season)
+    rebuilt = draw_of(board.season)
     expect_same_ties_and_champions(board, rebuilt)
     expect_only_extra_rounds_flagged(board, rebuilt)
     var hidden_rounds = Set<Int>()
@@ -203,7 +203,7 @@ test "an open draw gives the same second chances and champions as were held" (
       fixture = board.fixtures[index]
       expect (place.section == :second_chance) == fixture.is_between_survivors
       held = fixture.main_round else continue
-      expect place.gives_second_chance(board.season) == (held <= back_door)
+      expect place.gives_second_chance(rebuilt.season) == (held <= back_door)
       if fixture.is_between_survivors {
         hidden_rounds.add(held)
       } else {
@@ -218,8 +218,8 @@ test "a full knockout bracket is printed in the rounds that were held, with or w
   seed: u32,
 ) {
   board = hold_championship(Format { team_count, back_door: 0, byes: :fill_bracket }, seed)
-  unlisted = Season { ..board.season, byes: [] }
-  arranged = rounds.arrange(Draw.rebuild(unlisted), :main, has_champion: true)
+  unlisted = RawSeason { ..board.season, byes: [] }
+  arranged = rounds.arrange(draw_of(unlisted), :main, has_champion: true)
   expect arranged.sum(round => round.places.size) == board.fixtures.size
   for at, round in arranged {
     expect round.places.all(index => board.fixtures[index].main_round == at + 1)
@@ -234,10 +234,8 @@ test "any beaten team that challenges the champions is flagged" (format: Format,
   for team in board.beaten {
     if team == board.main[0] { continue }
     challenge = Match { line, home: team, away: board.main[0], outcome: score_for(:home) }
-    found = find_flags(Draw.rebuild(Season {
-      ..board.season,
-      matches: board.season.matches + [challenge],
-    }))
+    found =
+      find_flags(draw_of(RawSeason { ..board.season, matches: board.season.matches + [challenge] }))
 
     expect found.any(
       flag => flag.line == line and flag.misfit is :played_on(named, _) and named == team
@@ -247,8 +245,8 @@ test "any beaten team that challenges the champions is flagged" (format: Format,
 
 type Club = ardmore | ballybeg | glenroe | kilmore | rathduff
 
-fn jumbled_season(games: [(Club, Club, Side?)], back_door: BackDoor) -> Season {
-  var season = Season { line: 0, title: "Senior", team_count: 5, back_door }
+fn jumbled_season(games: [(Club, Club, Side?)], back_door: BackDoor) -> RawSeason {
+  var season = RawSeason { line: 0, title: "Senior", team_count: 5, back_door }
   for index, (home, away, winner) in games {
     season.matches.push(Match {
       line: index + 1,
@@ -289,12 +287,12 @@ fn listed_main_rounds(listing: Str) -> List<ListedRound> {
 }
 
 // Judges the title by the rounds that are printed, as a reader of the report would.
-fn expect_rightful_champions(season: Season) {
+fn expect_rightful_champions(season: RawSeason) {
   text = season_report(season, as_list: true).text
   listed = listed_main_rounds(text)
   named = text.lines().filter_map(line => line.strip_prefix("Champions: "))
   tidied = tidy(season)
-  still_in = Defeats.follow(Draw.rebuild(tidied)).still_in(tidied)
+  still_in = Defeats.follow(draw_of(season)).still_in(tidied)
   is_withheld = still_in is [team] and listed.last() is some(last) and not last.winners.has(team)
   if still_in is [team] and not is_withheld {
     expect named == [team] and not text.contains("there's no champion")
@@ -323,7 +321,7 @@ test "however jumbled the results, the champions agree with the printed draw" (
   byes: List<Club>,
   back_door: BackDoor,
 ) {
-  season = Season {
+  season = RawSeason {
     ..jumbled_season(games, back_door),
     byes: byes_for(byes.map(club => copy club.name)),
   }
@@ -333,7 +331,7 @@ test "however jumbled the results, the champions agree with the printed draw" (
 
 // Turns about half of the wins in play into wins on penalties, for the same teams. A result that's
 // typed twice is treated the same way both times.
-fn with_shoot_outs(take season: Season, seed: u32) -> Season {
+fn with_shoot_outs(take season: RawSeason, seed: u32) -> RawSeason {
   for edit game in season.matches {
     :played(home, _) = game.outcome else continue
     extra = home.points - 3
@@ -353,7 +351,7 @@ fn with_shoot_outs(take season: Season, seed: u32) -> Season {
 }
 
 // A season's listing, with nothing to show how its ties were won.
-fn listing_without_scores(season: Season) -> List<Text> {
+fn listing_without_scores(season: RawSeason) -> List<Text> {
   lines = season_report(season, as_list: true).text.replace(" on penalties", "").lines()
   lines.map(line => line.words().filter(word => not is_score(word)).join(" "))
 }
@@ -364,7 +362,7 @@ fn is_score(word: Str) -> Bool {
 
 type Slip = reversed | left_out | repeated | moved | drawn | wrong_team | respelled | unlisted_byes
 
-fn Board.miscopied(edit self, slip: Slip) -> Season {
+fn Board.miscopied(edit self, slip: Slip) -> RawSeason {
   var season = copy @season
   (at, other) = (@rng.below(season.matches.size), @rng.below(season.matches.size))
   game = @season.matches[at]
@@ -408,7 +406,7 @@ test "a back-door championship never passes with a tie of round 1 left out" (
     next = matches.first_where(game => pair.has(game.home) or pair.has(game.away))
     if next is some(game) and pair.has(game.home) and pair.has(game.away) { continue }
 
-    expect not find_flags(Draw.rebuild(Season { ..board.season, matches })).is_empty()
+    expect not find_flags(draw_of(RawSeason { ..board.season, matches })).is_empty()
   }
 }
 
@@ -480,7 +478,8 @@ test "a late bye adds its own flag, and changes nothing else in the report" (
   if season.matches.is_empty() {
     // The slip took away the only match, so no bye can be late.
     season.byes.push(Bye { line: 1, team: "T0" })
-    expect tidy(season) == season
+    tidied = tidy(season)
+    expect tidied.byes == season.byes and tidied.late_byes.is_empty()
     return
   }
 
@@ -509,11 +508,11 @@ test "no result changes the round of an earlier tie, or who had played on before
   games: List<(Club, Club, Side?)>,
   back_door: BackDoor,
 ) {
-  season = tidy(jumbled_season(games, back_door))
-  whole = Draw.rebuild(season)
+  season = jumbled_season(games, back_door)
+  whole = draw_of(season)
   played_on = Defeats.follow(whole).played_on
   for at, game in season.matches {
-    so_far = Draw.rebuild(Season { ..season, matches: season.matches[..at + 1] })
+    so_far = draw_of(RawSeason { ..season, matches: season.matches[..at + 1] })
     for index, place in so_far.places {
       expect (place.section, place.round)
         == (whole.places[index].section, whole.places[index].round)
@@ -536,7 +535,7 @@ test "a championship passes only under a back door that gives the second chances
 
   for stated in 0..=7 {
     is_misstated = first_defeats.any((_, round) => (round <= stated) != (round <= format.back_door))
-    rebuilt = Draw.rebuild(Season { ..board.season, back_door: stated })
+    rebuilt = draw_of(RawSeason { ..board.season, back_door: stated })
     if is_misstated { expect not find_flags(rebuilt).is_empty() }
   }
 }

@@ -3,11 +3,11 @@ import glue
 import tasks
 import ./old_reader { OldReader, OldSeason, Reading, Refused }
 import ./reader { BadLine }
-import ./results { Season }
+import ./results { RawSeason }
 
 pub data Unconfirmed { reason: Text }
 
-pub fn read_confirmed(archive: [u8]) -> List<Season> {
+pub fn read_confirmed(archive: [u8]) -> List<RawSeason> {
   // Seasons are returned only if the old reader found the same ones, with the same winners.
   claim if succeeds {
     any OldReader.read_archive(given) returned reading {
@@ -40,12 +40,12 @@ fn ask_old_reader(archive: [u8]) -> Reading {
   }
 }
 
-fn as_old_season(season: Season) -> OldSeason {
-  Season { line, title, team_count, back_door, groups, byes, matches, .. } = season
+fn as_old_season(season: RawSeason) -> OldSeason {
+  RawSeason { line, title, team_count, back_door, groups, byes, matches } = season
   OldSeason { line, title, team_count, back_door, groups, byes: byes.map(bye => bye.team), matches }
 }
 
-fn winners(seasons: [Season]) -> List<Text?> {
+fn winners(seasons: [RawSeason]) -> List<Text?> {
   seasons.flat_map(season => season.matches.map(game => game.winner().map(team => copy team)))
 }
 
@@ -67,7 +67,7 @@ fn confirm_refusal(archive: [u8], bad_line: BadLine) {
 }
 
 // Says where two readings that are known to differ first do so.
-fn first_difference(seasons: [Season], reading: Reading) -> Text {
+fn first_difference(seasons: [RawSeason], reading: Reading) -> Text {
   var matches_seen = 0
   for season_index, season in seasons {
     other = reading.seasons.get(season_index)

@@ -3,7 +3,8 @@ part second_chances
 
 import ./draw { Draw, is_in_last_round, won_at }
 import ./qualifying { find_put_out, is_put_out }
-import ./results { Match, Season, Side, has_bye, is_named }
+import ./results { Match, Side }
+import ./season { Season, has_bye, is_named }
 
 // Each line is that of the defeat which left the team in this state.
 pub type Standing = unbeaten | on_second_chance(line: Int) | out(line: Int)

@@ -1,8 +1,9 @@
-import ./helpers { byes_for, season_of }
+import ./helpers { byes_for, draw_of, season_of }
+import ./results { RawSeason }
 
 // "B3/1" means that B plays at line 3 after going out at line 1.
 fn who_plays_on(words: Str, back_door: results.Number = 0) -> Text {
-  defeats = Defeats.follow(Draw.rebuild(season_of(words, back_door)))
+  defeats = Defeats.follow(draw_of(season_of(words, back_door)))
   defeats.played_on.map(found => "{found.team}{found.line}/{found.out_line}").join(" ")
 }
 
@@ -36,8 +37,8 @@ test "the back door closes after its last round" {
 }
 
 test "a bye can carry a team past the back door" {
-  season = results.Season { ..season_of("A>B", back_door: 1), byes: byes_for(["A", "B"]) }
-  expect Defeats.follow(Draw.rebuild(season)).standing("B") == :out(1)
+  season = RawSeason { ..season_of("A>B", back_door: 1), byes: byes_for(["A", "B"]) }
+  expect Defeats.follow(draw_of(season)).standing("B") == :out(1)
 }
 
 test "losing a late replay doesn't take a second chance from a match that came before it" {

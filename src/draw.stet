@@ -1,6 +1,7 @@
 // Rebuilds a season's draw, by following each team from one tie to its next.
 import ./placing { is_in_back_door, is_rightly_placed, latest_place, plays_at, round_reached }
-import ./results { Season, Side }
+import ./results { Side }
+import ./season { Season }
 import ./ties { Tie, group_replays, has_begun, is_in_order_of_play, is_last_in, matches_in }
 
 pub type Section = main | second_chance

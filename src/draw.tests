@@ -1,8 +1,9 @@
-import ./helpers { byes_for, season_of }
+import ./helpers { byes_for, draw_of, season_of }
+import ./results { RawSeason }
 
 // A second-chance round has an "s" before its number.
-fn rounds_of(season: Season) -> Text {
-  Draw.rebuild(season).places
+fn rounds_of(season: RawSeason) -> Text {
+  draw_of(season).places
     .map(place => if place.section == :main { "{place.round}" } else { "s{place.round}" })
     .join(" ")
 }
@@ -18,7 +19,7 @@ test "a replay isn't another round" {
 }
 
 test "two teams with byes meet in round 2" {
-  expect rounds_of(Season { ..season_of("A>B C>D A>E A>C"), byes: byes_for(["C", "D", "E"]) })
+  expect rounds_of(RawSeason { ..season_of("A>B C>D A>E A>C"), byes: byes_for(["C", "D", "E"]) })
     == "1 2 2 3"
 }
 

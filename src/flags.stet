@@ -4,7 +4,8 @@ part slips
 import ./defeats { Defeats, plays_on, plays_on_at_line, plays_on_in_group, went_out_at }
 import ./draw { Draw, skips_round }
 import ./qualifying { find_put_out, first_missing_match, is_finished, is_put_out, puts_out }
-import ./results { Season, Side, all_matches }
+import ./results { Side }
+import ./season { Season, all_matches }
 
 pub type Misfit =
   | played_on(team: Text, out_line: Int)

@@ -1,8 +1,8 @@
-import ./helpers { byes_for, grouped_season, season_of }
-import ./tidying { tidy }
+import ./helpers { byes_for, draw_of, grouped_season, season_of }
+import ./results { RawSeason }
 
-fn flags_of(season: Season) -> List<Text> {
-  find_flags(Draw.rebuild(season)).map(flag => "{flag.line}: {flag.misfit.message()}")
+fn flags_of(season: RawSeason) -> List<Text> {
+  find_flags(draw_of(season)).map(flag => "{flag.line}: {flag.misfit.message()}")
 }
 
 test "a season that fits has no flags" {
@@ -54,12 +54,12 @@ test "one team that takes on each of the others in turn" {
 
 test "too few or too many teams" {
   stated = each(3, 5)
-  expect flags_of(Season { ..season_of("A>B C>D A>C"), team_count: stated })
+  expect flags_of(RawSeason { ..season_of("A>B C>D A>C"), team_count: stated })
     == ["0: the season states {stated} teams, but names 4"]
 }
 
 test "a team with a bye that never plays" {
-  expect flags_of(Season { ..season_of("A>B"), team_count: 3, byes: byes_for(["C"]) })
+  expect flags_of(RawSeason { ..season_of("A>B"), team_count: 3, byes: byes_for(["C"]) })
     == ["0: there's no champion, since these are still in: C, A"]
 }
 
@@ -69,7 +69,10 @@ test "a back door that's stated to stay open longer than it did" {
 }
 
 test "byes that leave no tie in round 1" {
-  expect flags_of(Season { ..season_of("A>B C>D A>C", back_door: 1), byes: byes_for(["A", "C"]) })
+  expect flags_of(RawSeason {
+    ..season_of("A>B C>D A>C", back_door: 1),
+    byes: byes_for(["A", "C"]),
+  })
     == [
       "0: the season gives a second chance in round 1, but the draw skips that round",
       "1: B starts after round 1, but has no bye",
@@ -77,9 +80,7 @@ test "byes that leave no tie in round 1" {
     ]
 }
 
-fn group_flags_of(groups: Str, words: Str) -> List<Text> {
-  flags_of(tidy(grouped_season(groups, words)))
-}
+fn group_flags_of(groups: Str, words: Str) -> List<Text> { flags_of(grouped_season(groups, words)) }
 
 test "a group match is neither a defeat, nor a draw to replay, nor in a replay's way" {
   expect group_flags_of("2AB 2CD", "A<B A=C C=D A>C B>D A>B").is_empty()
@@ -113,6 +114,6 @@ test "a group of two that never meet" {
 }
 
 test "play-offs for a shared position count toward the limit on rounds" {
-  season = tidy(grouped_season("2ABCD", "A>B A>C A>D B>C C>D D>B C<B B>D B<A"))
+  season = grouped_season("2ABCD", "A>B A>C A>D B>C C>D D>B C<B B>D B<A")
   expect flags_of(season) == ["9: this would be round 3, but the structure allows only 2"]
 }

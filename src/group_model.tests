@@ -1,22 +1,22 @@
 // The plain model's groups, from the rules in README.md. It calls none of the program's functions.
 import ./model { is_same_team }
-import ./results { Group, Match, Season }
+import ./results { Match, RawGroup, RawSeason }
 
 fn is_between(game: Match, a: Str, b: Str) -> Bool {
   (is_same_team(game.home, a) and is_same_team(game.away, b))
     or (is_same_team(game.home, b) and is_same_team(game.away, a))
 }
 
-fn group_match(season: Season, a: Str, b: Str) -> Match? {
+fn group_match(season: RawSeason, a: Str, b: Str) -> Match? {
   if a == b { return none }
   season.matches.filter(game => is_between(game, a, b)).first().map(game => copy game)
 }
 
-fn matches_against(season: Season, team: Str, opponents: [Text]) -> List<Match> {
+fn matches_against(season: RawSeason, team: Str, opponents: [Text]) -> List<Match> {
   opponents.filter_map(other => group_match(season, team, other))
 }
 
-pub fn knockout_matches(season: Season) -> List<Match> {
+pub fn knockout_matches(season: RawSeason) -> List<Match> {
   in_groups = season.groups.flat_map(
     group => group.teams.flat_map(team => matches_against(season, team, group.teams))
   )
@@ -27,7 +27,7 @@ pub fn knockout_matches(season: Season) -> List<Match> {
 // count.
 type Showing { margin: Int, scored: Int = 0, conceded: Int = 0, is_walkover: Bool = false }
 
-fn showings(season: Season, team: Str, opponents: [Text]) -> List<Showing> {
+fn showings(season: RawSeason, team: Str, opponents: [Text]) -> List<Showing> {
   matches_against(season, team, opponents).map(game => {
     is_home = is_same_team(game.home, team)
     match game.outcome {
@@ -44,12 +44,12 @@ fn showings(season: Season, team: Str, opponents: [Text]) -> List<Showing> {
   })
 }
 
-fn points(season: Season, group: Group, team: Str) -> Int {
+fn points(season: RawSeason, group: RawGroup, team: Str) -> Int {
   showings(season, team, group.teams).sum(each => each.margin.sign() + 1)
 }
 
 // `all_points` has each team's, in the order of the group's line.
-fn is_above(season: Season, group: Group, all_points: [Int], a: Size, b: Size) -> Bool {
+fn is_above(season: RawSeason, group: RawGroup, all_points: [Int], a: Size, b: Size) -> Bool {
   if all_points[a] != all_points[b] { return all_points[a] > all_points[b] }
   var level = List<Text>()
   for at, team in group.teams {
@@ -72,26 +72,26 @@ fn is_above(season: Season, group: Group, all_points: [Int], a: Size, b: Size) -
   scores[0] > scores[1]
 }
 
-fn positions(season: Season, group: Group) -> List<Int> {
+fn positions(season: RawSeason, group: RawGroup) -> List<Int> {
   all_points = group.teams.map(team => points(season, group, team))
   indexes = List.filled_by(group.teams.size, at => at)
   indexes.map(at => 1 + indexes.count(other => is_above(season, group, all_points, other, at)))
 }
 
-fn missing_matches(season: Season, group: Group) -> List<Text> {
+fn missing_matches(season: RawSeason, group: RawGroup) -> List<Text> {
   group.teams.flat_map(team => {
     unmet = group.teams.filter(other => other != team and group_match(season, team, other) is none)
     unmet.map(other => "{team} never plays {other}")
   })
 }
 
-fn is_decided(season: Season, group: Group) -> Bool {
+fn is_decided(season: RawSeason, group: RawGroup) -> Bool {
   missing_matches(season, group).is_empty()
     or knockout_matches(season).any(game => not is_same_team(game.home, game.away))
 }
 
 // Each team that's put out, with its group's name.
-pub fn teams_put_out(season: Season) -> List<(Text, Text)> {
+pub fn teams_put_out(season: RawSeason) -> List<(Text, Text)> {
   var found = List<(Text, Text)>()
   for group in season.groups {
     if not is_decided(season, group) { continue }
@@ -103,7 +103,7 @@ pub fn teams_put_out(season: Season) -> List<(Text, Text)> {
   found
 }
 
-pub fn missing_match_flag(season: Season, group: Group) -> Text? {
+pub fn missing_match_flag(season: RawSeason, group: RawGroup) -> Text? {
   // Each match is in these lists twice, once for each of its teams.
   missing = missing_matches(season, group)
   played = group.teams.flat_map(team => matches_against(season, team, group.teams))
@@ -113,7 +113,7 @@ pub fn missing_match_flag(season: Season, group: Group) -> Text? {
 }
 
 // The rows of every table, with one space between their columns.
-pub fn expected_tables(season: Season) -> List<Text> {
+pub fn expected_tables(season: RawSeason) -> List<Text> {
   var rows = List<Text>()
   for group in season.groups {
     placed = positions(season, group)

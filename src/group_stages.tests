@@ -3,7 +3,7 @@ import random
 import ./group_model { expected_tables, tables_in, teams_put_out }
 import ./model { expected_verdict, verdict_in }
 import ./report { season_report }
-import ./results { Bye, Group, Match, Outcome, Score, Season, ShootOut, Side }
+import ./results { Bye, Match, Outcome, RawGroup, RawSeason, Score, ShootOut, Side }
 
 type GroupSize = Int where 2 <= it <= 5
 type GroupSizes = List<GroupSize> where 1 <= it.size <= 4
@@ -27,17 +27,23 @@ fn add_shoot_out(edit game: Match, edit rng: random.Rng) {
   game.shoot_out = ShootOut { home: 2 * rng.below(5), away: 2 * rng.below(5) + 1 }
 }
 
-fn Season.play(edit self, home: Str, away: Str, outcome: Outcome) {
+fn RawSeason.play(edit self, home: Str, away: Str, outcome: Outcome) {
   @matches.push(Match { line: 10 + 2 * @matches.size, home, away, outcome })
 }
 
-fn play_groups(format: Format, edit rng: random.Rng) -> Season {
+fn play_groups(format: Format, edit rng: random.Rng) -> RawSeason {
   team_count = format.group_sizes.sum() + format.exempt
-  var season = Season { line: 1, title: "Senior", team_count, back_door: 0 }
+  var season = RawSeason { line: 1, title: "Senior", team_count, back_door: 0 }
   for index, size in format.group_sizes {
     var teams = List.filled_by(size, at => "G{index}T{at}")
     rng.shuffle(edit teams)
-    season.groups.push(Group { line: 2 + index, name: "{index}", top: 1 + rng.below(size), teams })
+    season.groups.push(RawGroup {
+      line: 2 + index,
+      name: "{index}",
+      top: 1 + rng.below(size),
+      teams,
+    })
+
     for later in 0..size {
       for earlier in 0..later {
         season.play(teams[earlier], teams[later], any_outcome(edit rng))
@@ -49,7 +55,7 @@ fn play_groups(format: Format, edit rng: random.Rng) -> Season {
 }
 
 // Returns the season and its champions.
-fn hold_championship(format: Format, edit rng: random.Rng) -> (Season, Text) {
+fn hold_championship(format: Format, edit rng: random.Rng) -> (RawSeason, Text) {
   var season = play_groups(format, edit rng)
   put_out = teams_put_out(season).map(out => out.0)
   var left = season.groups.flat_map(group => group.teams).filter(team => not put_out.has(team))
@@ -90,7 +96,7 @@ type Slip =
 
 type Slips = List<Slip> where it.size <= 4
 
-fn Season.miscopy(edit self, slip: Slip, edit rng: random.Rng) {
+fn RawSeason.miscopy(edit self, slip: Slip, edit rng: random.Rng) {
   if @matches.is_empty() { return }
   (at, other) = (rng.below(@matches.size), rng.below(@matches.size))
   match slip {

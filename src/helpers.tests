@@ -1,4 +1,6 @@
-import ./results { Bye, Group, Match, Number, Outcome, Score, Season, ShootOut }
+import ./draw { Draw }
+import ./results { Bye, Match, Number, Outcome, RawGroup, RawSeason, Score, ShootOut }
+import ./season { tidy }
 
 // Makes matches from words such as "A>B" for a home win, "A<B" for an away win, "A=B" for a draw
 // and "A/B" for a walkover to A. "A+B" and "A-B" are level, and A scores more penalties or fewer.
@@ -29,25 +31,30 @@ pub fn matches_of(words: Str) -> List<Match> {
 }
 
 // The season states as many teams as its matches name.
-pub fn season_of(words: Str, back_door: Number = 0) -> Season {
+pub fn season_of(words: Str, back_door: Number = 0) -> RawSeason {
   matches = matches_of(words)
-  teams = Set.of(matches.map(game => game.home) + matches.map(game => game.away))
-  Season { line: 0, title: "Senior", team_count: teams.size, back_door, matches }
+  team_count = Set.of(teams_in(matches)).size
+  RawSeason { line: 0, title: "Senior", team_count, back_door, matches }
 }
+
+fn teams_in(matches: [Match]) -> List<Text> { matches.flat_map(game => [game.home, game.away]) }
+
+pub fn draw_of(season: RawSeason) -> Draw { Draw.rebuild(tidy(season)) }
 
 // The byes are listed above every match.
 pub fn byes_for(teams: List<Text>) -> List<Bye> { teams.map(team => Bye { line: 0, team }) }
 
 // Makes groups from words such as "2ABC", for the top 2 of A, B and C. They're named from 1 up, and
 // listed above every match.
-pub fn grouped_season(groups: Str, words: Str) -> Season {
+pub fn grouped_season(groups: Str, words: Str) -> RawSeason {
   var season = season_of(words)
   for word in groups.words() {
     top = word[0].to_digit(10) else panic("not a group")
     teams = word[1..].chars.map(letter => "{letter}")
-    season.groups.push(Group { line: 0, name: "{season.groups.size + 1}", top, teams })
+    season.groups.push(RawGroup { line: 0, name: "{season.groups.size + 1}", top, teams })
   }
 
-  season.team_count = season.teams().size
+  in_groups = season.groups.flat_map(group => group.teams)
+  season.team_count = Set.of(in_groups + teams_in(season.matches)).size
   season
 }

@@ -2,6 +2,9 @@
 import ./names { team_key }
 import ./results { Bye, Match, Side }
 
+// A bye that's listed below its team's first match, which is at `played_line`.
+pub data LateBye { line: Int, team: Text, played_line: Int }
+
 spec fn names_team(game: Match, key: Str) -> Bool {
   team_key(game.home) == key or team_key(game.away) == key
 }

@@ -3,8 +3,10 @@ import printf
 import unicode { display_width, pad_end, pad_start }
 import ./draw { Draw }
 import ./qualifying { Entry, group_table }
-import ./results { Group, Match, Season, Side }
+import ./results { Match, Side }
 import ./rounds { Round }
+import ./season { Season }
+import ./stages { Group }
 import ./tables { Row }
 
 pub fn list_group(season: Season, group: Group) -> List<Text> {

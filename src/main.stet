@@ -6,7 +6,7 @@ import system
 import ./cross_check
 import ./reader
 import ./report { archive_report }
-import ./results { Season }
+import ./results { RawSeason }
 
 // Rebuilds each championship's bracket from its results, and flags those that don't fit.
 data Options {
@@ -22,7 +22,7 @@ const exit_unconfirmed: u8 = 3
 
 type Failure { exit_code: u8, message: Text }
 
-fn load_seasons(file: cli.File) -> List<Season> {
+fn load_seasons(file: cli.File) -> List<RawSeason> {
   archive = io.read(file.path()) catch e { fail Failure { exit_code: exit_failed, message: "{e}" } }
 
   cross_check.read_confirmed(archive) catch e {

@@ -1697,11 +1697,11 @@ fn write_bye(name: Name, edit lines: List<Text>) -> Bye {
 }
 
 // Adds a season's lines to an archive's, and returns what they say.
-fn write_season(year: Year, edit lines: List<Text>) -> Season {
+fn write_season(year: Year, edit lines: List<Text>) -> RawSeason {
   Year { team_count, back_door, .. } = year
   structure: Text = if back_door == 0 { "knockout" } else { "back door {back_door}" }
   lines.push("SEASON | Senior | {team_count} teams | {structure}")
-  var season = Season { line: lines.size, title: "Senior", team_count, back_door }
+  var season = RawSeason { line: lines.size, title: "Senior", team_count, back_door }
   for name in year.byes { season.byes.push(write_bye(name, edit lines)) }
 
   for Entry { home, away, scores, penalties, walkover, bye_below } in year.entries {

@@ -1,7 +1,7 @@
 // A slow, plain judge of a season, from the rules in README.md and NOTES.md. It calls none of the
 // program's functions, so that a slip in one of them can't change it too.
 import ./group_model { knockout_matches, missing_match_flag, teams_put_out }
-import ./results { Bye, Match, Score, Season }
+import ./results { Bye, Match, RawSeason, Score }
 
 // `showings` has each team's name with its figures, and is empty for a walkover.
 type Game {
@@ -15,7 +15,7 @@ type Game {
 type Tie { games: List<Game>, is_main: Bool = true, round: Int = 0 }
 
 type Model {
-  season: Season,
+  season: RawSeason,
   byes: List<Text>,
   put_out: List<(Text, Text)>,
   with_group_games: List<Game>,
@@ -31,8 +31,8 @@ pub fn verdict_in(report: Str) -> List<Text> {
 }
 
 // What those lines should be. The season's names have to be ASCII.
-pub fn expected_verdict(typed: Season) -> List<Text> {
-  season = Season { ..typed, matches: knockout_matches(typed) }
+pub fn expected_verdict(typed: RawSeason) -> List<Text> {
+  season = RawSeason { ..typed, matches: knockout_matches(typed) }
   with_group_games = typed.matches.map(game => game_of(season, game))
   listed = with_group_games.filter(game => season.matches.any(each => each.line == game.line))
   byes = timely_byes(season).map(team => first_spelling(season, team))
@@ -66,14 +66,14 @@ pub fn expected_verdict(typed: Season) -> List<Text> {
     + flags.sorted_by(flag => flag.0).map(((line, message)) => "FLAG line {line}: {message}")
 }
 
-fn lines_played_above(season: Season, bye: Bye) -> List<Int> {
+fn lines_played_above(season: RawSeason, bye: Bye) -> List<Int> {
   season.matches
     .filter(game => is_same_team(game.home, bye.team) or is_same_team(game.away, bye.team))
     .map(game => game.line)
     .filter(line => line < bye.line)
 }
 
-fn timely_byes(season: Season) -> List<Text> {
+fn timely_byes(season: RawSeason) -> List<Text> {
   season.byes.filter(bye => lines_played_above(season, bye).is_empty()).map(bye => bye.team)
 }
 
@@ -83,7 +83,7 @@ fn letters_of(name: Str) -> List<u8> {
 
 pub fn is_same_team(a: Str, b: Str) -> Bool { letters_of(a) == letters_of(b) }
 
-fn first_spelling(season: Season, name: Str) -> Text {
+fn first_spelling(season: RawSeason, name: Str) -> Text {
   grouped = season.groups.flat_map(group => group.teams)
   for other in grouped
       + timely_byes(season)
@@ -94,7 +94,7 @@ fn first_spelling(season: Season, name: Str) -> Text {
   panic("the season doesn't name this team")
 }
 
-fn game_of(season: Season, game: Match) -> Game {
+fn game_of(season: RawSeason, game: Match) -> Game {
   teams = [game.home, game.away].map(name => first_spelling(season, name))
   var margin = match game.outcome {
     :played(home, away) => 3 * (home.goals - away.goals) + home.points - away.points

@@ -1,9 +1,9 @@
 import ./helpers { byes_for, season_of }
-import ./results { Season }
-import ./tidying { tidy }
+import ./results { RawSeason }
+import ./season { tidy }
 
 fn teams_among(names: List<Text>) -> List<Text> {
-  tidy(Season { ..season_of(""), byes: byes_for(names) }).teams()
+  tidy(RawSeason { ..season_of(""), byes: byes_for(names) }).teams()
 }
 
 test "case, spacing and the way that an accent or an apostrophe is typed make no difference" {

@@ -1,6 +1,6 @@
 // The old Python reader, in legacy/results_archive.py. old_reader.py answers the port.
 import glue
-import ./results { Group, Match, Number }
+import ./results { Match, Number, RawGroup }
 
 // A season as the old reader gives it, without the lines that its byes are on.
 pub data OldSeason {
@@ -8,7 +8,7 @@ pub data OldSeason {
   title: Text,
   team_count: Number,
   back_door: Number,
-  groups: List<Group>,
+  groups: List<RawGroup>,
   byes: List<Text>,
   matches: List<Match>,
 }

@@ -2,7 +2,8 @@
 // This is what Draw.rebuild is proved against, so it mustn't share that code's helpers. None of it
 // is run.
 import ./draw { Place, Section }
-import ./results { Match, Season, has_bye }
+import ./results { Match }
+import ./season { Season, has_bye }
 
 // `played` has an item for each match before the tie's first, which is its index in `earlier`.
 pub spec fn is_rightly_placed(

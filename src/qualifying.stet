@@ -1,6 +1,7 @@
 // Decides which of a group's teams go on to the knockout.
 import ./ranking { position }
-import ./results { Group, Season }
+import ./season { Season }
+import ./stages { Group }
 import ./tables { Row, differ_only_in_penalties, penalties_never_change_a_table, rank }
 
 pub type Fate = undecided | qualified | put_out

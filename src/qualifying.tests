@@ -1,5 +1,5 @@
 import ./helpers { grouped_season }
-import ./tidying { tidy }
+import ./season { tidy }
 
 fn fates_after(groups: Str, words: Str) -> List<Fate> {
   season = tidy(grouped_season(groups, words))

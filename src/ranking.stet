@@ -1,7 +1,8 @@
 // Says what a group's table holds, by adding up all of its matches afresh for each question. This
 // is what tables.rank is proved against, so it mustn't share that code's helpers. None of it is
 // run.
-import ./results { Group, Match, Score }
+import ./results { Match, Score }
+import ./stages { Group }
 
 pub type Column = won | drawn | lost | scored | conceded | walkovers
 

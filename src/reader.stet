@@ -1,6 +1,6 @@
 // Reads the archive's lines. This replaces `read` in legacy/results_archive.py.
 import ./names
-import ./results { Bye, Group, Match, Number, Outcome, Score, Season, ShootOut }
+import ./results { Bye, Match, Number, Outcome, RawGroup, RawSeason, Score, ShootOut }
 
 pub table Mistake    | message: Str {
   not_utf8           | "the line isn't UTF-8"
@@ -29,8 +29,8 @@ const padding = ascii_set(" \t\r")
 const byte_order_mark = "\u{feff}"
 
 // Fails at the first line that it can't read.
-pub fn read_seasons(archive: [u8]) -> List<Season> {
-  var seasons = List<Season>(), grouped = Set<Text>(), line = 0
+pub fn read_seasons(archive: [u8]) -> List<RawSeason> {
+  var seasons = List<RawSeason>(), grouped = Set<Text>(), line = 0
   for bytes in (archive.strip_prefix(byte_order_mark) else archive).split('\n') {
     line += 1
     read_line(edit seasons, edit grouped, bytes, line) catch mistake {
@@ -42,7 +42,7 @@ pub fn read_seasons(archive: [u8]) -> List<Season> {
 }
 
 // `grouped` has the key of each team in the latest season's groups.
-fn read_line(edit seasons: List<Season>, edit grouped: Set<Text>, bytes: [u8], line: Int) {
+fn read_line(edit seasons: List<RawSeason>, edit grouped: Set<Text>, bytes: [u8], line: Int) {
   text = (bytes.utf8() else fail Mistake.not_utf8).trim_chars(padding)
   if text.is_empty() { return }
   if text.starts_with("#") {
@@ -79,14 +79,14 @@ fn read_team(field: Str) -> Str {
   field
 }
 
-fn read_heading(fields: [Str], line: Int) -> Season {
+fn read_heading(fields: [Str], line: Int) -> RawSeason {
   [_, title, teams, structure] = fields else fail Mistake.bad_heading
   team_count = read_team_count(teams) else fail Mistake.bad_team_count
   back_door = read_back_door(structure) else fail Mistake.bad_structure
-  Season { line, title, team_count, back_door }
+  RawSeason { line, title, team_count, back_door }
 }
 
-fn read_group(fields: [Str], line: Int, edit grouped: Set<Text>) -> Group {
+fn read_group(fields: [Str], line: Int, edit grouped: Set<Text>) -> RawGroup {
   [_, name, places, _, _, ..] = fields else fail Mistake.bad_group
   teams = fields[3..]
   top = read_top(places) else fail Mistake.bad_top
@@ -97,7 +97,7 @@ fn read_group(fields: [Str], line: Int, edit grouped: Set<Text>) -> Group {
     }
   }
 
-  Group { line, name, top, teams: teams.map(team => copy read_team(team)) }
+  RawGroup { line, name, top, teams: teams.map(team => copy read_team(team)) }
 }
 
 fn read_match(fields: [Str], line: Int) -> Match {

@@ -18,7 +18,7 @@ test "each kind of line is read" {
   ]
 
   expect read_seasons(archive) == [
-    Season {
+    RawSeason {
       line: 2,
       title: "1998 Senior",
       team_count: 3,
@@ -26,7 +26,7 @@ test "each kind of line is read" {
       byes: [Bye { line: 4, team: "Glenroe" }],
       matches,
     },
-    Season { line: 7, title: "1999 Senior", team_count: 16, back_door: 0 },
+    RawSeason { line: 7, title: "1999 Senior", team_count: 16, back_door: 0 },
   ]
 }
 
@@ -85,8 +85,8 @@ test "groups are read straight below a knockout heading, and each season has its
   groups = "# Two groups\nGROUP | North | top 2 | A | B\n\nGROUP|2|top 1|C|D|E\n"
   seasons = read_seasons("{heading}{groups}BYE | A\n{heading}{groups}")
   expect seasons[0].groups == [
-    Group { line: 3, name: "North", top: 2, teams: ["A", "B"] },
-    Group { line: 5, name: "2", top: 1, teams: ["C", "D", "E"] },
+    RawGroup { line: 3, name: "North", top: 2, teams: ["A", "B"] },
+    RawGroup { line: 5, name: "2", top: 1, teams: ["C", "D", "E"] },
   ]
 
   expect seasons[1].groups.map(group => group.line) == [9, 11]

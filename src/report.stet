@@ -5,9 +5,9 @@ import ./defeats { Defeats, plays_on }
 import ./draw { Draw, Section, skips_round }
 import ./flags { Flag, find_flags, has_needless_shoot_out, has_same_result, starts_late }
 import ./listing { list_group, list_rounds }
-import ./results { Season, all_matches }
+import ./results { RawSeason }
 import ./rounds
-import ./tidying { tidy }
+import ./season { Season, all_matches, tidy }
 
 // Results that aren't really a championship, such as a league's, can chain into hundreds of rounds.
 // A bracket of those would be too wide to read, so they're listed instead.
@@ -15,7 +15,7 @@ const max_bracket_rounds = 12
 
 pub data Report { text: Text, has_flags: Bool }
 
-pub fn archive_report(seasons: [Season], as_list: Bool) -> Report {
+pub fn archive_report(seasons: [RawSeason], as_list: Bool) -> Report {
   claim result.text == seasons.map(season => season_report(season, as_list).text).join("\n")
   claim result.has_flags == any season in seasons { season_report(season, as_list).has_flags }
 
@@ -26,7 +26,7 @@ pub fn archive_report(seasons: [Season], as_list: Bool) -> Report {
   }
 }
 
-pub fn season_report(season: Season, as_list: Bool) -> Report {
+pub fn season_report(season: RawSeason, as_list: Bool) -> Report {
   spec rebuilt = Draw.rebuild(tidy(season))
   spec winners = Defeats.follow(rebuilt).champion(rebuilt)
   spec misfits = find_flags(rebuilt)

@@ -26,7 +26,7 @@ test "a team that's only listed against itself is still one of the season's team
 
 test "a bye is late below a match against itself, and is flagged as its team was first spelled" {
   byes: List<Bye> = [Bye { line: 0, team: "c" }, Bye { line: 4, team: "Ç" }]
-  season = Season { ..season_of("C>C A>B C>A"), byes }
+  season = RawSeason { ..season_of("C>C A>B C>A"), byes }
   expect verdict_in(season_report(season, as_list: false).text) == [
     "Champions: c",
     "FLAG line 1: c is listed against itself, so the match is left out",

@@ -19,99 +19,19 @@ pub data Match { line: Int, home: Text, away: Text, outcome: Outcome, shoot_out:
 // The team starts in round 2.
 pub data Bye { line: Int, team: Text }
 
-// A bye that's listed below its team's first match, which is at `played_line`.
-pub data LateBye { line: Int, team: Text, played_line: Int }
+// A GROUP line. The teams in positions 1 to `top` qualify for the knockout.
+pub data RawGroup { line: Int, name: Text, top: Number, teams: List<Text> }
 
-// The teams in positions 1 to `top` qualify for the knockout.
-pub data Group {
-  line: Int,
-  name: Text,
-  top: Number,
-  teams: List<Text>,
-  // These are in the season's `matches` until `tidy` moves them here.
-  matches: List<Match> = [],
-}
-
-pub data Season {
+// A season just as it was read. Its teams may be in any spelling, and `matches` has every match,
+// whether it's a group's, the knockout's or a team's against itself.
+pub data RawSeason {
   line: Int,
   title: Text,
   team_count: Number,
   back_door: Number,  // The last round whose losers have a second chance, or 0 for a knockout.
-  groups: List<Group> = [],
+  groups: List<RawGroup> = [],
   byes: List<Bye> = [],
-  matches: List<Match> = [],  // After `tidy`, these are just the knockout's.
-
-  // The matches of a team against itself. They're in `matches` until `tidy` moves them here.
-  self_matches: List<Match> = [],
-
-  // Likewise, these are in `byes` until `tidy` moves them here.
-  late_byes: List<LateBye> = [],
-}
-
-pub spec fn has_bye(season: Season, team: Str) -> Bool {
-  any bye in season.byes { bye.team == team }
-}
-
-pub spec fn is_in_group(season: Season, team: Str) -> Bool {
-  any group in season.groups { group.teams.has(team) }
-}
-
-pub spec fn has_group_bye_or_match(season: Season, team: Str) -> Bool {
-  is_in_group(season, team)
-    or has_bye(season, team)
-    or any game in season.matches { game.home == team or game.away == team }
-}
-
-pub spec fn is_named(season: Season, team: Str) -> Bool {
-  has_group_bye_or_match(season, team) or any game in season.self_matches { game.home == team }
-}
-
-// The groups' matches, and then the knockout's.
-pub spec fn all_matches(season: Season) -> [Match] {
-  season.groups.flat_map(group => group.matches) + season.matches
-}
-
-// Every team that the season names, once each.
-pub fn Season.teams(self) -> List<Text> {
-  claim every team: Text { result.has(team) == is_named(self, team) }
-  claim every later in 0..result.size {
-    every earlier in 0..later { result[earlier] != result[later] }
-  }
-
-  var teams = Set.of(@groups.flat_map(group => group.teams))
-  teams.extend(@byes.map(bye => bye.team))
-  for at, game in @matches {
-    invariant every team: Text {
-      teams.has(team)
-        == (is_in_group(self, team) or has_bye(self, team) or any earlier in 0..at {
-          @matches[earlier].home == team or @matches[earlier].away == team
-        })
-    }
-
-    teams.add(game.home)
-    teams.add(game.away)
-  }
-
-  teams.extend(@self_matches.map(game => game.home))
-  teams.keys()
-}
-
-// How many rounds a straight knockout of the stated teams takes.
-pub fn Season.knockout_rounds(self) -> Int {
-  claim never panics
-  claim terminates
-  claim 0 <= result <= 14
-  claim @team_count <= 1 << result and (result == 0 or 1 << (result - 1) < @team_count)
-
-  var rounds = 0, teams: Int = @team_count
-  while teams > 1 {
-    invariant (teams - 1) * (1 << rounds) < @team_count <= teams * (1 << rounds)
-
-    teams = teams.ceil_div(2)
-    rounds += 1
-  }
-
-  rounds
+  matches: List<Match> = [],
 }
 
 pub Score is Shown {

@@ -1,7 +1,7 @@
-import ./helpers { season_of }
+import ./helpers { draw_of, season_of }
 
 fn outline(words: Str, back_door: results.Number = 0, has_champion: Bool = true) -> Text {
-  draw = Draw.rebuild(season_of(words, back_door))
+  draw = draw_of(season_of(words, back_door))
   all_rounds = Section.all.flat_map(section => arrange(draw, section, has_champion))
   all_rounds.map(round => "{round.name} {round.places}").join(" ")
 }

@@ -2,8 +2,8 @@
 part of flags
 
 import ./placing { plays_at }
-import ./results { Match, Number, Score, has_bye }
-import ./tidying { every_match_is_kept, tidy }
+import ./results { Match, Number, RawSeason, Score }
+import ./season { has_bye, tidy }
 
 spec fn is_slip(flag: Flag) -> Bool {
   flag.misfit is :needless_shoot_out | :late_start(_) | :repeated_result(_)
@@ -67,7 +67,7 @@ fn needless_shoot_outs(matches: [Match]) -> List<Flag> {
 }
 
 // The match is as it was read, before `tidy` moved it.
-pub proof fn a_needless_shoot_out_is_flagged(typed: Season, flags: [Flag], game: Match) {
+pub proof fn a_needless_shoot_out_is_flagged(typed: RawSeason, flags: [Flag], game: Match) {
   spec tidied = tidy(typed)
 
   require flags_self_matches(flags, tidied)
@@ -75,8 +75,6 @@ pub proof fn a_needless_shoot_out_is_flagged(typed: Season, flags: [Flag], game:
   require typed.matches.has(game)
 
   claim if has_needless_shoot_out(game) { flags.size > 0 }
-
-  every_match_is_kept(typed, game)
 }
 
 // The season has a back door, and this is the first tie of a team with no bye, but not in round 1.

@@ -1,18 +1,17 @@
 // Gives each team one spelling, so that a slip in typing can't bring a beaten team back as a new
 // one.
 import ./names { team_key }
-import ./results { Group, Match, Season, has_group_bye_or_match }
+import ./results { Match }
+import ./stages { Group, Stages }
 
-pub fn respelled(take season: Season) -> Season {
+pub fn respelled(take stages: Stages) -> Stages {
   // Only names change, each to a spelling of the same team.
-  spec typed = old season
-  claim result
-    == Season { ..typed, groups: result.groups, byes: result.byes, matches: result.matches }
+  spec typed = old stages
   claim result.byes.size == typed.byes.size and every at, bye in result.byes {
     bye.line == typed.byes[at].line and team_key(bye.team) == team_key(typed.byes[at].team)
   }
 
-  claim are_same_matches(result.matches, typed.matches)
+  claim are_same_matches(result.knockout, typed.knockout)
   claim result.groups.size == typed.groups.size
     and every at, group in result.groups { is_same_group(group, typed.groups[at]) }
 
@@ -26,11 +25,11 @@ pub fn respelled(take season: Season) -> Season {
   }
 
   var spellings = Spellings { by_key: Map() }
-  for at, edit group in season.groups {
-    invariant every done in 0..at { is_same_group(season.groups[done], typed.groups[done]) }
+  for at, edit group in stages.groups {
+    invariant every done in 0..at { is_same_group(stages.groups[done], typed.groups[done]) }
     invariant every name: Text {
       every done in 0..at {
-        if is_in(season.groups[done], name) { spellings.keeps(name) }
+        if is_in(stages.groups[done], name) { spellings.keeps(name) }
       }
     }
 
@@ -38,23 +37,23 @@ pub fn respelled(take season: Season) -> Season {
   }
 
   spec after_groups = spellings
-  for at, edit bye in season.byes {
+  for at, edit bye in stages.byes {
     invariant spellings.extends(after_groups)
     invariant every done in 0..at {
-      spellings.by_key.get(team_key(typed.byes[done].team)) == season.byes[done].team
+      spellings.by_key.get(team_key(typed.byes[done].team)) == stages.byes[done].team
     }
 
     spellings.respell(edit bye.team)
   }
 
-  spellings.respell_matches(edit season.matches)
+  spellings.respell_matches(edit stages.knockout)
 
   // Without this step, only the longer search proves that no team has two spellings.
   prove every name: Text {
-    if has_spelling(season, name) { spellings.keeps(name) }
+    if has_spelling(stages, name) { spellings.keeps(name) }
   }
 
-  season
+  stages
 }
 
 spec fn are_same_matches(matches: [Match], typed: [Match]) -> Bool {
@@ -82,8 +81,8 @@ spec fn is_in(group: Group, name: Str) -> Bool {
   group.teams.has(name) or any game in group.matches { game.home == name or game.away == name }
 }
 
-spec fn has_spelling(season: Season, name: Str) -> Bool {
-  has_group_bye_or_match(season, name) or any group in season.groups { is_in(group, name) }
+spec fn has_spelling(stages: Stages, name: Str) -> Bool {
+  stages.has_name(name) or any group in stages.groups { is_in(group, name) }
 }
 
 type Spellings { by_key: Map<Text, Text> }

@@ -2,7 +2,8 @@
 part any_order
 
 import ./ranking { among_level, is_above, level_count, level_has_walkover, position, total }
-import ./results { Group, Match, Side }
+import ./results { Match, Side }
+import ./stages { Group }
 
 // `scored` and `conceded` are For and Against. `walkovers` counts those given and those had.
 pub data Record {

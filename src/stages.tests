@@ -2,9 +2,9 @@ import ./helpers { grouped_season }
 
 // The lines of each group's matches, and then the knockout's.
 fn lines_by_stage(groups: Str, words: Str) -> Text {
-  season = with_group_matches_apart(grouped_season(groups, words))
-  stages = season.groups.map(group => group.matches) + [season.matches]
-  stages.map(matches => "{matches.map(game => game.line)}").join(" ")
+  stages = split_stages(grouped_season(groups, words))
+  lists = stages.groups.map(group => group.matches) + [stages.knockout]
+  lists.map(matches => "{matches.map(game => game.line)}").join(" ")
 }
 
 test "only the first meeting of two teams of a group is their group match, even if it's drawn" {
