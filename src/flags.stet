@@ -8,22 +8,42 @@ import ./results { Side }
 import ./season { Season, all_matches }
 
 pub type Misfit =
-  | played_on(team: Text, out_line: Int)
-  | played_itself(team: Text)
-  | late_bye(team: Text, played_line: Int)
-  | never_replayed(home: Text, away: Text)
-  | played_before_replay(team: Text, draw_line: Int)
-  | unused_second_chance(team: Text)
-  | extra_round(round: Int, most: Int)
-  | skipped_round(round: Int)
   | wrong_team_count(stated: Int, found: Int)
   | no_champion(still_in: List<Text>)
   | title_withheld(team: Text)
-  | not_qualified(team: Text, group: Text)
+  | skipped_round(round: Int)
   | missing_match(group: Text, played: Int, due: Int, team: Text, opponent: Text)
+  | late_bye(team: Text, played_line: Int)
+  | played_itself(team: Text)
+  | played_on(team: Text, out_line: Int)
+  | played_before_replay(team: Text, draw_line: Int)
+  | never_replayed(home: Text, away: Text)
+  | unused_second_chance(team: Text)
+  | extra_round(round: Int, most: Int)
   | needless_shoot_out
   | late_start(team: Text)
   | repeated_result(first_line: Int)
+  | not_qualified(team: Text, group: Text)
+
+// The order of the flags at one line. Two of one kind stay as they were found, with the home team's
+// or the earlier round's first.
+table order_at_line(misfit: Misfit) -> Int {
+  :wrong_team_count(_, _)               => 1
+  :no_champion(_) or :title_withheld(_) => 2
+  :skipped_round(_)                     => 3
+  :missing_match(_, _, _, _, _)         => 4
+  :late_bye(_, _)                       => 5
+  :played_itself(_)                     => 6
+  :played_on(_, _)                      => 7
+  :played_before_replay(_, _)           => 8
+  :never_replayed(_, _)                 => 9
+  :unused_second_chance(_)              => 10
+  :extra_round(_, _)                    => 11
+  :needless_shoot_out                   => 12
+  :late_start(_)                        => 13
+  :repeated_result(_)                   => 14
+  :not_qualified(_, _)                  => 15
+}
 
 pub data Flag { line: Int, misfit: Misfit }
 
@@ -102,11 +122,8 @@ spec fn flags_unqualified_teams(flags: [Flag], season: Season) -> Bool {
   }
 }
 
-// If the flag says that a team didn't qualify, that's so, and it names the right group.
-spec fn is_fair_to_qualifiers(flag: Flag, season: Season) -> Bool {
-  if flag.misfit is :not_qualified(team, name) {
-    any group in season.groups { group.name == name and puts_out(season, group, team) }
-  }
+spec fn is_put_out_by(season: Season, team: Str, group_name: Str) -> Bool {
+  any group in season.groups { group.name == group_name and puts_out(season, group, team) }
 }
 
 spec fn flags_unfinished_groups(flags: [Flag], season: Season) -> Bool {
@@ -119,114 +136,118 @@ spec fn flags_unfinished_groups(flags: [Flag], season: Season) -> Bool {
 
 spec fn denies_title(flag: Flag) -> Bool { flag.misfit is :no_champion(_) | :title_withheld(_) }
 
-// The flag isn't about playing on, qualifying, the title or a slip in copying.
-spec fn is_minor(flag: Flag) -> Bool {
-  flag.misfit is not :played_on(_, _) | :not_qualified(_, _)
-    and not denies_title(flag)
-    and not is_slip(flag)
+// What the flag says is so.
+spec fn is_true(flag: Flag, draw: Draw) -> Bool {
+  match flag.misfit {
+    :skipped_round(round) => skips_round(draw, round)
+    :played_on(team, out_line) =>
+      plays_on_at_line(draw, team, flag.line) and went_out_at(draw, team, out_line)
+    :needless_shoot_out => has_needless_shoot_out_at(all_matches(draw.season), flag.line)
+    :late_start(team) => starts_late_at(draw, team, flag.line)
+    :repeated_result(first_line) => repeats_at(all_matches(draw.season), flag.line, first_line)
+    :not_qualified(team, group) => is_put_out_by(draw.season, team, group)
+    else => true  // The title's flags have a claim of their own, and the rest are only tested.
+  }
 }
 
-// The flags are in order of their lines.
+// The flags are in order of their lines, and then of `order_at_line`.
 pub fn find_flags(draw: Draw) -> List<Flag> {
-  // A team is flagged at every match that it plays after its last permitted defeat, and at no
-  // other.
-  claim every at, game in draw.season.matches {
-    every team: Text {
-      if plays_on(draw, team, at) { is_flagged(result, team, game.line) }
-    }
-  }
-
-  claim every group in draw.season.groups {
-    every game in group.matches {
-      every team: Text {
-        if plays_on_in_group(draw, team, game) { is_flagged(result, team, game.line) }
-      }
-    }
-  }
-
-  claim every flag in result {
-    if flag.misfit is :played_on(team, _) { plays_on_at_line(draw, team, flag.line) }
-  }
-
-  claim every flag in result {
-    if flag.misfit is :played_on(team, out_line) { went_out_at(draw, team, out_line) }
-  }
+  claim every flag in result { is_true(flag, draw) }
 
   // A season has champions, or a flag to say that it has none, and never both.
   claim (Defeats.follow(draw).champion(draw) is none) == any flag in result { denies_title(flag) }
 
+  // None of these goes without its flag.
   claim flags_skipped_rounds(result, draw)
-  claim flags_late_byes(result, draw.season)
-  claim flags_unqualified_teams(result, draw.season)
-  claim every flag in result { is_fair_to_qualifiers(flag, draw.season) }
   claim flags_unfinished_groups(result, draw.season)
+  claim flags_late_byes(result, draw.season)
   claim flags_self_matches(result, draw.season)
-  claim flags_slips(result, draw)
-  claim every flag in result { not is_slip(flag) or is_real_slip(flag, draw) }
+  claim flags_playing_on(result, draw)
+  claim flags_needless_shoot_outs(result, all_matches(draw.season))
+  claim flags_late_starts(result, draw)
+  claim flags_repeated_results(result, all_matches(draw.season))
+  claim flags_unqualified_teams(result, draw.season)
 
-  followed = Defeats.follow(draw)
-  played_on = followed.played_on.map(found => Flag {
+  season = draw.season
+  defeats = Defeats.follow(draw)
+  matches = season.groups.flat_map(group => group.matches) + season.matches
+  found = wrong_team_count(season)
+    + missing_title(draw, defeats)
+    + skipped_rounds(draw)
+    + unfinished_groups(season)
+    + late_byes(season)
+    + self_matches(season)
+    + playing_on(defeats)
+    + matches_before_replays(draw)
+    + missing_replays(draw)
+    + unused_second_chances(season, defeats)
+    + extra_rounds(draw)
+    + needless_shoot_outs(matches)
+    + late_starts(draw)
+    + repeated_results(matches)
+    + unqualified_teams(season)
+
+  found.sorted_by(flag => (flag.line, order_at_line(flag.misfit)))
+}
+
+fn wrong_team_count(season: Season) -> List<Flag> {
+  claim every flag in result { flag.misfit is :wrong_team_count(_, _) }
+
+  found = season.teams().size
+  if found == season.team_count { return [] }
+  [Flag { line: season.line, misfit: :wrong_team_count(season.team_count, found) }]
+}
+
+fn missing_title(draw: Draw, defeats: Defeats) -> List<Flag> {
+  claim every flag in result { denies_title(flag) }
+  claim result.is_empty() == (defeats.champion(draw) is not none)
+
+  if defeats.champion(draw) is not none { return [] }
+  still_in = defeats.still_in(draw.season)
+  misfit: Misfit = if still_in is [team] { :title_withheld(team) } else { :no_champion(still_in) }
+  [Flag { line: draw.season.line, misfit }]
+}
+
+fn late_byes(season: Season) -> List<Flag> {
+  claim every flag in result { flag.misfit is :late_bye(_, _) }
+  claim flags_late_byes(result, season)
+
+  season.late_byes.map(bye => Flag { line: bye.line, misfit: :late_bye(bye.team, bye.played_line) })
+}
+
+fn self_matches(season: Season) -> List<Flag> {
+  claim every flag in result { flag.misfit is :played_itself(_) }
+  claim flags_self_matches(result, season)
+
+  season.self_matches.map(game => Flag { line: game.line, misfit: :played_itself(game.home) })
+}
+
+spec fn flags_playing_on(flags: [Flag], draw: Draw) -> Bool {
+  in_knockout = every at, game in draw.season.matches {
+    every team: Text {
+      if plays_on(draw, team, at) { is_flagged(flags, team, game.line) }
+    }
+  }
+
+  in_knockout and every group in draw.season.groups {
+    every game in group.matches {
+      every team: Text {
+        if plays_on_in_group(draw, team, game) { is_flagged(flags, team, game.line) }
+      }
+    }
+  }
+}
+
+fn playing_on(defeats: Defeats) -> List<Flag> {
+  defeats.played_on.map(found => Flag {
     line: found.line,
     misfit: :played_on(found.team, found.out_line),
   })
-
-  (played_on + other_flags(draw, followed)).sorted_by(flag => flag.line)
-}
-
-fn other_flags(draw: Draw, followed: Defeats) -> List<Flag> {
-  claim every flag in result { flag.misfit is not :played_on(_, _) }
-  claim (followed.champion(draw) is none) == any flag in result { denies_title(flag) }
-  claim flags_skipped_rounds(result, draw)
-  claim flags_late_byes(result, draw.season)
-  claim flags_unqualified_teams(result, draw.season)
-  claim every flag in result { is_fair_to_qualifiers(flag, draw.season) }
-  claim flags_unfinished_groups(result, draw.season)
-  claim flags_self_matches(result, draw.season)
-  claim flags_slips(result, draw)
-  claim every flag in result { not is_slip(flag) or is_real_slip(flag, draw) }
-
-  season_flags(draw, followed)
-    + skipped_rounds(draw)
-    + skipped_replays(draw)
-    + missing_replays(draw)
-    + unused_second_chances(draw.season, followed)
-    + extra_rounds(draw)
-    + draw.season.late_byes.map(bye => Flag {
-      line: bye.line,
-      misfit: :late_bye(bye.team, bye.played_line),
-    })
-    + draw.season.self_matches.map(game => Flag {
-      line: game.line,
-      misfit: :played_itself(game.home),
-    })
-    + unfinished_groups(draw.season)
-    + slips(draw)
-    + unqualified_teams(draw.season)
-}
-
-fn season_flags(draw: Draw, followed: Defeats) -> List<Flag> {
-  claim every flag in result { is_minor(flag) or denies_title(flag) }
-  claim (followed.champion(draw) is none) == any flag in result { denies_title(flag) }
-
-  var flags = List<Flag>()
-  season = draw.season
-  found = season.teams().size
-  if found != season.team_count {
-    flags.push(Flag { line: season.line, misfit: :wrong_team_count(season.team_count, found) })
-  }
-
-  if followed.champion(draw) is none {
-    still_in = followed.still_in(season)
-    misfit: Misfit = if still_in is [team] { :title_withheld(team) } else { :no_champion(still_in) }
-    flags.push(Flag { line: season.line, misfit })
-  }
-
-  flags
 }
 
 // After a draw, each team's next match should be the replay.
-fn skipped_replays(draw: Draw) -> List<Flag> {
-  claim every flag in result { is_minor(flag) }
+fn matches_before_replays(draw: Draw) -> List<Flag> {
+  claim every flag in result { flag.misfit is :played_before_replay(_, _) }
 
   var flags = List<Flag>(), just_drew = Map<Text, Size>()
   for at, game in draw.season.matches {
@@ -245,7 +266,7 @@ fn skipped_replays(draw: Draw) -> List<Flag> {
 }
 
 fn missing_replays(draw: Draw) -> List<Flag> {
-  claim every flag in result { is_minor(flag) }
+  claim every flag in result { flag.misfit is :never_replayed(_, _) }
 
   var flags = List<Flag>()
   for place in draw.places {
@@ -258,8 +279,8 @@ fn missing_replays(draw: Draw) -> List<Flag> {
   flags
 }
 
-fn unused_second_chances(season: Season, followed: Defeats) -> List<Flag> {
-  claim every flag in result { is_minor(flag) }
+fn unused_second_chances(season: Season, defeats: Defeats) -> List<Flag> {
+  claim every flag in result { flag.misfit is :unused_second_chance(_) }
 
   var flags = List<Flag>(), last_lines = Map<Text, Int>()
   for game in season.matches {
@@ -267,7 +288,7 @@ fn unused_second_chances(season: Season, followed: Defeats) -> List<Flag> {
   }
 
   for team, line in last_lines {
-    if followed.standing(team) == :on_second_chance(line) {
+    if defeats.standing(team) == :on_second_chance(line) {
       flags.push(Flag { line, misfit: :unused_second_chance(team) })
     }
   }
@@ -298,7 +319,7 @@ fn skipped_rounds(draw: Draw) -> List<Flag> {
 }
 
 fn extra_rounds(draw: Draw) -> List<Flag> {
-  claim every flag in result { is_minor(flag) }
+  claim every flag in result { flag.misfit is :extra_round(_, _) }
 
   var flags = List<Flag>()
 
@@ -314,7 +335,7 @@ fn extra_rounds(draw: Draw) -> List<Flag> {
 }
 
 fn unfinished_groups(season: Season) -> List<Flag> {
-  claim every flag in result { is_minor(flag) }
+  claim every flag in result { flag.misfit is :missing_match(_, _, _, _, _) }
   claim flags_unfinished_groups(result, season)
 
   var flags = List<Flag>()
@@ -330,7 +351,7 @@ fn unfinished_groups(season: Season) -> List<Flag> {
 
 fn unqualified_teams(season: Season) -> List<Flag> {
   claim every flag in result {
-    flag.misfit is :not_qualified(_, _) and is_fair_to_qualifiers(flag, season)
+    flag.misfit is :not_qualified(team, group) and is_put_out_by(season, team, group)
   }
 
   claim flags_unqualified_teams(result, season)

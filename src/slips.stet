@@ -5,30 +5,6 @@ import ./placing { plays_at }
 import ./results { Match, Number, RawSeason, Score }
 import ./season { has_bye, tidy }
 
-spec fn is_slip(flag: Flag) -> Bool {
-  flag.misfit is :needless_shoot_out | :late_start(_) | :repeated_result(_)
-}
-
-spec fn flags_slips(flags: [Flag], draw: Draw) -> Bool {
-  flags_needless_shoot_outs(flags, all_matches(draw.season))
-    and flags_late_starts(flags, draw)
-    and flags_repeated_results(flags, all_matches(draw.season))
-}
-
-spec fn is_real_slip(flag: Flag, draw: Draw) -> Bool {
-  is_fair_to_shoot_outs(flag, all_matches(draw.season))
-    and is_fair_to_starters(flag, draw)
-    and is_fair_to_rematches(flag, all_matches(draw.season))
-}
-
-fn slips(draw: Draw) -> List<Flag> {
-  claim flags_slips(result, draw)
-  claim every flag in result { is_slip(flag) and is_real_slip(flag, draw) }
-
-  matches = draw.season.groups.flat_map(group => group.matches) + draw.season.matches
-  needless_shoot_outs(matches) + late_starts(draw) + repeated_results(matches)
-}
-
 pub spec fn has_needless_shoot_out(game: Match) -> Bool {
   is_level = game.outcome is :played(home, away)
     and 3 * home.goals + home.points == 3 * away.goals + away.points
@@ -44,16 +20,14 @@ spec fn flags_needless_shoot_outs(flags: [Flag], matches: [Match]) -> Bool {
   }
 }
 
-spec fn is_fair_to_shoot_outs(flag: Flag, matches: [Match]) -> Bool {
-  if flag.misfit is :needless_shoot_out {
-    any game in matches { game.line == flag.line and has_needless_shoot_out(game) }
-  }
+spec fn has_needless_shoot_out_at(matches: [Match], line: Int) -> Bool {
+  any game in matches { game.line == line and has_needless_shoot_out(game) }
 }
 
 fn needless_shoot_outs(matches: [Match]) -> List<Flag> {
   claim flags_needless_shoot_outs(result, matches)
   claim every flag in result {
-    flag.misfit is :needless_shoot_out and is_fair_to_shoot_outs(flag, matches)
+    flag.misfit is :needless_shoot_out and has_needless_shoot_out_at(matches, flag.line)
   }
 
   var flags = List<Flag>()
@@ -95,18 +69,16 @@ spec fn flags_late_starts(flags: [Flag], draw: Draw) -> Bool {
   }
 }
 
-spec fn is_fair_to_starters(flag: Flag, draw: Draw) -> Bool {
-  if flag.misfit is :late_start(team) {
-    any index, place in draw.places {
-      place.tie.matches[0].line == flag.line and starts_late(draw, team, index)
-    }
+spec fn starts_late_at(draw: Draw, team: Str, line: Int) -> Bool {
+  any index, place in draw.places {
+    place.tie.matches[0].line == line and starts_late(draw, team, index)
   }
 }
 
 fn late_starts(draw: Draw) -> List<Flag> {
   claim flags_late_starts(result, draw)
   claim every flag in result {
-    flag.misfit is :late_start(_) and is_fair_to_starters(flag, draw)
+    flag.misfit is :late_start(team) and starts_late_at(draw, team, flag.line)
   }
 
   if draw.season.back_door == 0 { return [] }
@@ -166,10 +138,8 @@ spec fn flags_repeated_results(flags: [Flag], matches: [Match]) -> Bool {
   }
 }
 
-spec fn is_fair_to_rematches(flag: Flag, matches: [Match]) -> Bool {
-  if flag.misfit is :repeated_result(line) {
-    any game in matches { game.line == flag.line and repeats(game, matches, line) }
-  }
+spec fn repeats_at(matches: [Match], line: Int, first_line: Int) -> Bool {
+  any game in matches { game.line == line and repeats(game, matches, first_line) }
 }
 
 // One team's half of a result.
@@ -212,7 +182,7 @@ fn find_first_lines(matches: [Match]) -> Map<(Showing, Showing), Int> {
 fn repeated_results(matches: [Match]) -> List<Flag> {
   claim flags_repeated_results(result, matches)
   claim every flag in result {
-    flag.misfit is :repeated_result(_) and is_fair_to_rematches(flag, matches)
+    flag.misfit is :repeated_result(first) and repeats_at(matches, flag.line, first)
   }
 
   var flags = List<Flag>()
