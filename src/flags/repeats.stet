@@ -1,106 +1,7 @@
-// The slips in copying that can leave a season with a draw that looks sound.
+// Flags a result that's typed twice.
 part of flags
 
-import ./placing { plays_at }
-import ./results { Match, Number, RawSeason, Score }
-import ./season { has_bye, tidy }
-
-pub spec fn has_needless_shoot_out(game: Match) -> Bool {
-  is_level = game.outcome is :played(home, away)
-    and 3 * home.goals + home.points == 3 * away.goals + away.points
-
-  game.shoot_out is not none and not is_level
-}
-
-spec fn flags_needless_shoot_outs(flags: [Flag], matches: [Match]) -> Bool {
-  every game in matches {
-    if has_needless_shoot_out(game) {
-      flags.has(Flag { line: game.line, misfit: :needless_shoot_out })
-    }
-  }
-}
-
-spec fn has_needless_shoot_out_at(matches: [Match], line: Int) -> Bool {
-  any game in matches { game.line == line and has_needless_shoot_out(game) }
-}
-
-fn needless_shoot_outs(matches: [Match]) -> List<Flag> {
-  claim flags_needless_shoot_outs(result, matches)
-  claim every flag in result {
-    flag.misfit is :needless_shoot_out and has_needless_shoot_out_at(matches, flag.line)
-  }
-
-  var flags = List<Flag>()
-  for game in matches {
-    if game.shoot_out is not none and not game.is_won_on_penalties() {
-      flags.push(Flag { line: game.line, misfit: :needless_shoot_out })
-    }
-  }
-
-  flags
-}
-
-// The match is as it was read, before `tidy` moved it.
-pub proof fn a_needless_shoot_out_is_flagged(typed: RawSeason, flags: [Flag], game: Match) {
-  spec tidied = tidy(typed)
-
-  require flags_self_matches(flags, tidied)
-    and flags_needless_shoot_outs(flags, all_matches(tidied))
-  require typed.matches.has(game)
-
-  claim if has_needless_shoot_out(game) { flags.size > 0 }
-}
-
-// The season has a back door, and this is the first tie of a team with no bye, but not in round 1.
-pub spec fn starts_late(draw: Draw, team: Str, index: Int) -> Bool {
-  draw.season.back_door >= 1
-    and not has_bye(draw.season, team)
-    and draw.places.find_where(place => plays_at(place, team)) == index
-    and draw.places[index].round > 1
-}
-
-spec fn flags_late_starts(flags: [Flag], draw: Draw) -> Bool {
-  every index, place in draw.places {
-    every team: Text {
-      if starts_late(draw, team, index) {
-        flags.has(Flag { line: place.tie.matches[0].line, misfit: :late_start(team) })
-      }
-    }
-  }
-}
-
-spec fn starts_late_at(draw: Draw, team: Str, line: Int) -> Bool {
-  any index, place in draw.places {
-    place.tie.matches[0].line == line and starts_late(draw, team, index)
-  }
-}
-
-fn late_starts(draw: Draw) -> List<Flag> {
-  claim flags_late_starts(result, draw)
-  claim every flag in result {
-    flag.misfit is :late_start(team) and starts_late_at(draw, team, flag.line)
-  }
-
-  if draw.season.back_door == 0 { return [] }
-
-  var flags = List<Flag>(), started = Set.of(draw.season.byes.map(bye => bye.team))
-  for index, place in draw.places {
-    invariant every team: Text {
-      started.has(team)
-        == (has_bye(draw.season, team)
-          or any earlier in 0..index { plays_at(draw.places[earlier], team) })
-    }
-
-    for side in Side.all {
-      team = place.tie.team(side)
-      if started.add(team) and place.round > 1 {
-        flags.push(Flag { line: place.tie.matches[0].line, misfit: :late_start(team) })
-      }
-    }
-  }
-
-  flags
-}
+import /src/results { Number, Score }
 
 // Each side has the same goals, points and penalties in both matches, or else each has the other's.
 spec fn has_same_figures(a: Match, b: Match, is_turned_round: Bool) -> Bool {
