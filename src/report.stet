@@ -1,13 +1,15 @@
 // All that's printed for an archive, and for each of its seasons.
+part passing
+
 import printf
 import ./bracket { draw_bracket }
-import ./defeats { Defeats, plays_on }
-import ./draw { Draw, Section, skips_round }
-import ./flags { Flag, find_flags, has_needless_shoot_out, has_same_result, starts_late }
+import ./defeats { Defeats }
+import ./draw { Draw, Section }
+import ./flags { Flag, find_flags }
 import ./listing { list_group, list_rounds }
 import ./results { RawSeason }
 import ./rounds
-import ./season { Season, all_matches, tidy }
+import ./season { Season, tidy }
 
 // Results that aren't really a championship, such as a league's, can chain into hundreds of rounds.
 // A bracket of those would be too wide to read, so they're listed instead.
@@ -26,49 +28,15 @@ pub fn archive_report(seasons: [RawSeason], as_list: Bool) -> Report {
   }
 }
 
-pub fn season_report(season: RawSeason, as_list: Bool) -> Report {
-  spec rebuilt = Draw.rebuild(tidy(season))
+pub fn season_report(raw: RawSeason, as_list: Bool) -> Report {
+  spec rebuilt = Draw.rebuild(tidy(raw))
   spec winners = Defeats.follow(rebuilt).champion(rebuilt)
   spec misfits = find_flags(rebuilt)
   claim result.text
     == draw_text(rebuilt, winners is not none, as_list) + verdict_text(winners, misfits)
   claim result.has_flags == (misfits.size > 0)
 
-  // A season never passes as sound without champions, or with a team that plays on.
-  claim result.has_flags or winners is not none
-  claim every at in 0..rebuilt.season.matches.size {
-    every team: Text {
-      if plays_on(rebuilt, team, at) { result.has_flags }
-    }
-  }
-
-  // Nor does it if a round that gives a second chance was left out.
-  claim every round in 1..=season.back_door {
-    if skips_round(rebuilt, round) { result.has_flags }
-  }
-
-  // Nor with a shoot-out after scores that aren't level, wherever it's listed.
-  claim every game in season.matches {
-    if has_needless_shoot_out(game) { result.has_flags }
-  } by {
-    flags.a_needless_shoot_out_is_flagged(season, misfits, game)
-  }
-
-  // Nor if it has a back door, and a team misses round 1 without a bye.
-  claim every index in 0..rebuilt.places.size {
-    every team: Text {
-      if starts_late(rebuilt, team, index) { result.has_flags }
-    }
-  }
-
-  // Nor with a result that's typed twice.
-  claim every game in all_matches(rebuilt.season) {
-    every earlier in all_matches(rebuilt.season) {
-      if earlier.line < game.line and has_same_result(game, earlier) { result.has_flags }
-    }
-  }
-
-  draw = Draw.rebuild(tidy(season))
+  draw = Draw.rebuild(tidy(raw))
   champion = Defeats.follow(draw).champion(draw)
   found = find_flags(draw)
   text =

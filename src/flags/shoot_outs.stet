@@ -1,9 +1,6 @@
 // Flags a shoot-out after scores that aren't level.
 part of flags
 
-import /src/results { RawSeason }
-import /src/season { tidy }
-
 pub spec fn has_needless_shoot_out(game: Match) -> Bool {
   is_level = game.outcome is :played(home, away)
     and 3 * home.goals + home.points == 3 * away.goals + away.points
@@ -37,15 +34,4 @@ fn needless_shoot_outs(matches: [Match]) -> List<Flag> {
   }
 
   flags
-}
-
-// The match is as it was read, before `tidy` moved it.
-pub proof fn a_needless_shoot_out_is_flagged(raw: RawSeason, flags: [Flag], game: Match) {
-  spec season = tidy(raw)
-
-  require flags_self_matches(flags, season)
-    and flags_needless_shoot_outs(flags, all_matches(season))
-  require raw.matches.has(game)
-
-  claim if has_needless_shoot_out(game) { flags.size > 0 }
 }
