@@ -1,5 +1,6 @@
 // Runs whole championships as a county board would, forgets their rounds, and rebuilds them.
 import random
+import ./champions { find_champion, teams_left_in }
 import ./defeats { Defeats }
 import ./draw { Draw }
 import ./flags { Flag, find_flags }
@@ -155,7 +156,7 @@ fn expect_same_ties_and_champions(board: Board, rebuilt: Draw) {
     expect place.tie.winner() == board.fixtures[index].winner
   }
 
-  expect Defeats.follow(rebuilt).champion(rebuilt) == board.main[0]
+  expect find_champion(rebuilt, Defeats.follow(rebuilt)) == board.main[0]
 }
 
 // More byes than fill the bracket can take a round too many. Nothing else is ever flagged.
@@ -291,8 +292,8 @@ fn expect_rightful_champions(season: RawSeason) {
   text = season_report(season, as_list: true).text
   listed = listed_main_rounds(text)
   named = text.lines().filter_map(line => line.strip_prefix("Champions: "))
-  tidied = tidy(season)
-  still_in = Defeats.follow(draw_of(season)).still_in(tidied)
+  rebuilt = draw_of(season)
+  still_in = teams_left_in(rebuilt.season, Defeats.follow(rebuilt))
   is_withheld = still_in is [team] and listed.last() is some(last) and not last.winners.has(team)
   if still_in is [team] and not is_withheld {
     expect named == [team] and not text.contains("there's no champion")

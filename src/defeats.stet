@@ -1,10 +1,8 @@
 // Follows each team's defeats, to find who's out and who plays on regardless.
 part second_chances
 
-import ./draw { Draw, is_in_last_round, won_at }
-import ./qualifying { find_put_out, is_put_out }
+import ./draw { Draw }
 import ./results { Match, Side }
-import ./season { Season, has_bye, is_named }
 
 // Each line is that of the defeat which left the team in this state.
 pub type Standing = unbeaten | on_second_chance(line: Int) | out(line: Int)
@@ -15,28 +13,6 @@ pub data PlayedOn { line: Int, team: Text, out_line: Int }
 pub type Defeats { standings: Map<Text, Standing>, pub readonly played_on: List<PlayedOn> }
 
 pub fn Defeats.standing(self, team: Str) -> Standing { @standings.get(team) else :unbeaten }
-
-pub fn Defeats.still_in(self, season: Season) -> List<Text> {
-  claim every team: Text {
-    result.has(team)
-      == (is_named(season, team)
-        and @standing(team) is not :out(_)
-        and not is_put_out(season, team))
-  }
-
-  claim every later in 0..result.size {
-    every earlier in 0..later { result[earlier] != result[later] }
-  }
-
-  put_out = find_put_out(season)
-  season.teams().filter(team => @standing(team) is not :out(_) and not put_out.has(team))
-}
-
-// Being left in isn't enough, since a team that's out may have played on and beaten the rest.
-pub fn Defeats.champion(self, draw: Draw) -> Text? {
-  [team] = @still_in(draw.season) else return none
-  if draw.places.is_empty() or draw.won_in_last_round(team) { team } else { none }
-}
 
 fn Standing.after_defeat(self, line: Int, gives_second_chance: Bool) -> Standing {
   match self {
@@ -56,7 +32,7 @@ spec fn is_final_defeat(draw: Draw, team: Str, at: Int) -> Bool {
 }
 
 // The team had its last permitted defeat before the match at `end`.
-spec fn is_out(draw: Draw, team: Str, end: Int) -> Bool {
+pub spec fn is_out(draw: Draw, team: Str, end: Int) -> Bool {
   any at in 0..end { is_final_defeat(draw, team, at) }
 }
 
@@ -226,7 +202,7 @@ pub proof fn defeats_alone_can_decide(draw: Draw, team: Text, at: Size) {
   }
 }
 
-spec fn lost_on_penalties(game: Match, team: Str) -> Bool {
+pub spec fn lost_on_penalties(game: Match, team: Str) -> Bool {
   game.outcome is :played(home, away)
     and 3 * home.goals + home.points == 3 * away.goals + away.points
     and game.shoot_out is some(penalties)
@@ -241,42 +217,4 @@ pub proof fn losing_on_penalties_is_a_defeat(draw: Draw, team: Text, at: Size) {
 
   // No replay can undo it.
   claim every later in at + 1..draw.place_of.size { draw.place_of[later] != draw.place_of[at] }
-
-  // Without a back door, the team can never be champions.
-  claim if draw.season.back_door == 0 { Defeats.follow(draw).champion(draw) != team }
-}
-
-// The season names the team, which neither its group nor its last permitted defeat put out.
-spec fn is_left_in(draw: Draw, team: Str) -> Bool {
-  is_named(draw.season, team)
-    and not is_put_out(draw.season, team)
-    and not is_out(draw, team, draw.season.matches.size)
-}
-
-pub proof fn champions_are_left_in_alone_and_won_in_the_last_round(draw: Draw, team: Text) {
-  spec is_alone = is_left_in(draw, team) and every other: Text {
-    if other != team { not is_left_in(draw, other) }
-  }
-
-  spec won = any index in 0..draw.places.size {
-    is_in_last_round(draw, index) and won_at(draw, team, index)
-  }
-
-  claim (Defeats.follow(draw).champion(draw) == team)
-    == (is_alone and (won or draw.places.is_empty()))
-
-  prove every index, place in draw.places {
-    (place.tie.winner() == team) == won_at(draw, team, index)
-  }
-
-  // No team is listed twice, so a longer list holds a rival.
-  left = Defeats.follow(draw).still_in(draw.season)
-  prove if left.size >= 2 {
-    left.has(left[0]) and left.has(left[1]) and left[0] != left[1]
-  }
-}
-
-pub proof fn a_team_that_its_group_put_out_is_never_champions(draw: Draw, team: Text) {
-  require is_put_out(draw.season, team)
-  claim Defeats.follow(draw).champion(draw) != team
 }

@@ -2,6 +2,7 @@
 part flags/beaten_teams, flags/groups, flags/heading, flags/left_out
 part flags/repeats, flags/replays, flags/rounds, flags/shoot_outs
 
+import ./champions { find_champion }
 import ./defeats { Defeats, plays_on_at_line, went_out_at }
 import ./draw { Draw, skips_round }
 import ./results { Match, Side }
@@ -100,7 +101,8 @@ pub fn find_flags(draw: Draw) -> List<Flag> {
   claim every flag in result { is_true(flag, draw) }
 
   // A season has champions, or a flag to say that it has none, and never both.
-  claim (Defeats.follow(draw).champion(draw) is none) == any flag in result { denies_title(flag) }
+  claim (find_champion(draw, Defeats.follow(draw)) is none)
+    == any flag in result { denies_title(flag) }
 
   // None of these goes without its flag.
   claim flags_skipped_rounds(result, draw)

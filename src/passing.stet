@@ -14,7 +14,7 @@ pub proof fn a_season_that_passes_has_a_sound_draw(raw: RawSeason, as_list: Bool
   spec draw = Draw.rebuild(tidy(raw))
 
   // It has champions.
-  claim Defeats.follow(draw).champion(draw) is not none
+  claim find_champion(draw, Defeats.follow(draw)) is not none
 
   // No team plays on.
   claim every at in 0..draw.season.matches.size {

@@ -3,6 +3,7 @@ part passing
 
 import printf
 import ./bracket { draw_bracket }
+import ./champions { find_champion }
 import ./defeats { Defeats }
 import ./draw { Draw, Section }
 import ./flags { Flag, find_flags }
@@ -30,14 +31,14 @@ pub fn archive_report(seasons: [RawSeason], as_list: Bool) -> Report {
 
 pub fn season_report(raw: RawSeason, as_list: Bool) -> Report {
   spec rebuilt = Draw.rebuild(tidy(raw))
-  spec winners = Defeats.follow(rebuilt).champion(rebuilt)
+  spec winners = find_champion(rebuilt, Defeats.follow(rebuilt))
   spec misfits = find_flags(rebuilt)
   claim result.text
     == draw_text(rebuilt, winners is not none, as_list) + verdict_text(winners, misfits)
   claim result.has_flags == (misfits.size > 0)
 
   draw = Draw.rebuild(tidy(raw))
-  champion = Defeats.follow(draw).champion(draw)
+  champion = find_champion(draw, Defeats.follow(draw))
   found = find_flags(draw)
   text =
     draw_text(draw, has_champion: champion is not none, as_list) + verdict_text(champion, found)

@@ -1,4 +1,5 @@
 // Arranges a draw's places into named rounds, for printing.
+import ./champions { find_champion }
 import ./defeats { Defeats }
 import ./draw { Draw, Place, Section, is_in_last_round, won_at }
 import ./results { Side }
@@ -144,7 +145,7 @@ fn closing_name(draw: Draw, places: [Size], rounds_left: Int) -> Str? {
 }
 
 pub proof fn the_champions_won_the_final(draw: Draw, section: Section) {
-  spec champion = Defeats.follow(draw).champion(draw)
+  spec champion = find_champion(draw, Defeats.follow(draw))
   claim every round in arrange(draw, section, has_champion: champion is not none) {
     if round.name == "Final" {
       champion is some(team) and every index in round.places { won_at(draw, team, index) }

@@ -2,6 +2,7 @@
 part of defeats
 
 import ./placing { is_in_back_door, plays_at, round_reached }
+import ./season { has_bye }
 import ./ties { has_begun }
 
 // The rounds of the main draw that the team has been through before the place at `end`.

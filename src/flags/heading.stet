@@ -1,6 +1,8 @@
 // Flags a season that names the wrong number of teams, or has no champions.
 part of flags
 
+import /src/champions { teams_left_in }
+
 fn wrong_team_count(season: Season) -> List<Flag> {
   claim every flag in result { flag.misfit is :wrong_team_count(_, _) }
 
@@ -13,10 +15,10 @@ spec fn denies_title(flag: Flag) -> Bool { flag.misfit is :no_champion(_) | :tit
 
 fn missing_title(draw: Draw, defeats: Defeats) -> List<Flag> {
   claim every flag in result { denies_title(flag) }
-  claim result.is_empty() == (defeats.champion(draw) is not none)
+  claim result.is_empty() == (find_champion(draw, defeats) is not none)
 
-  if defeats.champion(draw) is not none { return [] }
-  still_in = defeats.still_in(draw.season)
+  if find_champion(draw, defeats) is not none { return [] }
+  still_in = teams_left_in(draw.season, defeats)
   misfit: Misfit = if still_in is [team] { :title_withheld(team) } else { :no_champion(still_in) }
   [Flag { line: draw.season.line, misfit }]
 }
