@@ -505,13 +505,17 @@ test "a late bye adds its own flag, and changes nothing else in the report" (
   expect after.text.replace(flag, "") == before.text
 }
 
+fn flags_for_playing_on(rebuilt: Draw) -> List<Flag> {
+  find_flags(rebuilt).filter(flag => flag.misfit is :played_on(_, _))
+}
+
 test "no result changes the round of an earlier tie, or who had played on before it" (
   games: List<(Club, Club, Side?)>,
   back_door: BackDoor,
 ) {
   season = jumbled_season(games, back_door)
   whole = draw_of(season)
-  played_on = Defeats.follow(whole).played_on
+  played_on = flags_for_playing_on(whole)
   for at, game in season.matches {
     so_far = draw_of(RawSeason { ..season, matches: season.matches[..at + 1] })
     for index, place in so_far.places {
@@ -519,7 +523,7 @@ test "no result changes the round of an earlier tie, or who had played on before
         == (whole.places[index].section, whole.places[index].round)
     }
 
-    expect Defeats.follow(so_far).played_on == played_on.filter(found => found.line <= game.line)
+    expect flags_for_playing_on(so_far) == played_on.filter(flag => flag.line <= game.line)
   }
 }
 

@@ -1,16 +1,14 @@
-// Follows each team's defeats, to find who's out and who plays on regardless.
+// Follows each team's defeats, to find who's out, and says what it is to play on regardless.
 part second_chances
 
 import ./draw { Draw }
-import ./results { Match, Side }
+import ./results { Match }
+import ./season { lines_rise }
 
 // Each line is that of the defeat which left the team in this state.
 pub type Standing = unbeaten | on_second_chance(line: Int) | out(line: Int)
 
-// `team` plays the match at `line`, though it went out at `out_line`.
-pub data PlayedOn { line: Int, team: Text, out_line: Int }
-
-pub type Defeats { standings: Map<Text, Standing>, pub readonly played_on: List<PlayedOn> }
+pub type Defeats { standings: Map<Text, Standing> }
 
 pub fn Defeats.standing(self, team: Str) -> Standing { @standings.get(team) else :unbeaten }
 
@@ -43,53 +41,29 @@ pub spec fn went_out_at(draw: Draw, team: Str, line: Int) -> Bool {
   }
 }
 
-// The team is in the match at `at`, though it's out.
-pub spec fn plays_on(draw: Draw, team: Str, at: Int) -> Bool {
-  game = draw.season.matches[at]
-  (game.home == team or game.away == team) and is_out(draw, team, at)
-}
-
-// The team is in this group match, which is listed below the defeat that put it out.
-pub spec fn plays_on_in_group(draw: Draw, team: Str, game: Match) -> Bool {
+// The team is in this match, which is listed below a defeat that put it out. The match may be in a
+// group, though a defeat there never counts.
+pub spec fn plays_on(draw: Draw, team: Str, game: Match) -> Bool {
   (game.home == team or game.away == team) and any at, defeat in draw.season.matches {
-    defeat.line < game.line and is_final_defeat(draw, team, at) and not is_out(draw, team, at)
+    defeat.line < game.line and is_final_defeat(draw, team, at)
   }
 }
 
-// The team is out, and plays the match at `line`, in the knockout or in a group.
-pub spec fn plays_on_at_line(draw: Draw, team: Str, line: Int) -> Bool {
-  (any at, game in draw.season.matches { game.line == line and plays_on(draw, team, at) })
-    or any group in draw.season.groups {
-      any game in group.matches { game.line == line and plays_on_in_group(draw, team, game) }
+// Just the teams that had their last permitted defeat are out, each at that defeat's line.
+pub spec fn Defeats.are_those_of(self, draw: Draw) -> Bool {
+  every team: Text {
+    if @standing(team) is :out(line) {
+      went_out_at(draw, team, line)
+    } else {
+      not is_out(draw, team, draw.season.matches.size)
     }
+  }
 }
 
 pub fn Defeats.follow(draw: Draw) -> Defeats {
-  claim every at, game in draw.season.matches {
-    every team: Text {
-      if plays_on(draw, team, at) {
-        result.played_on.any(found => found.line == game.line and found.team == team)
-      }
-    }
-  }
+  claim result.are_those_of(draw)
 
-  claim every group in draw.season.groups {
-    every game in group.matches {
-      every team: Text {
-        if plays_on_in_group(draw, team, game) {
-          result.played_on.any(found => found.line == game.line and found.team == team)
-        }
-      }
-    }
-  }
-
-  claim every found in result.played_on { plays_on_at_line(draw, found.team, found.line) }
-  claim every found in result.played_on { went_out_at(draw, found.team, found.out_line) }
-  claim every team: Text {
-    (result.standing(team) is :out(_)) == is_out(draw, team, draw.season.matches.size)
-  }
-
-  var defeats = Defeats { standings: Map(), played_on: [] }
+  var defeats = Defeats { standings: Map() }
   for at, game in draw.season.matches {
     invariant every team: Text {
       (defeats.standing(team) is :out(_)) == is_out(draw, team, at)
@@ -100,106 +74,40 @@ pub fn Defeats.follow(draw: Draw) -> Defeats {
         == not any earlier in 0..at { lost(draw, team, earlier) }
     }
 
-    for side in Side.all {
-      if defeats.standing(game.team(side)) is :out(out_line) {
-        defeats.played_on.push(PlayedOn { line: game.line, team: game.team(side), out_line })
-      }
-    }
-
     loser = game.loser() else continue
     gives_second_chance = draw.places[draw.place_of[at]].gives_second_chance(draw.season)
     defeats.standings[loser] = defeats.standing(loser).after_defeat(game.line, gives_second_chance)
   }
 
-  defeats.played_on += defeats.played_on_in_groups(draw)
   defeats
-}
-
-// A group match never puts a team out, but one that's below its knockout defeat is playing on.
-fn Defeats.played_on_in_groups(self, draw: Draw) -> List<PlayedOn> {
-  proved require every team: Text {
-    (@standing(team) is :out(_)) == is_out(draw, team, draw.season.matches.size)
-  }
-
-  proved require every team: Text {
-    if @standing(team) is :out(line) { went_out_at(draw, team, line) }
-  }
-
-  claim every group in draw.season.groups {
-    every game in group.matches {
-      every team: Text {
-        if plays_on_in_group(draw, team, game) {
-          result.any(found => found.line == game.line and found.team == team)
-        }
-      }
-    }
-  }
-
-  claim every found in result {
-    plays_on_at_line(draw, found.team, found.line) and went_out_at(draw, found.team, found.out_line)
-  }
-
-  matches = draw.season.groups.flat_map(group => group.matches)
-  prove every game in matches {
-    every team: Text {
-      @is_out_before(team, game) == plays_on_in_group(draw, team, game)
-    }
-  }
-
-  @played_on_in(matches)
-}
-
-spec fn Defeats.is_out_before(self, team: Str, game: Match) -> Bool {
-  (game.home == team or game.away == team) and @standing(team) is :out(line) and line < game.line
-}
-
-fn Defeats.played_on_in(self, matches: [Match]) -> List<PlayedOn> {
-  claim every game in matches {
-    every team: Text {
-      if @is_out_before(team, game) {
-        result.any(found => found.line == game.line and found.team == team)
-      }
-    }
-  }
-
-  claim every found in result {
-    @standing(found.team) == :out(found.out_line)
-      and any game in matches { game.line == found.line and @is_out_before(found.team, game) }
-  }
-
-  var played_on = List<PlayedOn>()
-  for game in matches {
-    for side in Side.all {
-      if @standing(game.team(side)) is :out(out_line) and out_line < game.line {
-        played_on.push(PlayedOn { line: game.line, team: game.team(side), out_line })
-      }
-    }
-  }
-
-  played_on
 }
 
 // These hold however the rounds were worked out.
 pub proof fn defeats_alone_can_decide(draw: Draw, team: Text, at: Size) {
   require at < draw.season.matches.size
-  require draw.season.matches[at].home == team or draw.season.matches[at].away == team
+
+  spec game = draw.season.matches[at]
+
+  require game.home == team or game.away == team
 
   // Nobody gets a third chance.
   claim every second in 0..at {
     every first in 0..second {
-      if lost(draw, team, first) and lost(draw, team, second) { plays_on(draw, team, at) }
+      if lost(draw, team, first) and lost(draw, team, second) { plays_on(draw, team, game) }
     }
   }
 
   // Nobody gets a second chance in a knockout.
   claim every first in 0..at {
-    if draw.season.back_door == 0 and lost(draw, team, first) { plays_on(draw, team, at) }
+    if draw.season.back_door == 0 and lost(draw, team, first) { plays_on(draw, team, game) }
   }
 
   // An unbeaten team is never accused.
-  claim if plays_on(draw, team, at) {
+  claim if plays_on(draw, team, game) {
     any first in 0..at { lost(draw, team, first) }
   }
+
+  lines_rise(draw.season)
 }
 
 pub spec fn lost_on_penalties(game: Match, team: Str) -> Bool {

@@ -1,10 +1,15 @@
+import ./flags { find_flags }
 import ./helpers { byes_for, draw_of, season_of }
 import ./results { RawSeason }
 
 // "B3/1" means that B plays at line 3 after going out at line 1.
 fn who_plays_on(words: Str, back_door: results.Number = 0) -> Text {
-  defeats = Defeats.follow(draw_of(season_of(words, back_door)))
-  defeats.played_on.map(found => "{found.team}{found.line}/{found.out_line}").join(" ")
+  find_flags(draw_of(season_of(words, back_door)))
+    .filter_map(flag => {
+      :played_on(team, out_line) = flag.misfit else return none
+      "{team}{flag.line}/{out_line}"
+    })
+    .join(" ")
 }
 
 test "one defeat ends a knockout, and winning again doesn't undo it" {

@@ -3,7 +3,7 @@ part flags/beaten_teams, flags/groups, flags/heading, flags/left_out
 part flags/repeats, flags/replays, flags/rounds, flags/shoot_outs
 
 import ./champions { find_champion }
-import ./defeats { Defeats, plays_on_at_line, went_out_at }
+import ./defeats { Defeats }
 import ./draw { Draw, skips_round }
 import ./results { Match, Side }
 import ./season { Season, all_matches }
@@ -84,13 +84,14 @@ pub fn Misfit.message(self) -> Text {
 
 // What the flag says is so.
 spec fn is_true(flag: Flag, draw: Draw) -> Bool {
+  matches = all_matches(draw.season)
   match flag.misfit {
     :skipped_round(round) => skips_round(draw, round)
     :played_on(team, out_line) =>
-      plays_on_at_line(draw, team, flag.line) and went_out_at(draw, team, out_line)
-    :needless_shoot_out => has_needless_shoot_out_at(all_matches(draw.season), flag.line)
+      plays_on_at(draw, matches, team, flag.line) and went_out_at(draw, team, out_line)
+    :needless_shoot_out => has_needless_shoot_out_at(matches, flag.line)
     :late_start(team) => starts_late_at(draw, team, flag.line)
-    :repeated_result(first_line) => repeats_at(all_matches(draw.season), flag.line, first_line)
+    :repeated_result(first_line) => repeats_at(matches, flag.line, first_line)
     :not_qualified(team, group) => is_put_out_by(draw.season, team, group)
     else => true  // The title's flags have a claim of their own, and the rest are only tested.
   }
@@ -109,7 +110,7 @@ pub fn find_flags(draw: Draw) -> List<Flag> {
   claim flags_unfinished_groups(result, draw.season)
   claim flags_late_byes(result, draw.season)
   claim flags_self_matches(result, draw.season)
-  claim flags_playing_on(result, draw)
+  claim flags_playing_on(result, draw, all_matches(draw.season))
   claim flags_needless_shoot_outs(result, all_matches(draw.season))
   claim flags_late_starts(result, draw)
   claim flags_repeated_results(result, all_matches(draw.season))
@@ -124,7 +125,7 @@ pub fn find_flags(draw: Draw) -> List<Flag> {
     + unfinished_groups(season)
     + late_byes(season)
     + self_matches(season)
-    + playing_on(defeats)
+    + playing_on(draw, defeats, matches)
     + matches_before_replays(draw)
     + missing_replays(draw)
     + unused_second_chances(season, defeats)

@@ -1,6 +1,7 @@
 import ./helpers { byes_for, draw_of, grouped_season, season_of }
+import ./results { RawSeason }
 
-fn flags_of(season: results.RawSeason) -> List<Text> {
+fn flags_of(season: RawSeason) -> List<Text> {
   find_flags(draw_of(season)).map(flag => "{flag.line}: {flag.misfit.message()}")
 }
 
@@ -53,12 +54,12 @@ test "one team that takes on each of the others in turn" {
 
 test "too few or too many teams" {
   stated = each(3, 5)
-  expect flags_of(results.RawSeason { ..season_of("A>B C>D A>C"), team_count: stated })
+  expect flags_of(RawSeason { ..season_of("A>B C>D A>C"), team_count: stated })
     == ["0: the season states {stated} teams, but names 4"]
 }
 
 test "a team with a bye that never plays" {
-  expect flags_of(results.RawSeason { ..season_of("A>B"), team_count: 3, byes: byes_for(["C"]) })
+  expect flags_of(RawSeason { ..season_of("A>B"), team_count: 3, byes: byes_for(["C"]) })
     == ["0: there's no champion, since these are still in: C, A"]
 }
 
@@ -68,7 +69,7 @@ test "a back door that's stated to stay open longer than it did" {
 }
 
 test "byes that leave no tie in round 1" {
-  expect flags_of(results.RawSeason {
+  expect flags_of(RawSeason {
     ..season_of("A>B C>D A>C", back_door: 1),
     byes: byes_for(["A", "C"]),
   })

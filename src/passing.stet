@@ -17,8 +17,8 @@ pub proof fn a_season_that_passes_has_a_sound_draw(raw: RawSeason, as_list: Bool
   claim find_champion(draw, Defeats.follow(draw)) is not none
 
   // No team plays on.
-  claim every at in 0..draw.season.matches.size {
-    every team: Text { not plays_on(draw, team, at) }
+  claim every game in all_matches(draw.season) {
+    every team: Text { not plays_on(draw, team, game) }
   }
 
   // No round that gives a second chance was left out.

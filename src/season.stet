@@ -18,6 +18,13 @@ pub type Season {
   // These are left out of the draw.
   pub readonly self_matches: List<Match>,
   pub readonly late_byes: List<LateBye>,
+} where every at in 1..matches.size { matches[at - 1].line < matches[at].line }
+
+// So a knockout match is before another exactly when it's listed above it.
+pub proof fn lines_rise(season: Season) {
+  claim every later, game in season.matches {
+    every earlier in 0..later { season.matches[earlier].line < game.line }
+  }
 }
 
 pub spec fn has_bye(season: Season, team: Str) -> Bool {
