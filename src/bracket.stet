@@ -1,4 +1,4 @@
-// Draws rounds side by side, with a line from each tie to its winner's next.
+// Paints rounds side by side, with a line from each tie to its winner's next.
 import printf
 import unicode { display_width, pad_end, pad_start }
 import ./draw { Draw, Place }
@@ -8,7 +8,7 @@ import ./rounds { Round }
 // The rows of a tie's two teams, and the one between them where its winner's line starts.
 type Rows { home: Size, winner: Size, away: Size }
 
-pub fn draw_bracket(draw: Draw, all_rounds: [Round]) -> List<Text> {
+pub fn paint_bracket(draw: Draw, all_rounds: [Round]) -> List<Text> {
   var lines = List<Text>(), rows = Map<Size, Rows>()
   ends = last_places(draw, all_rounds)
   for index in ends {
@@ -17,7 +17,7 @@ pub fn draw_bracket(draw: Draw, all_rounds: [Round]) -> List<Text> {
   }
 
   var left = 0
-  for round in all_rounds { left = draw_round(draw, round, rows, left, edit lines) }
+  for round in all_rounds { left = paint_round(draw, round, rows, left, edit lines) }
   for index in ends {
     lines[rows[index].winner].add("─ {draw.places[index].tie.winner() else "(not settled)"}")
   }
@@ -69,8 +69,8 @@ fn add_row(edit lines: List<Text>) -> Size {
   lines.size - 1
 }
 
-// Draws a round in the column that starts at `left`, and returns where the next one starts.
-fn draw_round(
+// Paints a round in the column that starts at `left`, and returns where the next one starts.
+fn paint_round(
   draw: Draw,
   round: Round,
   rows: Map<Size, Rows>,

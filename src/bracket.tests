@@ -3,7 +3,7 @@ import ./helpers { draw_of, season_of }
 
 fn picture(words: Str, section: Section, back_door: results.Number = 0) -> Text {
   rebuilt = draw_of(season_of(words, back_door))
-  draw_bracket(rebuilt, rounds.arrange(rebuilt, section, has_champion: false)).join("\n")
+  paint_bracket(rebuilt, rounds.arrange(rebuilt, section, has_champion: false)).join("\n")
 }
 
 test "a draw and its replay share a place, with each score beside its own team" {
@@ -77,7 +77,7 @@ table Ending | sign: Str | home: Str   | away: Str {
   walkover   | "/"       | "w/o"       | "scr"
 }
 
-// A row's text in some columns, without the lines that are drawn there.
+// A row's text in some columns, without the lines that are painted there.
 fn words_in(row: [Char]) -> Text {
   text = row.map(each => "{each}").join("")
   text.replace("─", " ").words().list().join(" ")
@@ -100,7 +100,7 @@ test "each tie's lines join its teams and their scores to its winner, below its 
   rebuilt = draw_of(season_of(words, back_door: if has_back_door { 2 } else { 0 }))
   for section in Section.all {
     arranged = rounds.arrange(rebuilt, section, has_champion: false)
-    lines = draw_bracket(rebuilt, arranged)
+    lines = paint_bracket(rebuilt, arranged)
     grid = lines.map(line => line.char_list())
     expect lines.sum(line => line.count("├"))
       == rebuilt.places.count(place => place.section == section)

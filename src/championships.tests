@@ -117,12 +117,12 @@ fn pair_off(edit teams: List<Text>, leaving: Int = 0) -> List<(Text, Text)> {
 
 fn Board.play_tie(edit self, winner: Str, loser: Str, main_round: Int?) {
   var lines = List<Int>()
-  draws = @rng.below(3)
-  for played in 0..=draws {
+  replays = @rng.below(3)
+  for played in 0..=replays {
     side: Side = if @rng.below(2) == 0 { :home } else { :away }
     (home, away) = if side is :home { (winner, loser) } else { (loser, winner) }
     line = @season.matches.size + 1
-    outcome = if played < draws {
+    outcome = if played < replays {
       score_for(none, extra: line)
     } else if @rng.below(5) == 0 {
       :walkover(side)

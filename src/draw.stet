@@ -2,7 +2,7 @@
 import ./placing { is_in_back_door, is_rightly_placed, latest_place, plays_at, round_reached }
 import ./results { Side }
 import ./season { Season }
-import ./ties { Tie, group_replays, has_begun, is_in_order_of_play, is_last_in, matches_in }
+import ./ties { Tie, join_replays, has_begun, is_in_order_of_play, is_last_in, matches_in }
 
 pub type Section = main | second_chance
 
@@ -70,15 +70,11 @@ spec fn comes_after_previous(places: [Place], place: Place) -> Bool {
 pub fn Draw.rebuild(season: Season) -> Draw {
   // Each tie has one place, and each match is at its tie's.
   claim result.season == season
-  claim result.places.map(place => place.tie) == group_replays(season.matches).ties
-  claim result.place_of == group_replays(season.matches).tie_of
+  claim result.places.map(place => place.tie) == join_replays(season.matches).ties
+  claim result.place_of == join_replays(season.matches).tie_of
 
-  grouping = group_replays(season.matches)
-  Draw {
-    season,
-    places: place_ties(season, grouping.ties, grouping.tie_of),
-    place_of: grouping.tie_of,
-  }
+  joined = join_replays(season.matches)
+  Draw { season, places: place_ties(season, joined.ties, joined.tie_of), place_of: joined.tie_of }
 }
 
 // The team won one of the season's matches at this place.

@@ -17,7 +17,7 @@ pub type Misfit =
   | late_bye(team: Text, played_line: Int)
   | played_itself(team: Text)
   | played_on(team: Text, out_line: Int)
-  | played_before_replay(team: Text, draw_line: Int)
+  | played_before_replay(team: Text, level_line: Int)
   | never_replayed(home: Text, away: Text)
   | unused_second_chance(team: Text)
   | extra_round(round: Int, most: Int)
@@ -60,8 +60,8 @@ pub fn Misfit.message(self) -> Text {
     :late_bye(team, played_line) =>
       "{team} has already played, at line {played_line}, so its bye is left out"
     :never_replayed(home, away) => "the draw between {home} and {away} is never replayed"
-    :played_before_replay(team, draw_line) =>
-      "{team} plays another team before replaying its draw at line {draw_line}"
+    :played_before_replay(team, level_line) =>
+      "{team} plays another team before replaying its draw at line {level_line}"
     :unused_second_chance(team) => "{team} has a second chance, but never plays again"
     :extra_round(round, most) => "this would be round {round}, but the structure allows only {most}"
     :skipped_round(round) =>

@@ -13,7 +13,7 @@ pub data OldSeason {
   matches: List<Match>,
 }
 
-// `winners` has an item for each match in the archive, in order, which is none for a draw.
+// `winners` has an item for each match in the archive, in order, which is none if it was drawn.
 pub data Reading { seasons: List<OldSeason>, winners: List<Text?> }
 
 pub data Refused { line: Int }

@@ -2,7 +2,7 @@
 part passing
 
 import printf
-import ./bracket { draw_bracket }
+import ./bracket { paint_bracket }
 import ./champions { find_champion }
 import ./defeats { Defeats }
 import ./draw { Draw, Section }
@@ -34,19 +34,20 @@ pub fn season_report(raw: RawSeason, as_list: Bool) -> Report {
   spec winners = find_champion(rebuilt, Defeats.follow(rebuilt))
   spec misfits = find_flags(rebuilt)
   claim result.text
-    == draw_text(rebuilt, winners is not none, as_list) + verdict_text(winners, misfits)
+    == body_text(rebuilt, winners is not none, as_list) + verdict_text(winners, misfits)
   claim result.has_flags == (misfits.size > 0)
 
   draw = Draw.rebuild(tidy(raw))
   champion = find_champion(draw, Defeats.follow(draw))
   found = find_flags(draw)
   text =
-    draw_text(draw, has_champion: champion is not none, as_list) + verdict_text(champion, found)
+    body_text(draw, has_champion: champion is not none, as_list) + verdict_text(champion, found)
   Report { text, has_flags: not found.is_empty() }
 }
 
-// The season's heading, each group and each section of its draw, with a blank line after each.
-fn draw_text(draw: Draw, has_champion: Bool, as_list: Bool) -> Text {
+// All that's above the verdict: the season's heading, each group and each section of its draw, with
+// a blank line after each.
+fn body_text(draw: Draw, has_champion: Bool, as_list: Bool) -> Text {
   var lines: List<Text> = [draw.season.title, structure(draw.season), ""]
   for group in draw.season.groups {
     lines += list_group(draw.season, group)
@@ -59,7 +60,7 @@ fn draw_text(draw: Draw, has_champion: Bool, as_list: Bool) -> Text {
     lines += if as_list or section_rounds.size > max_bracket_rounds {
       list_rounds(draw, section_rounds)
     } else {
-      draw_bracket(draw, section_rounds)
+      paint_bracket(draw, section_rounds)
     }
 
     lines.push("")

@@ -54,7 +54,7 @@ pub fn ShootOut.winning_side(self) -> Side {
   if @home > @away { :home } else { :away }
 }
 
-// Who won in the knockout, or none for a draw. Penalties never overturn a higher total.
+// Who won in the knockout, or none if it was drawn. Penalties never overturn a higher total.
 pub fn Match.winning_side(self) -> Side? { @outcome.winning_side() else @shoot_out?.winning_side() }
 
 pub fn Match.team(self, side: Side) -> Str {

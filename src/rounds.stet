@@ -27,7 +27,7 @@ pub fn arrange(draw: Draw, section: Section, has_champion: Bool) -> List<Round> 
     }
   }
 
-  by_number = group_by_number(draw, section, round_numbers(draw))
+  by_number = places_by_round(draw, section, round_numbers(draw))
   last = by_number.keys().max() else return []
   prove draw.places[by_number[last][0]].section == section
     and round_numbers(draw)[by_number[last][0]] == last
@@ -39,13 +39,13 @@ pub fn arrange(draw: Draw, section: Section, has_champion: Bool) -> List<Round> 
 
   in_order = by_number.entry_list().sorted_by(entry => entry.key)
   prove by_number.entry_list().sum(entry => entry.value.size)
-    == by_number.values().sum(group => group.size)
+    == by_number.values().sum(indexes => indexes.size)
   prove in_order.sum(entry => entry.value.size)
     == draw.places.count(place => place.section == section)
 
   // Without these two steps, the search for the first claim's proof only sometimes succeeds.
-  prove every number, group in by_number {
-    any entry in in_order { entry.key == number and entry.value == group }
+  prove every number, indexes in by_number {
+    any entry in in_order { entry.key == number and entry.value == indexes }
   }
 
   prove every index, place in draw.places {
@@ -69,13 +69,13 @@ pub fn arrange(draw: Draw, section: Section, has_champion: Bool) -> List<Round> 
 }
 
 // `numbers` has each place's round. The result has the indexes of the section's places in each.
-fn group_by_number(draw: Draw, section: Section, numbers: [Int]) -> Map<Int, List<Size>> {
+fn places_by_round(draw: Draw, section: Section, numbers: [Int]) -> Map<Int, List<Size>> {
   require numbers.size == draw.places.size
-  claim is_grouped(result, draw.places, section, numbers)
+  claim has_places_by_round(result, draw.places, section, numbers)
 
   var by_number = Map<Int, List<Size>>()
   for index, number in numbers {
-    invariant is_grouped(by_number, draw.places[..index], section, numbers)
+    invariant has_places_by_round(by_number, draw.places[..index], section, numbers)
 
     if draw.places[index].section == section { by_number.get_or_insert(number, []).push(index) }
   }
@@ -83,25 +83,28 @@ fn group_by_number(draw: Draw, section: Section, numbers: [Int]) -> Map<Int, Lis
   by_number
 }
 
-spec fn is_grouped(
-  groups: Map<Int, List<Size>>,
+spec fn has_places_by_round(
+  by_number: Map<Int, List<Size>>,
   places: [Place],
   section: Section,
   numbers: [Int],
 ) -> Bool {
   has_every_place = every at, place in places {
-    if place.section == section { groups.get(numbers[at]) is some(group) and group.has(at) }
+    if place.section == section {
+      by_number.get(numbers[at]) is some(indexes) and indexes.has(at)
+    }
   }
 
-  has_no_other = every number, group in groups {
-    group.size > 0 and every at in group {
+  has_no_other = every number, indexes in by_number {
+    indexes.size > 0 and every at in indexes {
       at < places.size and places[at].section == section and numbers[at] == number
     }
   }
 
   has_every_place
     and has_no_other
-    and groups.values().sum(group => group.size) == places.count(place => place.section == section)
+    and by_number.values().sum(indexes => indexes.size)
+      == places.count(place => place.section == section)
 }
 
 // A knockout tie goes in the round just before its winner's next, which finds the byes that the

@@ -1,5 +1,5 @@
 // Adds up a group's results, and ranks its teams.
-part any_order
+part same_table
 
 import ./ranking { among_level, is_above, level_count, level_has_walkover, position, total }
 import ./results { Match, Side }

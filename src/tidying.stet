@@ -6,7 +6,7 @@ import ./names { team_key }
 import ./results { RawSeason }
 import ./spelling { has_same_match, is_same_match, respelled }
 import ./stages { Stages, split_stages }
-import ./ties { group_replays }
+import ./ties { join_replays }
 
 // Leaves just the knockout's matches and byes for the draw. A group match goes to its group, a
 // team's match against itself to `self_matches`, and a bye for a team that has already played in
@@ -80,7 +80,7 @@ spec fn keeps_match(season: Season, typed: Match) -> Bool {
 pub proof fn no_match_is_lost_or_counted_twice(raw: RawSeason) {
   spec season = tidy(raw)
   spec in_groups = season.groups.sum(group => group.matches.size)
-  spec in_ties = group_replays(season.matches).ties.sum(tie => tie.matches.size)
+  spec in_ties = join_replays(season.matches).ties.sum(tie => tie.matches.size)
   claim in_groups + in_ties + season.self_matches.size == raw.matches.size
 }
 

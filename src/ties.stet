@@ -29,7 +29,7 @@ pub proof fn a_tie_is_settled_by_its_last_match(tie: Tie) {
 }
 
 // The ties are in order of their first matches. `tie_of` gives each match's index among them.
-pub data Grouping { ties: List<Tie>, tie_of: List<Size> }
+pub data JoinedTies { ties: List<Tie>, tie_of: List<Size> }
 
 // The two teams in a match, whichever is at home.
 fn pairing(game: Match) -> (Text, Text) {
@@ -91,7 +91,7 @@ pub spec fn has_begun(tie_of: [Size], count: Int) -> Bool {
   }
 }
 
-pub fn group_replays(matches: [Match]) -> Grouping {
+pub fn join_replays(matches: [Match]) -> JoinedTies {
   claim result.tie_of.size == matches.size
   claim is_in_order_of_play(result.tie_of)
   claim has_begun(result.tie_of, result.ties.size)
@@ -165,5 +165,5 @@ pub fn group_replays(matches: [Match]) -> Grouping {
     if game.is_drawn() { awaiting_replay[teams] = tie_of[at] }
   }
 
-  Grouping { ties, tie_of }
+  JoinedTies { ties, tie_of }
 }

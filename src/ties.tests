@@ -1,7 +1,7 @@
 import ./helpers { matches_of }
 
 fn lines_by_tie(words: Str) -> Text {
-  "{group_replays(matches_of(words)).ties.map(tie => tie.matches.map(game => game.line))}"
+  "{join_replays(matches_of(words)).ties.map(tie => tie.matches.map(game => game.line))}"
 }
 
 expect lines_by_tie("") == "[]"
@@ -13,7 +13,7 @@ test "a replay joins its draw, whoever is at home and whatever comes between" {
 
 test "a second replay, or a walkover, can settle a draw" {
   expect lines_by_tie("A=B B=A A>B") == "[[1, 2, 3]]"
-  expect group_replays(matches_of("A=B B/A")).ties[0].winner() == "B"
+  expect join_replays(matches_of("A=B B/A")).ties[0].winner() == "B"
 }
 
 test "teams that meet again after a result start a new tie" {
@@ -23,5 +23,5 @@ test "teams that meet again after a result start a new tie" {
 test "a shoot-out ends a tie, in its first match or in a replay" {
   expect lines_by_tie("A+B A>B") == "[[1], [2]]"
   expect lines_by_tie("A=B B-A A>B") == "[[1, 2], [3]]"
-  expect group_replays(matches_of("A=B B-A")).ties[0].winner() == "A"
+  expect join_replays(matches_of("A=B B-A")).ties[0].winner() == "A"
 }

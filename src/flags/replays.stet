@@ -1,7 +1,7 @@
 // Flags a replay that comes too late, or never comes.
 part of flags
 
-// After a draw, each team's next match should be the replay.
+// After a drawn match, each team's next match should be the replay.
 fn matches_before_replays(draw: Draw) -> List<Flag> {
   claim every flag in result { flag.misfit is :played_before_replay(_, _) }
 
@@ -10,8 +10,8 @@ fn matches_before_replays(draw: Draw) -> List<Flag> {
     for side in Side.all {
       team = game.team(side)
       if just_drew.swap_remove(team) is some(drawn) and draw.place_of[drawn] != draw.place_of[at] {
-        draw_line = draw.season.matches[drawn].line
-        flags.push(Flag { line: game.line, misfit: :played_before_replay(team, draw_line) })
+        level_line = draw.season.matches[drawn].line
+        flags.push(Flag { line: game.line, misfit: :played_before_replay(team, level_line) })
       }
 
       if game.is_drawn() { just_drew[team] = at }

@@ -105,7 +105,7 @@ proof fn plain_total(matches: [Match], team: Text, column: Column) {
   claim total(matches.map(game => plain_result(game)), team, column) == total(matches, team, column)
 }
 
-spec fn is_level(matches: [Match], game: Match) -> Bool {
+spec fn are_level_on_points(matches: [Match], game: Match) -> Bool {
   points(matches, game.home) == points(matches, game.away)
 }
 
@@ -114,12 +114,12 @@ proof fn same_meetings(a: [Match], b: [Match]) {
   claim are_same_results(among_level(a), among_level(b))
 
   same_totals(a, b)
-  prove among_level(b) == b.filter(game => is_level(a, game))
+  prove among_level(b) == b.filter(game => are_level_on_points(a, game))
   plain_meetings(a, a)
   plain_meetings(a, b)
 }
 
 proof fn plain_meetings(all: [Match], matches: [Match]) {
-  claim matches.filter(game => is_level(all, game)).map(game => plain_result(game))
-    == matches.map(game => plain_result(game)).filter(game => is_level(all, game))
+  claim matches.filter(game => are_level_on_points(all, game)).map(game => plain_result(game))
+    == matches.map(game => plain_result(game)).filter(game => are_level_on_points(all, game))
 }
