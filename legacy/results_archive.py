@@ -30,6 +30,12 @@ PADDING = " \t\r"
 WALKOVER = "w/o"
 SCRATCHED = "scr"
 
+_TEAM_COUNT = re.compile(NUMBER + " teams")
+_BACK_DOOR = re.compile("back door " + NUMBER)
+_TOP = re.compile("top " + NUMBER)
+_SCORE = re.compile(NUMBER + "-" + NUMBER)
+_PENALTIES = re.compile(r"\(" + NUMBER + r"\)")
+
 # back_door is the last round whose losers have a second chance, or 0 for a knockout.
 Season = namedtuple("Season", "title team_count back_door byes matches line groups", defaults=[None, ()])
 
@@ -97,50 +103,70 @@ def _read_record(seasons, fields, line):
     if "" in fields:
         raise ValueError("empty field")
     if fields[0] == "SEASON":
-        _, title, teams, structure = fields
-        (team_count,) = _numbers(NUMBER + " teams", teams)
-        (back_door,) = [0] if structure == "knockout" else _numbers("back door " + NUMBER, structure)
-        seasons.append(Season(title, team_count, back_door, [], [], line, []))
-    elif not seasons:
+        seasons.append(_read_heading(fields, line))
+        return
+    if not seasons:
         raise ValueError("no season")
-    elif fields[0] == "GROUP":
-        season = seasons[-1]
-        _, name, places, *teams = fields
-        (top,) = _numbers("top " + NUMBER, places)
+
+    season = seasons[-1]
+    if fields[0] == "GROUP":
         if season.back_door or season.byes or season.matches:
             raise ValueError("misplaced group")
-        if len(teams) < 2 or not 1 <= top <= len(teams):
-            raise ValueError("too few teams")
-        season.groups.append(Group(name, top, teams, line))
+        season.groups.append(_read_group(fields, line))
     elif fields[0] == "BYE":
         _, team = fields
-        seasons[-1].byes.append(team)
+        season.byes.append(team)
     else:
-        home, home_score, away, away_score = fields
-        shoot_out = None
-        if {home_score, away_score} != {WALKOVER, SCRATCHED}:
-            if home_score.endswith(")"):
-                home_score, home_penalties = _cut_penalties(home_score)
-                away_score, away_penalties = _cut_penalties(away_score)
-                if home_penalties == away_penalties:
-                    raise ValueError("equal penalties")
-                shoot_out = ShootOut(home_penalties, away_penalties)
-            home_score, away_score = _score(home_score), _score(away_score)
-        seasons[-1].matches.append(Match(home, home_score, away, away_score, line, shoot_out))
+        season.matches.append(_read_match(fields, line))
+
+
+def _read_heading(fields, line):
+    _, title, teams, structure = fields
+    (team_count,) = _numbers(_TEAM_COUNT, teams)
+    (back_door,) = [0] if structure == "knockout" else _numbers(_BACK_DOOR, structure)
+    return Season(title=title, team_count=team_count, back_door=back_door, byes=[], matches=[], line=line, groups=[])
+
+
+def _read_group(fields, line):
+    _, name, places, *teams = fields
+    (top,) = _numbers(_TOP, places)
+    if len(teams) < 2 or not 1 <= top <= len(teams):
+        raise ValueError("too few teams")
+    return Group(name, top, teams, line)
+
+
+def _read_match(fields, line):
+    home, home_field, away, away_field = fields
+    home_score, away_score, shoot_out = _read_result(home_field, away_field)
+    return Match(home, home_score, away, away_score, line, shoot_out)
+
+
+def _read_result(home_field, away_field):
+    """Returns the home score, the away score, and the ShootOut or None."""
+    if {home_field, away_field} == {WALKOVER, SCRATCHED}:
+        return home_field, away_field, None
+    if not home_field.endswith(")"):
+        return _score(home_field), _score(away_field), None
+
+    home_score, home_penalties = _cut_penalties(home_field)
+    away_score, away_penalties = _cut_penalties(away_field)
+    if home_penalties == away_penalties:
+        raise ValueError("equal penalties")
+    return _score(home_score), _score(away_score), ShootOut(home_penalties, away_penalties)
 
 
 def _cut_penalties(field):
     score, _, brackets = field.partition(" ")
-    (penalties,) = _numbers(r"\(" + NUMBER + r"\)", brackets)
+    (penalties,) = _numbers(_PENALTIES, brackets)
     return score, penalties
 
 
 def _score(field):
-    return Score(*_numbers(NUMBER + "-" + NUMBER, field))
+    return Score(*_numbers(_SCORE, field))
 
 
 def _numbers(pattern, field):
-    found = re.fullmatch(pattern, field)
+    found = pattern.fullmatch(field)
     if not found:
         raise ValueError(field)
     return [int(digits) for digits in found.groups()]
@@ -169,7 +195,7 @@ def store(path, season):
 
 def _match_record(match):
     if match.shoot_out is None:
-        return match[:4]
+        return match.home, match.home_score, match.away, match.away_score
     home, away = match.shoot_out
     return match.home, "%s (%s)" % (match.home_score, home), match.away, "%s (%s)" % (match.away_score, away)
 
