@@ -15,6 +15,9 @@ pub fn respelled(take stages: Stages) -> Stages {
   claim result.groups.size == typed.groups.size
     and every at, group in result.groups { is_same_group(group, typed.groups[at]) }
 
+  // So no match is lost or gained.
+  claim result.match_count() == typed.match_count() and keeps_matches(result, typed)
+
   // No team is left with two spellings.
   claim every a: Text {
     every b: Text {
@@ -53,14 +56,43 @@ pub fn respelled(take stages: Stages) -> Stages {
     if has_spelling(stages, name) { spellings.keeps(name) }
   }
 
+  proof respelling_keeps_matches(stages, typed)
   stages
+}
+
+// Each match is still there, as the same match between the same teams.
+proof fn respelling_keeps_matches(stages: Stages, typed: Stages) {
+  require are_same_matches(stages.knockout, typed.knockout)
+  require stages.groups.size == typed.groups.size
+    and every at, group in stages.groups { is_same_group(group, typed.groups[at]) }
+
+  claim stages.match_count() == typed.match_count()
+  claim keeps_matches(stages, typed)
+
+  as_many_group_matches(stages.groups, typed.groups)
+}
+
+pub spec fn has_respelled(stages: Stages, typed: Match) -> Bool {
+  has_same_match(stages.knockout, typed)
+    or any group in stages.groups { has_same_match(group.matches, typed) }
+}
+
+spec fn keeps_matches(stages: Stages, typed: Stages) -> Bool {
+  every game: Match {
+    if typed.has_match(game) { has_respelled(stages, game) }
+  }
+}
+
+proof fn as_many_group_matches(a: [Group], b: [Group]) {
+  require a.size == b.size and every at, group in a { group.matches.size == b[at].matches.size }
+  claim a.sum(group => group.matches.size) == b.sum(group => group.matches.size)
 }
 
 spec fn are_same_matches(matches: [Match], typed: [Match]) -> Bool {
   matches.size == typed.size and every at, game in matches { is_same_match(game, typed[at]) }
 }
 
-pub spec fn is_same_match(game: Match, typed: Match) -> Bool {
+spec fn is_same_match(game: Match, typed: Match) -> Bool {
   game == Match { ..typed, home: game.home, away: game.away }
     and team_key(game.home) == team_key(typed.home)
     and team_key(game.away) == team_key(typed.away)

@@ -4,7 +4,7 @@ part of season
 import ./late_byes { first_line, is_late, take_late_byes }
 import ./names { team_key }
 import ./results { RawSeason }
-import ./spelling { has_same_match, is_same_match, respelled }
+import ./spelling { has_respelled, has_same_match, respelled }
 import ./stages { Stages, split_stages }
 import ./ties { join_replays }
 
@@ -39,7 +39,10 @@ pub fn tidy(raw: RawSeason) -> Season {
 
   // No match is lost or counted twice, and nothing in one changes but the spelling of its teams.
   claim match_count(result) == raw.matches.size
-  claim every game in raw.matches { keeps_match(result, game) }
+  claim every game in raw.matches { keeps_match(result, game) } by {
+    prove typed.has_match(game)
+    no_match_is_dropped(result, whole, game)
+  }
 
   var stages = split_stages(raw)
   left_out = take_late_byes(edit stages.byes, stages.knockout)
@@ -51,7 +54,8 @@ pub fn tidy(raw: RawSeason) -> Season {
     played_line: debut.line,
   })
 
-  proof as_many_group_matches(stages.groups, typed.groups)
+  prove left_out.size == late.size and every at, found in left_out { found.0 == late[at] }
+  prove every at, bye in late_byes { team_key(bye.team) == team_key(left_out[at].0.team) }
   proof self_matches_and_the_rest(stages.knockout)
   self_matches = stages.knockout.filter(game => game.home == game.away)
   stages.knockout.retain(game => game.home != game.away)
@@ -78,15 +82,18 @@ spec fn keeps_match(season: Season, typed: Match) -> Bool {
 
 // The groups and the ties hold as many matches as were listed, less those of a team against itself.
 pub proof fn no_match_is_lost_or_counted_twice(raw: RawSeason) {
-  spec season = tidy(raw)
-  spec in_groups = season.groups.sum(group => group.matches.size)
-  spec in_ties = join_replays(season.matches).ties.sum(tie => tie.matches.size)
-  claim in_groups + in_ties + season.self_matches.size == raw.matches.size
+  claim if tidy(raw) returns season {
+    in_groups = season.groups.sum(group => group.matches.size)
+    in_ties = join_replays(season.matches).ties.sum(tie => tie.matches.size)
+    in_groups + in_ties + season.self_matches.size == raw.matches.size
+  }
 }
 
-proof fn as_many_group_matches(a: [Group], b: [Group]) {
-  require a.size == b.size and every at, group in a { group.matches.size == b[at].matches.size }
-  claim a.sum(group => group.matches.size) == b.sum(group => group.matches.size)
+proof fn no_match_is_dropped(season: Season, whole: Stages, typed: Match) {
+  require season.groups == whole.groups
+  require season.matches == whole.knockout.filter(game => game.home != game.away)
+  require season.self_matches == whole.knockout.filter(game => game.home == game.away)
+  claim if has_respelled(whole, typed) { keeps_match(season, typed) }
 }
 
 proof fn self_matches_and_the_rest(matches: [Match]) {
