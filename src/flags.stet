@@ -83,9 +83,10 @@ pub fn Misfit.message(self) -> Text {
 }
 
 // What the flag says is so.
-spec fn is_true(flag: Flag, draw: Draw) -> Bool {
+spec fn is_true(flag: Flag, draw: Draw, has_champion: Bool) -> Bool {
   matches = all_matches(draw.season)
   match flag.misfit {
+    :no_champion(_) | :title_withheld(_) => not has_champion
     :skipped_round(round) => skips_round(draw, round)
     :played_on(team, out_line) =>
       plays_on_at(draw, matches, team, flag.line) and went_out_at(draw, team, out_line)
@@ -93,19 +94,17 @@ spec fn is_true(flag: Flag, draw: Draw) -> Bool {
     :late_start(team) => starts_late_at(draw, team, flag.line)
     :repeated_result(first_line) => repeats_at(matches, flag.line, first_line)
     :not_qualified(team, group) => is_put_out_by(draw.season, team, group)
-    else => true  // The title's flags have a claim of their own, and the rest are only tested.
+    else => true  // The rest are only tested.
   }
 }
 
 // The flags are in order of their lines, and then of `order_at_line`.
 pub fn find_flags(draw: Draw) -> List<Flag> {
-  claim every flag in result { is_true(flag, draw) }
-
-  // A season has champions, or a flag to say that it has none, and never both.
-  claim (find_champion(draw, Defeats.follow(draw)) is none)
-    == any flag in result { denies_title(flag) }
+  spec has_champion = find_champion(draw, Defeats.follow(draw)) is not none
+  claim every flag in result { is_true(flag, draw, has_champion) }
 
   // None of these goes without its flag.
+  claim has_champion or any flag in result { denies_title(flag) }
   claim flags_skipped_rounds(result, draw)
   claim flags_unfinished_groups(result, draw.season)
   claim flags_late_byes(result, draw.season)

@@ -68,8 +68,6 @@ proof fn respelling_keeps_matches(stages: Stages, typed: Stages) {
 
   claim stages.match_count() == typed.match_count()
   claim keeps_matches(stages, typed)
-
-  as_many_group_matches(stages.groups, typed.groups)
 }
 
 pub spec fn has_respelled(stages: Stages, typed: Match) -> Bool {
@@ -81,11 +79,6 @@ spec fn keeps_matches(stages: Stages, typed: Stages) -> Bool {
   every game: Match {
     if typed.has_match(game) { has_respelled(stages, game) }
   }
-}
-
-proof fn as_many_group_matches(a: [Group], b: [Group]) {
-  require a.size == b.size and every at, group in a { group.matches.size == b[at].matches.size }
-  claim a.sum(group => group.matches.size) == b.sum(group => group.matches.size)
 }
 
 spec fn are_same_matches(matches: [Match], typed: [Match]) -> Bool {
