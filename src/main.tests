@@ -5,23 +5,38 @@ import ./model { expected_verdict, verdict_in }
 import ./old_reader { OldReader, Reading, Refused }
 import ./results { Bye, Match, Outcome, Score, ShootOut, Side }
 
-fn with_archive(archive: Str, scene: fn()) {
+pub fn with_archive(archive: Str, scene: fn()) {
   scenarios.run(main, autostart: false, files: [("archive", archive)], scene)
 }
 
+pub fn expect_brackets(archive: Str, stdout: Str, exit_code: u8) {
+  expect_run("archive", archive, CommandResult { exit_code, stdout })
+}
+
+pub fn expect_listing(archive: Str, stdout: Str, exit_code: u8) {
+  expect_run("--list archive", archive, CommandResult { exit_code, stdout })
+}
+
+// Nothing is printed but the reason, with or without --list.
+pub fn expect_refusal(archive: Str, reason: Str) {
+  stderr = "rebuild-draw: {reason}\n"
+  expect_run(each("archive", "--list archive"), archive, CommandResult { exit_code: 2, stderr })
+}
+
+fn expect_run(command: Str, archive: Str, expected: CommandResult) {
+  with_archive(archive, () => { expect run_command(command) == expected })
+}
+
 test "a line that can't be read is named, and nothing is printed" with scenarios {
-  with_archive("SEASON | 1998 | 2 teams | knockout\nA beat B\n", () => {
-    stderr = "rebuild-draw: line 2: expected team | score | team | score\n"
-    expect run_command("archive") == CommandResult { exit_code: 2, stderr }
-  })
+  expect_refusal(
+    "SEASON | 1998 | 2 teams | knockout\nA beat B\n",
+    "line 2: expected team | score | team | score",
+  )
 }
 
 test "an archive with no season is refused" with scenarios {
   archive = each("", "\u{feff} \r\n\n# Nothing yet\n")
-  with_archive(archive, () => {
-    stderr = "rebuild-draw: the archive has no season\n"
-    expect run_command("archive") == CommandResult { exit_code: 2, stderr }
-  })
+  expect_refusal(archive, "the archive has no season")
 }
 
 test "a comment that runs on past a lone CR is refused" with scenarios {
@@ -40,18 +55,12 @@ test "a comment that runs on past a lone CR is refused" with scenarios {
     ),
   )
 
-  with_archive(archive, () => {
-    stderr = "rebuild-draw: line {line}: a lone CR doesn't end a line\n"
-    expect run_command("--list archive") == CommandResult { exit_code: 2, stderr }
-  })
+  expect_refusal(archive, "line {line}: a lone CR doesn't end a line")
 }
 
 test "a blank team in a match is refused" with scenarios {
   archive = "SEASON | 1966 Senior | 2 teams | knockout\n\u{a0} | 1-08 | Kilmore | 0-09\n"
-  with_archive(archive, () => {
-    stderr = "rebuild-draw: line 2: a team has no name\n"
-    expect run_command("archive") == CommandResult { exit_code: 2, stderr }
-  })
+  expect_refusal(archive, "line 2: a team has no name")
 }
 
 test "a bye for nothing but punctuation is refused" with scenarios {
@@ -61,10 +70,7 @@ test "a bye for nothing but punctuation is refused" with scenarios {
     BYE | -\u{200b}.
     """
 
-  with_archive(archive, () => {
-    stderr = "rebuild-draw: line 3: a team has no name\n"
-    expect run_command("archive") == CommandResult { exit_code: 2, stderr }
-  })
+  expect_refusal(archive, "line 3: a team has no name")
 }
 
 test "a team can't be in two groups, in any spelling" with scenarios {
@@ -74,10 +80,7 @@ test "a team can't be in two groups, in any spelling" with scenarios {
     GROUP | B | top 1 | Glenroe | St Marys
     """
 
-  with_archive(archive, () => {
-    stderr = "rebuild-draw: line 3: a team is already listed in this season's groups\n"
-    expect run_command("--list archive") == CommandResult { exit_code: 2, stderr }
-  })
+  expect_refusal(archive, "line 3: a team is already listed in this season's groups")
 }
 
 test "a season with a back door can't have groups" with scenarios {
@@ -86,19 +89,15 @@ test "a season with a back door can't have groups" with scenarios {
     GROUP | A | top 2 | Ballybeg | Kilmore | Glenroe | Ardmore
     """
 
-  with_archive(archive, () => {
-    stderr = "rebuild-draw: line 2: a GROUP line must be straight below a knockout heading, "
-      + "before any bye or match\n"
-
-    expect run_command("--list archive") == CommandResult { exit_code: 2, stderr }
-  })
+  expect_refusal(
+    archive,
+    "line 2: a GROUP line must be straight below a knockout heading, before any bye or match",
+  )
 }
 
 test "a missing archive is reported" with scenarios {
-  with_archive("", () => {
-    stderr = "rebuild-draw: \"other\": no such file or folder\n"
-    expect run_command("other") == CommandResult { exit_code: 2, stderr }
-  })
+  stderr = "rebuild-draw: \"other\": no such file or folder\n"
+  expect_run("other", archive: "", CommandResult { exit_code: 2, stderr })
 }
 
 test "a command with no archive fails, and nothing is printed" with scenarios {
@@ -117,8 +116,7 @@ test "--help prints the usage" with scenarios {
 
     """
 
-  option = each("--help", "-h")
-  with_archive("", () => { expect run_command(option) == CommandResult { stdout } })
+  expect_run(each("--help", "-h"), archive: "", CommandResult { stdout })
 }
 
 const knockout = """
@@ -145,9 +143,7 @@ test "a knockout is listed round by round" with scenarios {
 
     """
 
-  with_archive(knockout, () => {
-    expect run_command("--list archive") == CommandResult { stdout }
-  })
+  expect_listing(knockout, stdout, exit_code: 0)
 }
 
 test "a team that plays on is flagged, even if a later season is sound" with scenarios {
@@ -172,18 +168,14 @@ test "a team can't play on under another spelling, or against itself" with scena
 
 test "no bracket is printed if the old reader disagrees" with scenarios {
   OldReader.read_archive.answer_next(Refused { line: 2 })
-  with_archive(knockout, () => {
-    stderr = "rebuild-draw: the readers disagree: only the old reader refuses line 2\n"
-    expect run_command("archive") == CommandResult { exit_code: 3, stderr }
-  })
+  stderr = "rebuild-draw: the readers disagree: only the old reader refuses line 2\n"
+  expect_run("archive", knockout, CommandResult { exit_code: 3, stderr })
 }
 
 test "no bracket is printed if the old reader breaks" with scenarios {
   OldReader.read_archive.answer_next(glue.LibraryError { message: "MemoryError" })
-  with_archive(knockout, () => {
-    stderr = "rebuild-draw: the old reader failed: MemoryError\n"
-    expect run_command("archive") == CommandResult { exit_code: 3, stderr }
-  })
+  stderr = "rebuild-draw: the old reader failed: MemoryError\n"
+  expect_run("archive", knockout, CommandResult { exit_code: 3, stderr })
 }
 
 // A call of Python panics if its process dies.
@@ -233,9 +225,7 @@ test "the only team left in isn't champion if it never played in the last round"
 
     """
 
-  with_archive(archive, () => {
-    expect run_command("archive") == CommandResult { exit_code: 1, stdout }
-  })
+  expect_brackets(archive, stdout, exit_code: 1)
 }
 
 test "a win in the last second-chance round doesn't make a champion" with scenarios {
@@ -269,9 +259,7 @@ test "a win in the last second-chance round doesn't make a champion" with scenar
 
     """
 
-  with_archive(archive, () => {
-    expect run_command("--list archive") == CommandResult { exit_code: 1, stdout }
-  })
+  expect_listing(archive, stdout, exit_code: 1)
 }
 
 test "a drawn last round makes no champion, which is flagged after the team count" with scenarios {
@@ -303,9 +291,7 @@ test "a drawn last round makes no champion, which is flagged after the team coun
 
     """
 
-  with_archive(archive, () => {
-    expect run_command("--list archive") == CommandResult { exit_code: 1, stdout }
-  })
+  expect_listing(archive, stdout, exit_code: 1)
 }
 
 test "a walkover in the final's replay makes a champion" with scenarios {
@@ -339,9 +325,7 @@ test "a walkover in the final's replay makes a champion" with scenarios {
 
     """
 
-  with_archive(archive, () => {
-    expect run_command("--list archive") == CommandResult { exit_code: 1, stdout }
-  })
+  expect_listing(archive, stdout, exit_code: 1)
 }
 
 test "a stray match beside the final takes away its name, but not the title" with scenarios {
@@ -370,9 +354,7 @@ test "a stray match beside the final takes away its name, but not the title" wit
 
     """
 
-  with_archive(archive, () => {
-    expect run_command("--list archive") == CommandResult { exit_code: 1, stdout }
-  })
+  expect_listing(archive, stdout, exit_code: 1)
 }
 
 test "a stray match that makes a round after the final withholds the title" with scenarios {
@@ -403,9 +385,7 @@ test "a stray match that makes a round after the final withholds the title" with
 
     """
 
-  with_archive(archive, () => {
-    expect run_command("--list archive") == CommandResult { exit_code: 1, stdout }
-  })
+  expect_listing(archive, stdout, exit_code: 1)
 }
 
 test "the only team in a season with no ties is champion" with scenarios {
@@ -422,9 +402,7 @@ test "the only team in a season with no ties is champion" with scenarios {
 
     """
 
-  with_archive(archive, () => {
-    expect run_command("--list archive") == CommandResult { stdout }
-  })
+  expect_listing(archive, stdout, exit_code: 0)
 }
 
 test "a beaten team can't play on by dropping an accent" with scenarios {
@@ -454,9 +432,7 @@ test "a beaten team can't play on by dropping an accent" with scenarios {
 
     """
 
-  with_archive(archive, () => {
-    expect run_command("--list archive") == CommandResult { exit_code: 1, stdout }
-  })
+  expect_listing(archive, stdout, exit_code: 1)
 }
 
 test "a team is followed however its name is spaced or punctuated" with scenarios {
@@ -486,9 +462,7 @@ test "a team is followed however its name is spaced or punctuated" with scenario
 
     """
 
-  with_archive(archive, () => {
-    expect run_command("--list archive") == CommandResult { stdout }
-  })
+  expect_listing(archive, stdout, exit_code: 0)
 }
 
 test "a bye in a later round doesn't cost another team its second chance" with scenarios {
@@ -529,9 +503,7 @@ test "a bye in a later round doesn't cost another team its second chance" with s
 
     """
 
-  with_archive(archive, () => {
-    expect run_command("--list archive") == CommandResult { exit_code: 1, stdout }
-  })
+  expect_listing(archive, stdout, exit_code: 1)
 }
 
 test "a bye is late only below a match of its own team, in its own season" with scenarios {
@@ -575,9 +547,7 @@ test "a bye is late only below a match of its own team, in its own season" with 
 
     """
 
-  with_archive(archive, () => {
-    expect run_command("--list archive") == CommandResult { exit_code: 1, stdout }
-  })
+  expect_listing(archive, stdout, exit_code: 1)
 }
 
 test "two groups lead to a knockout" with scenarios {
@@ -632,7 +602,7 @@ test "two groups lead to a knockout" with scenarios {
 
     """
 
-  with_archive(archive, () => { expect run_command("archive") == CommandResult { stdout } })
+  expect_brackets(archive, stdout, exit_code: 0)
 }
 
 test "level teams are separated by their match, or by their scores" with scenarios {
@@ -701,9 +671,7 @@ test "level teams are separated by their match, or by their scores" with scenari
 
     """
 
-  with_archive(archive, () => {
-    expect run_command("--list archive") == CommandResult { stdout }
-  })
+  expect_listing(archive, stdout, exit_code: 0)
 }
 
 test "a walkover narrows the tie-breaks, and teams that stay level play off" with scenarios {
@@ -760,9 +728,7 @@ test "a walkover narrows the tie-breaks, and teams that stay level play off" wit
 
     """
 
-  with_archive(archive, () => {
-    expect run_command("--list archive") == CommandResult { stdout }
-  })
+  expect_listing(archive, stdout, exit_code: 0)
 }
 
 test "a team that didn't qualify can't be champions" with scenarios {
@@ -814,9 +780,7 @@ test "a team that didn't qualify can't be champions" with scenarios {
 
     """
 
-  with_archive(archive, () => {
-    expect run_command("--list archive") == CommandResult { exit_code: 1, stdout }
-  })
+  expect_listing(archive, stdout, exit_code: 1)
 }
 
 test "a league needs no final, but it has to be finished" with scenarios {
@@ -861,9 +825,7 @@ test "a league needs no final, but it has to be finished" with scenarios {
 
     """
 
-  with_archive(archive, () => {
-    expect run_command("--list archive") == CommandResult { exit_code: 1, stdout }
-  })
+  expect_listing(archive, stdout, exit_code: 1)
 }
 
 test "a beaten team plays on at a group match, whatever its dash" with scenarios {
@@ -897,9 +859,7 @@ test "a beaten team plays on at a group match, whatever its dash" with scenarios
 
     """
 
-  with_archive(archive, () => {
-    expect run_command("--list archive") == CommandResult { exit_code: 1, stdout }
-  })
+  expect_listing(archive, stdout, exit_code: 1)
 }
 
 test "a bracket shows the penalties, and their winner goes on" with scenarios {
@@ -927,9 +887,7 @@ test "a bracket shows the penalties, and their winner goes on" with scenarios {
 
     """
 
-  with_archive(archive, () => {
-    expect run_command("archive") == CommandResult { exit_code: 0, stdout }
-  })
+  expect_brackets(archive, stdout, exit_code: 0)
 }
 
 test "a shoot-out can settle a replay, and its figures lose their leading zeros" with scenarios {
@@ -956,9 +914,7 @@ test "a shoot-out can settle a replay, and its figures lose their leading zeros"
 
     """
 
-  with_archive(archive, () => {
-    expect run_command("--list archive") == CommandResult { exit_code: 0, stdout }
-  })
+  expect_listing(archive, stdout, exit_code: 0)
 }
 
 test "a team beaten on penalties has its second chance" with scenarios {
@@ -990,9 +946,7 @@ test "a team beaten on penalties has its second chance" with scenarios {
 
     """
 
-  with_archive(archive, () => {
-    expect run_command("--list archive") == CommandResult { exit_code: 0, stdout }
-  })
+  expect_listing(archive, stdout, exit_code: 0)
 }
 
 test "a team beaten on penalties is flagged if it plays on" with scenarios {
@@ -1019,9 +973,7 @@ test "a team beaten on penalties is flagged if it plays on" with scenarios {
 
     """
 
-  with_archive(archive, () => {
-    expect run_command("--list archive") == CommandResult { exit_code: 1, stdout }
-  })
+  expect_listing(archive, stdout, exit_code: 1)
 }
 
 test "a shoot-out is a draw in a group, but wins the final" with scenarios {
@@ -1054,9 +1006,7 @@ test "a shoot-out is a draw in a group, but wins the final" with scenarios {
 
     """
 
-  with_archive(archive, () => {
-    expect run_command("--list archive") == CommandResult { exit_code: 0, stdout }
-  })
+  expect_listing(archive, stdout, exit_code: 0)
 }
 
 test "penalties that are equal, for one team or after a walkover are refused" with scenarios {
@@ -1069,10 +1019,7 @@ test "penalties that are equal, for one team or after a walkover are refused" wi
     ("Ballybeg | w/o (3) | Kilmore | scr (0)", "line 2: a walkover can't have penalties"),
   )
 
-  with_archive("SEASON | 2024 Senior | 3 teams | knockout\n{lines}\n", () => {
-    stderr = "rebuild-draw: {reason}\n"
-    expect run_command("archive") == CommandResult { exit_code: 2, stderr }
-  })
+  expect_refusal("SEASON | 2024 Senior | 3 teams | knockout\n{lines}\n", reason)
 }
 
 test "a shoot-out after scores that aren't level is flagged, and wins nothing" with scenarios {
@@ -1099,9 +1046,7 @@ test "a shoot-out after scores that aren't level is flagged, and wins nothing" w
 
     """
 
-  with_archive(archive, () => {
-    expect run_command("--list archive") == CommandResult { exit_code: 1, stdout }
-  })
+  expect_listing(archive, stdout, exit_code: 1)
 }
 
 test "a shoot-out after scores that aren't level is flagged in a group too" with scenarios {
@@ -1135,9 +1080,7 @@ test "a shoot-out after scores that aren't level is flagged in a group too" with
 
     """
 
-  with_archive(archive, () => {
-    expect run_command("--list archive") == CommandResult { exit_code: 1, stdout }
-  })
+  expect_listing(archive, stdout, exit_code: 1)
 }
 
 test "a back-door season that loses a match of round 1 is flagged" with scenarios {
@@ -1167,9 +1110,7 @@ test "a back-door season that loses a match of round 1 is flagged" with scenario
 
     """
 
-  with_archive(archive, () => {
-    expect run_command("--list archive") == CommandResult { exit_code: 1, stdout }
-  })
+  expect_listing(archive, stdout, exit_code: 1)
 }
 
 test "a team that starts after round 1 needs a timely bye, unless it's in a knockout"
@@ -1231,9 +1172,7 @@ test "a team that starts after round 1 needs a timely bye, unless it's in a knoc
 
     """
 
-  with_archive(archive, () => {
-    expect run_command("--list archive") == CommandResult { exit_code: 1, stdout }
-  })
+  expect_listing(archive, stdout, exit_code: 1)
 }
 
 test "a group match that's typed twice is flagged, though it makes a final" with scenarios {
@@ -1267,9 +1206,7 @@ test "a group match that's typed twice is flagged, though it makes a final" with
 
     """
 
-  with_archive(archive, () => {
-    expect run_command("--list archive") == CommandResult { exit_code: 1, stdout }
-  })
+  expect_listing(archive, stdout, exit_code: 1)
 }
 
 test "a draw that's typed again is flagged each time, but a walkover isn't" with scenarios {
@@ -1317,9 +1254,7 @@ test "a draw that's typed again is flagged each time, but a walkover isn't" with
 
     """
 
-  with_archive(archive, () => {
-    expect run_command("--list archive") == CommandResult { exit_code: 1, stdout }
-  })
+  expect_listing(archive, stdout, exit_code: 1)
 }
 
 test "a beaten team can't play on under a dotless i" with scenarios {
@@ -1348,9 +1283,7 @@ test "a beaten team can't play on under a dotless i" with scenarios {
 
     """
 
-  with_archive(archive, () => {
-    expect run_command("--list archive") == CommandResult { exit_code: 1, stdout }
-  })
+  expect_listing(archive, stdout, exit_code: 1)
 }
 
 test "a team that's beaten in round 2 joins the second chances in their round 2" with scenarios {
@@ -1390,7 +1323,7 @@ test "a team that's beaten in round 2 joins the second chances in their round 2"
 
     """
 
-  with_archive(archive, () => { expect run_command("archive") == CommandResult { stdout } })
+  expect_brackets(archive, stdout, exit_code: 0)
 }
 
 test "a bracket shows a draw that's never replayed, and leaves out a match against itself"
@@ -1425,9 +1358,7 @@ test "a bracket shows a draw that's never replayed, and leaves out a match again
 
     """
 
-  with_archive(archive, () => {
-    expect run_command("archive") == CommandResult { exit_code: 1, stdout }
-  })
+  expect_brackets(archive, stdout, exit_code: 1)
 }
 
 test "a back door that stays open too long is flagged, and so is a second chance that's never used"
@@ -1472,9 +1403,7 @@ test "a back door that stays open too long is flagged, and so is a second chance
 
     """
 
-  with_archive(archive, () => {
-    expect run_command("--list archive") == CommandResult { exit_code: 1, stdout }
-  })
+  expect_listing(archive, stdout, exit_code: 1)
 }
 
 test "the flags at one line are in a fixed order" with scenarios {
@@ -1518,9 +1447,7 @@ test "the flags at one line are in a fixed order" with scenarios {
 
     """
 
-  with_archive(archive, () => {
-    expect run_command("--list archive") == CommandResult { exit_code: 1, stdout }
-  })
+  expect_listing(archive, stdout, exit_code: 1)
 }
 
 test "a match against itself makes a bye late, though a group match doesn't" with scenarios {
@@ -1558,9 +1485,7 @@ test "a match against itself makes a bye late, though a group match doesn't" wit
 
     """
 
-  with_archive(archive, () => {
-    expect run_command("--list archive") == CommandResult { exit_code: 1, stdout }
-  })
+  expect_listing(archive, stdout, exit_code: 1)
 }
 
 test "a bracket of more than 12 rounds is printed as a list" with scenarios {
@@ -1625,9 +1550,7 @@ test "a bracket of more than 12 rounds is printed as a list" with scenarios {
 
     """
 
-  with_archive(archive, () => {
-    expect run_command("archive") == CommandResult { exit_code: 1, stdout }
-  })
+  expect_brackets(archive, stdout, exit_code: 1)
 }
 
 test "U+0085, U+2028 and a form feed are ordinary characters in a comment" with scenarios {
@@ -1645,9 +1568,7 @@ test "U+0085, U+2028 and a form feed are ordinary characters in a comment" with 
 
     """
 
-  with_archive(archive, () => {
-    expect run_command("--list archive") == CommandResult { stdout }
-  })
+  expect_listing(archive, stdout, exit_code: 0)
 }
 
 test "only the first bad line is reported, and not for its blank name if it has another mistake"
@@ -1660,10 +1581,7 @@ test "only the first bad line is reported, and not for its blank name if it has 
     Ballybeg beat Kilmore
     """
 
-  with_archive(archive, () => {
-    stderr = "rebuild-draw: line 4: expected two scores such as 1-08, or else w/o and scr\n"
-    expect run_command("archive") == CommandResult { exit_code: 2, stderr }
-  })
+  expect_refusal(archive, "line 4: expected two scores such as 1-08, or else w/o and scr")
 }
 
 table Name         | typed: Str {
