@@ -1,5 +1,5 @@
 import ./draw { Section }
-import ./helpers { draw_of, season_of }
+import ./tests/support/helpers { draw_of, season_of }
 
 fn picture(words: Str, section: Section, back_door: results.Number = 0) -> Text {
   rebuilt = draw_of(season_of(words, back_door))

@@ -1,6 +1,6 @@
 import ./flags { find_flags }
-import ./helpers { byes_for, draw_of, season_of }
 import ./results { RawSeason }
+import ./tests/support/helpers { byes_for, draw_of, season_of }
 
 // "B3/1" means that B plays at line 3 after going out at line 1.
 fn who_plays_on(words: Str, back_door: results.Number = 0) -> Text {

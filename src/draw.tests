@@ -1,5 +1,5 @@
-import ./helpers { byes_for, draw_of, season_of }
 import ./results { RawSeason }
+import ./tests/support/helpers { byes_for, draw_of, season_of }
 
 // A second-chance round has an "s" before its number.
 fn rounds_of(season: RawSeason) -> Text {

@@ -1,5 +1,5 @@
-import ./helpers { byes_for, draw_of, grouped_season, season_of }
 import ./results { RawSeason }
+import ./tests/support/helpers { byes_for, draw_of, grouped_season, season_of }
 
 fn flags_of(season: RawSeason) -> List<Text> {
   find_flags(draw_of(season)).map(flag => "{flag.line}: {flag.misfit.message()}")

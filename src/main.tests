@@ -1,9 +1,9 @@
 // These tests run the whole command on a simulated machine.
 import sim
 import server/scenarios { CommandResult, run_command }
-import ./model { expected_verdict, verdict_in }
 import ./old_reader { OldReader, Reading, Refused }
 import ./results { Bye, Match, Outcome, Score, ShootOut, Side }
+import ./tests/support/model { expected_verdict, verdict_in }
 
 pub fn with_archive(archive: Str, scene: fn()) {
   scenarios.run(main, autostart: false, files: [("archive", archive)], scene)

@@ -1,6 +1,6 @@
-import ./helpers { byes_for, season_of }
 import ./results { RawSeason }
 import ./season { tidy }
+import ./tests/support/helpers { byes_for, season_of }
 
 fn teams_among(names: List<Text>) -> List<Text> {
   tidy(RawSeason { ..season_of(""), byes: byes_for(names) }).teams()

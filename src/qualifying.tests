@@ -1,5 +1,5 @@
-import ./helpers { grouped_season }
 import ./season { tidy }
+import ./tests/support/helpers { grouped_season }
 
 fn fates_after(groups: Str, words: Str) -> List<Fate> {
   season = tidy(grouped_season(groups, words))

@@ -1,6 +1,6 @@
-import ./helpers { grouped_season, season_of }
-import ./model { expected_verdict, verdict_in }
 import ./results { Bye, Match, Score, ShootOut }
+import ./tests/support/helpers { grouped_season, season_of }
+import ./tests/support/model { expected_verdict, verdict_in }
 
 test "too many rounds for a bracket are listed" {
   expect season_report(season_of("A>B ".repeat(12)), as_list: false).text.contains("[12] ├─ A")

@@ -1,4 +1,4 @@
-import ./helpers { draw_of, season_of }
+import ./tests/support/helpers { draw_of, season_of }
 
 fn outline(words: Str, back_door: results.Number = 0, has_champion: Bool = true) -> Text {
   draw = draw_of(season_of(words, back_door))

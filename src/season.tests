@@ -1,5 +1,5 @@
-import ./helpers { byes_for, grouped_season, season_of }
 import ./results { Bye }
+import ./tests/support/helpers { byes_for, grouped_season, season_of }
 
 test "only a team's match against itself is set aside" {
   tidied = tidy(season_of("A>B a=A c<a"))

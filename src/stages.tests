@@ -1,4 +1,4 @@
-import ./helpers { grouped_season }
+import ./tests/support/helpers { grouped_season }
 
 // The lines of each group's matches, and then the knockout's.
 fn lines_by_stage(groups: Str, words: Str) -> Text {

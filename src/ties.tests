@@ -1,4 +1,4 @@
-import ./helpers { matches_of }
+import ./tests/support/helpers { matches_of }
 
 fn lines_by_tie(words: Str) -> Text {
   "{join_replays(matches_of(words)).ties.map(tie => tie.matches.map(game => game.line))}"

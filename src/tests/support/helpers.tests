@@ -1,6 +1,6 @@
-import ./draw { Draw }
-import ./results { Bye, Match, Number, Outcome, RawGroup, RawSeason, Score, ShootOut }
-import ./season { tidy }
+import /src/draw { Draw }
+import /src/results { Bye, Match, Number, Outcome, RawGroup, RawSeason, Score, ShootOut }
+import /src/season { tidy }
 
 // Makes matches from words such as "A>B" for a home win, "A<B" for an away win, "A=B" for a draw
 // and "A/B" for a walkover to A. "A+B" and "A-B" are level, and A scores more penalties or fewer.

@@ -1,6 +1,6 @@
 // The plain model's groups, from the rules in README.md. It calls none of the program's functions.
+import /src/results { Match, RawGroup, RawSeason }
 import ./model { is_same_team }
-import ./results { Match, RawGroup, RawSeason }
 
 fn is_between(game: Match, a: Str, b: Str) -> Bool {
   (is_same_team(game.home, a) and is_same_team(game.away, b))

@@ -1,7 +1,7 @@
 // A slow, plain judge of a season, from the rules in README.md and NOTES.md. It calls none of the
 // program's functions, so that a slip in one of them can't change it too.
+import /src/results { Bye, Match, RawSeason, Score }
 import ./group_model { knockout_matches, missing_match_flag, teams_put_out }
-import ./results { Bye, Match, RawSeason, Score }
 
 // `showings` has each team's name with its figures, and is empty for a walkover.
 type Game {
