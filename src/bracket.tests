@@ -1,5 +1,6 @@
 import ./draw { Section }
-import ./tests/support/helpers { draw_of, season_of }
+import ./tests/support/helpers { Ending, draw_of, season_of }
+import ./tests/support/jumbled { OneOfSix, jumbled_season }
 
 fn picture(words: Str, section: Section, back_door: results.Number = 0) -> Text {
   rebuilt = draw_of(season_of(words, back_door))
@@ -58,25 +59,6 @@ test "ties that don't join up are drawn apart" {
     """
 }
 
-table Team | letter: Str {
-  a        | "A"
-  b        | "B"
-  c        | "C"
-  d        | "D"
-  e        | "E"
-  f        | "F"
-}
-
-// The scores that season_of gives for each sign.
-table Ending | sign: Str | home: Str   | away: Str {
-  home_win   | ">"       | "1-00"      | "0-02"
-  away_win   | "<"       | "1-00"      | "0-04"
-  drawn      | "="       | "1-00"      | "0-03"
-  home_kicks | "+"       | "1-00 (10)" | "0-03 (9)"
-  away_kicks | "-"       | "1-00 (0)"  | "0-03 (3)"
-  walkover   | "/"       | "w/o"       | "scr"
-}
-
 // A row's text in some columns, without the lines that are painted there.
 fn words_in(row: [Char]) -> Text {
   text = row.map(each => "{each}").join("")
@@ -92,12 +74,11 @@ fn corner_row(grid: [List<Char>], start: Int, column: Int, step: Int) -> Int {
 }
 
 test "each tie's lines join its teams and their scores to its winner, below its round's name" (
-  games: List<(Team, Ending, Team)>,
+  games: List<(OneOfSix, Ending, OneOfSix)>,
   has_back_door: Bool,
 ) {
   played = games.filter(game => game.0 != game.2)
-  words = played.map(((home, ending, away)) => "{home.letter}{ending.sign}{away.letter}").join(" ")
-  rebuilt = draw_of(season_of(words, back_door: if has_back_door { 2 } else { 0 }))
+  rebuilt = draw_of(jumbled_season(played, back_door: if has_back_door { 2 } else { 0 }))
   for section in Section.all {
     arranged = rounds.arrange(rebuilt, section, has_champion: false)
     lines = paint_bracket(rebuilt, arranged)
@@ -123,7 +104,7 @@ test "each tie's lines join its teams and their scores to its winner, below its 
           })
 
           has_note = label.starts_with("{team} (")
-          expect (if has_note { label.cut(')').1 else "" } else { label[1..] })
+          expect (if has_note { label.cut(')').1 else "" } else { label[team.size..] })
             == " {own_scores.join(", ")}"
         }
       }

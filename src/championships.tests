@@ -12,6 +12,7 @@ import ./tests/support/board {
   BackDoor, Board, Byes, Format, Slip, TeamCount, hold_championship, score_for,
 }
 import ./tests/support/helpers { byes_for, draw_of }
+import ./tests/support/jumbled { InPlay, OneOfFive, jumbled_season }
 import ./tests/support/model { expected_verdict, verdict_in }
 import ./tests/support/typing { mistyped }
 
@@ -110,30 +111,15 @@ test "any beaten team that challenges the champions is flagged" (format: Format,
   }
 }
 
-type Club = ardmore | ballybeg | glenroe | kilmore | rathduff
-
-fn jumbled_season(games: [(Club, Club, Side?)], back_door: BackDoor) -> RawSeason {
-  var season = RawSeason { line: 0, title: "Senior", team_count: 5, back_door }
-  for index, (home, away, winner) in games {
-    season.matches.push(Match {
-      line: index + 1,
-      home: home.name,
-      away: away.name,
-      outcome: score_for(winner),
-    })
-  }
-
-  season
-}
-
 test "however jumbled the results, each score is printed once" (
-  games: List<(Club, Club, Side?)>,
+  games: List<(OneOfFive, InPlay, OneOfFive)>,
   back_door: BackDoor,
   as_list: Bool,
 ) {
-  text = season_report(jumbled_season(games, back_door), as_list).text
-  expect text.count("2-03") == games.count(game => game.0 != game.1)
-  expect text.count("against itself") == games.count(game => game.0 == game.1)
+  season = RawSeason { ..jumbled_season(games, back_door), team_count: 5 }
+  text = season_report(season, as_list).text
+  expect text.count("1-00") == games.count(game => game.0 != game.2)
+  expect text.count("against itself") == games.count(game => game.0 == game.2)
 }
 
 type ListedRound { name: Text, winners: List<Text> = [] }
@@ -184,13 +170,14 @@ test "with any one result reversed, the champions agree with the printed draw" (
 }
 
 test "however jumbled the results, the champions agree with the printed draw" (
-  games: List<(Club, Club, Side?)>,
-  byes: List<Club>,
+  games: List<(OneOfFive, InPlay, OneOfFive)>,
+  byes: List<OneOfFive>,
   back_door: BackDoor,
 ) {
   season = RawSeason {
     ..jumbled_season(games, back_door),
-    byes: byes_for(byes.map(club => copy club.name)),
+    team_count: 5,
+    byes: byes_for(byes.map(team => copy team.typed)),
   }
 
   expect_rightful_champions(season)
@@ -322,10 +309,10 @@ fn flags_for_playing_on(rebuilt: Draw) -> List<Flag> {
 }
 
 test "no result changes the round of an earlier tie, or who had played on before it" (
-  games: List<(Club, Club, Side?)>,
+  games: List<(OneOfFive, InPlay, OneOfFive)>,
   back_door: BackDoor,
 ) {
-  season = jumbled_season(games, back_door)
+  season = RawSeason { ..jumbled_season(games, back_door), team_count: 5 }
   whole = draw_of(season)
   played_on = flags_for_playing_on(whole)
   for at, game in season.matches {

@@ -2,7 +2,7 @@
 import sim
 import server/scenarios { CommandResult, run_command }
 import ./old_reader { OldReader, Reading, Refused }
-import ./results { Bye, Match, Outcome, Score, ShootOut, Side }
+import ./tests/support/jumbled { Years, write_season }
 import ./tests/support/model { expected_verdict, verdict_in }
 
 pub fn with_archive(archive: Str, scene: fn()) {
@@ -1582,76 +1582,6 @@ test "only the first bad line is reported, and not for its blank name if it has 
     """
 
   expect_refusal(archive, "line 4: expected two scores such as 1-08, or else w/o and scr")
-}
-
-table Name         | typed: Str {
-  ardmore          | "Ardmore"
-  ardmore_capitals | "ARDMORE"
-  glenroe          | "Glenroe"
-  kilmore          | "Kilmore"
-  kilmore_b        | "Kilmore B"
-  kilmore_b_spaced | "kilmore  b"
-  kilmore_b_dotted | "Kilmore-'B'."
-}
-
-type Few = Int where 0 <= it <= 4
-
-type Entry {
-  home: Name,
-  away: Name,
-  scores: [Few; 4],
-  penalties: ShootOut?,
-  walkover: Side?,
-  bye_below: Name?,
-}
-
-type Entries = List<Entry> where it.size <= 12
-type Year { team_count: Few, back_door: Few, byes: List<Name>, entries: Entries }
-type Years = List<Year> where it.size <= 3
-
-fn write_bye(name: Name, edit lines: List<Text>) -> Bye {
-  lines.push("BYE | {name.typed}")
-  Bye { line: lines.size, team: name.typed }
-}
-
-// Adds a season's lines to an archive's, and returns what they say.
-fn write_season(year: Year, edit lines: List<Text>) -> RawSeason {
-  Year { team_count, back_door, .. } = year
-  structure: Text = if back_door == 0 { "knockout" } else { "back door {back_door}" }
-  lines.push("SEASON | Senior | {team_count} teams | {structure}")
-  var season = RawSeason { line: lines.size, title: "Senior", team_count, back_door }
-  for name in year.byes { season.byes.push(write_bye(name, edit lines)) }
-
-  for Entry { home, away, scores, penalties, walkover, bye_below } in year.entries {
-    home_score = Score { goals: scores[0], points: scores[1] }
-    away_score = Score { goals: scores[2], points: scores[3] }
-    shoot_out: ShootOut? = if walkover is none { penalties } else { none }
-    lines.push(match walkover {
-      none if shoot_out is some(kicks) =>
-        "{home.typed} | {home_score} ({kicks.home}) | {away.typed} | {away_score} ({kicks.away})"
-      none => "{home.typed} | {home_score} | {away.typed} | {away_score}"
-      some(:home) => "{home.typed} | w/o | {away.typed} | scr"
-      some(:away) => "{home.typed} | scr | {away.typed} | w/o"
-    })
-
-    outcome: Outcome = if walkover is some(side) {
-      :walkover(side)
-    } else {
-      :played(home_score, away_score)
-    }
-
-    season.matches.push(Match {
-      line: lines.size,
-      home: home.typed,
-      away: away.typed,
-      outcome,
-      shoot_out,
-    })
-
-    if bye_below is some(name) { season.byes.push(write_bye(name, edit lines)) }
-  }
-
-  season
 }
 
 test "on any archive, the titles, the flags and the exit code are the model's" (years: Years)

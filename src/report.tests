@@ -1,5 +1,6 @@
-import ./results { Bye, Match, Score, ShootOut }
+import ./results { Bye, RawGroup, Score, ShootOut }
 import ./tests/support/helpers { grouped_season, season_of }
+import ./tests/support/jumbled { NearResult, OneOfThreeMisspelled, jumbled_season }
 import ./tests/support/model { expected_verdict, verdict_in }
 
 test "too many rounds for a bracket are listed" {
@@ -96,45 +97,13 @@ test "a match is listed as won on penalties exactly when it would be drawn witho
   expect season_report(season, as_list: true).text.contains(" on penalties") == is_level
 }
 
-// There are few of each, so that results are often the same, or nearly so.
-table Team  | typed: Str {
-  a         | "A"
-  b         | "B"
-  b_retyped | "b."
-  c         | "C"
-}
-
-table Tally    | goals: Few | points: Few {
-  one_goal     | 1          | 0
-  three_points | 0          | 3
-  one_point    | 0          | 1
-}
-
-type Ending = in_play | walkover | home_kicks | away_kicks | more_away_kicks
-
 test "among results that are much alike, the repeats that are flagged are the model's" (
-  games: List<(Team, Tally, Team, Tally, Ending)>,
+  games: List<(OneOfThreeMisspelled, NearResult, OneOfThreeMisspelled)>,
   has_group: Bool,
 ) {
-  var season = grouped_season(if has_group { "1AB" } else { "" }, "")
-  for at, (home, scored, away, conceded, ending) in games {
-    (home_score, away_score) = (
-      Score { goals: scored.goals, points: scored.points },
-      Score { goals: conceded.goals, points: conceded.points },
-    )
-
-    season.matches.push(Match {
-      line: at + 1,
-      home: home.typed,
-      away: away.typed,
-      outcome: if ending is :walkover { :walkover(:home) } else { :played(home_score, away_score) },
-      shoot_out: match ending {
-        :in_play | :walkover => none
-        :home_kicks => ShootOut { home: 1, away: 0 }
-        :away_kicks => ShootOut { home: 0, away: 1 }
-        :more_away_kicks => ShootOut { home: 0, away: 2 }
-      },
-    })
+  var season = jumbled_season(games, back_door: 0)
+  if has_group {
+    season.groups.push(RawGroup { line: 0, name: "1", top: 1, teams: ["Ardmore", "Kilmore B"] })
   }
 
   expect verdict_in(season_report(season, as_list: true).text) == expected_verdict(season)
