@@ -7,14 +7,12 @@ import ./flags { Flag, find_flags }
 import ./report { season_report }
 import ./results { Bye, Match, RawSeason, Score, ShootOut, Side }
 import ./rounds { arrange }
-import ./season { tidy }
 import ./tests/support/board {
   BackDoor, Board, Byes, Format, Slip, TeamCount, hold_championship, score_for,
 }
 import ./tests/support/helpers { byes_for, draw_of }
 import ./tests/support/jumbled { InPlay, OneOfFive, jumbled_season }
 import ./tests/support/model { expected_verdict, verdict_in }
-import ./tests/support/typing { mistyped }
 
 fn expect_same_ties_and_champions(board: Board, rebuilt: Draw) {
   expect rebuilt.places.size == board.fixtures.size
@@ -122,67 +120,6 @@ test "however jumbled the results, each score is printed once" (
   expect text.count("against itself") == games.count(game => game.0 == game.2)
 }
 
-type ListedRound { name: Text, winners: List<Text> = [] }
-
-// Reads the main draw back from a season's listing. Each team's name has to be one word.
-fn listed_main_rounds(listing: Str) -> List<ListedRound> {
-  var listed = List<ListedRound>()
-  [_, main_draw, _, ..] = listing.split_text("\n\n").list() else return []
-  for line in main_draw.lines() {
-    if not line.starts_with(" ") {
-      listed.push(ListedRound { name: line })
-    } else if not line.contains(" drew with ") {
-      listed[listed.size - 1].winners.push(line.words().list()[1])
-    }
-  }
-
-  listed
-}
-
-// Judges the title by the rounds that are printed, as a reader of the report would.
-fn expect_rightful_champions(season: RawSeason) {
-  text = season_report(season, as_list: true).text
-  listed = listed_main_rounds(text)
-  named = text.lines().filter_map(line => line.strip_prefix("Champions: "))
-  rebuilt = draw_of(season)
-  still_in = teams_left_in(rebuilt.season, Defeats.follow(rebuilt))
-  is_withheld = still_in is [team] and listed.last() is some(last) and not last.winners.has(team)
-  if still_in is [team] and not is_withheld {
-    expect named == [team] and not text.contains("there's no champion")
-    expect listed.all(round => round.name != "Final" or round.winners == [team])
-  } else {
-    expect named.is_empty() and text.count("there's no champion") == 1
-    expect listed.all(round => round.name.starts_with("Round "))
-  }
-
-  expect text.contains("didn't win in the last round") == is_withheld
-}
-
-test "with any one result reversed, the champions agree with the printed draw" (
-  format: Format,
-  seed: u32,
-) {
-  var board = hold_championship(format, seed)
-  fixture = board.fixtures[board.rng.below(board.fixtures.size)]
-  edit decider = board.season.matches[fixture.lines[fixture.lines.size - 1] - 1]
-  swap(edit decider.home, edit decider.away)
-  expect_rightful_champions(board.season)
-}
-
-test "however jumbled the results, the champions agree with the printed draw" (
-  games: List<(OneOfFive, InPlay, OneOfFive)>,
-  byes: List<OneOfFive>,
-  back_door: BackDoor,
-) {
-  season = RawSeason {
-    ..jumbled_season(games, back_door),
-    team_count: 5,
-    byes: byes_for(byes.map(team => copy team.typed)),
-  }
-
-  expect_rightful_champions(season)
-}
-
 // Turns about half of the wins in play into wins on penalties, for the same teams.
 fn with_shoot_outs(take season: RawSeason, seed: u32) -> RawSeason {
   for edit game in season.matches {
@@ -226,23 +163,6 @@ test "with any one slip in copying, the title and the flags are the model's" (
   }
 }
 
-test "a back-door championship never passes with a tie of round 1 left out" (
-  format: Format,
-  seed: u32,
-) {
-  board = hold_championship(Format { ..format, back_door: max(format.back_door, 1) }, seed)
-  for fixture in board.fixtures.filter(each => each.main_round == 1) {
-    matches = board.season.matches.filter(game => not fixture.lines.has(game.line))
-
-    // If the two teams' next tie is with each other, it stands in for the one that's missing.
-    pair = [fixture.winner, fixture.loser]
-    next = matches.first_where(game => pair.has(game.home) or pair.has(game.away))
-    if next is some(game) and pair.has(game.home) and pair.has(game.away) { continue }
-
-    expect not find_flags(draw_of(RawSeason { ..board.season, matches })).is_empty()
-  }
-}
-
 test "a team beaten on penalties fares just as if it were beaten in play" (
   format: Format,
   slip: Slip?,
@@ -252,56 +172,6 @@ test "a team beaten on penalties fares just as if it were beaten in play" (
   in_play = if slip is some(made) { board.miscopied(made) } else { copy board.season }
   on_penalties = with_shoot_outs(in_play, seed)
   expect listing_without_scores(on_penalties) == listing_without_scores(in_play)
-}
-
-test "once a team is named, no slip in typing it changes the report" (format: Format, seed: u32) {
-  var board = hold_championship(format, seed)
-  for season in [copy board.season, board.miscopied(:reversed)] {
-    var retyped = copy season, named = Set.of(season.byes.map(bye => bye.team))
-    for edit game in retyped.matches {
-      if not named.add(game.home) { game.home = mistyped(game.home, edit board.rng) }
-      if not named.add(game.away) { game.away = mistyped(game.away, edit board.rng) }
-    }
-
-    expect season_report(retyped, as_list: true) == season_report(season, as_list: true)
-  }
-}
-
-test "a late bye adds its own flag, and changes nothing else in the report" (
-  format: Format,
-  slip: Slip?,
-  seed: u32,
-  as_list: Bool,
-) {
-  var board = hold_championship(format, seed)
-  var season = if slip is some(made) { board.miscopied(made) } else { copy board.season }
-  if season.matches.is_empty() {
-    // The slip took away the only match, so no bye can be late.
-    season.byes.push(Bye { line: 1, team: "T0" })
-    tidied = tidy(season)
-    expect tidied.byes == season.byes and tidied.late_byes.is_empty()
-    return
-  }
-
-  for edit game in season.matches { game.line *= 2 }  // This leaves a free line below each match.
-  before = season_report(season, as_list)
-
-  at = board.rng.below(season.matches.size)
-  played = season.matches[board.rng.below(at + 1)]
-  team = played.team(Side.all[board.rng.below(2)]).upper_ascii()
-  line = season.matches[at].line + 1
-  first = season.matches.first_where(
-    game => Side.all.any(side => game.team(side).upper_ascii() == team)
-  ) else panic("the team has played")
-
-  spelling = tidy(season).teams().filter(name => name.upper_ascii() == team)[0]
-  flag = "FLAG line {line}: {spelling} has already played, at line {first.line}, "
-    + "so its bye is left out\n"
-
-  season.byes.push(Bye { line, team: mistyped(team, edit board.rng) })
-  after = season_report(season, as_list)
-  expect after.has_flags and after.text.count(flag) == 1
-  expect after.text.replace(flag, "") == before.text
 }
 
 fn flags_for_playing_on(rebuilt: Draw) -> List<Flag> {

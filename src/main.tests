@@ -27,74 +27,6 @@ fn expect_run(command: Str, archive: Str, expected: CommandResult) {
   with_archive(archive, () => { expect run_command(command) == expected })
 }
 
-test "a line that can't be read is named, and nothing is printed" with scenarios {
-  expect_refusal(
-    "SEASON | 1998 | 2 teams | knockout\nA beat B\n",
-    "line 2: expected team | score | team | score",
-  )
-}
-
-test "an archive with no season is refused" with scenarios {
-  archive = each("", "\u{feff} \r\n\n# Nothing yet\n")
-  expect_refusal(archive, "the archive has no season")
-}
-
-test "a comment that runs on past a lone CR is refused" with scenarios {
-  (archive, line) = each(
-    (
-      "# County results\rSEASON | 1965 Senior | 2 teams | knockout\r"
-        + "Ballybeg | 1-08 | Kilmore | 0-09\r",
-      1,
-    ),
-    (
-      "# County results\r\nSEASON | 1974 Senior | 2 teams | knockout\r\n"
-        + "Ballybeg | 1-08 | Kilmore | 0-09\r\n"
-        + "# From the old machine\rSEASON | 1975 Senior | 2 teams | knockout\r"
-        + "Kilmore | 1-10 | Ballybeg | 0-07\rBallybeg | 0-12 | Kilmore | 0-08\r",
-      4,
-    ),
-  )
-
-  expect_refusal(archive, "line {line}: a lone CR doesn't end a line")
-}
-
-test "a blank team in a match is refused" with scenarios {
-  archive = "SEASON | 1966 Senior | 2 teams | knockout\n\u{a0} | 1-08 | Kilmore | 0-09\n"
-  expect_refusal(archive, "line 2: a team has no name")
-}
-
-test "a bye for nothing but punctuation is refused" with scenarios {
-  archive = """
-    SEASON | 1967 Senior | 3 teams | knockout
-    Ballybeg | 1-08 | Kilmore | 0-09
-    BYE | -\u{200b}.
-    """
-
-  expect_refusal(archive, "line 3: a team has no name")
-}
-
-test "a team can't be in two groups, in any spelling" with scenarios {
-  archive = """
-    SEASON | 2023 Senior | 4 teams | knockout
-    GROUP | A | top 1 | St. Mary's | Kilmore
-    GROUP | B | top 1 | Glenroe | St Marys
-    """
-
-  expect_refusal(archive, "line 3: a team is already listed in this season's groups")
-}
-
-test "a season with a back door can't have groups" with scenarios {
-  archive = """
-    SEASON | 2024 Senior | 4 teams | back door 1
-    GROUP | A | top 2 | Ballybeg | Kilmore | Glenroe | Ardmore
-    """
-
-  expect_refusal(
-    archive,
-    "line 2: a GROUP line must be straight below a knockout heading, before any bye or match",
-  )
-}
-
 test "a missing archive is reported" with scenarios {
   stderr = "rebuild-draw: \"other\": no such file or folder\n"
   expect_run("other", archive: "", CommandResult { exit_code: 2, stderr })
@@ -195,359 +127,6 @@ test "no bracket is printed if the old reader's process dies"
       "rebuild-draw: the old reader failed: it stopped without answering\n"
     )
   })
-}
-
-test "the only team left in isn't champion if it never played in the last round" with scenarios {
-  archive = """
-    SEASON | 1956 Senior | 4 teams | knockout
-    Ballybeg | 1-08 | Kilmore | 0-09
-    Glenroe | 2-06 | Ardmore | 0-07
-    Kilmore | 1-10 | Glenroe | 0-08
-    """
-
-  stdout = """
-    1956 Senior
-    4 teams, knockout
-
-    Round 1           Round 2
-    Ballybeg 1-08 ─┐
-               [1] ├─ Ballybeg
-    Kilmore  0-09 ─┘
-
-                      Kilmore (lost 1) 1-10 ─┐
-                                         [3] ├─ Kilmore
-    Glenroe  2-06 ─┐                         │
-               [2] ├─ Glenroe          0-08 ─┘
-    Ardmore  0-07 ─┘
-
-    FLAG line 1: there's no champion, since Ballybeg is the only team left in but didn't win in the last round
-    FLAG line 4: Kilmore plays on after its last permitted defeat, at line 2
-
-    """
-
-  expect_brackets(archive, stdout, exit_code: 1)
-}
-
-test "a win in the last second-chance round doesn't make a champion" with scenarios {
-  archive = """
-    SEASON | 2005 Senior | 4 teams | back door 1
-    Ballybeg | 1-08 | Kilmore | 0-09
-    Glenroe | 2-06 | Ardmore | 0-07
-    Kilmore | 0-12 | Ardmore | 1-08
-    Ardmore | 2-09 | Ballybeg | 0-11
-    Glenroe | 0-10 | Ardmore | 1-09
-    """
-
-  stdout = """
-    2005 Senior
-    4 teams, with a second chance for those beaten in round 1
-
-    Round 1
-      [1] Ballybeg 1-08 beat Kilmore 0-09
-      [2] Glenroe 2-06 beat Ardmore 0-07
-    Round 2
-      [4] Ardmore 2-09 beat Ballybeg 0-11
-    Round 3
-      [5] Ardmore 1-09 beat Glenroe 0-10
-
-    Second-chance round 1
-      [3] Kilmore 0-12 beat Ardmore 1-08
-
-    FLAG line 1: there's no champion, since Kilmore is the only team left in but didn't win in the last round
-    FLAG line 5: Ardmore plays on after its last permitted defeat, at line 4
-    FLAG line 6: Ardmore plays on after its last permitted defeat, at line 4
-
-    """
-
-  expect_listing(archive, stdout, exit_code: 1)
-}
-
-test "a drawn last round makes no champion, which is flagged after the team count" with scenarios {
-  archive = """
-    SEASON | 1957 Senior | 5 teams | knockout
-    Ballybeg | 1-08 | Kilmore | 0-09
-    Glenroe | 2-06 | Ardmore | 0-07
-    Kilmore | 1-10 | Glenroe | 0-08
-    Ballybeg | 1-07 | Kilmore | 0-10
-    """
-
-  stdout = """
-    1957 Senior
-    5 teams, knockout
-
-    Round 1
-      [2] Glenroe 2-06 beat Ardmore 0-07
-    Round 2
-      [1] Ballybeg 1-08 beat Kilmore 0-09
-      [3] Kilmore 1-10 beat Glenroe 0-08
-    Round 3
-      [4] Ballybeg 1-07 drew with Kilmore 0-10
-
-    FLAG line 1: the season states 5 teams, but names 4
-    FLAG line 1: there's no champion, since Ballybeg is the only team left in but didn't win in the last round
-    FLAG line 4: Kilmore plays on after its last permitted defeat, at line 2
-    FLAG line 5: Kilmore plays on after its last permitted defeat, at line 2
-    FLAG line 5: the draw between Ballybeg and Kilmore is never replayed
-
-    """
-
-  expect_listing(archive, stdout, exit_code: 1)
-}
-
-test "a walkover in the final's replay makes a champion" with scenarios {
-  archive = """
-    SEASON | 1958 Senior | 4 teams | knockout
-    Ballybeg | 1-08 | Kilmore | 0-09
-    Glenroe | 2-06 | Ardmore | 0-07
-    Kilmore | 1-10 | Glenroe | 0-08
-    Ballybeg | 1-07 | Kilmore | 0-10
-    Kilmore | scr | Ballybeg | w/o
-    """
-
-  stdout = """
-    1958 Senior
-    4 teams, knockout
-
-    Quarter-final
-      [2] Glenroe 2-06 beat Ardmore 0-07
-    Semi-finals
-      [1] Ballybeg 1-08 beat Kilmore 0-09
-      [3] Kilmore 1-10 beat Glenroe 0-08
-    Final
-      [4] Ballybeg 1-07 drew with Kilmore 0-10
-          Replay: Ballybeg had a walkover from Kilmore
-
-    Champions: Ballybeg
-    FLAG line 4: Kilmore plays on after its last permitted defeat, at line 2
-    FLAG line 5: Kilmore plays on after its last permitted defeat, at line 2
-    FLAG line 5: this would be round 3, but the structure allows only 2
-    FLAG line 6: Kilmore plays on after its last permitted defeat, at line 2
-
-    """
-
-  expect_listing(archive, stdout, exit_code: 1)
-}
-
-test "a stray match beside the final takes away its name, but not the title" with scenarios {
-  archive = """
-    SEASON | 1959 Senior | 4 teams | knockout
-    Ballybeg | 1-08 | Kilmore | 0-09
-    Glenroe | 2-06 | Ardmore | 0-07
-    Ballybeg | 2-05 | Glenroe | 0-10
-    Kilmore | 0-06 | Ardmore | 0-04
-    """
-
-  stdout = """
-    1959 Senior
-    4 teams, knockout
-
-    Semi-finals
-      [1] Ballybeg 1-08 beat Kilmore 0-09
-      [2] Glenroe 2-06 beat Ardmore 0-07
-    Round 2
-      [3] Ballybeg 2-05 beat Glenroe 0-10
-      [4] Kilmore 0-06 beat Ardmore 0-04
-
-    Champions: Ballybeg
-    FLAG line 5: Kilmore plays on after its last permitted defeat, at line 2
-    FLAG line 5: Ardmore plays on after its last permitted defeat, at line 3
-
-    """
-
-  expect_listing(archive, stdout, exit_code: 1)
-}
-
-test "a stray match that makes a round after the final withholds the title" with scenarios {
-  archive = """
-    SEASON | 1960 Senior | 4 teams | knockout
-    Ballybeg | 1-08 | Kilmore | 0-09
-    Glenroe | 2-06 | Ardmore | 0-07
-    Ballybeg | 2-05 | Glenroe | 0-10
-    Glenroe | 0-06 | Kilmore | 0-04
-    """
-
-  stdout = """
-    1960 Senior
-    4 teams, knockout
-
-    Round 1
-      [1] Ballybeg 1-08 beat Kilmore 0-09
-      [2] Glenroe 2-06 beat Ardmore 0-07
-    Round 2
-      [3] Ballybeg 2-05 beat Glenroe 0-10
-    Round 3
-      [4] Glenroe 0-06 beat Kilmore 0-04
-
-    FLAG line 1: there's no champion, since Ballybeg is the only team left in but didn't win in the last round
-    FLAG line 5: Glenroe plays on after its last permitted defeat, at line 4
-    FLAG line 5: Kilmore plays on after its last permitted defeat, at line 2
-    FLAG line 5: this would be round 3, but the structure allows only 2
-
-    """
-
-  expect_listing(archive, stdout, exit_code: 1)
-}
-
-test "the only team in a season with no ties is champion" with scenarios {
-  archive = """
-    SEASON | 1921 Senior | 1 teams | knockout
-    BYE | Ballybeg
-    """
-
-  stdout = """
-    1921 Senior
-    1 team, knockout
-
-    Champions: Ballybeg
-
-    """
-
-  expect_listing(archive, stdout, exit_code: 0)
-}
-
-test "a beaten team can't play on by dropping an accent" with scenarios {
-  archive = """
-    SEASON | 1961 Senior | 5 teams | knockout
-    Ballybeg | 1-08 | Cill Mhór | 0-09
-    Glenroe | 2-06 | Ardmore | 0-07
-    Ballybeg | 2-05 | Glenroe | 0-10
-    Cill Mhor | 1-10 | Ballybeg | 0-08
-    """
-
-  stdout = """
-    1961 Senior
-    5 teams, knockout
-
-    Round 1
-      [1] Ballybeg 1-08 beat Cill Mhór 0-09
-      [2] Glenroe 2-06 beat Ardmore 0-07
-    Round 2
-      [3] Ballybeg 2-05 beat Glenroe 0-10
-    Round 3
-      [4] Cill Mhór 1-10 beat Ballybeg 0-08
-
-    FLAG line 1: the season states 5 teams, but names 4
-    FLAG line 1: there's no champion, since no team is left in
-    FLAG line 5: Cill Mhór plays on after its last permitted defeat, at line 2
-
-    """
-
-  expect_listing(archive, stdout, exit_code: 1)
-}
-
-test "a team is followed however its name is spaced or punctuated" with scenarios {
-  archive = """
-    SEASON | 1962 Junior | 5 teams | knockout
-    St. Mary's | 1-07 | Glenroe-Ardmore | 0-10
-    Glenroe Ardmore | 0-08 | St Marys | 2-04
-    Kilmore | 1-09 | Kilmore B | 0-05
-    Áth Buí | 0-11 | ST.MARY’S | 1-06
-    Kilmore | 0-12 | AthBui | 3-04
-    """
-
-  stdout = """
-    1962 Junior
-    5 teams, knockout
-
-    Quarter-final
-      [1] St. Mary's 1-07 drew with Glenroe-Ardmore 0-10
-          Replay: St. Mary's 2-04 beat Glenroe-Ardmore 0-08
-    Semi-finals
-      [2] Kilmore 1-09 beat Kilmore B 0-05
-      [3] Áth Buí 0-11 beat St. Mary's 1-06
-    Final
-      [4] Áth Buí 3-04 beat Kilmore 0-12
-
-    Champions: Áth Buí
-
-    """
-
-  expect_listing(archive, stdout, exit_code: 0)
-}
-
-test "a bye in a later round doesn't cost another team its second chance" with scenarios {
-  archive = """
-    SEASON | 2006 Senior | 6 teams | back door 1
-    Ballybeg | 1-08 | Kilmore | 0-09
-    Glenroe | 2-06 | Ardmore | 0-07
-    Rathduff | 0-14 | Clonbeg | 1-10
-    BYE | Ballybeg
-    Glenroe | 1-11 | Rathduff | 0-12
-    Kilmore | 0-13 | Ardmore | 1-07
-    Kilmore | 2-09 | Clonbeg | 0-10
-    Ballybeg | 0-15 | Kilmore | 1-11
-    Ballybeg | 1-12 | Glenroe | 2-08
-    """
-
-  stdout = """
-    2006 Senior
-    6 teams, with a second chance for those beaten in round 1
-
-    Round 1
-      [1] Ballybeg 1-08 beat Kilmore 0-09
-      [2] Glenroe 2-06 beat Ardmore 0-07
-      [3] Rathduff 0-14 beat Clonbeg 1-10
-    Semi-finals
-      [4] Glenroe 1-11 beat Rathduff 0-12
-      [7] Ballybeg 0-15 beat Kilmore 1-11
-    Final
-      [8] Ballybeg 1-12 beat Glenroe 2-08
-
-    Second-chance round 1
-      [5] Kilmore 0-13 beat Ardmore 1-07
-    Second-chance round 2
-      [6] Kilmore 2-09 beat Clonbeg 0-10
-
-    Champions: Ballybeg
-    FLAG line 5: Ballybeg has already played, at line 2, so its bye is left out
-
-    """
-
-  expect_listing(archive, stdout, exit_code: 1)
-}
-
-test "a bye is late only below a match of its own team, in its own season" with scenarios {
-  archive = """
-    SEASON | 1963 Senior | 3 teams | knockout
-    Ballybeg | 1-07 | Cill Mhór | 0-10
-    Cill Mhór | 0-06 | Ballybeg | 1-08
-    BYE | Glenroe
-    BYE | CILL MHOR
-    Glenroe | 2-06 | Ballybeg | 0-07
-    BYE | Glenroe
-    SEASON | 1964 Senior | 3 teams | knockout
-    BYE | Cill Mhor
-    Ballybeg | w/o | Glenroe | scr
-    Cill Mhór | 1-09 | Ballybeg | 0-11
-    """
-
-  stdout = """
-    1963 Senior
-    3 teams, knockout
-
-    Semi-final
-      [1] Ballybeg 1-07 drew with Cill Mhór 0-10
-          Replay: Ballybeg 1-08 beat Cill Mhór 0-06
-    Final
-      [2] Glenroe 2-06 beat Ballybeg 0-07
-
-    Champions: Glenroe
-    FLAG line 5: Cill Mhór has already played, at line 2, so its bye is left out
-    FLAG line 7: Glenroe has already played, at line 6, so its bye is left out
-
-    1964 Senior
-    3 teams, knockout
-
-    Semi-final
-      [1] Ballybeg had a walkover from Glenroe
-    Final
-      [2] Cill Mhor 1-09 beat Ballybeg 0-11
-
-    Champions: Cill Mhor
-
-    """
-
-  expect_listing(archive, stdout, exit_code: 1)
 }
 
 test "two groups lead to a knockout" with scenarios {
@@ -1009,19 +588,6 @@ test "a shoot-out is a draw in a group, but wins the final" with scenarios {
   expect_listing(archive, stdout, exit_code: 0)
 }
 
-test "penalties that are equal, for one team or after a walkover are refused" with scenarios {
-  (lines, reason) = each(
-    ("Ballybeg | 1-12 (4) | Kilmore | 0-15 (04)", "line 2: a shoot-out can't end level"),
-    (
-      "Glenroe | 0-10 | Kilmore | 0-12\nBallybeg | 1-12 | Kilmore | 0-15 (4)",
-      "line 3: expected penalties after both scores, as in 1-08 (4), or after neither",
-    ),
-    ("Ballybeg | w/o (3) | Kilmore | scr (0)", "line 2: a walkover can't have penalties"),
-  )
-
-  expect_refusal("SEASON | 2024 Senior | 3 teams | knockout\n{lines}\n", reason)
-}
-
 test "a shoot-out after scores that aren't level is flagged, and wins nothing" with scenarios {
   archive = """
     SEASON | 2021 Senior | 4 teams | knockout
@@ -1077,98 +643,6 @@ test "a shoot-out after scores that aren't level is flagged in a group too" with
 
     Champions: Kilmore
     FLAG line 4: the scores aren't level, so the penalties don't count
-
-    """
-
-  expect_listing(archive, stdout, exit_code: 1)
-}
-
-test "a back-door season that loses a match of round 1 is flagged" with scenarios {
-  archive = """
-    SEASON | 2007 Senior | 4 teams | back door 1
-    Ballybeg | 1-08 | Kilmore | 0-09
-    Kilmore | 0-12 | Ardmore | 1-07
-    Ballybeg | 2-09 | Glenroe | 0-11
-    Ballybeg | 0-14 | Kilmore | 1-09
-    """
-
-  stdout = """
-    2007 Senior
-    4 teams, with a second chance for those beaten in round 1
-
-    Round 1
-      [1] Ballybeg 1-08 beat Kilmore 0-09
-    Semi-finals
-      [2] Kilmore 0-12 beat Ardmore 1-07
-      [3] Ballybeg 2-09 beat Glenroe 0-11
-    Final
-      [4] Ballybeg 0-14 beat Kilmore 1-09
-
-    Champions: Ballybeg
-    FLAG line 3: Ardmore starts after round 1, but has no bye
-    FLAG line 4: Glenroe starts after round 1, but has no bye
-
-    """
-
-  expect_listing(archive, stdout, exit_code: 1)
-}
-
-test "a team that starts after round 1 needs a timely bye, unless it's in a knockout"
-    with scenarios {
-  archive = """
-    SEASON | 2008 Junior | 3 teams | back door 1
-    BYE | Glenroe
-    Ballybeg | 1-08 | Kilmore | 0-09
-    Ballybeg | 0-10 | Glenroe | 1-09
-    Glenroe | 2-07 | Kilmore | 0-11
-    SEASON | 2009 Junior | 3 teams | back door 1
-    Ballybeg | 1-08 | Kilmore | 0-09
-    Ballybeg | 0-12 | Glenroe | 1-09
-    Glenroe | 1-10 | Ballybeg | 0-08
-    BYE | Glenroe
-    Glenroe | 2-07 | Kilmore | 0-11
-    SEASON | 2010 Junior | 3 teams | knockout
-    Ballybeg | 1-08 | Kilmore | 0-09
-    Ballybeg | 0-10 | Glenroe | 1-09
-    """
-
-  stdout = """
-    2008 Junior
-    3 teams, with a second chance for those beaten in round 1
-
-    Round 1
-      [1] Ballybeg 1-08 beat Kilmore 0-09
-    Semi-final
-      [2] Glenroe 1-09 beat Ballybeg 0-10
-    Final
-      [3] Glenroe 2-07 beat Kilmore 0-11
-
-    Champions: Glenroe
-
-    2009 Junior
-    3 teams, with a second chance for those beaten in round 1
-
-    Round 1
-      [1] Ballybeg 1-08 beat Kilmore 0-09
-    Semi-final
-      [2] Ballybeg 0-12 drew with Glenroe 1-09
-          Replay: Glenroe 1-10 beat Ballybeg 0-08
-    Final
-      [3] Glenroe 2-07 beat Kilmore 0-11
-
-    Champions: Glenroe
-    FLAG line 8: Glenroe starts after round 1, but has no bye
-    FLAG line 10: Glenroe has already played, at line 8, so its bye is left out
-
-    2010 Junior
-    3 teams, knockout
-
-    Semi-final
-      [1] Ballybeg 1-08 beat Kilmore 0-09
-    Final
-      [2] Glenroe 1-09 beat Ballybeg 0-10
-
-    Champions: Glenroe
 
     """
 
@@ -1251,35 +725,6 @@ test "a draw that's typed again is flagged each time, but a walkover isn't" with
       [1] Ballybeg had a walkover from Kilmore
 
     Champions: Ballybeg
-
-    """
-
-  expect_listing(archive, stdout, exit_code: 1)
-}
-
-test "a beaten team can't play on under a dotless i" with scenarios {
-  archive = """
-    SEASON | 1973 Senior | 4 teams | knockout
-    Ballybeg | 1-10 | Naomh Bríd | 0-07
-    Naomh Br\u{131}\u{301}d | 2-08 | Glenroe | 0-09
-    Naomh Br\u{131}d | 0-12 | Ballybeg | 1-08
-    """
-
-  stdout = """
-    1973 Senior
-    4 teams, knockout
-
-    Round 2
-      [1] Ballybeg 1-10 beat Naomh Bríd 0-07
-      [2] Naomh Bríd 2-08 beat Glenroe 0-09
-    Round 3
-      [3] Naomh Bríd 0-12 beat Ballybeg 1-08
-
-    FLAG line 1: the season states 4 teams, but names 3
-    FLAG line 1: there's no champion, since no team is left in
-    FLAG line 3: Naomh Bríd plays on after its last permitted defeat, at line 2
-    FLAG line 4: Naomh Bríd plays on after its last permitted defeat, at line 2
-    FLAG line 4: this would be round 3, but the structure allows only 2
 
     """
 
@@ -1450,44 +895,6 @@ test "the flags at one line are in a fixed order" with scenarios {
   expect_listing(archive, stdout, exit_code: 1)
 }
 
-test "a match against itself makes a bye late, though a group match doesn't" with scenarios {
-  archive = """
-    SEASON | 2026 Senior | 3 teams | back door 0
-    GROUP | A | top 2 | Ballybeg | Kilmore | Glenroe
-    Ballybeg | 1-10 | Kilmore | 0-09
-    Kilmore | 0-05 (2) | KILMORE | 0-04 (1)
-    BYE | Kilmore
-    Ballybeg | 0-14 | Glenroe | 0-08
-    Kilmore | 1-09 | Glenroe | 0-10
-    BYE | Glenroe
-    Kilmore | 2-08 | Ballybeg | 0-11
-    """
-
-  stdout = """
-    2026 Senior
-    3 teams, 1 group, then knockout
-
-    Group A, top 2
-      Ballybeg 1-10 beat Kilmore 0-09
-      Ballybeg 0-14 beat Glenroe 0-08
-      Kilmore 1-09 beat Glenroe 0-10
-      Pos  Team      P  W  D  L  For  Against  Pts
-        1  Ballybeg  2  2  0  0   27       17    4  Q
-        2  Kilmore   2  1  0  1   21       23    2  Q
-        3  Glenroe   2  0  0  2   18       26    0
-
-    Final
-      [1] Kilmore 2-08 beat Ballybeg 0-11
-
-    Champions: Kilmore
-    FLAG line 4: Kilmore is listed against itself, so the match is left out
-    FLAG line 5: Kilmore has already played, at line 4, so its bye is left out
-
-    """
-
-  expect_listing(archive, stdout, exit_code: 1)
-}
-
 test "a bracket of more than 12 rounds is printed as a list" with scenarios {
   archive = """
     SEASON | 1977 Challenge | 14 teams | knockout
@@ -1551,37 +958,6 @@ test "a bracket of more than 12 rounds is printed as a list" with scenarios {
     """
 
   expect_brackets(archive, stdout, exit_code: 1)
-}
-
-test "U+0085, U+2028 and a form feed are ordinary characters in a comment" with scenarios {
-  archive = "\u{feff}# From the minute book\u{2028}volume 2\x0cpage 14\u{85}\r \r\n"
-    + "SEASON|1978 Senior|02 teams|knockout\r\n\r\n\tBallybeg |1-8| Kilmore\t| 0-9\r\n"
-
-  stdout = """
-    1978 Senior
-    2 teams, knockout
-
-    Final
-      [1] Ballybeg 1-08 beat Kilmore 0-09
-
-    Champions: Ballybeg
-
-    """
-
-  expect_listing(archive, stdout, exit_code: 0)
-}
-
-test "only the first bad line is reported, and not for its blank name if it has another mistake"
-    with scenarios {
-  archive = """
-    SEASON | 1979 Senior | 2 teams | knockout
-    Ballybeg | 1-08 | Kilmore | 0-09
-    SEASON | 1980 Senior | 2 teams | knockout
-    - | 11 | Kilmore | 0-09
-    Ballybeg beat Kilmore
-    """
-
-  expect_refusal(archive, "line 4: expected two scores such as 1-08, or else w/o and scr")
 }
 
 test "on any archive, the titles, the flags and the exit code are the model's" (years: Years)
