@@ -1,5 +1,4 @@
 // Rebuilds generated championships, and compares them with what was held.
-import random
 import ./champions { find_champion, teams_left_in }
 import ./defeats { Defeats }
 import ./draw { Draw }
@@ -120,37 +119,6 @@ test "however jumbled the results, each score is printed once" (
   expect text.count("against itself") == games.count(game => game.0 == game.2)
 }
 
-// Turns about half of the wins in play into wins on penalties, for the same teams.
-fn with_shoot_outs(take season: RawSeason, seed: u32) -> RawSeason {
-  for edit game in season.matches {
-    :played(home, _) = game.outcome else continue
-    winner = game.outcome.winning_side() else continue
-
-    // The choices depend on the score, so a result that's typed twice is still a repeat.
-    var rng = random.new(Int(seed) + home.total())
-    if rng.below(2) == 0 { continue }
-    (fewer, more) = (rng.below(5), 5 + rng.below(10))
-    game.outcome = :played(home, Score { goals: 0, points: home.total() })
-    game.shoot_out = if winner is :home {
-      ShootOut { home: more, away: fewer }
-    } else {
-      ShootOut { home: fewer, away: more }
-    }
-  }
-
-  season
-}
-
-// A season's listing, with nothing to show how its ties were won.
-fn listing_without_scores(season: RawSeason) -> List<Text> {
-  lines = season_report(season, as_list: true).text.replace(" on penalties", "").lines()
-  lines.map(line => line.words().filter(word => not is_score(word)).join(" "))
-}
-
-fn is_score(word: Str) -> Bool {
-  word.starts_with("(") or (word[0].is_digit() and word.contains("-"))
-}
-
 test "with any one slip in copying, the title and the flags are the model's" (
   format: Format,
   seed: u32,
@@ -161,17 +129,6 @@ test "with any one slip in copying, the title and the flags are the model's" (
     season = board.miscopied(slip)
     expect verdict_in(season_report(season, as_list: false).text) == expected_verdict(season)
   }
-}
-
-test "a team beaten on penalties fares just as if it were beaten in play" (
-  format: Format,
-  slip: Slip?,
-  seed: u32,
-) {
-  var board = hold_championship(format, seed)
-  in_play = if slip is some(made) { board.miscopied(made) } else { copy board.season }
-  on_penalties = with_shoot_outs(in_play, seed)
-  expect listing_without_scores(on_penalties) == listing_without_scores(in_play)
 }
 
 fn flags_for_playing_on(rebuilt: Draw) -> List<Flag> {

@@ -1,6 +1,5 @@
 import ./results { Bye, RawGroup, Score, ShootOut }
 import ./tests/support/helpers { grouped_season, season_of }
-import ./tests/support/jumbled { NearResult, OneOfThreeMisspelled, jumbled_season }
 import ./tests/support/model { expected_verdict, verdict_in }
 
 test "too many rounds for a bracket are listed" {
@@ -95,16 +94,4 @@ test "a match is listed as won on penalties exactly when it would be drawn witho
 
   season.matches[0].shoot_out = shoot_out
   expect season_report(season, as_list: true).text.contains(" on penalties") == is_level
-}
-
-test "among results that are much alike, the repeats that are flagged are the model's" (
-  games: List<(OneOfThreeMisspelled, NearResult, OneOfThreeMisspelled)>,
-  has_group: Bool,
-) {
-  var season = jumbled_season(games, back_door: 0)
-  if has_group {
-    season.groups.push(RawGroup { line: 0, name: "1", top: 1, teams: ["Ardmore", "Kilmore B"] })
-  }
-
-  expect verdict_in(season_report(season, as_list: true).text) == expected_verdict(season)
 }

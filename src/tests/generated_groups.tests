@@ -1,9 +1,9 @@
 // Holds championships that begin with groups, and judges their reports by the plain model.
 import random
-import ./report { season_report }
-import ./results { Bye, Match, Outcome, RawGroup, RawSeason, Score, ShootOut, Side }
-import ./tests/support/group_model { expected_tables, tables_in, teams_put_out }
-import ./tests/support/model { expected_verdict, verdict_in }
+import /src/report { season_report }
+import /src/results { Bye, Match, Outcome, RawGroup, RawSeason, Score, ShootOut, Side }
+import ./support/group_model { expected_tables, tables_in, teams_put_out }
+import ./support/model { expected_verdict, verdict_in }
 
 type GroupSize = Int where 2 <= it <= 5
 type GroupSizes = List<GroupSize> where 1 <= it.size <= 4
