@@ -1,6 +1,6 @@
-import ./results { Bye, RawGroup, Score, ShootOut }
+import ./results { Bye, Score, ShootOut }
 import ./tests/support/helpers { grouped_season, season_of }
-import ./tests/support/model { expected_verdict, verdict_in }
+import ./tests/support/model { verdict_in }
 
 test "too many rounds for a bracket are listed" {
   expect season_report(season_of("A>B ".repeat(12)), as_list: false).text.contains("[12] ├─ A")

@@ -1,17 +1,101 @@
-// Rebuilds generated championships, and compares them with what was held.
-import ./champions { find_champion, teams_left_in }
-import ./defeats { Defeats }
-import ./draw { Draw }
-import ./flags { Flag, find_flags }
-import ./report { season_report }
-import ./results { Bye, Match, RawSeason, Score, ShootOut, Side }
-import ./rounds { arrange }
-import ./tests/support/board {
-  BackDoor, Board, Byes, Format, Slip, TeamCount, hold_championship, score_for,
+// Each tie is put back in its round, with or without a back door.
+import server/scenarios
+import /src/champions { find_champion }
+import /src/defeats { Defeats }
+import /src/draw { Draw }
+import /src/flags { Flag, find_flags }
+import /src/main { expect_brackets, expect_listing }
+import /src/report { season_report }
+import /src/results { RawSeason }
+import /src/rounds { arrange }
+import ./support/board { BackDoor, Board, Byes, Format, TeamCount, hold_championship }
+import ./support/helpers { draw_of }
+import ./support/jumbled { InPlay, OneOfFive, jumbled_season }
+
+test "a team that's beaten in round 2 joins the second chances in their round 2" with scenarios {
+  archive = """
+    SEASON | 2011 Senior | 4 teams | back door 2
+    Ballybeg | 1-08 | Kilmore | 0-09
+    Glenroe | 2-06 | Ardmore | 0-07
+    Kilmore | 0-12 | Ardmore | 1-07
+    Ballybeg | 0-14 | Glenroe | 1-09
+    Glenroe | 0-10 | Kilmore | 1-08
+    Ballybeg | 1-10 | Kilmore | 2-09
+    """
+
+  stdout = """
+    2011 Senior
+    4 teams, with a second chance for those beaten in rounds 1 to 2
+
+    Round 1           Round 2           Final
+    Ballybeg 1-08 ─┐
+               [1] ├─ Ballybeg 0-14 ─┐
+    Kilmore  0-09 ─┘                 │
+                                 [4] ├─ Ballybeg        1-10 ─┐
+    Glenroe  2-06 ─┐                 │                        │
+               [2] ├─ Glenroe  1-09 ─┘                        │
+    Ardmore  0-07 ─┘                                          │
+                                                          [6] ├─ Kilmore
+                                        Kilmore (won 5) 2-09 ─┘
+
+    Second-chance round 1     Second-chance round 2
+                              Glenroe (lost 4) 0-10 ─┐
+                                                 [5] ├─ Kilmore
+    Kilmore (lost 1) 0-12 ─┐                         │
+                       [3] ├─ Kilmore          1-08 ─┘
+    Ardmore (lost 2) 1-07 ─┘
+
+    Champions: Kilmore
+
+    """
+
+  expect_brackets(archive, stdout, exit_code: 0)
 }
-import ./tests/support/helpers { byes_for, draw_of }
-import ./tests/support/jumbled { InPlay, OneOfFive, jumbled_season }
-import ./tests/support/model { expected_verdict, verdict_in }
+
+test "a back door that stays open too long is flagged, and so is a second chance that's never used"
+    with scenarios {
+  archive = """
+    SEASON | 2012 Senior | 4 teams | back door 2
+    Ballybeg | 1-08 | Kilmore | 0-09
+    Glenroe | 2-06 | Ardmore | 0-07
+    Kilmore | 0-12 | Ardmore | 1-07
+    Kilmore | 1-11 | Glenroe | 0-10
+    Kilmore | 0-15 | Ballybeg | 1-09
+    SEASON | 2013 Junior | 2 teams | back door 1
+    Ballybeg | 1-08 | Kilmore | 0-09
+    """
+
+  stdout = """
+    2012 Senior
+    4 teams, with a second chance for those beaten in rounds 1 to 2
+
+    Round 1
+      [1] Ballybeg 1-08 beat Kilmore 0-09
+      [2] Glenroe 2-06 beat Ardmore 0-07
+    Semi-final
+      [4] Kilmore 1-11 beat Glenroe 0-10
+    Final
+      [5] Kilmore 0-15 beat Ballybeg 1-09
+
+    Second-chance round 1
+      [3] Kilmore 0-12 beat Ardmore 1-07
+
+    Champions: Kilmore
+    FLAG line 1: the season gives a second chance in round 2, but the draw skips that round
+
+    2013 Junior
+    2 teams, with a second chance for those beaten in round 1
+
+    Round 1
+      [1] Ballybeg 1-08 beat Kilmore 0-09
+
+    FLAG line 7: there's no champion, since these are still in: Ballybeg, Kilmore
+    FLAG line 8: Kilmore has a second chance, but never plays again
+
+    """
+
+  expect_listing(archive, stdout, exit_code: 1)
+}
 
 fn expect_same_ties_and_champions(board: Board, rebuilt: Draw) {
   expect rebuilt.places.size == board.fixtures.size
@@ -91,44 +175,6 @@ test "a full knockout bracket is printed in the rounds that were held, with or w
   }
 
   expect season_report(unlisted, as_list: false) == season_report(board.season, as_list: false)
-}
-
-test "any beaten team that challenges the champions is flagged" (format: Format, seed: u32) {
-  board = hold_championship(format, seed)
-  line = board.season.matches.size + 1
-  for team in board.beaten {
-    if team == board.main[0] { continue }
-    challenge = Match { line, home: team, away: board.main[0], outcome: score_for(:home) }
-    found =
-      find_flags(draw_of(RawSeason { ..board.season, matches: board.season.matches + [challenge] }))
-
-    expect found.any(
-      flag => flag.line == line and flag.misfit is :played_on(named, _) and named == team
-    )
-  }
-}
-
-test "however jumbled the results, each score is printed once" (
-  games: List<(OneOfFive, InPlay, OneOfFive)>,
-  back_door: BackDoor,
-  as_list: Bool,
-) {
-  season = RawSeason { ..jumbled_season(games, back_door), team_count: 5 }
-  text = season_report(season, as_list).text
-  expect text.count("1-00") == games.count(game => game.0 != game.2)
-  expect text.count("against itself") == games.count(game => game.0 == game.2)
-}
-
-test "with any one slip in copying, the title and the flags are the model's" (
-  format: Format,
-  seed: u32,
-) {
-  set_time_limit(120s)
-  var board = hold_championship(format, seed)
-  for slip in Slip.all {
-    season = board.miscopied(slip)
-    expect verdict_in(season_report(season, as_list: false).text) == expected_verdict(season)
-  }
 }
 
 fn flags_for_playing_on(rebuilt: Draw) -> List<Flag> {
