@@ -1,5 +1,5 @@
 #!/usr/bin/env python3
-"""Runs the built program, $PROGRAM, on the sample and on archives that the old module stores."""
+"""Runs the built program, $PROGRAM, on the samples and on archives that the old module stores."""
 
 import itertools
 import os
@@ -7,6 +7,7 @@ import pathlib
 import subprocess
 import sys
 import tempfile
+import textwrap
 import unittest
 
 PROJECT = pathlib.Path(__file__).resolve().parent.parent
@@ -51,6 +52,13 @@ class CommandTest(unittest.TestCase):
         result = run(PROJECT / "samples" / "county.txt")
         self.assertEqual(result.stdout, (PROJECT / "samples" / "county.expected").read_text("utf-8"))
         self.assertEqual((result.returncode, result.stderr), (1, ""))
+
+    def test_the_example_in_the_readme(self):
+        sample = PROJECT / "samples" / "knockout.txt"
+        result = run(sample)
+        self.assertEqual((result.returncode, result.stderr), (0, ""))
+        for shown in [sample.read_text("utf-8"), result.stdout]:
+            self.assertIn(":\n\n%s\n" % textwrap.indent(shown, "    "), (PROJECT / "README.md").read_text("utf-8"))
 
     def test_output_that_cannot_be_written(self):
         reader, writer = os.pipe()
