@@ -63,7 +63,7 @@ List a back-door season's byes. Otherwise a team that had one is flagged, and tw
 ### Shoot-outs
 Each team's penalties follow its score after one space. The line is refused if just one score has them, if they're equal, or if they follow `w/o` or `scr`.
 
-After level scores in a knockout match or a replay, the team with more penalties wins, and the other is beaten as by any defeat. In a group, or after scores that aren't level, penalties are printed but count for nothing.
+After level scores in a knockout match or a replay, the team with more penalties wins, and the other is beaten as by any defeat. `--list` then says that it won `on penalties`. In a group, or after scores that aren't level, penalties are printed but count for nothing.
 
 ### Groups
 `GROUP` lines go straight below a `knockout` heading, before any bye or match. One is refused if it's anywhere else, has fewer than two teams, has a `top` outside 1 to its number of teams, or names a team that's already in that season's groups.
@@ -75,6 +75,8 @@ A win gives 2 points, and a draw 1. For and Against count a goal as three, and a
 Every team whose position is within `top N` qualifies and is marked `Q`, and the rest are out. So teams that share the last such position all go on, and their play-off is a knockout tie. Until the knockout has a tie, a group with a match missing marks nobody and puts nobody out.
 
 ## The champions
+A team is out after its second defeat, or after one outside the back door's rounds. A defeat in a group match doesn't count.
+
 The champions are the only team left in, provided that it won a tie in the main draw's last round. If no tie was played, being the only team left in is enough, so a finished league with `top 1` needs no final. A season without champions is flagged, and its rounds are numbered instead of named.
 
 ## The flags
@@ -134,12 +136,12 @@ The proofs cover every archive, in any run that doesn't crash. They start from t
 **These rules are proved:**
 - Each match has the right winner, whether by its scores, a shoot-out or a walkover.
 - Each team ends up with one spelling. Every match between two teams is in exactly one group or tie, and only a drawn match and its replays share a tie.
-- Each tie is placed in the earliest round that the results before it allow, and only a team that lost in the back door's rounds plays in a second-chance round.
+- Each tie is placed in the earliest round that the byes and the results before it allow, and only a team that lost in the back door's rounds plays in a second-chance round.
 - Each table's wins, draws, defeats, scores and positions, and who qualifies, follow the rules above. Neither penalties nor the order of the matches changes them.
 - The champions are named exactly when the rule above says, and otherwise the season is flagged. A tie that's called the Final was won by them.
-- The flags for playing on, a needless shoot-out, starting after round 1, a repeated result and a skipped round are given exactly when they're due.
-- A late bye, a match against itself, an unfinished group, and a knockout match of a team that didn't qualify are always flagged. No other team is flagged for not qualifying.
-- Every flag that's found is printed. Once the reports are printed, the exit code is 1 if any season has a flag, and otherwise 0.
+- The flags for playing on, a needless shoot-out, starting after round 1 and a repeated result are given at exactly the matches between two teams where they're due.
+- A late bye, a match against itself, a skipped round, an unfinished group, and a knockout match of a team that didn't qualify are always flagged. No other team is flagged for not qualifying.
+- Every flag that's found is printed on a line of its own, which no name can split. Once the reports are printed, the exit code is 1 if any season has a flag, and otherwise 0.
 
 **These are checked on every run.** The old reader must find the same seasons, groups, byes, matches, shoot-outs and winners. It doesn't check the tables, a bye's line, blank names or a team twice in the groups. The knockout's matches must be in the order of their lines, which the proofs about playing on rely on.
 
